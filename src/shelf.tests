@@ -1,0 +1,26 @@
+import ./samples
+
+test "a week, worked by hand" {
+  shelf = Shelf { case_size: 6, opening_stock: 10 }
+  policy = Policy { reorder_at: 5, top_up_to: 12 }
+  week = shelf.replay(policy, samples.days([5, 4, 3, 2, 9, 0, 1], delay: 2))
+  expect week.map(day => day.ordered) == [0, 12, 0, 0, 0, 12, 0]
+  expect week.map(day => day.delivered) == [0, 0, 0, 12, 0, 0, 0]
+  expect week.map(day => day.supplied) == [5, 4, 1, 2, 9, 0, 1]
+  expect week.map(day => day.closing) == [5, 1, 0, 10, 1, 1, 0]
+  expect week.map(day => day.on_order) == [0, 12, 12, 0, 0, 12, 12]
+}
+
+test "an order with no delay serves the same day's customers" {
+  shelf = Shelf { case_size: 1, opening_stock: 0 }
+  entries = shelf.replay(Policy { reorder_at: 0, top_up_to: 4 }, samples.days([4, 5], delay: 0))
+  expect entries.map(day => day.supplied) == [4, 4]
+}
+
+test "a quick order can overtake a slow one, or arrive with it" {
+  shelf = Shelf { case_size: 1, opening_stock: 9 }
+  days = [u16(3), 0, 1, 9].map(delay => Day { demand: 2, delay })
+  entries = shelf.replay(Policy { reorder_at: 9, top_up_to: 10 }, days)
+  expect entries.map(day => day.ordered) == [1, 2, 2, 2]
+  expect entries.map(day => day.delivered) == [0, 2, 0, 3]
+}
