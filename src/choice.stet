@@ -1,0 +1,69 @@
+// Which of the tested policies to recommend.
+import ./shelf { Policy }
+import ./tally { Tally }
+
+// Six places, since it can cost far less than a cent to hold one unit for a day. With this limit,
+// the cost of any history that can be read fits in an i128.
+pub type Amount = Decimal(6)
+pub type Rate = Amount where 0 <= it <= 1_000_000_000, "has to be from 0 to 1000000000"
+
+pub type Percent = Decimal(2)
+pub type Target = Percent where 0 <= it <= 100, "has to be from 0 to 100"
+
+pub data Costs { per_order: Rate, per_unit_day: Rate, per_unit_short: Rate }
+
+// A policy, and how it did. `cost` is in millionths.
+pub data Trial { policy: Policy, tally: Tally, cost: i128 }
+
+// Returns the exact cost, in millionths.
+pub fn Costs.total(self, tally: Tally) -> i128 {
+  claim result
+    == tally.orders * @per_order.units
+      + tally.unit_days * @per_unit_day.units
+      + (tally.demand - tally.supplied) * @per_unit_short.units
+
+  i128(tally.orders) * @per_order.units
+    + tally.unit_days * @per_unit_day.units
+    + i128(tally.short()) * @per_unit_short.units
+}
+
+pub fn meets(tally: Tally, target: Target) -> Bool {
+  // The shortage is within what the target leaves over, with no rounding in the policy's favor.
+  claim result
+    == ((tally.demand - tally.supplied) * 10_000 <= tally.demand * (10_000 - target.units))
+
+  i128(tally.supplied) * 10_000 >= i128(tally.demand) * target.units
+}
+
+// Of trials that cost the same, this takes the one that supplied most, and then the first.
+pub fn cheapest(trials: [Trial], target: Target) -> Trial? {
+  claim (result is none) == every trial in trials { not meets(trial.tally, target) }
+  claim if result is some(chosen) { trials.has(chosen) and meets(chosen.tally, target) }
+  claim if result is some(chosen) {
+    every trial in trials {
+      if meets(trial.tally, target) { chosen.cost <= trial.cost }
+    }
+  }
+
+  // No customer is turned away who could have been served at no extra cost.
+  claim if result is some(chosen) {
+    every trial in trials {
+      if meets(trial.tally, target) and trial.cost == chosen.cost {
+        chosen.tally.supplied >= trial.tally.supplied
+      }
+    }
+  }
+
+  var best: Trial? = none
+  for trial in trials {
+    if not meets(trial.tally, target) { continue }
+    if best is some(held) and not trial.beats(held) { continue }
+    best = trial
+  }
+
+  best
+}
+
+fn Trial.beats(self, other: Trial) -> Bool {
+  @cost < other.cost or (@cost == other.cost and @tally.supplied > other.tally.supplied)
+}
