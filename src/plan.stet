@@ -1,0 +1,91 @@
+// Chooses a product's policy on its earlier days, and checks it on the rest.
+import time
+import ./choice { Costs, Target, Trial }
+import ./grid
+import ./shelf { CaseSize, Day, Policy, Shelf }
+import ./sweep
+import ./tally { Tally }
+
+// The percentage of a history's days that choose the policy.
+pub type Share = Int where 1 <= it <= 99
+
+// All that's known of a product, apart from its history.
+pub data Terms { case_size: CaseSize, opening_stock: u32?, costs: Costs, target: Target }
+
+// `days` run from `first_date` with no gaps. A product with no days has no date.
+pub data Product { name: Text, terms: Terms, first_date: time.Date?, days: List<Day> }
+
+pub data Recommendation {
+  shelf: Shelf,
+  chosen: Trial,   // on the earlier days
+  checked: Trial,  // on the later days, which start with the stock and orders that the earlier left
+}
+
+pub type Outcome =
+  | recommended(Recommendation)
+  | none_met(best: Tally)  // with the best service that any policy gave
+  | too_little_history
+
+// Returns how many days choose the policy. At least one is always left to check it.
+pub fn Product.choosing_days(self, share: Share) -> Size {
+  claim @days.is_empty() or result < @days.size
+
+  @days.size * share / 100
+}
+
+// Unless the planner gave it, the opening stock is just enough to last until an order that's placed
+// on the first morning arrives.
+fn Terms.shelf(self, earlier: [Day]) -> Shelf {
+  require not earlier.is_empty()
+
+  opening_stock = if @opening_stock is some(given) {
+    Int(given)
+  } else {
+    grid.total_demand(earlier.first_items(earlier[0].delay))
+  }
+
+  Shelf { case_size: @case_size, opening_stock }
+}
+
+// Tests every policy. This is given only the earlier days, so the later ones can't sway it.
+pub fn Terms.trials(self, earlier: [Day]) -> List<Trial> {
+  require not earlier.is_empty()
+  claim every trial in result { trial.cost == @costs.total(trial.tally) }
+
+  policies = grid.policies(@case_size, @costs, earlier)
+  tallies = sweep.sweep(@shelf(earlier), policies, earlier)
+  List.filled_by(policies.size, at => @trial(policies[at], tallies[at]))
+}
+
+fn Terms.trial(self, policy: Policy, tally: Tally) -> Trial {
+  Trial { policy, tally, cost: @costs.total(tally) }
+}
+
+pub fn Product.plan(self, share: Share) -> Outcome {
+  spec first_days = @days[..@days.size * share / 100]
+  claim (result is :too_little_history) == first_days.is_empty()
+  claim if result is :recommended(found) {
+    choice.cheapest(@terms.trials(first_days), @terms.target) == found.chosen
+  }
+
+  claim if result is :none_met(_) {
+    every trial in @terms.trials(first_days) { not choice.meets(trial.tally, @terms.target) }
+  }
+
+  split = @choosing_days(share)
+  if split == 0 { return :too_little_history }
+
+  earlier = @days[..split]
+  trials = @terms.trials(earlier)
+  chosen = choice.cheapest(trials, @terms.target) else {
+    best = trials.max_by(trial => trial.tally.supplied) else panic("the grid is never empty")
+    return :none_met(best.tally)
+  }
+
+  start = @terms.shelf(earlier)
+  entries = start.replay(chosen.policy, @days)
+  if Tally.of(entries[..split]) != chosen.tally { panic("the sweep differs from a plain replay") }
+
+  checked = @terms.trial(chosen.policy, Tally.of(entries[split..]))
+  :recommended(Recommendation { shelf: start, chosen, checked })
+}

@@ -1,0 +1,79 @@
+import ./model
+import ./samples
+
+const usual = Terms {
+  case_size: 6,
+  opening_stock: none,
+  costs: Costs { per_order: 10, per_unit_day: 0.05, per_unit_short: 0.5 },
+  target: 95,
+}
+
+fn product(terms: Terms, days: [Day]) -> Product {
+  Product { name: "tea", terms, first_date: time.Date.of(2026, 1, 1), days }
+}
+
+data SmallDay { demand: u8, delay: u8 }
+
+fn history(small: [SmallDay]) -> List<Day> {
+  small.first_items(30).map(day => Day { demand: day.demand, delay: day.delay % 5 })
+}
+
+test "the recommendation is the model's cheapest, and so is its check" (
+  small: List<SmallDay>,
+  opening_stock: u8,
+  target: Target,
+) {
+  terms = Terms { ..usual, opening_stock: u32(opening_stock), target }
+  days = history(small + small + [SmallDay { demand: 9, delay: 1 }; 2])
+  earlier = days[..days.size / 2]
+  start = Shelf { case_size: 6, opening_stock }
+  tried = grid.policies(6, usual.costs, earlier).map(p => (p, model.tally(start, p, earlier)))
+  good = tried.filter(((_, t)) => t.supplied * 10_000 >= t.demand * target.units)
+  best = good.min_by(
+    ((_, t)) => (t.orders * 1000 + Int(t.unit_days) * 5 + (t.demand - t.supplied) * 50, -t.supplied)
+  )
+
+  match product(terms, days).plan(50) {
+    :recommended(found) => {
+      expect best == (found.chosen.policy, found.chosen.tally)
+      whole = model.tally(start, found.chosen.policy, days)
+      expect found.checked.tally.short() == whole.short() - found.chosen.tally.short()
+      expect found.checked.cost == usual.costs.total(whole) - found.chosen.cost
+    }
+    :none_met(closest) => {
+      expect best is none
+      expect tried.map(((_, t)) => t.supplied).max() == closest.supplied
+    }
+    :too_little_history => panic("there are two days or more")
+  }
+}
+
+test "the later days have no say" (pairs: List<(SmallDay, Day, Day)>, last: Day) {
+  some_pairs = pairs.first_items(30)
+  earlier = [Day { demand: 7, delay: 40 }] + history(some_pairs.map(pair => pair.0))
+  one = product(usual, earlier + some_pairs.map(pair => pair.1) + [last]).plan(50)
+  other = product(usual, earlier + some_pairs.map(pair => pair.2) + [earlier[0]]).plan(50)
+  expect one is :recommended(a) and other is :recommended(b) and a.chosen == b.chosen
+}
+
+test "with no opening stock given, some policy is never short" (
+  case_size: CaseSize,
+  costs: Costs,
+  small: List<SmallDay>,
+  large: Day,
+) {
+  terms = Terms { case_size, opening_stock: none, costs, target: 100 }
+  days = history(small) + [large, large]
+  expect product(terms, days).plan(99) is :recommended(found) and found.chosen.tally.short() == 0
+}
+
+test "an empty shelf and a long delay leave no policy that meets the target" {
+  days = samples.days(List.filled(20, u32(5)), delay: 4)
+  expect product(Terms { ..usual, opening_stock: 0 }, days).plan(50) is :none_met(best)
+    and (best.supplied, best.demand) == (30, 50)
+}
+
+test "one day can't both choose and check" {
+  expect product(usual, []).plan(70) is :too_little_history
+  expect product(usual, samples.days([5], delay: 1)).plan(99) is :too_little_history
+}
