@@ -5,10 +5,10 @@ import ./tally { Tally }
 // Six places, since it can cost far less than a cent to hold one unit for a day. With this limit,
 // the cost of any history that can be read fits in an i128.
 pub type Amount = Decimal(6)
-pub type Rate = Amount where 0 <= it <= 1_000_000_000, "has to be from 0 to 1000000000"
+pub type Rate = Amount where 0 <= it <= 1_000_000_000, "must be from 0 to 1000000000"
 
 pub type Percent = Decimal(2)
-pub type Target = Percent where 0 <= it <= 100, "has to be from 0 to 100"
+pub type Target = Percent where 0 <= it <= 100, "must be from 0 to 100"
 
 pub data Costs { per_order: Rate, per_unit_day: Rate, per_unit_short: Rate }
 
