@@ -7,6 +7,7 @@ import io
 import parallel
 import system
 import ./choice { Target }
+import ./details
 import ./input { Catalog, Mistake }
 import ./plan { Product, Share }
 import ./report
@@ -19,6 +20,8 @@ data Options {
   service: Target = 95,   // percent of demand to supply, for a product with no service_target
   choose_on: Share = 70,  // percent of each history that chooses; the rest checks
   as_csv: Bool,           // print the report as CSV
+  trace: cli.File?,       // save each recommendation's daily stock as CSV
+  policies: cli.File?,    // save how every tested policy did as CSV
 }
 
 Options is cli.Cli {
@@ -53,11 +56,54 @@ fn read_products(options: Options) -> List<Product> {
   load(options.demand, text => catalog.with_demand(text))
 }
 
+fn refuse_overwriting(output: cli.File?, others: [cli.File?]) {
+  file = output else return
+  for other in others {
+    kept = other else continue
+    is_same = io.is_same_file(file.path(), kept.path()) catch e {
+      fail Failure.bad_input(e.unquoted())
+    }
+
+    if is_same {
+      fail Failure.bad_input("{file.path()} would overwrite {kept.path()}")
+    }
+  }
+}
+
+// Enough to keep every core busy, without holding a whole file in memory.
+const products_per_batch = 256
+
+fn save_rows(output: cli.File?, header: Str, product_count: Size, rows_of: pure fn(Int) -> Text) {
+  file = output else return
+  io.save_or_print(file.path(), add => {
+    add(header)
+    for first in 0..product_count by products_per_batch {
+      batch_size = min(products_per_batch, product_count - first)
+      for rows in parallel.filled_by(batch_size, at => rows_of(first + at)) { add(rows) }
+    }
+  }) catch e {
+    fail Failure.lost_output(e.unquoted())
+  }
+}
+
 // Returns whether every product got a recommendation.
 fn run(options: Options) -> Bool {
+  refuse_overwriting(options.trace, [options.products, options.demand])
+  refuse_overwriting(options.policies, [options.products, options.demand, options.trace])
+
   products = read_products(options)
   share = options.choose_on
   outcomes = parallel.map(products, product => product.plan(share))
+
+  save_rows(options.trace, details.trace_header, products.size, at => {
+    details.trace_rows(products[at], share, outcomes[at])
+  })
+
+  // If the trace is a new file, only now can it be recognized under another name.
+  refuse_overwriting(options.policies, [options.trace])
+  save_rows(options.policies, details.policies_header, products.size, at => {
+    details.policy_rows(products[at], share)
+  })
 
   rows = List.filled_by(products.size, at => report.row(products[at], share, outcomes[at]))
   text = if options.as_csv { report.as_csv(rows) } else { report.as_table(rows) }

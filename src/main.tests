@@ -1,5 +1,7 @@
 // These tests run the real main on a simulated machine.
-import server/scenarios { CommandResult, run_command, start_command, write_file }
+import server/scenarios {
+  CommandResult, check_all_or_nothing, read_file, run_command, start_command, write_file,
+}
 
 const header = "product,case_size,delay_days,order_cost,holding_cost,opening_stock"
 
@@ -55,6 +57,54 @@ test "a product's own target comes first" with scenarios {
     write_file("p", "{header},service_target\nmilk,10,1,0,1,,\nsalt,1,1,2,0.5,0,50\n")
     expect csv_rows("p d --service 99").map(row => Text(row.split(',').get(3) else ""))
       == ["99.00", "50.00"]
+  })
+}
+
+test "the trace has every day of each recommendation" with scenarios {
+  expected = """
+    product,date,part,opening,ordered,delivered,demand,supplied,short,closing,on_order
+    milk,2026-03-01,choose,10,10,0,10,10,0,0,10
+    milk,2026-03-02,choose,0,10,10,10,10,0,0,10
+    milk,2026-03-03,check,0,10,10,10,10,0,0,10
+    milk,2026-03-04,check,0,10,10,25,10,15,0,10
+    """
+
+  with_tool(() => {
+    expect run_command("p d --trace t") == run_command("p d")
+    expect read_file("t") == "{expected}\n"
+  })
+}
+
+test "every tested policy can be listed" with scenarios {
+  with_tool(() => {
+    expect run_command("p d --policies all").exit_code == 1
+    listed = read_file("all") else ""
+    expect listed.lines().size == 1 + 2 * 512
+    expect listed.contains("\nmilk,10,11,2,0,0,100.00,0.000000,yes\n")
+    expect listed.contains("\nsalt,0,4,1,1,3,50.00,2.500000,no\n")
+  })
+}
+
+test "an output never replaces an input, or the other output" with scenarios {
+  with_tool(() => {
+    expect run_command("p d --trace ./d") == refusal("./d would overwrite d")
+    expect run_command("p d --policies p") == refusal("p would overwrite p")
+    expect run_command("p d --trace t --policies ./t") == refusal("./t would overwrite t")
+    expect (read_file("t") else "").starts_with(details.trace_header)
+  })
+}
+
+test "a trace that can't be saved is reported" with scenarios {
+  with_tool(() => {
+    expect run_command("p d --trace nowhere/t")
+      == CommandResult { exit_code: 3, stderr: "reorder: nowhere/t: no such file or folder\n" }
+  })
+}
+
+test "whatever fails, the trace is the old one or the new one" with scenarios {
+  with_tool(() => {
+    write_file("t", "an earlier trace")
+    check_all_or_nothing("p d --service 50 --trace t")
   })
 }
 
