@@ -1,3 +1,5 @@
+import sim
+
 const header = "product,case_size,delay_days,order_cost,holding_cost"
 const tea_and_jam = "{header}\ntea,6,2,10,0.05\njam,12,5,8.5,0.000685\n"
 
@@ -80,4 +82,43 @@ test "mistakes in the demand" {
     == "units: is empty, but must be a whole number, on line 2"
   expect demand_complaint("2026-01-01,tea,4294967296")
     == "units: must be from 0 to 4294967295, on line 2"
+}
+
+fn outcome(demand: Str, piece_bytes: Size) -> Text {
+  catalog = Catalog.read("{tea_and_jam}\"a\n\"\"b\"\"\",1,1,1,1\n", 95)
+  products = catalog.with_demand(demand, piece_bytes) catch e { return "{e}" }
+  "{products.map(product => (product.days, product.first_date?.day else 0))}"
+}
+
+const tricky_demand = "\u{feff}\nunits,product,date,delay_days\r\n1,tea,2026-01-02,\n\n"
+  + "2,\"a\n\"\"b\"\"\",2026-01-01,7\r\n3,tea,2026-01-01,0\n4,jam,2026-01-05,"
+
+test "the size of the pieces changes nothing" {
+  expect not outcome(tricky_demand, 1 << 20).contains("line")
+  expect outcome(tricky_demand, each(1..100)) == outcome(tricky_demand, 1 << 20)
+}
+
+test "a damaged file reads the same in pieces, or has the same mistake" (position: u8, size: u8) {
+  var damaged = copy tricky_demand.bytes
+  damaged[3 + position % (damaged.size - 3)] = sim.one_of("\",\r\n-0 x".bytes)
+  text = damaged.utf8() else panic("one ASCII byte replaced another")
+  expect outcome(text, 1 + size % 60) == outcome(text, 1 << 20)
+}
+
+test "the quick way to read a row agrees with the library's" {
+  date = each("2024-02-29", "2026-02-29", "2026-1-1", "0000-01-01", "")
+  units = each("0", "007", "+1", "-0", "1_0", "4294967295", "4294967296", " 1", "")
+  delay = each("", "0", "65535", "65536", " ")
+  var reader = csv.named_reader("date,product,units,delay_days\n{date},a,{units},{delay}", ',')
+  expect reader.next()
+  if Columns.of(reader.names).plain_cells(reader.row) is some(cells) {
+    expect cells == decode_cells(reader)
+  }
+}
+
+test "a sound file is read in pieces, with no need to start again" {
+  demand = "date,product,units\n2026-01-01,jam,1\n2026-01-01,tea,2\n2026-01-02,jam,3"
+  pieces = Catalog.read(tea_and_jam, 95).read_pieces(demand, 16)
+  expect pieces.size >= 3
+  expect pieces.flat_map(piece => piece.map(entry => Int(entry.dated.day.demand))) == [1, 2, 3]
 }
