@@ -1,0 +1,92 @@
+#!/bin/sh
+# Runs the built program, whose sweep uses real vector instructions, on generated products. Then it
+# audits all that was written against the input alone, with a replay of its own.
+set -eu
+
+# Some products start with no stock, and some have numbers that are too large for a lane.
+awk 'BEGIN {
+  srand(1)
+  print "product,case_size,delay_days,order_cost,holding_cost,shortage_cost,opening_stock" > "products"
+  print "date,product,units,delay_days" > "demand"
+  split("2 15 400 9000000 2000000000", scales, " ")
+  for (p = 0; p < 40; p++) {
+    opening = p % 3 == 0 ? 0 : scales[p % 5 + 1] * 2
+    printf "p%d,%d,%d,%d,%d,%d,%.0f\n", p, 1 + rand() * 24, rand() * 8, rand() * 900, 1 + p % 2, p % 4, opening > "products"
+    for (day = 0; day < 140; day++) {
+      delay = rand() < 0.2 ? int(rand() * 12) : ""
+      printf "2026-%02d-%02d,p%d,%.0f,%s\n", month(day), date(day), p, int(rand() * scales[p % 5 + 1]), delay > "demand"
+    }
+  }
+}
+function month(day) { return day < 31 ? 1 : day < 59 ? 2 : day < 90 ? 3 : day < 120 ? 4 : 5 }
+function date(day, before) { split("0 31 59 90 120", before, " "); return day - before[month(day)] + 1 }'
+
+code=0
+"$PROGRAM" products demand --csv --trace trace --policies policies > report || code=$?
+[ "$code" = 1 ] || { echo "expected exit code 1, but got $code"; exit 1; }
+
+awk -F, '
+function check(holds, what) {
+  if (!holds) { print FILENAME ":" FNR ": wrong " what ": " $0; failed = 1; exit 1 }
+}
+
+# Leaves each day in the arrays, and the totals from day `from` on in the other variables.
+function replay(p, low, high, from, to, t, stock, awaited, due, cases) {
+  stock = opening[p]; orders = held = asked = short = 0
+  for (t = 0; t < to; t++) {
+    ordered[t] = 0
+    if (stock + awaited <= low) {
+      cases = int((high - stock - awaited + case_size[p] - 1) / case_size[p])
+      ordered[t] = cases * case_size[p]
+    }
+    due[t + delay[p, t]] += ordered[t]
+    delivered[t] = due[t] + 0
+    awaited += ordered[t] - delivered[t]
+    stock += delivered[t]
+    supplied[t] = stock < units[p, t] ? stock : units[p, t]
+    stock -= supplied[t]
+    closing[t] = stock; on_order[t] = awaited
+    if (t >= from) {
+      orders += ordered[t] > 0; held += stock; asked += units[p, t]; short += units[p, t] - supplied[t]
+    }
+  }
+  cost = orders * per_order[p] + held * per_unit_day[p] + short * per_short[p]
+  met = short * 20 <= asked
+}
+
+FNR == 1 { next }
+FILENAME == "products" {
+  case_size[$1] = $2; usual[$1] = $3; per_order[$1] = $4; per_unit_day[$1] = $5
+  per_short[$1] = $6; opening[$1] = $7
+}
+FILENAME == "demand" { t = days[$2]++; units[$2, t] = $3; delay[$2, t] = $4 == "" ? usual[$2] : $4 }
+FILENAME == "policies" {
+  replay($1, $2, $3, 0, 98)
+  check($4 == orders && $5 == held && $6 == short && $8 == cost, "totals")
+  check(($9 == "yes") == met, "verdict")
+  if (met && (!($1 in least) || cost < least[$1])) least[$1] = cost
+  tested[$1, $2, $3] = 1; policies++
+}
+FILENAME == "report" {
+  reported++
+  check(($1 in least) == ($13 != "no tested policy met the target"), "result")
+  if (!($1 in least)) { check($2 $3 == "", "settings"); next }
+  check(($1, $2, $3) in tested, "settings")
+  replay($1, $2, $3, 0, 98)
+  check(met && cost == least[$1] && $7 == cost, "recommendation")
+  replay($1, $2, $3, 98, 140)
+  check($10 == cost && $11 == short && ($13 == "ok") == met, "check")
+  reorder_at[$1] = $2; top_up_to[$1] = $3; recommended++
+}
+FILENAME == "trace" {
+  t = traced[$1]++; trace_rows++
+  if (t == 0) replay($1, reorder_at[$1], top_up_to[$1], 0, 140)
+  check($4 == (t ? closing[t - 1] : opening[$1]) && $4 + $6 - $8 == $10, "balance")
+  check($5 == ordered[t] && $5 % case_size[$1] == 0 && $6 == delivered[t], "order")
+  check($7 == units[$1, t] && $8 == supplied[t] && $9 == $7 - $8 && $11 == on_order[t], "day")
+}
+END {
+  if (failed) exit 1
+  check(reported == 40 && policies == 40 * 512, "count of policies")
+  check(recommended >= 10 && trace_rows == recommended * 140, "count of days")
+}' products demand policies report trace
