@@ -18,3 +18,19 @@ SPEC.md leaves these open. Each has the answer that the program gives today.
    report says so and recommends nothing.
 5. The days that check a recommendation have no say in choosing it.
 6. A mistake in my files is refused, and never guessed at.
+
+## Other rules
+- Of policies that cost the same, the one that supplied most wins, and then the one with the lowest
+  reorder point and top-up level.
+- Days with no demand at all count as 100% service.
+- Service is shown rounded down, and expected shortages rounded up. The report's costs are rounded
+  to two places, and those of `--policies` are exact.
+- Where delays vary, a later order may arrive before an earlier one.
+- A product with no day to choose on is reported as "too little history", and the others go ahead.
+- A product with no recommendation has no rows in the trace.
+- A recommendation that misses the target in the check doesn't change the exit code.
+- A slow seller still gets 512 different policies, so they may go past the README's ranges.
+- An unknown column, an unlisted product and a repeated product or day are refused.
+- An output may not replace an input or the other output. If both outputs name one new file, the
+  trace is saved before that's noticed.
+- In CSV output, a name that a spreadsheet would run as a formula gets a ' in front.
