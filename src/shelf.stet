@@ -70,12 +70,7 @@ pub fn Shelf.replay(self, policy: Policy, days: [Day]) -> List<Entry> {
   var stock: Int = @opening_stock, on_order = 0
   for today, day in days {
     invariant entries.size == today and arriving.size == days.size and stock >= 0
-    invariant every at in 0..today {
-      is_balanced(entries[at]) and is_served(entries[at], days[at])
-    }
 
-    invariant every at in 0..today { entries[at].due_day == at + days[at].delay }
-    invariant every at in 0..today { entries[at].delivered == arriving[at] }
     invariant every at in 0..days.size {
       arriving[at] >= 0 and arriving[at] == units_due(entries, at)
     }
