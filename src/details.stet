@@ -1,4 +1,4 @@
-// The long CSV files behind the report. Each function returns one product's rows.
+// The long CSV files behind the report.
 import csv
 import ./choice
 import ./figures
@@ -7,8 +7,12 @@ import ./plan { Outcome, Product, Share }
 pub const trace_header =
   "product,date,part,opening,ordered,delivered,demand,supplied,short,closing,on_order\n"
 
-// The recommended policy's stock on every day.
-pub fn trace_rows(product: Product, share: Share, outcome: Outcome) -> Text {
+// Each recommended policy's stock on every day.
+pub fn trace_rows(products: [Product], share: Share, outcomes: [Outcome]) -> Text {
+  List.filled_by(products.size, at => daily_rows(products[at], share, outcomes[at])).join("")
+}
+
+fn daily_rows(product: Product, share: Share, outcome: Outcome) -> Text {
   :recommended(found) = outcome else return ""
   first_date = product.first_date else panic("a recommendation comes from a history")
   name = name_cell(product.name)

@@ -7,10 +7,12 @@ import io
 import parallel
 import system
 import ./choice { Target }
+import ./demand
 import ./details
+import ./histories { Batch, Histories }
 import ./input { Catalog, Mistake }
-import ./plan { Product, Share }
-import ./report
+import ./plan { Share }
+import ./report { Report }
 
 // Replays each product's demand under 512 restocking policies, and recommends the cheapest one that
 // meets the service target.
@@ -51,9 +53,9 @@ fn load<T: Owned>(
   }
 }
 
-fn read_products(options: Options) -> List<Product> {
+fn read_histories(options: Options) -> Histories {
   catalog = load(options.products, text => Catalog.read(text, options.service))
-  load(options.demand, text => catalog.with_demand(text))
+  load(options.demand, text => Histories.of(catalog, demand.read_text(catalog, text)))
 }
 
 fn refuse_overwriting(output: cli.File?, others: [cli.File?]) {
@@ -70,20 +72,33 @@ fn refuse_overwriting(output: cli.File?, others: [cli.File?]) {
   }
 }
 
-// Enough to keep every core busy, without holding a whole file in memory.
-const products_per_batch = 256
+// A batch of products with this many days between them fits in a core's cache.
+const days_per_batch = 48_000
 
-fn save_rows(output: cli.File?, header: Str, product_count: Size, rows_of: pure fn(Int) -> Text) {
-  file = output else return
+// Enough to keep every core busy, without holding a whole file in memory.
+const batches_at_once = 16
+
+// Saves the rows that `work` returns for each batch, and returns the rest of its results.
+fn save_rows<T: Owned>(
+  file: cli.File,
+  header: Str,
+  batches: [Batch],
+  work: pure fn(Batch) -> (Text, T),
+) -> List<T> {
+  var results = List<T>()
   io.save_or_print(file.path(), add => {
     add(header)
-    for first in 0..product_count by products_per_batch {
-      batch_size = min(products_per_batch, product_count - first)
-      for rows in parallel.filled_by(batch_size, at => rows_of(first + at)) { add(rows) }
+    for some_batches in batches.chunks(batches_at_once) {
+      for (rows, result) in take parallel.map(some_batches, work) {
+        add(rows)
+        results.push(result)
+      }
     }
   }) catch e {
     fail Failure.lost_output(e.unquoted())
   }
+
+  results
 }
 
 // Returns whether every product got a recommendation.
@@ -91,25 +106,36 @@ fn run(options: Options) -> Bool {
   refuse_overwriting(options.trace, [options.products, options.demand])
   refuse_overwriting(options.policies, [options.products, options.demand, options.trace])
 
-  products = read_products(options)
-  share = options.choose_on
-  outcomes = parallel.map(products, product => product.plan(share))
+  all = read_histories(options)
+  batches = all.batches(days_per_batch)
+  (share, as_csv) = (options.choose_on, options.as_csv)
+  reports = if options.trace is some(file) {
+    save_rows(file, details.trace_header, batches, batch => {
+      products = all.products(batch)
+      outcomes = products.map(product => product.plan(share))
+      (details.trace_rows(products, share, outcomes), Report.of(products, share, outcomes, as_csv))
+    })
+  } else {
+    parallel.map(batches, batch => {
+      products = all.products(batch)
+      Report.of(products, share, products.map(product => product.plan(share)), as_csv)
+    })
+  }
 
-  save_rows(options.trace, details.trace_header, products.size, at => {
-    details.trace_rows(products[at], share, outcomes[at])
-  })
+  if options.policies is some(file) {
+    // If the trace is a new file, only now can it be recognized under another name.
+    refuse_overwriting(file, [options.trace])
+    _ = save_rows(file, details.policies_header, batches, batch => {
+      (all.products(batch).map(product => details.policy_rows(product, share)).join(""), ())
+    })
+  }
 
-  // If the trace is a new file, only now can it be recognized under another name.
-  refuse_overwriting(options.policies, [options.trace])
-  save_rows(options.policies, details.policies_header, products.size, at => {
-    details.policy_rows(products[at], share)
-  })
+  is_complete = reports.all(section => section.is_complete)
+  io.with_stdout(add => report.write(reports, as_csv, add)) catch e {
+    fail Failure.lost_output(e.unquoted())
+  }
 
-  rows = List.filled_by(products.size, at => report.row(products[at], share, outcomes[at]))
-  text = if options.as_csv { report.as_csv(rows) } else { report.as_table(rows) }
-  io.with_stdout(add => add(text)) catch e { fail Failure.lost_output(e.unquoted()) }
-
-  outcomes.all(outcome => outcome is :recommended(_))
+  is_complete
 }
 
 fn report_error(exit_code: u8, message: Str) -> u8 {

@@ -31,7 +31,7 @@ fn verdict(product: Product, outcome: Outcome) -> Str {
 }
 
 // Returns a cell for each column.
-pub fn row(product: Product, share: Share, outcome: Outcome) -> List<Text> {
+fn row(product: Product, share: Share, outcome: Outcome) -> List<Text> {
   choose_days = product.choosing_days(share)
   check_days = product.days.size - choose_days
   var cells = List.filled(Column.all.size, Text(""))
@@ -58,17 +58,38 @@ pub fn row(product: Product, share: Share, outcome: Outcome) -> List<Text> {
   cells
 }
 
-pub fn as_table(rows: [List<Text>]) -> Text {
-  headings = [
+// The rows for some of the products. A table's columns have to fit every row, so it keeps their
+// cells, where CSV is written at once. `is_complete` says that each has a recommendation.
+pub type Report { csv_rows: Text, table_rows: List<List<Text>>, pub readonly is_complete: Bool }
+
+pub fn Report.of(products: [Product], share: Share, outcomes: [Outcome], as_csv: Bool) -> Report {
+  var writer = csv_writer(), table_rows = List<List<Text>>()
+  for at, product in products {
+    cells = row(product, share, outcomes[at])
+    if as_csv { writer.write_row(cells) } else { table_rows.push(cells) }
+  }
+
+  is_complete = outcomes.all(outcome => outcome is :recommended(_))
+  Report { csv_rows: writer.take_text(), table_rows, is_complete }
+}
+
+fn csv_writer() -> csv.Writer { csv.Writer.for_people(',', line_ending: :lf) }
+
+// Passes `add` the whole report, a piece at a time.
+pub fn write<E>(take reports: List<Report>, as_csv: Bool, add: fn([u8]) fails E) {
+  if as_csv {
+    var writer = csv_writer()
+    writer.write_row(Column.all.map(column => column.name))
+    add(writer.take_text())
+    for report in reports { add(report.csv_rows) }
+    return
+  }
+
+  var rows: List<List<Text>> = [
     Column.all.map(column => Text(column.top)),
     Column.all.map(column => Text(column.bottom)),
   ]
-  unicode.format_table(headings + rows, Column.all.map(column => column.align))
-}
 
-pub fn as_csv(rows: [List<Text>]) -> Text {
-  var writer = csv.Writer.for_people(',', line_ending: :lf)
-  writer.write_row(Column.all.map(column => column.name))
-  for cells in rows { writer.write_row(cells) }
-  writer.take_text()
+  for report in take reports { rows.append(take report.table_rows) }
+  add(unicode.format_table(rows, Column.all.map(column => column.align)))
 }

@@ -1,0 +1,196 @@
+import sim
+import ./histories { Histories }
+import ./input { Mistake }
+import ./plain
+import ./plan { Product, Terms }
+import ./choice { Costs }
+import ./shelf { Day }
+
+const header = "product,case_size,delay_days,order_cost,holding_cost"
+const tea_and_jam = "{header}\ntea,6,2,10,0.05\njam,12,5,8.5,0.000685\n"
+
+fn unpacked(catalog: Catalog, pieces: List<Piece>, batch_days: Size = 20) -> List<Product> {
+  all = Histories.of(catalog, pieces)
+  all.batches(batch_days).flat_map(batch => all.products(batch))
+}
+
+fn read_both(products: Str, demand: Str) -> List<Product> {
+  catalog = Catalog.read(products, 95)
+  unpacked(catalog, read_text(catalog, demand))
+}
+
+fn complaint(products: Str, demand: Str) -> Text {
+  _ = read_both(products, demand) catch e {
+    return match e {
+      Mistake(mistake) => mistake.message
+      csv.ParseError(error) => "{error}"
+      csv.RecordError(error) => "{error}"
+    }
+  }
+
+  "accepted"
+}
+
+test "rows come in any order, and a day can have its own delay" {
+  [tea, jam] = read_both(
+    tea_and_jam,
+    "units,delay_days,product,date\n3,,tea,2024-03-01\n1,,tea,2024-02-28\n2,9,tea,2024-02-29\n",
+  ) else panic("there are two products")
+
+  expect tea.first_date == time.Date.of(2024, 2, 28)
+  expect tea.days.map(day => (Int(day.demand), Int(day.delay))) == [(1, 2), (2, 9), (3, 2)]
+  expect jam.days.is_empty()
+  expect jam.terms == Terms {
+    case_size: 12,
+    opening_stock: none,
+    costs: Costs { per_order: 8.5, per_unit_day: 0.000685, per_unit_short: 0 },
+    target: 95,
+  }
+}
+
+test "a spreadsheet's export, with the optional columns" {
+  [tea] = read_both(
+    "\u{feff}{header},shortage_cost,opening_stock,service_target\r\n\"tea, green\",6,2,1,1,3,0,99.5",
+    "\u{feff}date,product,units\r\n2026-01-01,\"tea, green\",4\r\n",
+  ) else panic("there's one product")
+
+  expect tea.name == "tea, green" and tea.days == [Day { demand: 4, delay: 2 }]
+  expect tea.terms.costs.per_unit_short == 3
+  expect tea.terms.opening_stock == 0 and tea.terms.target == 99.5
+}
+
+fn demand_complaint(rows: Str) -> Text { complaint(tea_and_jam, "date,product,units\n{rows}") }
+
+test "mistakes in the demand" {
+  expect complaint(tea_and_jam, "date,product") == `there's no column "units"`
+  expect demand_complaint("2026-01-01,oil,1") == `"oil" isn't in the products file, on line 2`
+  expect demand_complaint("2026-01-01,tea,1\n2026-01-01,jam,1\n2026-01-01,tea,1")
+    == `"tea" has two rows for 2026-01-01`
+  expect demand_complaint("2026-01-03,jam,1\n2026-01-01,jam,1")
+    == `"jam" skips from 2026-01-01 to 2026-01-03; write 0 for a day with no demand`
+  expect demand_complaint("2026-02-29,tea,1")
+    == "date: must be a date, such as 2026-01-02, on line 2"
+  expect demand_complaint("2026-01-01,tea,-1") == "units: must be from 0 to 4294967295, on line 2"
+  expect demand_complaint("2026-01-01,tea,1.5") == "units: must be a whole number, on line 2"
+  expect demand_complaint("2026-01-01,tea,")
+    == "units: is empty, but must be a whole number, on line 2"
+  expect demand_complaint("2026-01-01,tea,4294967296")
+    == "units: must be from 0 to 4294967295, on line 2"
+}
+
+fn outcome(demand: Str, piece_bytes: Size) -> Text {
+  catalog = Catalog.read("{tea_and_jam}\"a\n\"\"b\"\"\",1,1,1,1\n", 95)
+  products = unpacked(catalog, read_text(catalog, demand, piece_bytes)) catch e { return "{e}" }
+  "{products.map(product => (product.days, product.first_date?.day else 0))}"
+}
+
+const tricky_demand = "\u{feff}\nunits,product,date,delay_days\r\n1,tea,2026-01-02,\n\n"
+  + "2,\"a\n\"\"b\"\"\",2026-01-01,7\r\n3,tea,2026-01-01,0\n4,jam,2026-01-05,"
+
+test "the size of the pieces changes nothing" {
+  expect not outcome(tricky_demand, 1 << 20).contains("line")
+  expect outcome(tricky_demand, each(1..100)) == outcome(tricky_demand, 1 << 20)
+}
+
+test "a damaged file reads the same in pieces, or has the same mistake" (position: u8, size: u8) {
+  var damaged = copy tricky_demand.bytes
+  damaged[3 + position % (damaged.size - 3)] = sim.one_of("\",\r\n-0 x".bytes)
+  text = damaged.utf8() else panic("one ASCII byte replaced another")
+  expect outcome(text, 1 + size % 60) == outcome(text, 1 << 20)
+}
+
+test "the quick way to read a row agrees with the library's" {
+  date = each("2024-02-29", "2026-02-29", "2026-1-1", "0000-01-01", "")
+  units = each("0", "007", "+1", "-0", "1_0", "4294967295", "4294967296", " 1", "")
+  delay = each("", "0", "65535", "65536", " ")
+  var reader = csv.named_reader("date,product,units,delay_days\n{date},a,{units},{delay}", ',')
+  expect reader.next()
+  if Columns.of(reader.names).plain_cells(reader.row) is some(cells) {
+    expect cells == decode_cells(reader)
+  }
+}
+
+test "a sound file is read in pieces, with no need to start again" {
+  demand = "date,product,units\n2026-01-01,jam,1\n2026-01-01,tea,2\n2026-01-02,jam,3"
+  catalog = Catalog.read(tea_and_jam, 95)
+  pieces = read_pieces(catalog, demand, 16)
+  expect pieces.size >= 3
+  expect unpacked(catalog, pieces).flat_map(product => product.days.map(day => Int(day.demand)))
+    == [2, 1, 3]
+}
+
+// Returns a demand file for the products with these cells as their names. It's in date order, in
+// product order or shuffled, and some products start late or end early.
+fn any_demand(names: [Text], day_count: Int) -> Text {
+  columns =
+    sim.one_of([[0, 1, 2], [0, 1, 2], [1, 0, 2], [2, 0, 1]]).list() + sim.one_of([List<Int>(), [3]])
+  scale = sim.one_of([3, 300, 100_000_000, 1 << 32])
+  var rows = List<(Int, Int, List<Text>)>()
+  for product, name in names {
+    late = if Sim.below(8) == 0 { Sim.below(day_count + 1) } else { 0 }
+    early = if Sim.below(8) == 0 { Sim.below(day_count + 1) } else { 0 }
+    for day in late..day_count - early {
+      date = time.Date.from_day_number(19_780 + day)
+      delay = sim.one_of(["", "", "0", "{Sim.below(30)}", "65535"])
+      rows.push((day, product, ["{date}", name, "{Sim.below(scale)}", delay]))
+    }
+  }
+
+  match Sim.below(4) {
+    0 => {}
+    1 => for at in 1..rows.size { rows.swap(at, Sim.below(at + 1)) }
+    else => rows.sort_by(row => row.0)
+  }
+
+  headings: List<Text> = ["date", "product", "units", "delay_days"]
+  lines = ([headings] + rows.map(row => row.2)).map(row => columns.map(at => row[at]).join(","))
+  ending = sim.one_of(["\n", "\r\n"])
+  lines.join(ending) + sim.one_of(["", ending])
+}
+
+fn any_names(count: Int) -> List<Text> {
+  List.filled_by(count, at => match Sim.below(12) {
+    0 => "\"{at}, 2\"\" nails\""
+    1 => "crème {"x".repeat(Sim.below(70))} {at}"
+    else => "p{at}"
+  })
+}
+
+fn catalog_of(names: [Text]) -> Catalog {
+  Catalog.read("{header}\n{names.map(name => "{name},6,2,1,1\n").join("")}", 95)
+}
+
+fn expect_like_the_plain_reader(catalog: Catalog, demand: Str) {
+  piece_bytes = sim.one_of([50, 700, 1 << 18])
+  batch_days = sim.one_of([1, 20, 10_000])
+  var mistakes = List<Text>()
+  fast = unpacked(catalog, read_text(catalog, demand, piece_bytes), batch_days) catch e {
+    mistakes.push("{e}")
+    []
+  }
+
+  expected = plain.products(catalog, demand) catch e {
+    expect mistakes == ["{e}"]
+    return
+  }
+
+  expect mistakes.is_empty() and fast == expected
+}
+
+test "generated files read as they do plainly" (size: u8) {
+  names = any_names(1 + size % 80)
+  expect_like_the_plain_reader(catalog_of(names), any_demand(names, 4))
+}
+
+test "a catalog of several aisles reads as it does plainly" {
+  names = any_names(1100)
+  expect_like_the_plain_reader(catalog_of(names), any_demand(names, 2))
+}
+
+test "generated files with a wrong byte have the plain reader's outcome" (size: u8) {
+  names = any_names(1 + size % 12)
+  var damaged = any_demand(names, 3).into_bytes()
+  damaged[Sim.below(damaged.size)] = sim.one_of("\",\r\n-+0129 :/xp".bytes)
+  text = damaged.utf8() else return
+  expect_like_the_plain_reader(catalog_of(names), text)
+}
