@@ -5,6 +5,7 @@ import time
 import csv/split
 import ./histories { Piece, Rows }
 import ./input { Catalog, mistake_at, open_table }
+import ./scanner { Columns, Scanner }
 
 data DemandRow { date: time.Date, product: Text, units: u32, delay_days: u16? }
 
@@ -18,55 +19,75 @@ pub fn read_text(catalog: Catalog, text: Str, piece_bytes: Size = 1 << 18) -> Li
   require piece_bytes > 0
 
   // A piece doesn't know its line numbers, so after a mistake, the whole text is read as one.
-  read_pieces(catalog, text, piece_bytes) catch _ { [read_table(catalog, text)] }
+  read_pieces(catalog, text.bytes, piece_bytes) catch _ {
+    var rows = Rows.new()
+    read_table(catalog, text, edit rows)
+    [rows.take_piece()]
+  }
 }
 
-fn read_pieces(catalog: Catalog, text: Str, piece_bytes: Size) -> List<Piece> {
+fn read_pieces(catalog: Catalog, bytes: [u8], piece_bytes: Size) -> List<Piece> {
   require piece_bytes > 0
 
-  header = open_table(text, required, optional).names.join(",")
+  format = Format.read(catalog, bytes)
+  body = bytes[format.header.size..]
   var bounds: List<Size> = [0]
-  bounds.append(split.split_offsets(text.bytes, piece_bytes))
-  bounds.push(text.size)
+  bounds.append(split.split_offsets(body, piece_bytes))
+  bounds.push(body.size)
   parallel.filled_by(bounds.size - 1, at => {
-    piece = text.slice(bounds[at], bounds[at + 1]) else panic("pieces end at line breaks")
-    if at == 0 { read_table(catalog, piece) } else { read_table(catalog, "{header}\n{piece}") }
+    var rows = Rows.new()
+    format.read_piece(catalog, body[bounds[at]..bounds[at + 1]], edit rows)
   })
 }
 
-fn read_table(catalog: Catalog, text: Str) -> Piece {
-  var reader = open_table(text, required, optional)
-  columns = Columns.of(reader.names)
-  var rows = Rows.new()
-  while reader.next() {
-    name = reader.row[columns.product]
-    (date, units, delay) = columns.plain_cells(reader.row) else decode_cells(reader)
-    product = catalog.position(name)
-      else fail mistake_at(reader.line, "\"{name}\" isn't in the products file")
-    rows.add(date, product, units, delay)
+// The file can't be read in pieces, and only reading it whole can tell whether it has a mistake.
+data NotInPieces {}
+
+// `header` is all that comes before the first row.
+type Format { header: Text, scanner: Scanner }
+
+const line_endings = ascii_set("\r\n")
+
+// Reads the header from the first bytes of the file.
+fn Format.read(catalog: Catalog, bytes: [u8]) -> Format {
+  mark = "\u{feff}"
+  start = bytes.skip(if bytes.starts_with(mark) { mark.size } else { 0 }, line_endings)
+  size = bytes[start..].find('\n') else fail NotInPieces {}
+  header = bytes[..start + size + 1].utf8() else fail NotInPieces {}
+  columns = Columns.of(open_table(header, required, optional).names)
+  Format { header, scanner: Scanner.new(catalog, columns) }
+}
+
+// Reads some whole rows. `rows` is empty, and is only passed in for its room.
+fn Format.read_piece(self, catalog: Catalog, bytes: [u8], edit rows: Rows) -> Piece {
+  scanned = @scanner.scan(catalog, bytes, edit rows)
+  if scanned < bytes.size {
+    rest = bytes[scanned..].utf8() else fail NotInPieces {}
+    read_table(catalog, "{@header}{rest}", edit rows)
   }
 
   rows.take_piece()
 }
 
-// Where each of the demand file's columns is.
-data Columns { date: Int, product: Int, units: Int, delay: Int? }
-
-fn Columns.of(names: [Text]) -> Columns {
-  Columns {
-    date: names.find("date") else panic("open_table requires it"),
-    product: names.find("product") else panic("open_table requires it"),
-    units: names.find("units") else panic("open_table requires it"),
-    delay: names.find("delay_days"),
+// Reads rows that are written in any way, or says what's wrong with one.
+fn read_table(catalog: Catalog, text: Str, edit rows: Rows) {
+  var reader = open_table(text, required, optional)
+  columns = Columns.of(reader.names)
+  while reader.next() {
+    name = reader.row[columns.product]
+    (date, units, delay) = plain_cells(columns, reader.row) else decode_cells(reader)
+    product = catalog.position(name)
+      else fail mistake_at(reader.line, "\"{name}\" isn't in the products file")
+    rows.add(date, product, units, delay)
   }
 }
 
 // Reads a row that's written in the usual way, several times faster than `decode_cells` does.
-fn Columns.plain_cells(self, row: [Text]) -> (time.Date, u32, u16?)? {
-  date = try time.Date.parse(row[@date])
-  units = try u32.of(try row[@units].parse_digits(10))
+fn plain_cells(columns: Columns, row: [Text]) -> (time.Date, u32, u16?)? {
+  date = try time.Date.parse(row[columns.date])
+  units = try u32.of(try row[columns.units].parse_digits(10))
   var delay: u16? = none
-  if @delay is some(column) and not row[column].is_empty() {
+  if columns.delay is some(column) and not row[column].is_empty() {
     delay = try u16.of(try row[column].parse_digits(10))
   }
 

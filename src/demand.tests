@@ -105,7 +105,7 @@ test "the quick way to read a row agrees with the library's" {
   delay = each("", "0", "65535", "65536", " ")
   var reader = csv.named_reader("date,product,units,delay_days\n{date},a,{units},{delay}", ',')
   expect reader.next()
-  if Columns.of(reader.names).plain_cells(reader.row) is some(cells) {
+  if plain_cells(Columns.of(reader.names), reader.row) is some(cells) {
     expect cells == decode_cells(reader)
   }
 }
@@ -113,7 +113,7 @@ test "the quick way to read a row agrees with the library's" {
 test "a sound file is read in pieces, with no need to start again" {
   demand = "date,product,units\n2026-01-01,jam,1\n2026-01-01,tea,2\n2026-01-02,jam,3"
   catalog = Catalog.read(tea_and_jam, 95)
-  pieces = read_pieces(catalog, demand, 16)
+  pieces = read_pieces(catalog, demand.bytes, 16)
   expect pieces.size >= 3
   expect unpacked(catalog, pieces).flat_map(product => product.days.map(day => Int(day.demand)))
     == [2, 1, 3]
@@ -160,8 +160,9 @@ fn catalog_of(names: [Text]) -> Catalog {
   Catalog.read("{header}\n{names.map(name => "{name},6,2,1,1\n").join("")}", 95)
 }
 
-fn expect_like_the_plain_reader(catalog: Catalog, demand: Str) {
-  piece_bytes = sim.one_of([50, 700, 1 << 18])
+fn any_piece_size() -> Size { sim.one_of([50, 700, 1 << 18]) }
+
+fn expect_like_the_plain_reader(catalog: Catalog, demand: Str, piece_bytes: Size) {
   batch_days = sim.one_of([1, 20, 10_000])
   var mistakes = List<Text>()
   fast = unpacked(catalog, read_text(catalog, demand, piece_bytes), batch_days) catch e {
@@ -179,12 +180,40 @@ fn expect_like_the_plain_reader(catalog: Catalog, demand: Str) {
 
 test "generated files read as they do plainly" (size: u8) {
   names = any_names(1 + size % 80)
-  expect_like_the_plain_reader(catalog_of(names), any_demand(names, 4))
+  expect_like_the_plain_reader(catalog_of(names), any_demand(names, 4), any_piece_size())
+}
+
+test "the scanner reads every usual row by itself" (size: u8) {
+  names = any_names(1 + size % 20)
+  (catalog, demand) = (catalog_of(names), any_demand(names, 3))
+  format = Format.read(catalog, "{demand}\n".bytes)
+  body = demand.bytes[min(format.header.size, demand.size)..]
+  var rows = Rows.new()
+  expect format.scanner.scan(catalog, body, edit rows) == body.size
+}
+
+// The second row is in the middle of a run, where rows are only compared with what's expected.
+test "any one change to a row of a run has the plain reader's outcome" {
+  names: List<Text> = ["a", "b", "c", "d", "e"]
+  (heading, row, rest) = each(
+    ("date,product,units\n", "2026-01-01,b,120\n", "2026-01-01,#,1\n"),
+    ("product,date,units,delay_days\r\n", "b,2026-01-01,12,65535\r\n", "#,2026-01-01,1,\r\n"),
+  )
+
+  others = names.map(name => rest.replace("#", name))
+  for at in 0..row.size {
+    for byte in "\",\r\n+06:/c\u{10}".bytes {
+      var changed = copy row.bytes
+      changed[at] = byte
+      demand = "{heading}{others[0]}{changed.utf8_lossy()}{others[2..].join("")}"
+      expect_like_the_plain_reader(catalog_of(names), demand, piece_bytes: 1000)
+    }
+  }
 }
 
 test "a catalog of several aisles reads as it does plainly" {
   names = any_names(1100)
-  expect_like_the_plain_reader(catalog_of(names), any_demand(names, 2))
+  expect_like_the_plain_reader(catalog_of(names), any_demand(names, 2), any_piece_size())
 }
 
 test "generated files with a wrong byte have the plain reader's outcome" (size: u8) {
@@ -192,5 +221,5 @@ test "generated files with a wrong byte have the plain reader's outcome" (size: 
   var damaged = any_demand(names, 3).into_bytes()
   damaged[Sim.below(damaged.size)] = sim.one_of("\",\r\n-+0129 :/xp".bytes)
   text = damaged.utf8() else return
-  expect_like_the_plain_reader(catalog_of(names), text)
+  expect_like_the_plain_reader(catalog_of(names), text, any_piece_size())
 }

@@ -13,29 +13,43 @@ import ./shelf { Day }
 // row's position in the catalog.
 data Run { date: i32, product: u32, count: u32, piece: u32, start: u32 }
 
-// The rows of one piece of the demand file, as they're read.
-pub type Rows { runs: List<Run>, units: List<u32>, delays: List<u32> }
+// The numbers of some rows, before they're packed. `delays` stops at the last row that has one.
+pub type Loose { units: List<u32>, delays: List<u32> }
 
 // A delay is stored plus one, so that 0 can stand for the product's usual one.
 const usual_delay = 0
 
-pub fn Rows.new() -> Rows { Rows { runs: [], units: [], delays: [] } }
-
-pub fn Rows.add(edit self, date: time.Date, product: Size, units: u32, delay: u16?) {
-  day_number = i32(date.day_number())
-  if edit @runs.last() is some(run) and run.date == day_number and run.end() == product {
-    run.count += 1
-  } else {
-    start = u32(@units.size)
-    @runs.push(Run { date: day_number, product: u32(product), count: 1, piece: 0, start })
-  }
-
+pub inline fn Loose.push(edit self, units: u32, delay: u16?) {
   if delay is some(days) {
     @delays.grow_to(@units.size, usual_delay)
     @delays.push(u32(days) + 1)
   }
 
   @units.push(units)
+}
+
+// The rows of one piece of the demand file, as they're read.
+pub type Rows { runs: List<Run>, loose: Loose }
+
+pub fn Rows.new() -> Rows { Rows { runs: [], loose: Loose { units: [], delays: [] } } }
+
+pub fn Rows.add(edit self, date: time.Date, product: Size, units: u32, delay: u16?) {
+  day_number = i32(date.day_number())
+  if edit @runs.last() is some(run) and run.date == day_number and run.end() == product {
+    run.count += 1
+  } else {
+    start = u32(@loose.units.size)
+    @runs.push(Run { date: day_number, product: u32(product), count: 1, piece: 0, start })
+  }
+
+  @loose.push(units, delay)
+}
+
+// Adds the rows that `push_rows` pushes. They have the last row's date, and the products after its.
+pub inline fn Rows.extend_run(edit self, push_rows: fn(edit Loose)) {
+  push_rows(edit @loose)
+  edit run = @runs.last() else panic("a run starts with `add`")
+  run.count = u32(@loose.units.size - run.start)
 }
 
 fn Run.end(self) -> Int { Int(@product) + @count }
@@ -55,15 +69,15 @@ pub type Piece { runs: List<Run>, numbers: Numbers }
 // Packs the rows, and leaves room for the next piece's.
 pub fn Rows.take_piece(edit self) -> Piece {
   var delays: Packed? = none
-  if not @delays.is_empty() {
-    @delays.grow_to(@units.size, usual_delay)
-    delays = Packed.of(@delays)
+  if not @loose.delays.is_empty() {
+    @loose.delays.grow_to(@loose.units.size, usual_delay)
+    delays = Packed.of(@loose.delays)
   }
 
-  piece = Piece { runs: copy @runs, numbers: Numbers { units: Packed.of(@units), delays } }
+  piece = Piece { runs: copy @runs, numbers: Numbers { units: Packed.of(@loose.units), delays } }
   @runs.clear()
-  @units.clear()
-  @delays.clear()
+  @loose.units.clear()
+  @loose.delays.clear()
   piece
 }
 
