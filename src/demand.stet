@@ -1,4 +1,5 @@
 // Reads the demand file, whose rows may come in any order.
+import cores
 import csv
 import parallel
 import time
@@ -38,6 +39,62 @@ fn read_pieces(catalog: Catalog, bytes: [u8], piece_bytes: Size) -> List<Piece> 
     var rows = Rows.new()
     format.read_piece(catalog, body[bounds[at]..bounds[at + 1]], edit rows)
   })
+}
+
+// How far a piece's last row may reach into the next piece.
+const longest_overhang = 4096
+
+// Each core takes this many pieces at a time, and reads them all into one buffer.
+const pieces_per_turn = 16
+
+// Reads a file of `size` bytes without holding it all. `read_at` fills a buffer from an offset, and
+// returns how many bytes it got. If this fails, the file may still be sound, so try `read_text`.
+//
+// Pieces are cut at line breaks, with no regard to quotes. A cut inside a quoted cell leaves a
+// quote open in the piece before it, so if every piece can be read, they were all cut between rows.
+pub fn read_file<E: Copy>(
+  catalog: Catalog,
+  size: Size,
+  piece_bytes: Size = 1 << 18,
+  read_at: concurrent fn(Int, edit [u8]) -> Int fails E,
+) -> List<Piece> {
+  require piece_bytes > 0
+
+  var head = List.filled(min(size, longest_overhang), u8(0))
+  if read_at(0, edit head) != head.size { fail NotInPieces {} }
+  format = Format.read(catalog, head)
+
+  turn_bytes = piece_bytes * pieces_per_turn
+  starts = List.filled_by(
+    (size - format.header.size).ceil_div(turn_bytes),
+    at => format.header.size + at * turn_bytes,
+  )
+  turns = cores.map(starts, first => {
+    var buffer = List.filled(min(1 + piece_bytes + longest_overhang, size), u8(0))
+    var rows = Rows.new(), pieces = List<Piece>()
+    for start in first..min(first + turn_bytes, size) by piece_bytes {
+      // The byte before the piece tells whether a row starts with it.
+      left = size - (start - 1)
+      edit window = buffer.first_items(left)
+      if read_at(start - 1, edit window) != window.size { fail NotInPieces {} }
+      from = next_line(window, 0, is_last: window.size == left)
+      to = next_line(window, min(piece_bytes, window.size), is_last: window.size == left)
+      pieces.push(format.read_piece(catalog, window[from..to], edit rows))
+    }
+
+    pieces
+  })
+
+  var pieces = List<Piece>()
+  for turn in take turns { pieces.append(turn) }
+  pieces
+}
+
+// Returns where the first line after offset `at` starts. `is_last` says that the file ends here.
+fn next_line(window: [u8], at: Size, is_last: Bool) -> Size {
+  if window[at..].find('\n') is some(distance) { return at + distance + 1 }
+  if not is_last { fail NotInPieces {} }
+  window.size
 }
 
 // The file can't be read in pieces, and only reading it whole can tell whether it has a mistake.

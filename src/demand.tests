@@ -164,18 +164,50 @@ fn any_piece_size() -> Size { sim.one_of([50, 700, 1 << 18]) }
 
 fn expect_like_the_plain_reader(catalog: Catalog, demand: Str, piece_bytes: Size) {
   batch_days = sim.one_of([1, 20, 10_000])
-  var mistakes = List<Text>()
-  fast = unpacked(catalog, read_text(catalog, demand, piece_bytes), batch_days) catch e {
-    mistakes.push("{e}")
-    []
-  }
+  expected = products_or_mistake(() => plain.products(catalog, demand))
+  expect products_or_mistake(
+    () => unpacked(catalog, read_text(catalog, demand, piece_bytes), batch_days)
+  ) == expected
 
-  expected = plain.products(catalog, demand) catch e {
-    expect mistakes == ["{e}"]
+  // This way may give up, but only on a mistake, or a cell that has a line break in it.
+  pieces = read_as_file(catalog, demand, piece_bytes) catch _ {
+    expect expected.1 != "" or not demand.trim().contains("\n") or has_line_break_in_a_name(catalog)
     return
   }
 
-  expect mistakes.is_empty() and fast == expected
+  expect products_or_mistake(() => unpacked(catalog, pieces, batch_days)) == expected
+}
+
+fn products_or_mistake<E: Shown>(read: fn() -> List<Product> fails E) -> (List<Product>, Text) {
+  products = read() catch e { return ([], "{e}") }
+  (products, "")
+}
+
+fn has_line_break_in_a_name(catalog: Catalog) -> Bool {
+  List.filled_by(catalog.size(), at => catalog.name(at).has('\n')).has(true)
+}
+
+fn read_as_file(catalog: Catalog, demand: Str, piece_bytes: Size) -> List<Piece> {
+  read_file(catalog, demand.size, piece_bytes, (at, edit buffer) => {
+    buffer.copy_from(demand.bytes[at..at + buffer.size])
+    buffer.size
+  })
+}
+
+test "a file can be cut anywhere, even in a quoted cell" {
+  catalog = Catalog.read("{tea_and_jam}\"a\n\"\"b\"\"\",1,1,1,1\n", 95)
+  demand =
+    each(tricky_demand, "date,product,units\n2026-01-01,jam,1\n2026-01-01,tea,2\n2026-01-02,jam,3")
+  expect_like_the_plain_reader(catalog, demand, each(1..100))
+}
+
+test "a file that has shrunk isn't taken for a shorter history" {
+  demand = "date,product,units\n2026-01-01,jam,1\n"
+  expect read_file(Catalog.read(tea_and_jam, 95), demand.size + 17, 8, (at, edit buffer) => {
+    rest = demand.bytes[min(at, demand.size)..].first_items(buffer.size)
+    buffer[..rest.size].copy_from(rest)
+    rest.size
+  }) fails NotInPieces {}
 }
 
 test "generated files read as they do plainly" (size: u8) {

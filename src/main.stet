@@ -9,7 +9,7 @@ import system
 import ./choice { Target }
 import ./demand
 import ./details
-import ./histories { Batch, Histories }
+import ./histories { Batch, Histories, Piece }
 import ./input { Catalog, Mistake }
 import ./plan { Share }
 import ./report { Report }
@@ -55,7 +55,30 @@ fn load<T: Owned>(
 
 fn read_histories(options: Options) -> Histories {
   catalog = load(options.products, text => Catalog.read(text, options.service))
-  load(options.demand, text => Histories.of(catalog, demand.read_text(catalog, text)))
+  pieces = read_in_pieces(options.demand, catalog)
+    else load(options.demand, text => demand.read_text(catalog, text))
+  Histories.of(catalog, pieces) catch mistake {
+    fail Failure.bad_input("{options.demand.path()}: {mistake.message}")
+  }
+}
+
+// Returns none for a pipe, which can only be read once, and after any trouble. Reading the whole
+// file then gets past the trouble, or says what it is.
+fn read_in_pieces(file: cli.File, catalog: Catalog) -> List<Piece>? {
+  {
+    stat = try io.stat(file.path())
+    if stat.kind is not :file { return none }
+    opened = io.open(file.path())
+    opened.fail_if_changed(() => {
+      demand.read_file(
+        catalog,
+        opened.size(),
+        read_at: (at, edit buffer) => opened.read_at(at, edit buffer),
+      )
+    })
+  } catch _ {
+    none
+  }
 }
 
 fn refuse_overwriting(output: cli.File?, others: [cli.File?]) {

@@ -119,6 +119,16 @@ test "bad input is refused" with scenarios {
   })
 }
 
+test "a skipped day, and a file that isn't text, are refused" with scenarios {
+  with_tool(() => {
+    write_file("d", "date,product,units\n2026-03-01,milk,4\n2026-03-03,milk,4\n")
+    expect run_command("p d")
+      == refusal(`d: "milk" skips from 2026-03-01 to 2026-03-03; write 0 for a day with no demand`)
+    write_file("d", concat(["date,product,units\n2026-03-01,milk", [0xff], ",4\n"]))
+    expect run_command("p d") == refusal("d: it isn't UTF-8 text")
+  })
+}
+
 test "a reader that goes away ends the tool with 141" with scenarios {
   with_tool(() => {
     process = start_command("p d")

@@ -24,6 +24,11 @@ expect_text out '^coffee .* ok$'
 expect_text out '^cocoa .* missed the target in the check$'
 expect_text out '^oat milk .* no tested policy met the target$'
 
+# A pipe can't be read in pieces, and gives the same report.
+mv out from_file
+cat "$demo/demand.csv" | expect_exit 1 "$PROGRAM" "$demo/products.csv" /dev/stdin
+cmp out from_file
+
 expect_exit 2 "$PROGRAM" "$demo/products.csv" missing
 expect_text err 'no such file or folder'
 
