@@ -15,6 +15,11 @@ pub data Costs { per_order: Rate, per_unit_day: Rate, per_unit_short: Rate }
 // A policy, and how it did. `cost` is in millionths.
 pub data Trial { policy: Policy, tally: Tally, cost: i128 }
 
+// What came of testing a product's policies.
+pub type Verdict =
+  | cheapest(Trial)
+  | none_met(best: Tally)  // only the demand, and the most of it that any policy supplied
+
 // Returns the exact cost, in millionths.
 pub fn Costs.total(self, tally: Tally) -> i128 {
   claim result

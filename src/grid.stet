@@ -4,30 +4,56 @@ import ./shelf { CaseSize, Day, Policy }
 
 const usual_points = 24
 const high_points = 8
-const batch_sizes = 16
+pub const point_count = usual_points + high_points
+pub const size_count = 16
 
-// Returns every pairing of a reorder point with a smallest order, from low to high.
+// Every pairing of a reorder point with a smallest order is a policy. Both go from low to high.
+pub data Grid {
+  case_size: CaseSize,
+  reorder_points: [Int; point_count],
+  extra_cases: [Int; size_count],
+}
+
+pub fn Grid.of(case_size: CaseSize, costs: Costs, days: [Day]) -> Grid {
+  require not days.is_empty()
+
+  extra_cases = spread<size_count>(0, largest_batch(costs, days) / case_size)
+  Grid { case_size, reorder_points: reorder_points(days), extra_cases }
+}
+
+pub fn Grid.policy(self, point: Int, size: Int) -> Policy {
+  reorder_at = @reorder_points[point]
+  Policy { reorder_at, top_up_to: reorder_at + 1 + @extra_cases[size] * @case_size }
+}
+
+// Returns the most that an order can leave on hand and on order, under that policy.
+pub fn Grid.highest_position(self, point: Int, size: Int) -> Int {
+  @policy(point, size).top_up_to + @case_size - 1
+}
+
+// Returns all of the grid's policies, from low to high.
 pub fn policies(case_size: CaseSize, costs: Costs, days: [Day]) -> List<Policy> {
   require not days.is_empty()
 
-  extra_cases = spread(0, largest_batch(costs, days) / case_size, batch_sizes)
-  reorder_points(days).flat_map(reorder_at => extra_cases.map(cases => Policy {
-    reorder_at,
-    top_up_to: reorder_at + 1 + cases * case_size,
-  }))
+  tried = Grid.of(case_size, costs, days)
+  List.filled_by(point_count * size_count, at => tried.policy(at / size_count, at % size_count))
 }
 
 // The highest point covers the worst demand that could come before the next morning's order did.
 // Most points stay near the usual demand, so that one freak day doesn't thin them out.
-fn reorder_points(days: [Day]) -> List<Int> {
+fn reorder_points(days: [Day]) -> [Int; point_count] {
   var longest_delay = 0
   for day in days { longest_delay = max(longest_delay, day.delay) }
   span = min(longest_delay + 1, days.size)
   worst = worst_demand(days, span)
   twice_average = Int(i128(total_demand(days)) * 2 * span / days.size)
 
-  usual = spread(0, min(twice_average, worst * 3 / 4), usual_points)
-  usual + spread(usual[usual_points - 1], worst, high_points + 1)[1..]
+  usual: [Int; usual_points] = spread(0, min(twice_average, worst * 3 / 4))
+  high: [Int; high_points + 1] = spread(usual[usual_points - 1], worst)
+  var points = [0; point_count]
+  points[..usual_points].copy_from(usual)
+  points[usual_points..].copy_from(high[1..])
+  points
 }
 
 // Twice the textbook economic order quantity, but no more than all the demand.
@@ -55,9 +81,11 @@ fn worst_demand(days: [Day], span: Size) -> Int {
 
 // Returns `count` different numbers, evenly spaced from `low` to `high`. If there aren't that many
 // between them, it goes on past `high`.
-fn spread(low: Int, high: Int, count: Size) -> List<Int> {
+pub fn spread<count>(low: Int, high: Int) -> [Int; count] {
   require count >= 2
 
   width = max(high - low, count - 1)
-  List.filled_by(count, step => low + width * step / (count - 1))
+  var numbers = [0; count]
+  for step in 0..count { numbers[step] = low + width * step / (count - 1) }
+  numbers
 }

@@ -2,8 +2,8 @@ import ./samples
 
 const costs = Costs { per_order: 10, per_unit_day: 0.05, per_unit_short: 0 }
 
-expect spread(0, 10, 3) == [0, 5, 10]
-expect spread(4, 5, 4) == [4, 5, 6, 7]
+expect spread<3>(0, 10) == [0, 5, 10]
+expect spread<4>(4, 5) == [4, 5, 6, 7]
 expect worst_demand(samples.days([9, 0, 5, 6, 1], delay: 0), 2) == 11
 
 test "there are always 512 different policies" (

@@ -1,7 +1,8 @@
 // Chooses a product's policy on its earlier days, and checks it on the rest.
 import time
-import ./choice { Costs, Target, Trial }
-import ./grid
+import ./choice { Costs, Target, Trial, Verdict }
+import ./grid { Grid }
+import ./narrow
 import ./shelf { CaseSize, Day, Policy, Shelf }
 import ./sweep
 import ./tally { Tally }
@@ -61,14 +62,35 @@ fn Terms.trial(self, policy: Policy, tally: Tally) -> Trial {
   Trial { policy, tally, cost: @costs.total(tally) }
 }
 
+fn Terms.plain_verdict(self, earlier: [Day]) -> Verdict {
+  require not earlier.is_empty()
+  claim if result is :cheapest(chosen) { choice.cheapest(@trials(earlier), @target) == chosen }
+  claim if result is :none_met(_) {
+    every trial in @trials(earlier) { not choice.meets(trial.tally, @target) }
+  }
+
+  trials = @trials(earlier)
+  if choice.cheapest(trials, @target) is some(chosen) { return :cheapest(chosen) }
+  best = trials.max_by(trial => trial.tally.supplied) else panic("the grid is never empty")
+  :none_met(Tally { demand: best.tally.demand, supplied: best.tally.supplied })
+}
+
+fn Terms.verdict(self, earlier: [Day]) -> Verdict {
+  require not earlier.is_empty()
+  tested claim same as Terms.plain_verdict
+
+  tried = Grid.of(@case_size, @costs, earlier)
+  narrow.verdict(@shelf(earlier), tried, @costs, @target, earlier) else @plain_verdict(earlier)
+}
+
 pub fn Product.plan(self, share: Share) -> Outcome {
   spec first_days = @days[..@days.size * share / 100]
   claim (result is :too_little_history) == first_days.is_empty()
-  claim if result is :recommended(found) {
+  tested claim if result is :recommended(found) {
     choice.cheapest(@terms.trials(first_days), @terms.target) == found.chosen
   }
 
-  claim if result is :none_met(_) {
+  tested claim if result is :none_met(_) {
     every trial in @terms.trials(first_days) { not choice.meets(trial.tally, @terms.target) }
   }
 
@@ -76,10 +98,9 @@ pub fn Product.plan(self, share: Share) -> Outcome {
   if split == 0 { return :too_little_history }
 
   earlier = @days[..split]
-  trials = @terms.trials(earlier)
-  chosen = choice.cheapest(trials, @terms.target) else {
-    best = trials.max_by(trial => trial.tally.supplied) else panic("the grid is never empty")
-    return :none_met(best.tally)
+  chosen = match @terms.verdict(earlier) {
+    :cheapest(trial) => trial
+    :none_met(best) => return :none_met(best)
   }
 
   start = @terms.shelf(earlier)

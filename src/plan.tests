@@ -1,3 +1,4 @@
+import sim
 import ./model
 import ./samples
 
@@ -76,4 +77,26 @@ test "an empty shelf and a long delay leave no policy that meets the target" {
 test "one day can't both choose and check" {
   expect product(usual, []).plan(70) is :too_little_history
   expect product(usual, samples.days([5], delay: 1)).plan(99) is :too_little_history
+}
+
+// Few different costs make ties common, and an empty shelf can leave no policy that meets the
+// target.
+test "narrow lanes reach the plain verdict" (day_count: u8) {
+  scale = sim.one_of([2, 9, 60, 400, 6000])
+  rates: [choice.Rate] = [0, 0, 0.000_001, 0.003, 0.05, 1, 30, 1_000_000_000]
+  terms = Terms {
+    case_size: u32(1 + Sim.below(sim.one_of([1, 8, 48]))),
+    opening_stock: sim.one_of([none, none, some(u32(0)), some(u32(Sim.below(20 * scale)))]),
+    costs: Costs {
+      per_order: sim.one_of(rates),
+      per_unit_day: sim.one_of(rates),
+      per_unit_short: sim.one_of(rates),
+    },
+    target: sim.one_of([Target(0), 50, 90, 95, 95, 99.99, 100]),
+  }
+
+  demands =
+    List.filled_by(1 + Int(day_count), _ => u32(Sim.below(sim.one_of([1, scale / 2, scale]))))
+  days = samples.days(demands, delay: sim.one_of([u16(0), 1, 3, 10, 21]))
+  expect terms.verdict(days) == terms.plain_verdict(days)
 }
