@@ -17,7 +17,8 @@ pub data Grid {
 pub fn Grid.of(case_size: CaseSize, costs: Costs, days: [Day]) -> Grid {
   require not days.is_empty()
 
-  extra_cases = spread<size_count>(0, largest_batch(costs, days) / case_size)
+  demand = total_demand(days)
+  extra_cases = spread<size_count>(0, largest_batch(costs, demand, days.size) / case_size)
   Grid { case_size, reorder_points: reorder_points(days), extra_cases }
 }
 
@@ -57,11 +58,10 @@ fn reorder_points(days: [Day]) -> [Int; point_count] {
 }
 
 // Twice the textbook economic order quantity, but no more than all the demand.
-fn largest_batch(costs: Costs, days: [Day]) -> Int {
-  demand = total_demand(days)
+pub fn largest_batch(costs: Costs, demand: Int, day_count: Size) -> Int {
   if costs.per_unit_day == 0 { return demand }
   order_to_holding = F64(costs.per_order.units) / F64(costs.per_unit_day.units)
-  economic = (2.0 * order_to_holding * F64(demand) / F64(days.size)).sqrt()
+  economic = (2.0 * order_to_holding * F64(demand) / F64(day_count)).sqrt()
   (2.0 * economic).to_int_clamped(0, demand)
 }
 

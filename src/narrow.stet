@@ -7,8 +7,12 @@
 //
 // `bought` is always whole cases, and `sold` starts at the loose units that are missing from the
 // opening stock's last case. So to round an order up to whole cases, a lane just rounds `bought`.
+//
+// Shortages and costs only grow. So a tile is stopped as soon as each of its policies is sure to
+// miss the target, or to cost more than one that has met it. That changes no verdict.
+import masks
 import ./choice { Costs, Target, Trial, Verdict }
-import ./grid { Grid, point_count, size_count }
+import ./grid { Grid, largest_batch, point_count, size_count }
 import ./shelf { Day, Shelf }
 import ./tally { Tally }
 
@@ -32,20 +36,24 @@ const days_max = 65_535
 pub fn verdict(shelf: Shelf, grid: Grid, costs: Costs, target: Target, days: [Day]) -> Verdict? {
   course = try Course.of(shelf, grid, days)
   var log = List.filled(days.size + course.delay, [u16(0); lanes])
-  var best: Trial? = none, most_supplied = 0
-  for size_band in 0..size_bands {
-    for point_band in 0..point_bands {
-      tile = Tile { first_point: point_band * tile_points, first_size: size_band * tile_sizes }
-      totals = course.run(grid, tile, edit log)
-      for k in 0..lanes {
-        tally = course.tally(totals, k)
-        most_supplied = max(most_supplied, tally.supplied)
-        if not choice.meets(tally, target) { continue }
-        policy = grid.policy(tile.point(k), tile.size(k))
-        trial = Trial { policy, tally, cost: costs.total(tally) }
-        if best is some(held) and not comes_before(trial, held) { continue }
-        best = trial
-      }
+  enough = (course.demand * target.units).ceil_div(10_000)
+  var bar = Bar.new(costs), best: Trial? = none, most_supplied = 0
+  for tile in course.tiles(grid, costs) {
+    // Until some policy meets the target, one that only beats the best service counts too.
+    bar.least_supplied = i32(min(enough, most_supplied + 1))
+    totals = course.run(grid, tile, bar, edit log) else continue
+    var contenders = u64(totals.contenders)
+    while contenders != 0 {
+      lane = masks.first_set_bit(contenders)
+      contenders = masks.clear_first_set_bit(contenders)
+      tally = course.tally(totals, lane)
+      most_supplied = max(most_supplied, tally.supplied)
+      if not choice.meets(tally, target) { continue }
+      policy = grid.policy(tile.point(lane), tile.size(lane))
+      trial = Trial { policy, tally, cost: costs.total(tally) }
+      if best is some(held) and rank(held) < rank(trial) { continue }
+      best = trial
+      bar.most_cost = F32(trial.cost) * rounding_margin
     }
   }
 
@@ -54,10 +62,32 @@ pub fn verdict(shelf: Shelf, grid: Grid, costs: Costs, target: Target, days: [Da
 }
 
 // Tiles aren't run in the grid's order, so a full tie has to be settled by it here.
-fn comes_before(trial: Trial, other: Trial) -> Bool { rank(trial) < rank(other) }
-
 fn rank(trial: Trial) -> (i128, Int, Int, Int) {
   (trial.cost, -trial.tally.supplied, trial.policy.reorder_at, trial.policy.top_up_to)
+}
+
+// What a policy has to do to matter. Costs are in millionths, and are rounded, so they only rule
+// policies out. Those that are left are compared exactly.
+data Bar {
+  least_supplied: i32,
+  most_cost: F32,
+  per_order: F32,
+  per_unit_day: F32,
+  per_unit_short: F32,
+}
+
+// Each step of an estimated cost rounds by at most 2^-24, and there are fewer than 16 in a row.
+const rounding_margin: F32 = 1.0001
+
+// Returns a bar that every policy clears.
+fn Bar.new(costs: Costs) -> Bar {
+  Bar {
+    least_supplied: 0,
+    most_cost: F32.infinity(),
+    per_order: F32(costs.per_order.units),
+    per_unit_day: F32(costs.per_unit_day.units),
+    per_unit_short: F32(costs.per_unit_short.units),
+  }
 }
 
 data Tile { first_point: Int, first_size: Int }
@@ -78,6 +108,7 @@ data Course {
   opening_stock: u16,
   delay: Size,
   demands: List<u16>,
+  highest_demand: u16,
   demand: Int,
   stretches: List<Stretch>,
 }
@@ -119,13 +150,37 @@ simd fn Course.of(shelf: Shelf, grid: Grid, days: [Day]) -> Course? {
     opening_stock: u16(shelf.opening_stock),
     delay: min(first_day.delay, days.size),
     demands,
+    highest_demand: u16(highest_demand),
     demand: total,
     stretches,
   }
 }
 
-// How a tile's policies did.
-data Totals { supplied: Sums, unit_days: Sums, orders: Row, closing: Row }
+// For each of four bands, all four from the nearest to the furthest.
+const nearest_bands = [[0, 1, 2, 3], [1, 2, 0, 3], [2, 3, 1, 0], [3, 2, 1, 0]]
+
+// Returns every tile. The sooner a cheap policy is found, the sooner other tiles can be stopped, so
+// they start from the textbook's: reorder at a delay's demand, and order the economic quantity.
+fn Course.tiles(self, grid: Grid, costs: Costs) -> [Tile; point_bands * size_bands] {
+  delay_demand = @demand * @delay / @demands.size
+  likely_cases = largest_batch(costs, @demand, @demands.size) / 2 / @case_size
+  point = max(grid.reorder_points.count(point => point <= delay_demand) - 1, 0)
+  size = max(grid.extra_cases.count(cases => cases <= likely_cases) - 1, 0)
+  var tiles = [Tile { first_point: 0, first_size: 0 }; point_bands * size_bands]
+  for i, size_band in nearest_bands[size / tile_sizes] {
+    for j, point_band in nearest_bands[point / tile_points] {
+      tiles[i * point_bands + j] = Tile {
+        first_point: point_band * tile_points,
+        first_size: size_band * tile_sizes,
+      }
+    }
+  }
+
+  tiles
+}
+
+// How a tile's policies did. `contenders` has a bit for each that may have cleared the bar.
+data Totals { supplied: Sums, unit_days: Sums, orders: Row, closing: Row, contenders: u32 }
 
 fn Course.tally(self, totals: Totals, lane: Int) -> Tally {
   (supplied, closing) = (Int(totals.supplied[lane]), Int(totals.closing[lane]))
@@ -139,18 +194,19 @@ fn Course.tally(self, totals: Totals, lane: Int) -> Tally {
   }
 }
 
-// Runs a tile through all the days. `log` is scratch space, with a row for each day of arrival.
-simd fn Course.run(self, grid: Grid, tile: Tile, edit log: [Row]) -> Totals {
+// Runs a tile through the days, or returns none once no policy of it can clear the bar. `log` is
+// scratch space, with a row for each day of arrival.
+simd fn Course.run(self, grid: Grid, tile: Tile, bar: Bar, edit log: [Row]) -> Totals? {
   case_size = @case_size
   if case_size.is_power_of_two() {
     mask = ~(case_size - 1)
-    return @run_rounding(grid, tile, edit log, units => units & mask)
+    return @run_rounding(grid, tile, bar, edit log, units => units & mask)
   }
 
   // The reciprocal is rounded up by less than 1, which can't change the quotient of 15 bits.
   shift = (case_size.bit_width() - 1) & 15
   reciprocal = u16((1 << (16 + shift)).ceil_div(case_size))
-  @run_rounding(grid, tile, edit log, units => {
+  @run_rounding(grid, tile, bar, edit log, units => {
     (u16((u32(units) * u32(reciprocal)) >> 16) >> shift) *% case_size
   })
 }
@@ -164,9 +220,10 @@ inline fn Course.run_rounding(
   self,
   grid: Grid,
   tile: Tile,
+  bar: Bar,
   edit log: [Row],
   whole_cases: fn(u16) -> u16,
-) -> Totals {
+) -> Totals? {
   require log.size == @demands.size + @delay
 
   // An order raises `bought` to `step` above the whole cases in `sold + reorder_at`.
@@ -174,6 +231,14 @@ inline fn Course.run_rounding(
   for k in 0..lanes {
     reorder_at[k] = u16(grid.reorder_points[tile.point(k)])
     step[k] = u16((grid.extra_cases[tile.size(k)] + 1) * @case_size)
+  }
+
+  // After the first day, the position is less than a day's demand below the reorder point when an
+  // order is placed. That limits its size, so each unit that's yet to be ordered has a least cost.
+  var per_unit_ordered = [F32(0); lanes]
+  catch_up = i32(whole_cases(@highest_demand))
+  for k in 0..lanes {
+    per_unit_ordered[k] = bar.per_order / F32(i32(step[k]) +% catch_up)
   }
 
   peak = max(@opening_stock, grid.highest_position(tile.point(lanes - 1), tile.size(lanes - 1)))
@@ -184,7 +249,7 @@ inline fn Course.run_rounding(
   var bought: Row = [opening_cases; lanes], sold: Row = [opening_cases - @opening_stock; lanes]
   var supplied: Sums = [0; lanes], unit_days: Sums = [0; lanes], orders: Row = [0; lanes]
   log[..delay].fill(bought)
-  var today: Size = 0
+  var today: Size = 0, contenders: u32 = 0
   for stretch in @stretches {
     if stretch.starts_low {
       var cases: Row = [0; lanes]
@@ -226,9 +291,27 @@ inline fn Course.run_rounding(
     }
 
     for k in 0..lanes { supplied[k] = supplied[k] +% i32(sold[k] -% sold_before[k]) }
+
+    (demand_so_far, most_short) = (i32(stretch.demand), i32(@demand - bar.least_supplied))
+    contenders = 0
+    for k in 0..lanes {
+      short = demand_so_far -% supplied[k]
+      to_order = max(bar.least_supplied -% supplied[k] -% i32(bought[k] -% sold[k]), 0)
+      least_cost = F32(i32(orders[k])) * bar.per_order
+        + F32(unit_days[k]) * bar.per_unit_day
+        + F32(short) * bar.per_unit_short
+        + F32(to_order) * per_unit_ordered[k]
+      contenders |= if (short <= most_short) & (least_cost <= bar.most_cost) {
+        u32(1) << k
+      } else {
+        0
+      }
+    }
+
+    if contenders == 0 { return none }
   }
 
   var closing = log[demands.size - 1]
   for k in 0..lanes { closing[k] = closing[k] -% sold[k] }
-  Totals { supplied, unit_days, orders, closing }
+  Totals { supplied, unit_days, orders, closing, contenders }
 }

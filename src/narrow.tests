@@ -3,10 +3,12 @@ import ./grid { spread }
 import ./model
 import ./samples
 
+const no_bar = Bar.new(Costs { per_order: 1, per_unit_day: 1, per_unit_short: 1 })
+
 fn expect_like_the_model(shelf: Shelf, tried: Grid, days: [Day], tile: Tile) {
   course = Course.of(shelf, tried, days) else panic("the product should suit narrow lanes")
   var log = List.filled(days.size + course.delay, [u16(0xabcd); lanes])
-  totals = course.run(tried, tile, edit log)
+  totals = course.run(tried, tile, no_bar, edit log) else panic("nothing stops it")
   for k in 0..lanes {
     policy = tried.policy(tile.point(k), tile.size(k))
     expect course.tally(totals, k) == model.tally(shelf, policy, days)
@@ -61,6 +63,39 @@ test "the longest history, with an order on every day" {
 
   course = Course.of(shelf, tried, days[1..]) else panic("it just fits")
   var log = List.filled(days_max, [u16(0); lanes])
-  expect course.tally(course.run(tried, last_tile, edit log), lanes - 1)
-    == model.tally(shelf, tried.policy(31, 15), days[1..])
+  totals = course.run(tried, last_tile, no_bar, edit log) else panic("nothing stops it")
+  expect course.tally(totals, lanes - 1) == model.tally(shelf, tried.policy(31, 15), days[1..])
 }
+
+// The bar is as high as it can be for one lane, so any overestimate of its cost would drop it.
+test "a policy that just clears the bar is never dropped" (day_count: u8, any_costs: Costs) {
+  scale = sim.one_of([2, 10, 300])
+  case_size = u32(1 + Sim.below(sim.one_of([1, 12])))
+  shelf = Shelf { case_size, opening_stock: Sim.below(sim.one_of([1, 10 * scale])) }
+  tried = grid_up_to(case_size, Sim.below(5 * scale), Sim.below(scale))
+  steady = sim.one_of([0, scale])
+  demands = List.filled_by(1 + Int(day_count), _ => u32(max(steady, Sim.below(scale))))
+  days = samples.days(demands, delay: u16(Sim.below(5)))
+  costs = sim.one_of([any_costs, Costs { per_order: 7, per_unit_day: 0, per_unit_short: 0 }])
+  course = Course.of(shelf, tried, days) else panic("the product should suit narrow lanes")
+  tile = sim.one_of(course.tiles(tried, costs))
+
+  var log = List.filled(days.size + course.delay, [u16(0); lanes])
+  lane = Sim.below(lanes)
+  tally = model.tally(shelf, tried.policy(tile.point(lane), tile.size(lane)), days)
+  most_cost = F32(costs.total(tally)) * rounding_margin
+  bar = Bar { ..Bar.new(costs), least_supplied: i32(tally.supplied), most_cost }
+  expect course.run(tried, tile, bar, edit log) is some(totals)
+    and (totals.contenders >> lane) & 1 == 1
+}
+
+test "a tile that's too short or too dear is stopped" {
+  tried = grid_up_to(1, 31, 15)
+  days = samples.days(List.filled(100, u32(50)), delay: 1)
+  course = Course.of(Shelf { case_size: 1, opening_stock: 0 }, tried, days) else panic("it fits")
+  var log = List.filled(101, [u16(0); lanes])
+  expect course.run(tried, last_tile, Bar { ..no_bar, least_supplied: 4750 }, edit log) is none
+  expect course.run(tried, last_tile, Bar { ..no_bar, most_cost: 1000.0 }, edit log) is none
+}
+
+expect nearest_bands.all(bands => bands.sorted() == [0, 1, 2, 3])
