@@ -35,13 +35,13 @@ const days_max = 65_535
 // Returns the verdict on every policy of the grid, or none if the product doesn't suit these lanes.
 pub fn verdict(shelf: Shelf, grid: Grid, costs: Costs, target: Target, days: [Day]) -> Verdict? {
   course = try Course.of(shelf, grid, days)
-  var log = List.filled(days.size + course.delay, [u16(0); lanes])
+  var log = course.new_log()
   enough = (course.demand * target.units).ceil_div(10_000)
   var bar = Bar.new(costs), best: Trial? = none, most_supplied = 0
   for tile in course.tiles(grid, costs) {
     // Until some policy meets the target, one that only beats the best service counts too.
     bar.least_supplied = i32(min(enough, most_supplied + 1))
-    totals = course.run(grid, tile, bar, edit log) else continue
+    totals = course.run(tile, bar, edit log) else continue
     var contenders = u64(totals.contenders)
     while contenders != 0 {
       lane = masks.first_set_bit(contenders)
@@ -90,22 +90,26 @@ fn Bar.new(costs: Costs) -> Bar {
   }
 }
 
-data Tile { first_point: Int, first_size: Int }
+data Tile { point_band: Int, size_band: Int }
 
-fn Tile.point(self, lane: Int) -> Int { @first_point + lane / tile_sizes }
-fn Tile.size(self, lane: Int) -> Int { @first_size + lane % tile_sizes }
+fn Tile.point(self, lane: Int) -> Int { @point_band * tile_points + lane / tile_sizes }
+fn Tile.size(self, lane: Int) -> Int { @size_band * tile_sizes + lane % tile_sizes }
 
-// The days up to `end`, with `demand` the total since the first day. If `sold` could pass its limit
-// in them, it `starts_low`: whole cases are first taken off both running totals.
-data Stretch { end: Size, demand: Int, starts_low: Bool }
+// The days up to `end`, with `demand` the total since the first day. After each stretch, a tile is
+// measured against the bar, and whole cases are taken off its running totals to keep them small.
+data Stretch { end: Size, demand: Int }
 
 // The most days in a stretch.
-const stretch_days = 48
+const stretch_days = 64
 
 // What every tile of a product has to run through.
 data Course {
   case_size: u16,
+  reciprocal: u16,  // 2^(16 + shift) / case_size, unless that's a power of two
+  shift: u8,
   opening_stock: u16,
+  reorder_points: [Row; point_bands],
+  steps: [Row; size_bands],
   delay: Size,
   demands: List<u16>,
   highest_demand: u16,
@@ -129,7 +133,7 @@ simd fn Course.of(shelf: Shelf, grid: Grid, days: [Day]) -> Course? {
   }
 
   demands = days.map(day => u16.wrap(day.demand))
-  var stretches = List<Stretch>(), start: Size = 0, total = 0, room_left = room
+  var stretches = List<Stretch>(), start: Size = 0, total = 0
   while start < days.size {
     var end = min(start + stretch_days, days.size)
     var demand = demands[start..end].sum(units => Int(units))
@@ -138,23 +142,52 @@ simd fn Course.of(shelf: Shelf, grid: Grid, days: [Day]) -> Course? {
       demand -= demands[end]
     }
 
-    starts_low = demand > room_left
-    room_left = (if starts_low { room } else { room_left }) - demand
     total += demand
-    stretches.push(Stretch { end, demand: total, starts_low })
+    stretches.push(Stretch { end, demand: total })
     start = end
+  }
+
+  // Each stretch moves every pending delivery, which mustn't take longer than the replay itself.
+  delay = min(first_day.delay, days.size)
+  if (stretches.size - 1) * delay > 8 * days.size { return none }
+
+  var reorder_points = [[u16(0); lanes]; point_bands], steps = [[u16(0); lanes]; size_bands]
+  for point, reorder_at in grid.reorder_points {
+    reorder_points[point / tile_points].chunk(point % tile_points, tile_sizes).fill(u16(reorder_at))
+  }
+
+  for size, extra_cases in grid.extra_cases {
+    step = u16((extra_cases + 1) * shelf.case_size)
+    for point in 0..tile_points {
+      steps[size / tile_sizes][point * tile_sizes + size % tile_sizes] = step
+    }
+  }
+
+  // The reciprocal is rounded up by less than 1, which can't change the quotient of 15 bits.
+  shift = shelf.case_size.bit_width() - 1
+  reciprocal = if shelf.case_size.is_power_of_two() {
+    0
+  } else {
+    (1 << (16 + shift)).ceil_div(shelf.case_size)
   }
 
   Course {
     case_size: u16(shelf.case_size),
+    reciprocal: u16(reciprocal),
+    shift: u8(shift),
     opening_stock: u16(shelf.opening_stock),
-    delay: min(first_day.delay, days.size),
+    reorder_points,
+    steps,
+    delay,
     demands,
     highest_demand: u16(highest_demand),
     demand: total,
     stretches,
   }
 }
+
+// Returns scratch space for `run`, with a row for each day on which a stretch's orders can arrive.
+fn Course.new_log(self) -> List<Row> { List.filled(stretch_days + @delay, [u16(0); lanes]) }
 
 // For each of four bands, all four from the nearest to the furthest.
 const nearest_bands = [[0, 1, 2, 3], [1, 2, 0, 3], [2, 3, 1, 0], [3, 2, 1, 0]]
@@ -166,13 +199,10 @@ fn Course.tiles(self, grid: Grid, costs: Costs) -> [Tile; point_bands * size_ban
   likely_cases = largest_batch(costs, @demand, @demands.size) / 2 / @case_size
   point = max(grid.reorder_points.count(point => point <= delay_demand) - 1, 0)
   size = max(grid.extra_cases.count(cases => cases <= likely_cases) - 1, 0)
-  var tiles = [Tile { first_point: 0, first_size: 0 }; point_bands * size_bands]
+  var tiles = [Tile { point_band: 0, size_band: 0 }; point_bands * size_bands]
   for i, size_band in nearest_bands[size / tile_sizes] {
     for j, point_band in nearest_bands[point / tile_points] {
-      tiles[i * point_bands + j] = Tile {
-        first_point: point_band * tile_points,
-        first_size: size_band * tile_sizes,
-      }
+      tiles[i * point_bands + j] = Tile { point_band, size_band }
     }
   }
 
@@ -194,19 +224,16 @@ fn Course.tally(self, totals: Totals, lane: Int) -> Tally {
   }
 }
 
-// Runs a tile through the days, or returns none once no policy of it can clear the bar. `log` is
-// scratch space, with a row for each day of arrival.
-simd fn Course.run(self, grid: Grid, tile: Tile, bar: Bar, edit log: [Row]) -> Totals? {
+// Runs a tile through the days, or returns none once no policy of it can clear the bar.
+simd fn Course.run(self, tile: Tile, bar: Bar, edit log: [Row]) -> Totals? {
   case_size = @case_size
   if case_size.is_power_of_two() {
     mask = ~(case_size - 1)
-    return @run_rounding(grid, tile, bar, edit log, units => units & mask)
+    return @run_rounding(tile, bar, edit log, units => units & mask)
   }
 
-  // The reciprocal is rounded up by less than 1, which can't change the quotient of 15 bits.
-  shift = (case_size.bit_width() - 1) & 15
-  reciprocal = u16((1 << (16 + shift)).ceil_div(case_size))
-  @run_rounding(grid, tile, bar, edit log, units => {
+  (reciprocal, shift) = (@reciprocal, Int(@shift & 15))
+  @run_rounding(tile, bar, edit log, units => {
     (u16((u32(units) * u32(reciprocal)) >> 16) >> shift) *% case_size
   })
 }
@@ -218,20 +245,15 @@ simd fn Course.run(self, grid: Grid, tile: Tile, bar: Bar, edit log: [Row]) -> T
 // days at a time as fit in 16 bits. The wrapping operators only keep guards out of the loops.
 inline fn Course.run_rounding(
   self,
-  grid: Grid,
   tile: Tile,
   bar: Bar,
   edit log: [Row],
   whole_cases: fn(u16) -> u16,
 ) -> Totals? {
-  require log.size == @demands.size + @delay
+  require log.size == stretch_days + @delay
 
   // An order raises `bought` to `step` above the whole cases in `sold + reorder_at`.
-  var reorder_at: Row = [0; lanes], step: Row = [0; lanes]
-  for k in 0..lanes {
-    reorder_at[k] = u16(grid.reorder_points[tile.point(k)])
-    step[k] = u16((grid.extra_cases[tile.size(k)] + 1) * @case_size)
-  }
+  (reorder_at, step) = (@reorder_points[tile.point_band], @steps[tile.size_band])
 
   // After the first day, the position is less than a day's demand below the reorder point when an
   // order is placed. That limits its size, so each unit that's yet to be ordered has a least cost.
@@ -241,33 +263,20 @@ inline fn Course.run_rounding(
     per_unit_ordered[k] = bar.per_order / F32(i32(step[k]) +% catch_up)
   }
 
-  peak = max(@opening_stock, grid.highest_position(tile.point(lanes - 1), tile.size(lanes - 1)))
-  days_per_sum = Int(u16.max_value()) / peak
+  peak = max(@opening_stock, reorder_at[lanes - 1] + step[lanes - 1])
+  days_per_sum = Int(u16.max_value() / peak)
   (delay, demands) = (@delay, @demands[..])
   opening_cases = @opening_stock.round_up(@case_size)
 
   var bought: Row = [opening_cases; lanes], sold: Row = [opening_cases - @opening_stock; lanes]
   var supplied: Sums = [0; lanes], unit_days: Sums = [0; lanes], orders: Row = [0; lanes]
   log[..delay].fill(bought)
-  var today: Size = 0, contenders: u32 = 0
+  var today: Size = 0, contenders: u32 = 0, closing: Row = [0; lanes]
   for stretch in @stretches {
-    if stretch.starts_low {
-      var cases: Row = [0; lanes]
-      for k in 0..lanes {
-        cases[k] = whole_cases(sold[k])
-        sold[k] = sold[k] -% cases[k]
-        bought[k] = bought[k] -% cases[k]
-      }
-
-      for edit pending in log[today..today + delay] {
-        for k in 0..lanes { pending[k] = pending[k] -% cases[k] }
-      }
-    }
-
-    sold_before = sold
+    (start, sold_before) = (today, sold)
     while today < stretch.end {
       end = min(today + days_per_sum, stretch.end)
-      edit window = log[today..end + delay]
+      edit window = log[today - start..end - start + delay]
       var held: Row = [0; lanes]
       for at, demand in demands[today..end] {
         for k in 0..lanes {
@@ -309,9 +318,22 @@ inline fn Course.run_rounding(
     }
 
     if contenders == 0 { return none }
+
+    arrived = log[today - start - 1]
+    var cases: Row = [0; lanes]
+    for k in 0..lanes {
+      closing[k] = arrived[k] -% sold[k]
+      cases[k] = whole_cases(sold[k])
+      sold[k] = sold[k] -% cases[k]
+      bought[k] = bought[k] -% cases[k]
+    }
+
+    for at in 0..delay {
+      var pending = log[today - start + at]
+      for k in 0..lanes { pending[k] = pending[k] -% cases[k] }
+      log[at] = pending
+    }
   }
 
-  var closing = log[demands.size - 1]
-  for k in 0..lanes { closing[k] = closing[k] -% sold[k] }
   Totals { supplied, unit_days, orders, closing, contenders }
 }

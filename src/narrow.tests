@@ -7,15 +7,15 @@ const no_bar = Bar.new(Costs { per_order: 1, per_unit_day: 1, per_unit_short: 1 
 
 fn expect_like_the_model(shelf: Shelf, tried: Grid, days: [Day], tile: Tile) {
   course = Course.of(shelf, tried, days) else panic("the product should suit narrow lanes")
-  var log = List.filled(days.size + course.delay, [u16(0xabcd); lanes])
-  totals = course.run(tried, tile, no_bar, edit log) else panic("nothing stops it")
+  var log = course.new_log()
+  totals = course.run(tile, no_bar, edit log) else panic("nothing stops it")
   for k in 0..lanes {
     policy = tried.policy(tile.point(k), tile.size(k))
     expect course.tally(totals, k) == model.tally(shelf, policy, days)
   }
 }
 
-const last_tile = Tile { first_point: 24, first_size: 12 }
+const last_tile = Tile { point_band: 3, size_band: 3 }
 
 // The highest reorder point is `point`, and the largest order has `cases` extra cases.
 fn grid_up_to(case_size: u32, point: Int, cases: Int) -> Grid {
@@ -29,14 +29,14 @@ test "every lane agrees with the model" (day_count: u8) {
   shelf = Shelf { case_size, opening_stock: Sim.below(sim.one_of([1, scale, level_max])) }
   demands =
     List.filled_by(1 + day_count % 128, _ => u32(Sim.below(sim.one_of([1, scale / 3, scale]))))
+
+  // Short stretches and a long delay don't go together.
+  delay = sim.one_of(if scale < 1000 { [u16(0), 1, 21, 70, 65_535] } else { [u16(0), 1, 2, 7, 8] })
   expect_like_the_model(
     shelf,
     grid_up_to(case_size, Sim.below(2 * scale), Sim.below(scale) / case_size),
-    samples.days(demands, delay: sim.one_of([u16(0), 1, 2, 7, 21, 60, 65_535])),
-    Tile {
-      first_point: Sim.below(point_bands) * tile_points,
-      first_size: Sim.below(size_bands) * tile_sizes,
-    },
+    samples.days(demands, delay: delay),
+    Tile { point_band: Sim.below(point_bands), size_band: Sim.below(size_bands) },
   )
 }
 
@@ -55,6 +55,11 @@ test "levels and demand at the lanes' limits, and one past them" {
   expect Course.of(shelf, tried, days + [Day { demand: 0, delay: 1 }]) is none
 }
 
+test "a delay of many stretches is left to the sweep" {
+  days = samples.days(List.filled(1000, u32(1)), delay: 600)
+  expect Course.of(Shelf { case_size: 1, opening_stock: 0 }, grid_up_to(1, 600, 15), days) is none
+}
+
 test "the longest history, with an order on every day" {
   shelf = Shelf { case_size: 1, opening_stock: 0 }
   tried = grid_up_to(1, 31, 15)
@@ -62,8 +67,8 @@ test "the longest history, with an order on every day" {
   expect Course.of(shelf, tried, days) is none
 
   course = Course.of(shelf, tried, days[1..]) else panic("it just fits")
-  var log = List.filled(days_max, [u16(0); lanes])
-  totals = course.run(tried, last_tile, no_bar, edit log) else panic("nothing stops it")
+  var log = course.new_log()
+  totals = course.run(last_tile, no_bar, edit log) else panic("nothing stops it")
   expect course.tally(totals, lanes - 1) == model.tally(shelf, tried.policy(31, 15), days[1..])
 }
 
@@ -80,22 +85,21 @@ test "a policy that just clears the bar is never dropped" (day_count: u8, any_co
   course = Course.of(shelf, tried, days) else panic("the product should suit narrow lanes")
   tile = sim.one_of(course.tiles(tried, costs))
 
-  var log = List.filled(days.size + course.delay, [u16(0); lanes])
+  var log = course.new_log()
   lane = Sim.below(lanes)
   tally = model.tally(shelf, tried.policy(tile.point(lane), tile.size(lane)), days)
   most_cost = F32(costs.total(tally)) * rounding_margin
   bar = Bar { ..Bar.new(costs), least_supplied: i32(tally.supplied), most_cost }
-  expect course.run(tried, tile, bar, edit log) is some(totals)
-    and (totals.contenders >> lane) & 1 == 1
+  expect course.run(tile, bar, edit log) is some(totals) and (totals.contenders >> lane) & 1 == 1
 }
 
 test "a tile that's too short or too dear is stopped" {
   tried = grid_up_to(1, 31, 15)
   days = samples.days(List.filled(100, u32(50)), delay: 1)
   course = Course.of(Shelf { case_size: 1, opening_stock: 0 }, tried, days) else panic("it fits")
-  var log = List.filled(101, [u16(0); lanes])
-  expect course.run(tried, last_tile, Bar { ..no_bar, least_supplied: 4750 }, edit log) is none
-  expect course.run(tried, last_tile, Bar { ..no_bar, most_cost: 1000.0 }, edit log) is none
+  var log = course.new_log()
+  expect course.run(last_tile, Bar { ..no_bar, least_supplied: 4750 }, edit log) is none
+  expect course.run(last_tile, Bar { ..no_bar, most_cost: 1000.0 }, edit log) is none
 }
 
 expect nearest_bands.all(bands => bands.sorted() == [0, 1, 2, 3])
