@@ -42,10 +42,10 @@ pub fn policies(case_size: CaseSize, costs: Costs, days: [Day]) -> List<Policy> 
 
 // The highest point covers the worst demand that could come before the next morning's order did.
 // Most points stay near the usual demand, so that one freak day doesn't thin them out.
-fn reorder_points(days: [Day]) -> [Int; point_count] {
-  var longest_delay = 0
+simd fn reorder_points(days: [Day]) -> [Int; point_count] {
+  var longest_delay: u32 = 0
   for day in days { longest_delay = max(longest_delay, day.delay) }
-  span = min(longest_delay + 1, days.size)
+  span = min(Int(longest_delay) + 1, days.size)
   worst = worst_demand(days, span)
   twice_average = Int(i128(total_demand(days)) * 2 * span / days.size)
 
@@ -65,14 +65,19 @@ pub fn largest_batch(costs: Costs, demand: Int, day_count: Size) -> Int {
   (2.0 * economic).to_int_clamped(0, demand)
 }
 
-pub fn total_demand(days: [Day]) -> Int { days.sum(day => Int(day.demand)) }
+pub simd fn total_demand(days: [Day]) -> Int {
+  var total = 0
+  for day in days { total += day.demand }
+  total
+}
 
 // Returns the most demand in any `span` days in a row.
 fn worst_demand(days: [Day], span: Size) -> Int {
-  var window = 0, worst = 0
-  for today, day in days {
-    window += day.demand
-    if today >= span { window -= days[today - span].demand }
+  require span <= days.size
+
+  var window = total_demand(days[..span]), worst = window
+  for today in span..days.size {
+    window += Int(days[today].demand) - days[today - span].demand
     worst = max(worst, window)
   }
 

@@ -222,8 +222,6 @@ inline fn Numbers.unpack(self, run: Run, first_dates: [i32], edit products: [Pro
   var stored = [u32(0); packed.group_size]
   delays.visit(run.start, run.count, (k, part) => { stored[k] |= part })
   for k, edit product in products {
-    if stored[k] != usual_delay {
-      product.days[date - first_dates[k]].delay = u16(stored[k] - 1)
-    }
+    if stored[k] != usual_delay { product.days[date - first_dates[k]].delay = stored[k] - 1 }
   }
 }

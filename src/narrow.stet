@@ -119,7 +119,7 @@ data Course {
 
 simd fn Course.of(shelf: Shelf, grid: Grid, days: [Day]) -> Course? {
   first_day = try days.first()
-  var highest_demand: u32 = 0, other_delays: u16 = 0
+  var highest_demand: u32 = 0, other_delays: u32 = 0
   for day in days {
     highest_demand = max(highest_demand, day.demand)
     other_delays |= day.delay ^ first_day.delay

@@ -5,7 +5,7 @@ import ./grid { Grid }
 import ./narrow
 import ./shelf { CaseSize, Day, Policy, Shelf }
 import ./sweep
-import ./tally { Tally }
+import ./tally { Tally, of_replay }
 
 // The percentage of a history's days that choose the policy.
 pub type Share = Int where 1 <= it <= 99
@@ -104,9 +104,9 @@ pub fn Product.plan(self, share: Share) -> Outcome {
   }
 
   start = @terms.shelf(earlier)
-  entries = start.replay(chosen.policy, @days)
-  if Tally.of(entries[..split]) != chosen.tally { panic("the sweep differs from a plain replay") }
+  (replayed, later) = of_replay(start, chosen.policy, @days, split)
+  if replayed != chosen.tally { panic("the sweep differs from a plain replay") }
 
-  checked = @terms.trial(chosen.policy, Tally.of(entries[split..]))
+  checked = @terms.trial(chosen.policy, later)
   :recommended(Recommendation { shelf: start, chosen, checked })
 }

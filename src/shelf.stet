@@ -5,7 +5,10 @@
 pub type CaseSize = u32 where it >= 1
 
 // A day of history. `delay` is how many days an order that's placed on it takes to arrive.
-pub data Day { demand: u32, delay: u16 }
+pub data Day { demand: u32, delay: Delay }
+
+// As wide as the demand, since loops over days are only vectorized if their fields are alike.
+pub type Delay = u32 where it <= 65_535
 
 // What every policy for a product has in common. Nothing is on order at the start.
 pub data Shelf { case_size: CaseSize, opening_stock: Size }
@@ -66,37 +69,60 @@ pub fn Shelf.replay(self, policy: Policy, days: [Day]) -> List<Entry> {
     entry.due_day == at + days[at].delay and entry.delivered == units_due(result, at)
   }
 
-  var entries = List<Entry>(), arriving = List.filled(days.size, 0)
-  var stock: Int = @opening_stock, on_order = 0
+  var entries = List<Entry>(), room = Stockroom.new(self, policy, days.size)
   for today, day in days {
-    invariant entries.size == today and arriving.size == days.size and stock >= 0
+    invariant entries.size == today and room.arriving.size == days.size and room.stock >= 0
 
     invariant every at in 0..days.size {
-      arriving[at] >= 0 and arriving[at] == units_due(entries, at)
+      room.arriving[at] >= 0 and room.arriving[at] == units_due(entries, at)
     }
 
-    ordered = policy.order(stock + on_order, @case_size)
-    due_day = today + day.delay
-    if due_day < days.size { arriving[due_day] += ordered }
-
-    delivered = arriving[today]
-    demand = Int(day.demand)
-    supplied = min(demand, stock + delivered)
-    closing = stock + delivered - supplied
-    on_order += ordered - delivered
-    entries.push(Entry {
-      opening: stock,
-      ordered,
-      due_day,
-      delivered,
-      demand,
-      supplied,
-      closing,
-      on_order,
-    })
-
-    stock = closing
+    entries.push(room.run_day(today, day))
   }
 
   entries
+}
+
+// A replay that's under way, for a caller that needn't keep every day's entry. `arriving` has the
+// units that are due on each day of the history.
+pub type Stockroom {
+  case_size: CaseSize,
+  policy: Policy,
+  stock: Int,
+  on_order: Int,
+  arriving: List<Int>,
+}
+
+pub inline fn Stockroom.new(shelf: Shelf, policy: Policy, day_count: Size) -> Stockroom {
+  Stockroom {
+    case_size: shelf.case_size,
+    policy,
+    stock: shelf.opening_stock,
+    on_order: 0,
+    arriving: List.filled(day_count, 0),
+  }
+}
+
+// Call this for each day in turn, from day 0.
+pub inline fn Stockroom.run_day(edit self, today: Size, day: Day) -> Entry {
+  opening = @stock
+  ordered = @policy.order(opening + @on_order, @case_size)
+  due_day = today + day.delay
+  if ordered > 0 and due_day < @arriving.size { @arriving[due_day] += ordered }
+
+  delivered = @arriving[today]
+  demand = Int(day.demand)
+  supplied = min(demand, opening + delivered)
+  @stock = opening + delivered - supplied
+  @on_order += ordered - delivered
+  Entry {
+    opening,
+    ordered,
+    due_day,
+    delivered,
+    demand,
+    supplied,
+    closing: @stock,
+    on_order: @on_order,
+  }
 }

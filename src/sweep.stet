@@ -31,7 +31,7 @@ pub fn sweep(shelf: Shelf, policies: [Policy], days: [Day]) -> List<Tally> {
   steps = days.map(day => Step {
     demand: i32(day.demand),
     loose_demand: i32(day.demand % shelf.case_size),
-    delay: day.delay,
+    delay: u16(day.delay),
   })
 
   var ring = List.filled(1 << longest_delay.bit_width(), [i32(0); lanes])

@@ -1,5 +1,5 @@
 // The totals of a run of days, which are all that's needed to judge a policy.
-import ./shelf { Entry }
+import ./shelf { Day, Entry, Policy, Shelf, Stockroom }
 
 pub data Tally {
   demand: Int = 0,
@@ -18,16 +18,35 @@ pub fn Tally.of(entries: [Entry]) -> Tally {
   claim result.unit_days == entries.sum(entry => entry.closing)
 
   var tally = Tally {}
-  for entry in entries {
-    tally.demand += entry.demand
-    tally.supplied += entry.supplied
-    tally.delivered += entry.delivered
-    tally.orders += Int(entry.ordered > 0)
-    tally.unit_days += entry.closing
-    tally.closing = entry.closing
-  }
-
+  for entry in entries { tally.add(entry) }
   tally
+}
+
+inline fn Tally.add(edit self, entry: Entry) {
+  @demand += entry.demand
+  @supplied += entry.supplied
+  @delivered += entry.delivered
+  @orders += Int(entry.ordered > 0)
+  @unit_days += entry.closing
+  @closing = entry.closing
+}
+
+// Replays a policy plainly, and returns the totals of the days before `split` and of the rest.
+pub fn of_replay(shelf: Shelf, policy: Policy, days: [Day], split: Size) -> (Tally, Tally) {
+  require split <= days.size
+  tested claim same as of_entries
+
+  var room = Stockroom.new(shelf, policy, days.size), earlier = Tally {}, later = Tally {}
+  for today in 0..split { earlier.add(room.run_day(today, days[today])) }
+  for today in split..days.size { later.add(room.run_day(today, days[today])) }
+  (earlier, later)
+}
+
+fn of_entries(shelf: Shelf, policy: Policy, days: [Day], split: Size) -> (Tally, Tally) {
+  require split <= days.size
+
+  entries = shelf.replay(policy, days)
+  (Tally.of(entries[..split]), Tally.of(entries[split..]))
 }
 
 pub fn Tally.short(self) -> Int { @demand - @supplied }
