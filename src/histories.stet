@@ -13,43 +13,43 @@ import ./shelf { Day }
 // row's position in the catalog.
 data Run { date: i32, product: u32, count: u32, piece: u32, start: u32 }
 
-// The numbers of some rows, before they're packed. `delays` stops at the last row that has one.
-pub type Loose { units: List<u32>, delays: List<u32> }
+// The rows of one piece of the demand file, as they're read. `delays` stops at the last row that
+// has one.
+pub type Rows { runs: List<Run>, units: List<u32>, delays: List<u32> }
 
 // A delay is stored plus one, so that 0 can stand for the product's usual one.
 const usual_delay = 0
 
-pub inline fn Loose.push(edit self, units: u32, delay: u16?) {
-  if delay is some(days) {
-    @delays.grow_to(@units.size, usual_delay)
-    @delays.push(u32(days) + 1)
-  }
-
-  @units.push(units)
+fn stored(delay: u16?) -> u32 {
+  if delay is some(days) { u32(days) + 1 } else { usual_delay }
 }
 
-// The rows of one piece of the demand file, as they're read.
-pub type Rows { runs: List<Run>, loose: Loose }
-
-pub fn Rows.new() -> Rows { Rows { runs: [], loose: Loose { units: [], delays: [] } } }
+pub fn Rows.new() -> Rows { Rows { runs: [], units: [], delays: [] } }
 
 pub fn Rows.add(edit self, date: time.Date, product: Size, units: u32, delay: u16?) {
   day_number = i32(date.day_number())
   if edit @runs.last() is some(run) and run.date == day_number and run.end() == product {
     run.count += 1
   } else {
-    start = u32(@loose.units.size)
+    start = u32(@units.size)
     @runs.push(Run { date: day_number, product: u32(product), count: 1, piece: 0, start })
   }
 
-  @loose.push(units, delay)
+  if delay is not none {
+    @delays.grow_to(@units.size, usual_delay)
+    @delays.push(stored(delay))
+  }
+
+  @units.push(units)
 }
 
-// Adds the rows that `push_rows` pushes. They have the last row's date, and the products after its.
-pub inline fn Rows.extend_run(edit self, push_rows: fn(edit Loose)) {
-  push_rows(edit @loose)
+// Adds rows that have the last row's date, and the products after its. `delays` may be empty.
+pub inline fn Rows.extend_run(edit self, units: [u32], delays: [u16?]) {
+  if not delays.is_empty() { @delays.grow_to(@units.size, usual_delay) }
+  for delay in delays { @delays.push(stored(delay)) }
+  @units.extend(units)
   edit run = @runs.last() else panic("a run starts with `add`")
-  run.count = u32(@loose.units.size - run.start)
+  run.count += u32(units.size)
 }
 
 fn Run.end(self) -> Int { Int(@product) + @count }
@@ -69,15 +69,15 @@ pub type Piece { runs: List<Run>, numbers: Numbers }
 // Packs the rows, and leaves room for the next piece's.
 pub fn Rows.take_piece(edit self) -> Piece {
   var delays: Packed? = none
-  if not @loose.delays.is_empty() {
-    @loose.delays.grow_to(@loose.units.size, usual_delay)
-    delays = Packed.of(@loose.delays)
+  if not @delays.is_empty() {
+    @delays.grow_to(@units.size, usual_delay)
+    delays = Packed.of(@delays)
   }
 
-  piece = Piece { runs: copy @runs, numbers: Numbers { units: Packed.of(@loose.units), delays } }
+  piece = Piece { runs: copy @runs, numbers: Numbers { units: Packed.of(@units), delays } }
   @runs.clear()
-  @loose.units.clear()
-  @loose.delays.clear()
+  @units.clear()
+  @delays.clear()
   piece
 }
 
@@ -182,7 +182,11 @@ fn Dates.count(self) -> Int { Int(@next) - @first }
 const runs_ahead = 8
 
 // Returns each of the batch's products with its history.
-pub fn Histories.products(self, batch: Batch) -> List<Product> {
+pub simd fn Histories.products(self, batch: Batch) -> List<Product> {
+  runs =
+    @aisles[batch.first / aisle_size].runs.filter_map(run => run.within(batch.first, batch.end))
+  sheet = @low_bytes(batch, runs)
+
   var products = List<Product>(), first_dates = List<i32>()
   for product in batch.first..batch.end {
     (dates, listing) = (@dates(product), @catalog.listing(product))
@@ -191,37 +195,69 @@ pub fn Histories.products(self, batch: Batch) -> List<Product> {
       name: @catalog.name(product),
       terms: listing.terms,
       first_date: if dates == no_dates { none } else { date_of(dates.first) },
-      days: List.filled(dates.count(), Day { demand: 0, delay: listing.usual_delay }),
+      days: sheet.days(product - batch.first, dates, listing.usual_delay),
     })
   }
 
-  runs =
-    @aisles[batch.first / aisle_size].runs.filter_map(run => run.within(batch.first, batch.end))
-  for at, run in runs {
-    if runs.get(at + runs_ahead) is some(later) {
-      @pieces[later.piece].units.prefetch(later.start, later.count)
-    }
-
+  for run in runs {
     (from, to) = (run.product - batch.first, run.end() - batch.first)
-    @pieces[run.piece].unpack(run, first_dates[from..to], edit products[from..to])
+    @pieces[run.piece].add_the_rest(run, first_dates[from..to], edit products[from..to])
   }
 
   products
 }
 
-// Fills in one day for each of the run's products.
-inline fn Numbers.unpack(self, run: Run, first_dates: [i32], edit products: [Product]) {
+// The low bytes of a batch's units. Each eight products have a strip of `bytes`, with a word for
+// each of `dates`, so a run is copied in by words, and a history is read out by vectors.
+data Sheet { dates: List<i32>, bytes: List<u8> }
+
+inline fn Histories.low_bytes(self, batch: Batch, runs: [Run]) -> Sheet {
+  var dates = runs.map(run => run.date)
+  dates.dedup()
+  strip_size = 8 * dates.size
+  var bytes = List.filled((batch.end - batch.first).ceil_div(8) * strip_size, u8(0)), row = 0
+  for at, run in runs {
+    if runs.get(at + runs_ahead) is some(later) {
+      @pieces[later.piece].units.prefetch(later.start, later.count)
+    }
+
+    if dates[row] != run.date { row += 1 }
+    low = @pieces[run.piece].units.low_bytes(run.start, run.count)
+    first = run.product - batch.first
+    words = if first % 8 == 0 { low.size / 8 } else { 0 }
+    for word in 0..words {
+      bytes.store_le64((first / 8 + word) * strip_size + 8 * row, low.load_le64(8 * word))
+    }
+
+    for k in 8 * words..low.size {
+      bytes[(first + k) / 8 * strip_size + 8 * row + (first + k) % 8] = low[k]
+    }
+  }
+
+  Sheet { dates, bytes }
+}
+
+inline fn Sheet.days(self, column: Size, dates: Dates, delay: u16) -> List<Day> {
+  first_row = @dates.partition_point(date => date < dates.first)
+  words = @bytes[8 * (column / 8 * @dates.size + first_row)..][..8 * dates.count()]
+  shift = 8 * (column % 8)
+  words.load_le64s(word => Day { demand: u32((word >> shift) & 0xff), delay })
+}
+
+// Adds what a sheet leaves out of a run: the high bits of its units, and any delays of its own.
+inline fn Numbers.add_the_rest(self, run: Run, first_dates: [i32], edit products: [Product]) {
   require first_dates.size == run.count, products.size == run.count
 
   date = Int(run.date)
-  @units.visit(run.start, run.count, (k, part) => {
-    products[k].days[date - first_dates[k]].demand |= part
+  @units.each_high_bit(run.start, run.count, (k, bit) => {
+    products[k].days[date - first_dates[k]].demand |= bit
   })
 
   delays = @delays else return
-  var stored = [u32(0); packed.group_size]
-  delays.visit(run.start, run.count, (k, part) => { stored[k] |= part })
+  var values = [u32(0); packed.group_size]
+  for k, byte in delays.low_bytes(run.start, run.count) { values[k] = byte }
+  delays.each_high_bit(run.start, run.count, (k, bit) => { values[k] |= bit })
   for k, edit product in products {
-    if stored[k] != usual_delay { product.days[date - first_dates[k]].delay = stored[k] - 1 }
+    if values[k] != usual_delay { product.days[date - first_dates[k]].delay = values[k] - 1 }
   }
 }

@@ -1,7 +1,8 @@
 // A list of numbers that are mostly small, in little more than a byte each.
 import masks
 
-// The most numbers that one call of `visit` can take, which is how many bits a plane's word has.
+// The most numbers that one call of `each_high_bit` can take, which is how many bits a plane's word
+// has.
 pub const group_size = 64
 
 // Every number has its low byte in `low`. Each higher bit that any of them needs has a *plane*,
@@ -35,12 +36,14 @@ inline fn plane_of(numbers: [u32], bit: u32) -> List<u64> {
   plane
 }
 
-// Gives the `count` numbers from `start` in parts. It calls `add(k, part)` with each one's low
-// byte, and then with each higher bit that's set.
-pub inline fn Packed.visit(self, start: Size, count: Size, add: fn(Int, u32)) {
+pub inline fn Packed.low_bytes(self, start: Size, count: Size) -> [u8] {
+  @low[start..start + count]
+}
+
+// Calls `add(k, bit)` for each bit above the low byte that's set in number `start + k`.
+pub inline fn Packed.each_high_bit(self, start: Size, count: Size, add: fn(Int, u32)) {
   require 1 <= count <= group_size
 
-  for k, byte in @low[start..start + count] { add(k, byte) }
   (word, skipped) = (start / group_size, start % group_size)
   for place, plane in @planes {
     var bits = (plane[word] >> skipped) | (plane[word + 1] <<% 1 <<% (63 - skipped))

@@ -6,8 +6,9 @@ test "any stretch of the numbers comes back" (size: u8, skipped: u8) {
   start = Int(skipped) % numbers.size
   wanted = numbers[start..].first_items(sim.one_of([1, 7, group_size]))
 
-  var found = List.filled(wanted.size, u32(0))
-  Packed.of(numbers).visit(start, wanted.size, (k, part) => { found[k] += part })
+  stored = Packed.of(numbers)
+  var found = stored.low_bytes(start, wanted.size).map(byte => u32(byte))
+  stored.each_high_bit(start, wanted.size, (k, bit) => { found[k] += bit })
   expect found == wanted
 }
 

@@ -129,9 +129,15 @@ fn closing_quote(bytes: [u8], start: Size) -> Size? {
 // A date and its comma.
 const date_size = 11
 
+// A run is read this many rows at a time.
+const chunk_rows = 64
+
+// What each row of a run has, besides its name and its numbers.
+data Pattern { date_head: u64, date_tail: u32, is_date_first: Bool, has_delays: Bool, has_cr: Bool }
+
 // Reads on for as long as the rows have `date`, and name the products from `first` in order. Those
 // only have to be compared with what's expected, and only their numbers have to be parsed. Returns
-// the offset of the first row that's different, or near the end of `bytes`.
+// the offset of the first row that it hasn't added.
 simd fn Scanner.scan_run(
   self,
   bytes: [u8],
@@ -143,44 +149,96 @@ simd fn Scanner.scan_run(
 ) -> Size {
   require date.size == date_size - 1
 
-  date_head = date.load_le64(0)
-  date_tail = (date.load_le32(6) >> 8) | (u32(',') << 24)
-  is_date_first = @columns.date == 0
-  has_delays = @columns.delay is not none
-  (ending, ending_mask, ending_size) = if has_cr { (0x0a0d, 0xffff, 2) } else { (0x0a, 0xff, 1) }
-  (cells, starts) = (@cells[..], @starts[..])
+  pattern = Pattern {
+    date_head: date.load_le64(0),
+    date_tail: (date.load_le32(6) >> 8) | (u32(',') << 24),
+    is_date_first: @columns.date == 0,
+    has_delays: @columns.delay is not none,
+    has_cr,
+  }
 
-  var at = start
-  rows.extend_run((edit numbers) => {
-    for product in first..starts.size - 1 {
-      name_size = starts[product + 1] - starts[product]
-      numbers_at = at + date_size + name_size
-      if numbers_at + stride > bytes.size { break }
+  var at = start, words = [u64(0); chunk_rows], delays: [u16?; chunk_rows] = [none; chunk_rows]
+  for product in first..@starts.size - 1 by chunk_rows {
+    starts = @starts[product..].first_items(chunk_rows + 1)
 
-      (date_at, name_at) = if is_date_first { (at, at + date_size) } else { (at + name_size, at) }
-      if bytes.load_le64(date_at) != date_head or bytes.load_le32(date_at + 7) != date_tail {
-        break
-      }
-
-      if not is_same(bytes[name_at..], cells[starts[product]..], name_size) { break }
-
-      (demand, size) = digits(bytes.load_le64(numbers_at)) else break
-      if size == 0 { break }
-      var end = numbers_at + size, delay: u16? = none
-      if has_delays {
-        if bytes[end] != ',' { break }
-        (days, days_size) = digits(bytes.load_le64(end + 1)) else break
-        if days_size > 0 { delay = u16.of(days) else break }
-        end += 1 + days_size
-      }
-
-      if bytes.load_le16(end) & u16(ending_mask) != u16(ending) { break }
-      numbers.push(demand, delay)
-      at = end + ending_size
+    // The usual layout gets a copy of the loop that doesn't test for the others.
+    (count, end) = if pattern.is_date_first and not pattern.has_delays and not has_cr {
+      usual = Pattern { ..pattern, is_date_first: true, has_delays: false, has_cr: false }
+      usual.match_rows(bytes, at, @cells, starts, edit words, edit delays)
+    } else {
+      pattern.match_rows(bytes, at, @cells, starts, edit words, edit delays)
     }
-  })
+
+    if count == 0 { break }
+    var units = [u32(0); chunk_rows], flaws: u64 = 0
+    for k in 0..chunk_rows {
+      flaws |= non_digits(words[k])
+      units[k] = value_of(words[k])
+    }
+
+    if flaws != 0 { break }
+    rows.extend_run(units[..count], delays[..if pattern.has_delays { count } else { 0 }])
+    at = end
+    if count < chunk_rows { break }
+  }
 
   at
+}
+
+// Returns how many rows from `start` fit the pattern and have the names at `starts`, and where they
+// end. Their units are left in `words`, to be checked and converted side by side.
+inline fn Pattern.match_rows(
+  self,
+  bytes: [u8],
+  start: Size,
+  cells: [u8],
+  starts: [Size],
+  edit words: [u64; chunk_rows],
+  edit delays: [u16?; chunk_rows],
+) -> (Size, Size) {
+  require 1 <= starts.size <= chunk_rows + 1
+
+  var at = start, cell_at = starts[0]
+  for k in 0..starts.size - 1 {
+    next_cell_at = starts[k + 1]
+    if next_cell_at <= cell_at or next_cell_at > cells.size - stride {
+      panic("a cell is out of place")
+    }
+
+    name_size = next_cell_at - cell_at
+    numbers_at = at + date_size + name_size
+    if numbers_at > bytes.size - stride { return (k, at) }
+
+    (date_at, name_at) = if @is_date_first { (at, at + date_size) } else { (at + name_size, at) }
+    if bytes.load_le64(date_at) != @date_head or bytes.load_le32(date_at + 7) != @date_tail {
+      return (k, at)
+    }
+
+    if not is_same(bytes[name_at..], cells[cell_at..], name_size) { return (k, at) }
+
+    (word, size) = leading_digits(bytes.load_le64(numbers_at))
+    if size == 0 { return (k, at) }
+    var end = numbers_at + size
+    if @has_delays {
+      if bytes[end] != ',' { return (k, at) }
+      (delay_word, delay_size) = leading_digits(bytes.load_le64(end + 1))
+      delay = u16.of(value_of(delay_word))
+      if non_digits(delay_word) != 0 or delay is none { return (k, at) }
+      delays[k] = if delay_size == 0 { none } else { delay }
+      end += 1 + delay_size
+    }
+
+    if @has_cr {
+      if bytes[end] != '\r' { return (k, at) }
+      end += 1
+    }
+
+    if bytes[end] != '\n' { return (k, at) }
+    words[k] = word
+    (at, cell_at) = (end + 1, next_cell_at)
+  }
+
+  (starts.size - 1, at)
 }
 
 // Returns whether the first `size` bytes are the same. Both have a `stride` more to spare.
@@ -190,18 +248,23 @@ inline fn is_same(these: [u8], those: [u8], size: Int) -> Bool {
   differences.trailing_zeros() >= size or (size > stride and these[..size] == those[..size])
 }
 
-// Returns the value and the count of the digits that eight bytes begin with. Bit 4 is set in every
-// digit, and not in a comma or a line ending. It's none if another byte with that bit comes first.
-inline fn digits(word: u64) -> (u32, Int)? {
-  size = (~word & 0x1010_1010_1010_1010).trailing_zeros() / 8
+// Takes the digits that eight bytes begin with. Returns them in a word, with one from 0 to 9 in
+// each byte and zeros in front, and how many there are. It only goes by bit 4, which is set in
+// every digit and not in a comma or a line ending, so check the word with `non_digits`.
+inline fn leading_digits(bytes: u64) -> (u64, Int) {
+  size = (~bytes & 0x1010_1010_1010_1010).trailing_zeros() / 8
   if size == 0 { return (0, 0) }
+  ((bytes ^ 0x3030_3030_3030_3030) <<% (64 - 8 * size), size)
+}
 
-  // This drops the bytes after the digits, and puts zeros in front of them.
-  ones = (word ^ 0x3030_3030_3030_3030) <<% (64 - 8 * size)
-  if ((ones +% 0x7676_7676_7676_7676) | ones) & 0x8080_8080_8080_8080 != 0 { return none }
+// Returns 0 unless a byte of the word is above 9.
+inline fn non_digits(word: u64) -> u64 {
+  ((word +% 0x7676_7676_7676_7676) | word) & 0x8080_8080_8080_8080
+}
 
-  // Each product joins neighbors, and its unwanted half falls off the top.
-  pairs = ((ones *% (1 + (10 << 8))) >> 8) & 0x00ff_00ff_00ff_00ff
-  fours = ((pairs *% (1 + (100 << 16))) >> 16) & 0x0000_ffff_0000_ffff
-  (u32((fours *% (1 + (10_000 << 32))) >> 32), size)
+// Each step joins neighbors. For a word of digits, no sum spills into the next.
+inline fn value_of(word: u64) -> u32 {
+  pairs = (word *% 10 +% (word >> 8)) & 0x00ff_00ff_00ff_00ff
+  fours = (pairs *% 100 +% (pairs >> 16)) & 0x0000_ffff_0000_ffff
+  u32((fours & 0xffff) * 10_000 + (fours >> 32))
 }

@@ -7,8 +7,9 @@ test "digits are read as the library reads them" (_seed: u8) {
   })
 
   size = bytes.find_where(byte => not byte.is_digit()) else 8
-  if digits(bytes.load_le64(0)) is some(found) {
-    expect found == (u32(bytes[..size].parse_digits(10) else 0), size)
+  (word, found_size) = leading_digits(bytes.load_le64(0))
+  if non_digits(word) == 0 {
+    expect (value_of(word), found_size) == (u32(bytes[..size].parse_digits(10) else 0), size)
   } else {
     expect size < 8 and not ",\r\n".has(bytes[size])
   }
