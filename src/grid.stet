@@ -1,6 +1,6 @@
 // Which policies are worth trying for a product.
 import ./choice { Costs }
-import ./shelf { CaseSize, Day, Policy }
+import ./shelf { CaseSize, Day, Policy, total_demand }
 
 const usual_points = 24
 const high_points = 8
@@ -63,12 +63,6 @@ pub fn largest_batch(costs: Costs, demand: Int, day_count: Size) -> Int {
   order_to_holding = F64(costs.per_order.units) / F64(costs.per_unit_day.units)
   economic = (2.0 * order_to_holding * F64(demand) / F64(day_count)).sqrt()
   (2.0 * economic).to_int_clamped(0, demand)
-}
-
-pub simd fn total_demand(days: [Day]) -> Int {
-  var total = 0
-  for day in days { total += day.demand }
-  total
 }
 
 // Returns the most demand in any `span` days in a row.

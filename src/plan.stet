@@ -3,7 +3,7 @@ import time
 import ./choice { Costs, Target, Trial, Verdict }
 import ./grid { Grid }
 import ./narrow
-import ./shelf { CaseSize, Day, Policy, Shelf }
+import ./shelf { CaseSize, Day, Policy, Shelf, total_demand }
 import ./sweep
 import ./tally { Tally, of_replay }
 
@@ -42,7 +42,7 @@ fn Terms.shelf(self, earlier: [Day]) -> Shelf {
   opening_stock = if @opening_stock is some(given) {
     Int(given)
   } else {
-    grid.total_demand(earlier.first_items(earlier[0].delay))
+    total_demand(earlier.first_items(earlier[0].delay))
   }
 
   Shelf { case_size: @case_size, opening_stock }

@@ -171,10 +171,8 @@ simd fn Scanner.scan_run(
 
     if count == 0 { break }
     var units = [u32(0); chunk_rows], flaws: u64 = 0
-    for k in 0..chunk_rows {
-      flaws |= non_digits(words[k])
-      units[k] = value_of(words[k])
-    }
+    for word in words { flaws |= non_digits(word) }
+    for k in 0..chunk_rows { units[k] = value_of(words[k]) }
 
     if flaws != 0 { break }
     rows.extend_run(units[..count], delays[..if pattern.has_delays { count } else { 0 }])
@@ -262,9 +260,12 @@ inline fn non_digits(word: u64) -> u64 {
   ((word +% 0x7676_7676_7676_7676) | word) & 0x8080_8080_8080_8080
 }
 
-// Each step joins neighbors. For a word of digits, no sum spills into the next.
 inline fn value_of(word: u64) -> u32 {
-  pairs = (word *% 10 +% (word >> 8)) & 0x00ff_00ff_00ff_00ff
-  fours = (pairs *% 100 +% (pairs >> 16)) & 0x0000_ffff_0000_ffff
-  u32((fours & 0xffff) * 10_000 + (fours >> 32))
+  value_of_four(u32.wrap(word)) *% 10_000 +% value_of_four(u32(word >> 32))
+}
+
+// Each step joins neighbors. For digits, no sum spills into the next, and only unwanted ones wrap.
+inline fn value_of_four(digits: u32) -> u32 {
+  pairs = (digits *% 10 +% (digits >> 8)) & 0x00ff_00ff
+  (pairs *% (1 + (100 << 16))) >> 16
 }

@@ -10,6 +10,12 @@ pub data Day { demand: u32, delay: Delay }
 // As wide as the demand, since loops over days are only vectorized if their fields are alike.
 pub type Delay = u32 where it <= 65_535
 
+pub simd fn total_demand(days: [Day]) -> Int {
+  var total = 0
+  for day in days { total += day.demand }
+  total
+}
+
 // What every policy for a product has in common. Nothing is on order at the start.
 pub data Shelf { case_size: CaseSize, opening_stock: Size }
 
@@ -88,8 +94,8 @@ pub fn Shelf.replay(self, policy: Policy, days: [Day]) -> List<Entry> {
 pub type Stockroom {
   case_size: CaseSize,
   policy: Policy,
-  stock: Int,
-  on_order: Int,
+  pub readonly stock: Int,
+  position: Int,  // on hand and on order
   arriving: List<Int>,
 }
 
@@ -98,7 +104,7 @@ pub inline fn Stockroom.new(shelf: Shelf, policy: Policy, day_count: Size) -> St
     case_size: shelf.case_size,
     policy,
     stock: shelf.opening_stock,
-    on_order: 0,
+    position: shelf.opening_stock,
     arriving: List.filled(day_count, 0),
   }
 }
@@ -106,7 +112,7 @@ pub inline fn Stockroom.new(shelf: Shelf, policy: Policy, day_count: Size) -> St
 // Call this for each day in turn, from day 0.
 pub inline fn Stockroom.run_day(edit self, today: Size, day: Day) -> Entry {
   opening = @stock
-  ordered = @policy.order(opening + @on_order, @case_size)
+  ordered = @policy.order(@position, @case_size)
   due_day = today + day.delay
   if ordered > 0 and due_day < @arriving.size { @arriving[due_day] += ordered }
 
@@ -114,7 +120,7 @@ pub inline fn Stockroom.run_day(edit self, today: Size, day: Day) -> Entry {
   demand = Int(day.demand)
   supplied = min(demand, opening + delivered)
   @stock = opening + delivered - supplied
-  @on_order += ordered - delivered
+  @position += ordered - supplied
   Entry {
     opening,
     ordered,
@@ -123,6 +129,6 @@ pub inline fn Stockroom.run_day(edit self, today: Size, day: Day) -> Entry {
     demand,
     supplied,
     closing: @stock,
-    on_order: @on_order,
+    on_order: @position - @stock,
   }
 }

@@ -1,5 +1,5 @@
 // The totals of a run of days, which are all that's needed to judge a policy.
-import ./shelf { Day, Entry, Policy, Shelf, Stockroom }
+import ./shelf { Day, Entry, Policy, Shelf, Stockroom, total_demand }
 
 pub data Tally {
   demand: Int = 0,
@@ -18,17 +18,16 @@ pub fn Tally.of(entries: [Entry]) -> Tally {
   claim result.unit_days == entries.sum(entry => entry.closing)
 
   var tally = Tally {}
-  for entry in entries { tally.add(entry) }
-  tally
-}
+  for entry in entries {
+    tally.demand += entry.demand
+    tally.supplied += entry.supplied
+    tally.delivered += entry.delivered
+    tally.orders += Int(entry.ordered > 0)
+    tally.unit_days += entry.closing
+    tally.closing = entry.closing
+  }
 
-inline fn Tally.add(edit self, entry: Entry) {
-  @demand += entry.demand
-  @supplied += entry.supplied
-  @delivered += entry.delivered
-  @orders += Int(entry.ordered > 0)
-  @unit_days += entry.closing
-  @closing = entry.closing
+  tally
 }
 
 // Replays a policy plainly, and returns the totals of the days before `split` and of the rest.
@@ -36,10 +35,33 @@ pub fn of_replay(shelf: Shelf, policy: Policy, days: [Day], split: Size) -> (Tal
   require split <= days.size
   tested claim same as of_entries
 
-  var room = Stockroom.new(shelf, policy, days.size), earlier = Tally {}, later = Tally {}
-  for today in 0..split { earlier.add(room.run_day(today, days[today])) }
-  for today in split..days.size { later.add(room.run_day(today, days[today])) }
-  (earlier, later)
+  var room = Stockroom.new(shelf, policy, days.size)
+  earlier = run_days(edit room, days, 0, split)
+  (earlier, run_days(edit room, days, split, days.size))
+}
+
+// It's quicker to add up the demand by itself, and the deliveries follow from the stock's balance.
+inline fn run_days(edit room: Stockroom, days: [Day], start: Size, end: Size) -> Tally {
+  require start <= end <= days.size
+
+  if start == end { return Tally {} }
+  opening = room.stock
+  var supplied = 0, orders = 0, unit_days: i128 = 0
+  for today in start..end {
+    entry = room.run_day(today, days[today])
+    supplied += entry.supplied
+    if entry.ordered > 0 { orders += 1 }
+    unit_days += entry.closing
+  }
+
+  Tally {
+    demand: total_demand(days[start..end]),
+    supplied,
+    delivered: room.stock + supplied - opening,
+    orders,
+    unit_days,
+    closing: room.stock,
+  }
 }
 
 fn of_entries(shelf: Shelf, policy: Policy, days: [Day], split: Size) -> (Tally, Tally) {

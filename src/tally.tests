@@ -1,0 +1,10 @@
+test "the totals of a replay are those of its entries" (
+  shelf: Shelf,
+  policy: Policy,
+  days: List<Day>,
+  split: u8,
+) {
+  soon = days.map(day => Day { ..day, delay: day.delay % 4 })
+  at = Int(split) % (days.size + 1)
+  expect of_replay(shelf, policy, soon, at) == of_entries(shelf, policy, soon, at)
+}
