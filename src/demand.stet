@@ -50,12 +50,14 @@ const pieces_per_turn = 16
 // Reads a file of `size` bytes without holding it all. `read_at` fills a buffer from an offset, and
 // returns how many bytes it got. If this fails, the file may still be sound, so try `read_text`.
 //
+// With its overhang, a piece is under the 256 KB that the runtime reads in one system call.
+//
 // Pieces are cut at line breaks, with no regard to quotes. A cut inside a quoted cell leaves a
 // quote open in the piece before it, so if every piece can be read, they were all cut between rows.
 pub fn read_file<E: Copy>(
   catalog: Catalog,
   size: Size,
-  piece_bytes: Size = 1 << 18,
+  piece_bytes: Size = 248 << 10,
   read_at: concurrent fn(Int, edit [u8]) -> Int fails E,
 ) -> List<Piece> {
   require piece_bytes > 0

@@ -1,5 +1,7 @@
 // Reads the products file, and has what the demand file's reader shares with it.
 import csv
+import parallel
+import csv/split
 import ./choice { Costs, Rate, Target }
 import ./plan { Terms }
 import ./shelf { CaseSize }
@@ -26,14 +28,14 @@ pub type Catalog { listings: Map<Text, Listing> }
 
 // Returns a reader that's past the header. An unknown column is refused, since it may be an
 // optional one that's misspelled.
-pub fn open_table(text: Str, required: [Str], optional: [Str]) -> csv.Reader {
+pub fn open_table(text: Str, needed: [Str], allowed: [Str]) -> csv.Reader {
   reader = csv.named_reader(text, ',')
-  for name in required {
+  for name in needed {
     if not reader.names.has(name) { fail Mistake { message: "there's no column \"{name}\"" } }
   }
 
   for name in reader.names {
-    if not required.has(name) and not optional.has(name) {
+    if not needed.has(name) and not allowed.has(name) {
       fail Mistake { message: "unknown column \"{name}\"" }
     }
   }
@@ -45,17 +47,65 @@ pub fn mistake_at(line: Int, message: Str) -> Mistake {
   Mistake { message: "{message}, on line {line}" }
 }
 
-pub fn Catalog.read(text: Str, usual_target: Target) -> Catalog {
-  required = ["product", "case_size", "delay_days", "order_cost", "holding_cost"]
-  optional = ["shortage_cost", "opening_stock", "service_target"]
-  var reader = open_table(text, required, optional), listings = Map<Text, Listing>()
-  while reader.next() {
-    row = reader.decode<ProductRow>(csv.RecordOptions { allow_missing: optional })
-    if row.product.is_blank() { fail mistake_at(reader.line, "the product has no name") }
-    if listings.has(row.product) {
-      fail mistake_at(reader.line, "\"{row.product}\" is listed twice")
-    }
+const required: [Str] = ["product", "case_size", "delay_days", "order_cost", "holding_cost"]
+const optional: [Str] = ["shortage_cost", "opening_stock", "service_target"]
 
+// Reads the rows on all cores, in pieces of about `piece_bytes`.
+pub fn Catalog.read(text: Str, usual_target: Target, piece_bytes: Size = 1 << 15) -> Catalog {
+  require piece_bytes > 0
+
+  // A piece doesn't know its line numbers, so after a mistake, the whole text is read as one.
+  Catalog.read_pieces(text, usual_target, piece_bytes) catch _ {
+    Catalog.read_whole(text, usual_target)
+  }
+}
+
+fn Catalog.read_whole(text: Str, usual_target: Target) -> Catalog {
+  var catalog = Catalog { listings: Map() }
+  each_row(text, usual_target, (take row) => catalog.add(row))
+  catalog
+}
+
+fn Catalog.read_pieces(text: Str, usual_target: Target, piece_bytes: Size) -> Catalog {
+  require piece_bytes > 0
+
+  header = open_table(text, required, optional).names.join(",")
+  var bounds: List<Size> = [0]
+  bounds.append(split.split_offsets(text.bytes, piece_bytes))
+  bounds.push(text.size)
+  pieces = parallel.filled_by(bounds.size - 1, at => {
+    piece = text.slice(bounds[at], bounds[at + 1]) else panic("pieces end at line breaks")
+    var rows = List<Named>()
+    each_row(
+      if at == 0 { piece } else { "{header}\n{piece}" },
+      usual_target,
+      (take row) => rows.push(row),
+    )
+    rows
+  })
+
+  var catalog = Catalog { listings: Map() }
+  catalog.listings.reserve(pieces.sum(rows => rows.size))
+  for rows in take pieces {
+    for row in take rows { catalog.add(row) }
+  }
+
+  catalog
+}
+
+data Named { name: Text, listing: Listing, line: Int }
+
+fn Catalog.add(edit self, take row: Named) {
+  if @listings.has(row.name) { fail mistake_at(row.line, "\"{row.name}\" is listed twice") }
+  @listings.put(take row.name, row.listing)
+}
+
+fn each_row<E>(text: Str, usual_target: Target, add: fn(take Named) fails E) {
+  var reader = open_table(text, required, optional)
+  options = csv.RecordOptions { allow_missing: optional }
+  while reader.next() {
+    row = reader.decode<ProductRow>(options)
+    if row.product.is_blank() { fail mistake_at(reader.line, "the product has no name") }
     terms = Terms {
       case_size: row.case_size,
       opening_stock: row.opening_stock,
@@ -67,10 +117,9 @@ pub fn Catalog.read(text: Str, usual_target: Target) -> Catalog {
       target: row.service_target else usual_target,
     }
 
-    listings[row.product] = Listing { terms, usual_delay: row.delay_days }
+    listing = Listing { terms, usual_delay: row.delay_days }
+    add(Named { name: take row.product, listing, line: reader.line })
   }
-
-  Catalog { listings }
 }
 
 pub fn Catalog.size(self) -> Size { @listings.size }

@@ -1,3 +1,5 @@
+import sim
+
 const header = "product,case_size,delay_days,order_cost,holding_cost"
 
 fn complaint(products: Str) -> Text {
@@ -28,4 +30,25 @@ test "mistakes in the products" {
     == "a row has a different number of cells than the header, on line 2"
   expect complaint("{header},service_target\na,1,1,1,1,101")
     == "service_target: must be from 0 to 100, on line 2"
+}
+
+fn outcome<E: Shown>(read: fn() -> Catalog fails E) -> (List<(Text, Listing)>, Text) {
+  catalog = read() catch e { return ([], "{e}") }
+  (catalog.listings.map((name, listing) => (name, listing)), "")
+}
+
+test "a file reads the same in pieces as whole, even if it's damaged" (position: u8, size: u8) {
+  var damaged = concat([
+    "\u{feff}\n{header}\r\ntea,6,2,10,0.05\n\n\"a\n\"\"b\"\"\",1,1,1,1\nta,1,0,0,0\nte0,2,2,2,2",
+  ])
+  damaged[3 + position % (damaged.size - 3)] = sim.one_of("\",\r\n-0 a".bytes)
+  text = damaged.utf8() else panic("one ASCII byte replaced another")
+  expect outcome(() => Catalog.read(text, 95, 1 + size % 90))
+    == outcome(() => Catalog.read_whole(text, 95))
+}
+
+test "a sound file is read in pieces, with no need to start again" {
+  text = "{header}\n{List.filled_by(9, at => "p{at},1,{at},1,1\n").join("")}"
+  expect Catalog.read_pieces(text, 95, 60).listings.entry_list()
+    == Catalog.read_whole(text, 95).listings.entry_list()
 }
