@@ -13,6 +13,7 @@ import ./histories { Batch, Histories, Piece }
 import ./input { Catalog, Mistake }
 import ./plan { Share }
 import ./report { Report }
+import ./stock_trace
 
 // Replays each product's demand under 512 restocking policies, and recommends the cheapest one that
 // meets the service target.
@@ -106,7 +107,7 @@ fn save_rows<T: Owned>(
   file: cli.File,
   header: Str,
   batches: [Batch],
-  work: pure fn(Batch) -> (Text, T),
+  work: pure fn(Batch) -> (List<u8>, T),
 ) -> List<T> {
   var results = List<T>()
   io.save_or_print(file.path(), add => {
@@ -133,10 +134,10 @@ fn run(options: Options) -> Bool {
   batches = all.batches(days_per_batch)
   (share, as_csv) = (options.choose_on, options.as_csv)
   reports = if options.trace is some(file) {
-    save_rows(file, details.trace_header, batches, batch => {
+    save_rows(file, stock_trace.header, batches, batch => {
       products = all.products(batch)
       outcomes = products.map(product => product.plan(share))
-      (details.trace_rows(products, share, outcomes), Report.of(products, share, outcomes, as_csv))
+      (stock_trace.rows(products, share, outcomes), Report.of(products, share, outcomes, as_csv))
     })
   } else {
     parallel.map(batches, batch => {
@@ -149,7 +150,13 @@ fn run(options: Options) -> Bool {
     // If the trace is a new file, only now can it be recognized under another name.
     refuse_overwriting(file, [options.trace])
     _ = save_rows(file, details.policies_header, batches, batch => {
-      (all.products(batch).map(product => details.policy_rows(product, share)).join(""), ())
+      (
+        all.products(batch)
+          .map(product => details.policy_rows(product, share))
+          .join("")
+          .into_bytes(),
+        (),
+      )
     })
   }
 

@@ -90,7 +90,7 @@ test "an output never replaces an input, or the other output" with scenarios {
     expect run_command("p d --trace ./d") == refusal("./d would overwrite d")
     expect run_command("p d --policies p") == refusal("p would overwrite p")
     expect run_command("p d --trace t --policies ./t") == refusal("./t would overwrite t")
-    expect (read_file("t") else "").starts_with(details.trace_header)
+    expect (read_file("t") else "").starts_with(stock_trace.header)
   })
 }
 
