@@ -3,6 +3,7 @@
 // The command line and the files. No other module uses a port.
 import cli
 import csv
+import file_changes
 import io
 import parallel
 import system
@@ -99,6 +100,9 @@ fn refuse_overwriting(output: cli.File?, others: [cli.File?]) {
 // A batch of products with this many days between them fits in a core's cache.
 const days_per_batch = 48_000
 
+// A batch's rows are held until it's their turn to be saved, so these batches are smaller.
+const days_per_saved_batch = 11_000
+
 // Enough to keep every core busy, without holding a whole file in memory.
 const batches_at_once = 16
 
@@ -110,19 +114,48 @@ fn save_rows<T: Owned>(
   work: pure fn(Batch) -> (List<u8>, T),
 ) -> List<T> {
   var results = List<T>()
-  io.save_or_print(file.path(), add => {
-    add(header)
-    for some_batches in batches.chunks(batches_at_once) {
-      for (rows, result) in take parallel.map(some_batches, work) {
-        add(rows)
-        results.push(result)
-      }
+  {
+    if is_plain_file(file) {
+      // This core writes one round's rows while the others work on the next. A fold would be
+      // simpler, but then the disk isn't started until the final sync.
+      file_changes.save_by_writer(file.path(), f: (edit out) => {
+        out.add(header)
+        var done = List<(List<u8>, T)>()
+        for round in batches.chunks(batches_at_once).list() + [[]] {
+          (_, next) = parallel.both_complete(
+            () => for (rows, _) in done { out.add(rows) },
+            () => parallel.map(round, work),
+          )
+
+          for (_, result) in take replace(edit done, next) { results.push(result) }
+        }
+      })
+    } else {
+      io.save_or_print(file.path(), add => {
+        add(header)
+        for some_batches in batches.chunks(batches_at_once) {
+          for (rows, result) in take parallel.map(some_batches, work) {
+            add(rows)
+            results.push(result)
+          }
+        }
+      })
     }
-  }) catch e {
+  } catch e {
     fail Failure.lost_output(e.unquoted())
   }
 
   results
+}
+
+// Returns whether the name is free or a regular file's, and not that of a link, a pipe or a device.
+// If that can't be told, the save will say why.
+fn is_plain_file(file: cli.File) -> Bool {
+  // A name such as /dev/stdout is special even on a system that has no such file.
+  name = file.path().display()
+  if name.starts_with("/dev/") and not name.starts_with("/dev/shm/") { return false }
+  stat = io.stat_no_follow(file.path()) catch _ { return false }
+  (stat?.kind else :file) is :file
 }
 
 // Returns whether every product got a recommendation.
@@ -131,16 +164,15 @@ fn run(options: Options) -> Bool {
   refuse_overwriting(options.policies, [options.products, options.demand, options.trace])
 
   all = read_histories(options)
-  batches = all.batches(days_per_batch)
   (share, as_csv) = (options.choose_on, options.as_csv)
   reports = if options.trace is some(file) {
-    save_rows(file, stock_trace.header, batches, batch => {
+    save_rows(file, stock_trace.header, all.batches(days_per_saved_batch), batch => {
       products = all.products(batch)
       outcomes = products.map(product => product.plan(share))
       (stock_trace.rows(products, share, outcomes), Report.of(products, share, outcomes, as_csv))
     })
   } else {
-    parallel.map(batches, batch => {
+    parallel.map(all.batches(days_per_batch), batch => {
       products = all.products(batch)
       Report.of(products, share, products.map(product => product.plan(share)), as_csv)
     })
@@ -149,7 +181,7 @@ fn run(options: Options) -> Bool {
   if options.policies is some(file) {
     // If the trace is a new file, only now can it be recognized under another name.
     refuse_overwriting(file, [options.trace])
-    _ = save_rows(file, details.policies_header, batches, batch => {
+    _ = save_rows(file, details.policies_header, all.batches(days_per_saved_batch), batch => {
       (
         all.products(batch)
           .map(product => details.policy_rows(product, share))

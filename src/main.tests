@@ -75,6 +75,13 @@ test "the trace has every day of each recommendation" with scenarios {
   })
 }
 
+test "a trace that's printed comes before the report" with scenarios {
+  with_tool(() => {
+    printed = run_command("p d --trace t").stdout
+    expect run_command("p d --trace /dev/stdout").stdout == "{read_file("t") else ""}{printed}"
+  })
+}
+
 test "every tested policy can be listed" with scenarios {
   with_tool(() => {
     expect run_command("p d --policies all").exit_code == 1

@@ -36,7 +36,7 @@ pub data Entry {
 }
 
 // Returns how many units to order, when `position` units are on hand or on order.
-fn Policy.order(self, position: Int, case_size: CaseSize) -> Int {
+inline fn Policy.order(self, position: Int, case_size: CaseSize) -> Int {
   claim result >= 0 and result % case_size == 0
   claim if position > @reorder_at { result == 0 }
   claim if position <= @reorder_at { @top_up_to <= position + result < @top_up_to + case_size }

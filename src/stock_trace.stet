@@ -65,7 +65,7 @@ fn Output.add_product(edit self, product: Product, share: Share, found: Recommen
   }
 }
 
-// A row's prefix is copied this many bytes at a time.
+// A prefix of up to this many bytes is copied as one vector.
 const stride = 32
 
 // The most that's written after a prefix: the day, the part, and eight Ints with their commas.
@@ -96,16 +96,16 @@ simd fn write_days(
 
   prefix_size = prefix.size - stride
   day_digits = two_digits[day_of_month..][..days.size]
+  cells = small_cells[..small_limit]
   var at = start
   for offset, day in days {
-    for from in 0..prefix_size by stride {
-      bytes[at + from..][..stride].copy_from(prefix[from..][..stride])
-    }
+    bytes[at..][..stride].copy_from(prefix[..stride])
+    if prefix_size > stride { bytes[at..][..prefix_size].copy_from(prefix[..prefix_size]) }
 
     edit rest = bytes[at + prefix_size..][..longest_rest]
     rest.store_le16(0, day_digits[offset])
     rest.store_le64(2, part.word)
-    end = write_numbers(edit rest, 2 + part.size, room.run_day(first + offset, day))
+    end = write_numbers(edit rest, 2 + part.size, room.run_day(first + offset, day), cells)
     rest[end - 1] = '\n'
     at += prefix_size + end
   }
@@ -123,31 +123,47 @@ const small_cells: List<u64> = List.filled_by(small_limit, n => {
 })
 
 // Writes the entry's numbers at `start`, each with a comma after it, and returns where they end.
-inline fn write_numbers(edit bytes: [u8], start: Size, entry: Entry) -> Size {
-  require bytes.size == longest_rest, start <= 10
+inline fn write_numbers(edit bytes: [u8], start: Size, entry: Entry, cells: [u64]) -> Size {
+  require bytes.size == longest_rest, start <= 10, cells.size == small_limit
 
-  var at = write_number(edit bytes, start, entry.opening)
-  at = write_number(edit bytes, at, entry.ordered)
-  at = write_number(edit bytes, at, entry.delivered)
-  at = write_number(edit bytes, at, entry.demand)
-  at = write_number(edit bytes, at, entry.supplied)
-  at = write_number(edit bytes, at, entry.demand - entry.supplied)
-  at = write_number(edit bytes, at, entry.closing)
-  write_number(edit bytes, at, entry.on_order)
+  short = entry.demand - entry.supplied
+  numbers = [
+    entry.opening,
+    entry.ordered,
+    entry.delivered,
+    entry.demand,
+    entry.supplied,
+    short,
+    entry.closing,
+    entry.on_order,
+  ]
+  all_bits =
+    entry.opening | entry.ordered | entry.delivered | entry.demand | entry.closing | entry.on_order
+  if not (0 <= all_bits < small_limit) { return write_any(edit bytes, start, numbers) }
+
+  var at = start
+  for k in 0..8 {
+    cell = cells[numbers[k]]
+    bytes.store_le64(at, cell)
+    at += Int(cell >> 61)
+  }
+
+  at
 }
 
-inline fn write_number(edit bytes: [u8], at: Size, number: Int) -> Size {
-  if not (0 <= number < small_limit) { return write_large(edit bytes, at, number) }
-  cell = small_cells[number]
-  bytes.store_le64(at, cell)
-  at + Int(cell >> 61)
-}
-
-fn write_large(edit bytes: [u8], at: Size, number: Int) -> Size {
-  require number > 0
-  claim at < result <= at + 20
-
+fn write_any(edit bytes: [u8], start: Size, numbers: [Int; 8]) -> Size {
   hint.no_inline()
+
+  var at = start
+  for number in numbers { at = write_number(edit bytes, at, number) }
+  at
+}
+
+fn write_number(edit bytes: [u8], at: Size, number: Int) -> Size {
+  if number < small_limit {
+    bytes.store_le64(at, small_cells[number])
+    return at + Int(small_cells[number] >> 61)
+  }
 
   end = at + number.ilog10() + 1
   var rest = number

@@ -27,6 +27,16 @@ demand 10000 2002 0 > demand
 "$PROGRAM" products demand --csv > report
 [ "$(grep -c '^p[0-9]*,[0-9][0-9]*,[0-9][0-9]*,95.00,511,' report)" = 10000 ]
 
+# A saved trace is written while later batches are worked on, and a printed one between them.
+head -n 1201 products > some_products
+demand 1200 2001 0 > demand
+"$PROGRAM" some_products demand --csv --trace trace > report
+"$PROGRAM" some_products demand --csv --trace /dev/stdout > both
+cat trace report | cmp - both
+[ "$(grep -c . trace)" = $((1 + 1200 * 365)) ]
+tail -n +2 some_products | cut -d, -f1 > names
+tail -n +2 trace | cut -d, -f1 | uniq | cmp - names
+
 printf '%s\n' "$header,shortage_cost" p0,4294967295,65535,1000000000,1000000000,1000000000 > products
 demand 1 2400 4294967295 > demand
 "$PROGRAM" products demand --csv --service 100 > report
