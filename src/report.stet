@@ -70,7 +70,9 @@ pub fn Report.of(products: [Product], share: Share, outcomes: [Outcome], as_csv:
   }
 
   is_complete = outcomes.all(outcome => outcome is :recommended(_))
-  Report { csv_rows: writer.take_text(), table_rows, is_complete }
+
+  // The writer's text has room to spare, which a copy doesn't keep.
+  Report { csv_rows: Text(writer.take_text()[..]), table_rows, is_complete }
 }
 
 fn csv_writer() -> csv.Writer { csv.Writer.for_people(',', line_ending: :lf) }
