@@ -3,18 +3,20 @@
 # audits all that was written against the input alone, with a replay of its own.
 set -eu
 
-# Some products start with no stock, and some have numbers that are too large for a lane.
+# Some products start with no stock, and some have numbers that are too large for a lane. The
+# first 40 have delays that vary, and the rest have one delay, so most of those get narrow lanes.
 awk 'BEGIN {
   srand(1)
   print "product,case_size,delay_days,order_cost,holding_cost,shortage_cost,opening_stock" > "products"
   print "date,product,units,delay_days" > "demand"
-  split("2 15 400 9000000 2000000000", scales, " ")
-  for (p = 0; p < 40; p++) {
-    opening = p % 3 == 0 ? 0 : scales[p % 5 + 1] * 2
+  split("2 15 400 9000000 2000000000 2 15 60 400 1500", scales, " ")
+  for (p = 0; p < 70; p++) {
+    scale = scales[p % 5 + (p < 40 ? 1 : 6)]
+    opening = p % 3 == 0 ? 0 : scale * 2
     printf "p%d,%d,%d,%d,%d,%d,%.0f\n", p, 1 + rand() * 24, rand() * 8, rand() * 900, 1 + p % 2, p % 4, opening > "products"
     for (day = 0; day < 140; day++) {
-      delay = rand() < 0.2 ? int(rand() * 12) : ""
-      printf "2026-%02d-%02d,p%d,%.0f,%s\n", month(day), date(day), p, int(rand() * scales[p % 5 + 1]), delay > "demand"
+      delay = p < 40 && rand() < 0.2 ? int(rand() * 12) : ""
+      printf "2026-%02d-%02d,p%d,%.0f,%s\n", month(day), date(day), p, int(rand() * scale), delay > "demand"
     }
   }
 }
@@ -87,6 +89,6 @@ FILENAME == "trace" {
 }
 END {
   if (failed) exit 1
-  check(reported == 40 && policies == 40 * 512, "count of policies")
-  check(recommended >= 10 && trace_rows == recommended * 140, "count of days")
+  check(reported == 70 && policies == 70 * 512, "count of policies")
+  check(recommended >= 30 && trace_rows == recommended * 140, "count of days")
 }' products demand policies report trace
