@@ -1,6 +1,5 @@
 // The daily stock trace, which is by far the longest output. Its rows are put together from whole
 // words, each of which may run past its cell, to be overwritten by the next.
-import hint
 import time
 import ./details { name_cell }
 import ./plan { Outcome, Product, Recommendation, Share }
@@ -152,8 +151,6 @@ inline fn write_numbers(edit bytes: [u8], start: Size, entry: Entry, cells: [u64
 }
 
 fn write_any(edit bytes: [u8], start: Size, numbers: [Int; 8]) -> Size {
-  hint.no_inline()
-
   var at = start
   for number in numbers { at = write_number(edit bytes, at, number) }
   at
