@@ -1,6 +1,6 @@
 # Reorder Point Sweep
 
-`reorder` replays each product's daily demand under 512 restocking policies, sixteen at a time in
+`reorder` replays each product's daily demand under 512 restocking policies, up to 32 at a time in
 SIMD lanes, and recommends the cheapest one that meets your service target. It chooses on the
 earlier part of the history, and checks its choice on the rest.
 
@@ -72,23 +72,40 @@ on 40 random products, a far finer search saved about 2.5% on average, and 11% a
 policy usually only just meets the target, so it often just misses it in the check. Set the target
 a little higher if you need a margin.
 
-Ten thousand products with two years each (a 170 MB file) take 0.7 s and 620 MB on four cores with
-AVX-512. The sweep is about 15 times as fast as a plain replay there, and 6 times with AVX2. A
-product whose stock could pass 2^31 doesn't fit in a lane, and gets the plain replay.
+## Speed
+40,000 products with two years each (a 690 MB file) take about 0.5 s and 58 MB on four cores with
+AVX-512, and nearly twice as long with AVX2. Saving their 1.4 GB trace makes that 1.1 to 1.4 s and
+82 MB. `bench/load.sh` times both.
+
+- A group of 32 policies is stopped early once each is sure to miss the target, or to cost more than
+  one that has met it. That never changes the recommendation. `--policies` replays them all in full.
+- Those lanes are for a product with one delay, whose stock stays below 2^15. Most others get 16
+  lanes, and take about three times as long. One whose stock could pass 2^31 gets the plain replay.
+- The demand file is read fastest in date order, with each day's products in the order of the
+  products file, and `units` after `date` and `product`. Another order of rows takes four to six
+  times as long, and about 30 bytes for each row. A pipe is held in memory whole.
 
 ## What's proved, and what's only tested
 **Proved,** for every run that finishes:
-- In the plain replay, which gives the trace and the check, opening stock plus deliveries minus
-  units supplied is the closing stock, and that's the next day's opening stock. Stock is never
-  negative, and nobody is turned away while there is some.
+- In the plain replay, opening stock plus deliveries minus units supplied is the closing stock, and
+  that's the next day's opening stock. Stock is never negative, and nobody is turned away while
+  there is some.
 - In that replay, every order is whole cases, and a day's deliveries are exactly the orders due then.
-- Going by the sweep's totals for the earlier days, the recommendation met the target, and no tested
-  policy that met it costs less. "None met" is the outcome only if none did. Neither costs nor
-  service are rounded before they're compared.
+- The plain way to choose, going by the 16-lane sweep's totals for the earlier days, picks a policy
+  that met the target, and no tested policy that met it costs less. It finds "none met" only if none
+  did. Neither costs nor service are rounded before they're compared. But most products don't take
+  that way, so **that the recommendation is the cheapest is only tested.**
 
-**Checked on every run:** the sweep's totals for the recommended policy equal a plain replay's.
+**Checked on every run:** the lanes' totals for the recommended policy equal those of a replay that
+goes a day at a time, with the plain replay's code for each day.
 
-**Only tested:** that the lanes give every other policy a plain replay's totals, that the replay
-orders when the policy says to, which policies are tried, that the later days have no say, reading
-the files, and writing the figures. The tests compare with a separate model, and test/audit.sh
+**Only tested:**
+- That the 32 lanes, with their early stops, choose what the plain way does, and that the 16 lanes
+  give every policy a plain replay's totals.
+- That the trace and the check have the plain replay's figures. They share its code for a day, but
+  have loops of their own.
+- That the replay orders when the policy says to, which policies are tried, that the later days have
+  no say, reading the files, and writing the figures.
+
+The tests compare with a separate model, a plain reader and plain formatting, and test/audit.sh
 replays all that the built program writes.

@@ -1,4 +1,5 @@
-// Replays many policies at once, with one in each SIMD lane.
+// Replays many policies at once, with one in each 32-bit SIMD lane. narrow.stet is faster, for the
+// products that suit it.
 //
 // All lanes see the same demand and the same delay on a given day. So their pending deliveries are
 // a ring of rows, with a row for each day of arrival, and no lane has to gather or scatter.
