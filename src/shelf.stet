@@ -1,6 +1,9 @@
 // One product's shelf under one restocking policy, replayed plainly, a day at a time.
 //
 // Each morning, any order is placed first, then deliveries arrive, and then customers are served.
+part proofs/shelf
+
+import ./rules { Replay }
 
 pub type CaseSize = u32 where it >= 1
 
@@ -63,8 +66,14 @@ spec fn units_due(entries: [Entry], today: Int) -> Int {
   entries.sum(entry => if entry.due_day == today { entry.ordered } else { 0 })
 }
 
+spec fn units_awaited(entries: [Entry], today: Int) -> Int {
+  entries.sum(entry => if entry.due_day > today { entry.ordered } else { 0 })
+}
+
 pub fn Shelf.replay(self, policy: Policy, days: [Day]) -> List<Entry> {
+  spec replay = Replay { shelf: self, policy, days }
   claim result.size == days.size
+  claim every at, entry in result { replay.has_entry(at, entry) }
   claim every at, entry in result { is_balanced(entry) and is_served(entry, days[at]) }
   claim every at, entry in result {
     entry.opening == if at == 0 { @opening_stock } else { result[at - 1].closing }
@@ -75,17 +84,28 @@ pub fn Shelf.replay(self, policy: Policy, days: [Day]) -> List<Entry> {
     entry.due_day == at + days[at].delay and entry.delivered == units_due(result, at)
   }
 
-  var entries = List<Entry>(), room = Stockroom.new(self, policy, days.size)
-  for today, day in days {
-    invariant entries.size == today and room.arriving.size == days.size and room.stock >= 0
+  // What's on order is all that has been ordered and is still to come.
+  claim every at, entry in result { entry.on_order == units_awaited(result[..at + 1], at) }
 
-    invariant every at in 0..days.size {
-      room.arriving[at] >= 0 and room.arriving[at] == units_due(entries, at)
+  // It orders just when the policy says to, and then the fewest cases that reach the level.
+  claim every at, entry in result {
+    position = entry.opening + (if at == 0 { 0 } else { result[at - 1].on_order })
+    if position > policy.reorder_at {
+      entry.ordered == 0
+    } else {
+      policy.top_up_to <= position + entry.ordered < policy.top_up_to + @case_size
     }
+  }
+
+  var entries = List<Entry>(), room = Stockroom.new(self, policy, days)
+  for today, day in days {
+    invariant entries.size == today and room.is_at(replay, today)
+    invariant every at, entry in entries { replay.has_entry(at, entry) }
 
     entries.push(room.run_day(today, day))
   }
 
+  proof entries_keep_the_rules(replay, entries)
   entries
 }
 
@@ -97,22 +117,51 @@ pub type Stockroom {
   pub readonly stock: Int,
   position: Int,  // on hand and on order
   arriving: List<Int>,
+  pub readonly replay: ProofOnly<Replay>,
+  pub readonly today: ProofOnly<Int>,  // the next day to run
+}
+  claim @case_size == @replay.shelf.case_size and @policy == @replay.policy and @today >= 0
+  claim @stock == @replay.stock(@today) and @position == @replay.position(@today)
+  claim @arriving.size == @replay.days.size
+  claim every day, units in @arriving { units == @replay.due(@today, day) }
+
+pub spec fn Stockroom.is_at(self, replay: Replay, today: Int) -> Bool {
+  @replay == replay and @today == today
 }
 
-pub inline fn Stockroom.new(shelf: Shelf, policy: Policy, day_count: Size) -> Stockroom {
+pub inline fn Stockroom.new(shelf: Shelf, policy: Policy, days: [Day]) -> Stockroom {
+  spec replay = Replay { shelf, policy, days }
+  claim result.is_at(replay, 0)
+
+  proof rules.starts(replay, 0)
   Stockroom {
     case_size: shelf.case_size,
     policy,
     stock: shelf.opening_stock,
     position: shelf.opening_stock,
-    arriving: List.filled(day_count, 0),
+    arriving: List.filled(days.size, 0),
+    replay: proof_only(replay),
+    today: proof_only(0),
   }
 }
 
-// Call this for each day in turn, from day 0.
+// Every caller has to prove that it runs each of the history's days in turn.
 pub inline fn Stockroom.run_day(edit self, today: Size, day: Day) -> Entry {
+  proved require today == @today and @replay.days.get(today) == day
+  claim @is_at(old @replay, today + 1) and @replay.has_entry(today, result)
+
+  proof rules.day_passes(@replay, today)
+  proof rules.orders_are_sound(@replay, @position)
+  prove every at in 0..@arriving.size {
+    added = if at == today + day.delay { @replay.ordered(today) } else { 0 }
+    @replay.due(today + 1, at) == @replay.due(today, at) + added
+  } by {
+    rules.order_falls_due(@replay, today, at)
+  }
+
   opening = @stock
   ordered = @policy.order(@position, @case_size)
+  proof rules.order_is_unique(@replay, @position, ordered)
   due_day = today + day.delay
   if ordered > 0 and due_day < @arriving.size { @arriving[due_day] += ordered }
 
@@ -121,6 +170,7 @@ pub inline fn Stockroom.run_day(edit self, today: Size, day: Day) -> Entry {
   supplied = min(demand, opening + delivered)
   @stock = opening + delivered - supplied
   @position += ordered - supplied
+  @today = proof_only(today + 1)
   Entry {
     opening,
     ordered,

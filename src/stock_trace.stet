@@ -31,7 +31,7 @@ data Output { bytes: List<u8>, size: Size }
 fn Output.add_product(edit self, product: Product, share: Share, found: Recommendation) {
   first_date = product.first_date else panic("a recommendation comes from a history")
   split = product.choosing_days(share)
-  var room = Stockroom.new(found.shelf, found.chosen.policy, product.days.size)
+  var room = Stockroom.new(found.shelf, found.chosen.policy, product.days)
   var prefix = name_cell(product.name).into_bytes()
   name_size = prefix.size
   prefix.extend(",yyyy-mm-")
@@ -40,6 +40,8 @@ fn Output.add_product(edit self, product: Product, share: Share, found: Recommen
 
   var today: Size = 0
   while today < product.days.size {
+    invariant room.today == today and room.replay.days == product.days
+
     date = first_date.plus_days(today) else panic("every day was read with its date")
     prefix.store_le16(name_size + 1, two_digits[date.year / 100])
     prefix.store_le16(name_size + 3, two_digits[date.year % 100])
@@ -92,12 +94,17 @@ simd fn write_days(
   days: [Day],
 ) -> Size {
   require prefix.size > stride, part.size <= 8
+  proved require room.today == first
+    and every at, day in days { room.replay.days.get(first + at) == day }
+  claim room.is_at(old room.replay, first + days.size)
 
   prefix_size = prefix.size - stride
   day_digits = two_digits[day_of_month..][..days.size]
   cells = small_cells[..small_limit]
   var at = start
   for offset, day in days {
+    invariant room.is_at(old room.replay, first + offset)
+
     bytes[at..][..stride].copy_from(prefix[..stride])
     if prefix_size > stride { bytes[at..][..prefix_size].copy_from(prefix[..prefix_size]) }
 

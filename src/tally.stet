@@ -35,7 +35,7 @@ pub fn of_replay(shelf: Shelf, policy: Policy, days: [Day], split: Size) -> (Tal
   require split <= days.size
   tested claim same as of_entries
 
-  var room = Stockroom.new(shelf, policy, days.size)
+  var room = Stockroom.new(shelf, policy, days)
   earlier = run_days(edit room, days, 0, split)
   (earlier, run_days(edit room, days, split, days.size))
 }

@@ -1,0 +1,120 @@
+// Lemmas about the rules, so that no other proof has to look inside them.
+part of rules
+
+pub proof fn starts(replay: Replay, count: Int) {
+  require count <= 0
+  claim replay.books(count) == Books { stock: replay.shelf.opening_stock }
+  claim replay.on_order(count) == 0
+  claim every day: Int { replay.due(count, day) == 0 }
+
+  unfold replay.books(count)
+}
+
+pub proof fn orders_are_sound(replay: Replay, position: Int) {
+  spec ordered = replay.order_at(position)
+  claim ordered >= 0 and ordered % replay.shelf.case_size == 0
+  claim (ordered > 0) == (position <= replay.policy.reorder_at)
+  claim if ordered > 0 {
+    0 <= position + ordered - replay.policy.top_up_to < replay.shelf.case_size
+  }
+
+  unfold replay.order_at(position)
+}
+
+pub proof fn places_an_order(replay: Replay, day: Int) {
+  require day >= 0
+
+  spec order = Order { units: replay.ordered(day), due_day: day + replay.day(day).delay }
+  claim replay.books(day + 1).placed == replay.books(day).placed + [order]
+
+  unfold replay.books(day + 1)
+  unfold replay.on_order(day)
+}
+
+proof fn splits_by_day(placed: [Order], day: Int) {
+  claim units_due_from(placed, day) == units_due_on(placed, day) + units_due_from(placed, day + 1)
+}
+
+pub proof fn order_falls_due(replay: Replay, today: Int, day: Int) {
+  require today >= 0
+
+  spec added = if day == today + replay.day(today).delay { replay.ordered(today) } else { 0 }
+  claim replay.due(today + 1, day) == replay.due(today, day) + added
+
+  places_an_order(replay, today)
+  unfold replay.due(today + 1, day)
+  unfold replay.due(today, day)
+}
+
+pub proof fn day_passes(replay: Replay, day: Int) {
+  require day >= 0
+
+  spec (was, now) = (replay.books(day), replay.books(day + 1))
+  claim now.stock == was.stock + replay.delivered(day) - replay.supplied(day)
+  claim now.demand == was.demand + replay.day(day).demand
+  claim now.supplied == was.supplied + replay.supplied(day)
+  claim now.delivered == was.delivered + replay.delivered(day)
+  claim now.orders == was.orders + (if replay.ordered(day) > 0 { 1 } else { 0 })
+  claim now.unit_days == was.unit_days + now.stock
+  claim replay.on_order(day + 1)
+    == replay.on_order(day) + replay.ordered(day) - replay.delivered(day)
+
+  unfold replay.books(day + 1)
+  unfold replay.on_order(day)
+  unfold replay.on_order(day + 1)
+  unfold replay.due(day + 1, day)
+  places_an_order(replay, day)
+  splits_by_day(now.placed, day)
+}
+
+proof fn no_order_is_negative(replay: Replay, count: Int) {
+  claim every order in replay.books(count).placed { order.units >= 0 }
+
+  if count <= 0 {
+    starts(replay, count)
+  } else {
+    no_order_is_negative(replay, count - 1)
+    places_an_order(replay, count - 1)
+    orders_are_sound(replay, replay.position(count - 1))
+  }
+}
+
+pub proof fn due_is_on_order(replay: Replay, count: Int, day: Int) {
+  claim replay.due(count, day) >= 0
+  claim if day >= count { replay.due(count, day) <= replay.on_order(count) }
+
+  no_order_is_negative(replay, count)
+  unfold replay.due(count, day)
+  unfold replay.on_order(count)
+}
+
+pub proof fn is_never_negative(replay: Replay, count: Int) {
+  claim replay.stock(count) >= 0 and replay.on_order(count) >= 0
+
+  no_order_is_negative(replay, count)
+  unfold replay.on_order(count)
+  if count <= 0 { starts(replay, count) } else { day_passes(replay, count - 1) }
+}
+
+pub proof fn multiples_differ_by_a_case(a: Int, b: Int, case_size: Int) {
+  require case_size >= 1, a % case_size == 0, b % case_size == 0
+  claim a == b or a >= b + case_size or b >= a + case_size
+
+  scaling_keeps_order(a / case_size, b / case_size, case_size)
+  scaling_keeps_order(b / case_size, a / case_size, case_size)
+}
+
+// Only one number of whole cases is the fewest that reach the level.
+pub proof fn order_is_unique(replay: Replay, position: Int, units: Int) {
+  require units % replay.shelf.case_size == 0
+  require if position > replay.policy.reorder_at {
+    units == 0
+  } else {
+    0 <= position + units - replay.policy.top_up_to < replay.shelf.case_size
+  }
+
+  claim units == replay.order_at(position)
+
+  orders_are_sound(replay, position)
+  multiples_differ_by_a_case(units, replay.order_at(position), replay.shelf.case_size)
+}

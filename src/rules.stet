@@ -1,0 +1,134 @@
+// What a replay has to work out, in the README's words and with exact numbers. The claims on the
+// plain replay, the lanes, the check and the trace all measure their figures against this.
+//
+// None of it is compiled, and it calls none of the code that it judges.
+part proofs/rules
+
+import ./shelf { Day, Entry, Policy, Shelf }
+
+// One policy, run through one history.
+pub spec data Replay { shelf: Shelf, policy: Policy, days: List<Day> }
+
+pub spec data Order { units: Int, due_day: Int }
+
+// How things stand after some days. `placed` has each day's order, which may be of no units.
+pub spec data Books {
+  stock: Int,
+  placed: List<Order> = [],
+  demand: Int = 0,
+  supplied: Int = 0,
+  delivered: Int = 0,
+  orders: Int = 0,
+  unit_days: Int = 0,
+}
+
+pub spec fn units_due_on(placed: [Order], day: Int) -> Int {
+  placed.sum(order => if order.due_day == day { order.units } else { 0 })
+}
+
+pub spec fn units_due_from(placed: [Order], day: Int) -> Int {
+  placed.sum(order => if order.due_day >= day { order.units } else { 0 })
+}
+
+// Days past the end have no demand, so that every day has a meaning.
+pub spec fn Replay.day(self, at: Int) -> Day { @days.get(at) else Day { demand: 0, delay: 0 } }
+
+// The order that's placed when `position` units are on hand or on order.
+pub spec fn Replay.order_at(self, position: Int) -> Int {
+  opaque
+
+  if position > @policy.reorder_at { return 0 }
+  (@policy.top_up_to - position + @shelf.case_size - 1) / @shelf.case_size * @shelf.case_size
+}
+
+// The books after `count` days.
+pub spec fn Replay.books(self, count: Int) -> Books {
+  opaque
+
+  if count <= 0 { return Books { stock: @shelf.opening_stock } }
+  today = count - 1
+  was = @books(today)
+  ordered = @order_at(was.stock + units_due_from(was.placed, today))
+  placed = was.placed + [Order { units: ordered, due_day: today + @day(today).delay }]
+  delivered = units_due_on(placed, today)
+  supplied = min(Int(@day(today).demand), was.stock + delivered)
+  stock = was.stock + delivered - supplied
+  Books {
+    stock,
+    placed,
+    demand: was.demand + @day(today).demand,
+    supplied: was.supplied + supplied,
+    delivered: was.delivered + delivered,
+    orders: was.orders + (if ordered > 0 { 1 } else { 0 }),
+    unit_days: was.unit_days + stock,
+  }
+}
+
+// These three are as they stand on the morning of `day`, before any order.
+pub spec fn Replay.stock(self, day: Int) -> Int { @books(day).stock }
+
+pub spec fn Replay.on_order(self, day: Int) -> Int {
+  opaque
+
+  units_due_from(@books(day).placed, day)
+}
+
+pub spec fn Replay.position(self, day: Int) -> Int { @stock(day) + @on_order(day) }
+
+// These three are what happens on `day`.
+pub spec fn Replay.ordered(self, day: Int) -> Int { @order_at(@position(day)) }
+pub spec fn Replay.delivered(self, day: Int) -> Int { @due(day + 1, day) }
+
+pub spec fn Replay.supplied(self, day: Int) -> Int {
+  min(Int(@day(day).demand), @stock(day) + @delivered(day))
+}
+
+// What the first `count` days' orders bring on `day`.
+pub spec fn Replay.due(self, count: Int, day: Int) -> Int {
+  opaque
+
+  units_due_on(@books(count).placed, day)
+}
+
+pub spec fn Replay.has_entry(self, day: Int, entry: Entry) -> Bool {
+  entry.opening == @stock(day)
+    and entry.ordered == @ordered(day)
+    and entry.due_day == day + @day(day).delay
+    and entry.delivered == @delivered(day)
+    and entry.demand == @day(day).demand
+    and entry.supplied == @supplied(day)
+    and entry.closing == @stock(day + 1)
+    and entry.on_order == @on_order(day + 1)
+}
+
+// The rules above keep the spec's promises, on every day of every history.
+pub proof fn keeps_its_promises(replay: Replay, day: Int) {
+  require day >= 0
+
+  spec (opening, closing) = (replay.stock(day), replay.stock(day + 1))
+  spec (ordered, supplied) = (replay.ordered(day), replay.supplied(day))
+  spec (position, case_size) = (replay.position(day), replay.shelf.case_size)
+
+  // No stock appears or vanishes, whether on the shelf or on its way there.
+  claim opening + replay.delivered(day) - supplied == closing
+  claim replay.on_order(day) + ordered - replay.delivered(day) == replay.on_order(day + 1)
+  claim opening >= 0 and closing >= 0 and replay.delivered(day) >= 0
+  claim replay.on_order(day) >= 0 and replay.on_order(day + 1) >= 0
+
+  // Nobody is turned away while there's stock, or given more than they asked for.
+  claim 0 <= supplied <= replay.day(day).demand
+  claim supplied == replay.day(day).demand or closing == 0
+
+  // It orders just when the policy says to, and then the fewest whole cases that reach the level.
+  claim ordered >= 0 and ordered % case_size == 0
+  claim (ordered > 0) == (position <= replay.policy.reorder_at)
+  claim if ordered > 0 {
+    0 <= position + ordered - replay.policy.top_up_to < case_size
+  }
+
+  day_passes(replay, day)
+  orders_are_sound(replay, position)
+  is_never_negative(replay, day)
+  is_never_negative(replay, day + 1)
+  due_is_on_order(replay, day + 1, day)
+}
