@@ -5,6 +5,7 @@
 part proofs/rules
 
 import ./shelf { Day, Entry, Policy, Shelf }
+import ./tally { Tally }
 
 // One policy, run through one history.
 pub spec data Replay { shelf: Shelf, policy: Policy, days: List<Day> }
@@ -99,6 +100,22 @@ pub spec fn Replay.has_entry(self, day: Int, entry: Entry) -> Bool {
     and entry.supplied == @supplied(day)
     and entry.closing == @stock(day + 1)
     and entry.on_order == @on_order(day + 1)
+}
+
+// `tally` has the totals of the days from `start` up to `end`.
+pub spec fn Replay.has_totals(self, start: Int, end: Int, tally: Tally) -> Bool {
+  (was, now) = (@books(start), @books(end))
+  tally.demand == now.demand - was.demand
+    and tally.supplied == now.supplied - was.supplied
+    and tally.delivered == now.delivered - was.delivered
+    and tally.orders == now.orders - was.orders
+    and tally.unit_days == now.unit_days - was.unit_days
+    and tally.closing == if start == end { 0 } else { now.stock }
+}
+
+// `tally` has the totals of all of `days`, under `policy`.
+pub spec fn is_tally(shelf: Shelf, policy: Policy, days: [Day], tally: Tally) -> Bool {
+  Replay { shelf, policy, days }.has_totals(0, days.size, tally)
 }
 
 // The rules above keep the spec's promises, on every day of every history.

@@ -14,6 +14,8 @@ pub data Day { demand: u32, delay: Delay }
 pub type Delay = u32 where it <= 65_535
 
 pub simd fn total_demand(days: [Day]) -> Int {
+  claim result == days.sum(day => day.demand)
+
   var total = 0
   for day in days { total += day.demand }
   total

@@ -1,4 +1,5 @@
 // The totals of a run of days, which are all that's needed to judge a policy.
+import ./rules { Replay }
 import ./shelf { Day, Entry, Policy, Shelf, Stockroom, total_demand }
 
 pub data Tally {
@@ -16,6 +17,7 @@ pub fn Tally.of(entries: [Entry]) -> Tally {
   claim result.delivered == entries.sum(entry => entry.delivered)
   claim result.orders == entries.count(entry => entry.ordered > 0)
   claim result.unit_days == entries.sum(entry => entry.closing)
+  claim result.closing == (entries.last()?.closing else 0)
 
   var tally = Tally {}
   for entry in entries {
@@ -33,6 +35,8 @@ pub fn Tally.of(entries: [Entry]) -> Tally {
 // Replays a policy plainly, and returns the totals of the days before `split` and of the rest.
 pub fn of_replay(shelf: Shelf, policy: Policy, days: [Day], split: Size) -> (Tally, Tally) {
   require split <= days.size
+  spec replay = Replay { shelf, policy, days }
+  claim replay.has_totals(0, split, result.0) and replay.has_totals(split, days.size, result.1)
   tested claim same as of_entries
 
   var room = Stockroom.new(shelf, policy, days)
@@ -43,17 +47,30 @@ pub fn of_replay(shelf: Shelf, policy: Policy, days: [Day], split: Size) -> (Tal
 // It's quicker to add up the demand by itself, and the deliveries follow from the stock's balance.
 inline fn run_days(edit room: Stockroom, days: [Day], start: Size, end: Size) -> Tally {
   require start <= end <= days.size
+  spec replay = old room.replay
+  proved require replay.days == days and room.today == start
+  claim room.is_at(replay, end) and replay.has_totals(start, end, result)
 
   if start == end { return Tally {} }
   opening = room.stock
   var supplied = 0, orders = 0, unit_days: i128 = 0
   for today in start..end {
+    spec was = replay.books(start)
+    spec now = replay.books(today)
+
+    invariant room.is_at(replay, today) and supplied == now.supplied - was.supplied
+    invariant orders == now.orders - was.orders and unit_days == now.unit_days - was.unit_days
+
+    proof rules.day_passes(replay, today)
     entry = room.run_day(today, days[today])
     supplied += entry.supplied
     if entry.ordered > 0 { orders += 1 }
     unit_days += entry.closing
   }
 
+  proof rules.totals_balance(replay, start)
+  proof rules.totals_balance(replay, end)
+  proof rules.demand_adds_up(replay, start, end)
   Tally {
     demand: total_demand(days[start..end]),
     supplied,
@@ -66,8 +83,12 @@ inline fn run_days(edit room: Stockroom, days: [Day], start: Size, end: Size) ->
 
 fn of_entries(shelf: Shelf, policy: Policy, days: [Day], split: Size) -> (Tally, Tally) {
   require split <= days.size
+  spec replay = Replay { shelf, policy, days }
+  claim replay.has_totals(0, split, result.0) and replay.has_totals(split, days.size, result.1)
 
   entries = shelf.replay(policy, days)
+  proof rules.entries_add_up(replay, entries, 0, split)
+  proof rules.entries_add_up(replay, entries, split, days.size)
   (Tally.of(entries[..split]), Tally.of(entries[split..]))
 }
 

@@ -118,3 +118,44 @@ pub proof fn order_is_unique(replay: Replay, position: Int, units: Int) {
   orders_are_sound(replay, position)
   multiples_differ_by_a_case(units, replay.order_at(position), replay.shelf.case_size)
 }
+
+pub proof fn totals_balance(replay: Replay, count: Int) {
+  spec books = replay.books(count)
+  claim replay.shelf.opening_stock + books.delivered - books.supplied == books.stock
+
+  if count <= 0 {
+    starts(replay, count)
+  } else {
+    totals_balance(replay, count - 1)
+    day_passes(replay, count - 1)
+  }
+}
+
+pub proof fn demand_adds_up(replay: Replay, start: Int, end: Int) {
+  require 0 <= start <= end <= replay.days.size
+  claim replay.books(end).demand - replay.books(start).demand
+    == replay.days[start..end].sum(day => day.demand)
+
+  if start < end {
+    demand_adds_up(replay, start, end - 1)
+    day_passes(replay, end - 1)
+  }
+}
+
+pub proof fn entries_add_up(replay: Replay, entries: [Entry], start: Int, end: Int) {
+  require 0 <= start <= end <= entries.size
+  require every at, entry in entries { replay.has_entry(at, entry) }
+
+  spec (was, now, part) = (replay.books(start), replay.books(end), entries[start..end])
+  claim now.demand - was.demand == part.sum(entry => entry.demand)
+  claim now.supplied - was.supplied == part.sum(entry => entry.supplied)
+  claim now.delivered - was.delivered == part.sum(entry => entry.delivered)
+  claim now.orders - was.orders == part.count(entry => entry.ordered > 0)
+  claim now.unit_days - was.unit_days == part.sum(entry => entry.closing)
+
+  if start < end {
+    entries_add_up(replay, entries, start, end - 1)
+    day_passes(replay, end - 1)
+    prove part == entries[start..end - 1] + [entries[end - 1]]
+  }
+}
