@@ -3,6 +3,9 @@
 //
 // All lanes see the same demand and the same delay on a given day. So their pending deliveries are
 // a ring of rows, with a row for each day of arrival, and no lane has to gather or scatter.
+part proofs/sweep
+
+import ./rules { Replay, is_tally }
 import ./shelf { Day, Policy, Shelf }
 import ./tally { Tally }
 
@@ -14,12 +17,25 @@ type Row = [i32; lanes]
 
 // Returns each policy's totals over `days`.
 pub fn sweep(shelf: Shelf, policies: [Policy], days: [Day]) -> List<Tally> {
+  claim result.size == policies.size
+  claim every at, tally in result { is_tally(shelf, policies[at], days, tally) }
   tested claim same as one_at_a_time
 
   // No stock, order or demand can be above `peak`.
   var peak: Int = shelf.opening_stock, longest_delay = 0, demand = 0
-  for policy in policies { peak = max(peak, policy.top_up_to + shelf.case_size) }
-  for day in days {
+  for at, policy in policies {
+    invariant peak >= shelf.opening_stock
+    invariant every i in 0..at { policies[i].top_up_to + shelf.case_size <= peak }
+
+    peak = max(peak, policy.top_up_to + shelf.case_size)
+  }
+
+  for at, day in days {
+    invariant peak >= shelf.opening_stock and demand == days[..at].sum(each => each.demand)
+    invariant every policy in policies { policy.top_up_to + shelf.case_size <= peak }
+    invariant every i in 0..at { days[i].demand <= peak and days[i].delay <= longest_delay }
+    invariant 0 <= longest_delay <= 65_535
+
     peak = max(peak, day.demand)
     longest_delay = max(longest_delay, day.delay)
     demand += day.demand
@@ -38,6 +54,13 @@ pub fn sweep(shelf: Shelf, policies: [Policy], days: [Day]) -> List<Tally> {
   var ring = List.filled(1 << longest_delay.bit_width(), [i32(0); lanes])
   var tallies = List.filled(policies.size, Tally { demand })
   for first in 0..policies.size by lanes {
+    invariant tallies.size == policies.size and ring.size > longest_delay
+    invariant every at in 0..min(first, policies.size) {
+      is_tally(shelf, policies[at], days, tallies[at])
+    }
+
+    invariant every at in first..policies.size { tallies[at] == Tally { demand } }
+
     end = min(first + lanes, policies.size)
     ring.fill([0; lanes])
     run_lanes(
@@ -47,6 +70,7 @@ pub fn sweep(shelf: Shelf, policies: [Policy], days: [Day]) -> List<Tally> {
       lane_max / peak,
       edit ring,
       edit tallies[first..end],
+      proof_only(Batch { shelf, policies: policies[first..end], days, peak, ring_size: ring.size }),
     )
   }
 
@@ -55,7 +79,18 @@ pub fn sweep(shelf: Shelf, policies: [Policy], days: [Day]) -> List<Tally> {
 
 // For a product whose numbers are too large for a lane.
 fn one_at_a_time(shelf: Shelf, policies: [Policy], days: [Day]) -> List<Tally> {
-  policies.map(policy => Tally.of(shelf.replay(policy, days)))
+  claim result.size == policies.size
+  claim every at, tally in result { is_tally(shelf, policies[at], days, tally) }
+
+  policies.map(policy => plain_tally(shelf, policy, days))
+}
+
+fn plain_tally(shelf: Shelf, policy: Policy, days: [Day]) -> Tally {
+  claim is_tally(shelf, policy, days, result)
+
+  entries = shelf.replay(policy, days)
+  proof rules.entries_add_up(Replay { shelf, policy, days }, entries, 0, days.size)
+  Tally.of(entries)
 }
 
 // A day, as the lanes need it. `loose_demand` is what's left of the demand after whole cases.
@@ -63,13 +98,8 @@ data Step { demand: i32, loose_demand: i32, delay: u16 }
 
 // Runs up to a row of policies through all the days, and adds the outcomes to `tallies`.
 //
-// Nothing here wraps: `sweep` has checked that every level fits in a lane, and the sums move to
-// `tallies` after each `block_days` days, before they could overflow. The wrapping operators only
-// keep guards out of the loop.
-//
-// Rounding an order up to whole cases would take a division. Each lane instead tracks `refill`, the
-// position that an order would bring it to. Only whole cases are ever on order, so that's the first
-// level from `top_up_to` on that has as many loose units as the shelf does.
+// `sweep` has checked that every level fits in a lane, and the sums move to `tallies` after each
+// `block_days` days, before they could overflow.
 simd fn run_lanes(
   shelf: Shelf,
   policies: [Policy],
@@ -77,63 +107,165 @@ simd fn run_lanes(
   block_days: Int,
   edit ring: [Row],
   edit tallies: [Tally],
+  batch: ProofOnly<Batch>,
 ) {
   require 1 <= policies.size <= lanes, tallies.size == policies.size
   require block_days >= 1, ring.size.is_power_of_two()
-
-  case_size = i32(shelf.case_size)
-  var reorder_at: Row = [0; lanes], top_up_to: Row = [0; lanes]
-  var refill: Row = [0; lanes], refill_if_empty: Row = [0; lanes]
-  for k, policy in policies {
-    reorder_at[k] = i32(policy.reorder_at)
-    top_up_to[k] = i32(policy.top_up_to)
-    refill[k] =
-      i32(policy.top_up_to + (shelf.opening_stock - policy.top_up_to).floor_mod(case_size))
-    refill_if_empty[k] = i32(policy.top_up_to.round_up(case_size))
+  proved require batch.shelf == shelf
+    and batch.policies == policies
+    and batch.ring_size == ring.size
+  proved require batch.fits() and batch.has_steps(steps) and block_days * batch.peak <= lane_max
+  proved require steps.size > 0 and every row in ring { row == [0; lanes] }
+  proved require every tally in tallies {
+    tally == Tally { demand: tally.demand } and tally.demand == batch.days.sum(day => day.demand)
   }
 
-  var stock: Row = [i32(shelf.opening_stock); lanes]
-  var position: Row = [i32(shelf.opening_stock); lanes]
-  mask = ring.size - 1
+  claim every k, tally in tallies { is_tally(shelf, policies[k], batch.days, tally) }
+
+  var shelves = Shelves.new(shelf, policies, batch)
+  proof starts_empty(batch, ring)
   for start in 0..steps.size by block_days {
-    var supplied: Row = [0; lanes], delivered: Row = [0; lanes]
-    var orders: Row = [0; lanes], unit_days: Row = [0; lanes]
+    invariant batch.is_at(min(start, steps.size), shelves, ring)
+    invariant every k, tally in tallies {
+      tally.demand == (old tallies)[k].demand
+        and has_so_far(batch.replay(k), min(start, steps.size), tally)
+    }
+
+    var sums = Sums {}
     for today in start..min(start + block_days, steps.size) {
-      step = steps[today]
-      due = (today + step.delay) & mask
-      var pending = ring[due]
-      for k in 0..lanes {
-        is_low = position[k] <= reorder_at[k]
-        raised = if is_low { refill[k] } else { position[k] }
-        pending[k] = pending[k] +% (raised -% position[k])
-        orders[k] = orders[k] +% i32(is_low)
-        position[k] = raised
-      }
+      invariant batch.is_at(today, shelves, ring) and batch.has_sums(start, today, sums)
 
-      ring[due] = pending
-      arrived = replace(edit ring[today & mask], [0; lanes])
-      for k in 0..lanes {
-        available = stock[k] +% arrived[k]
-        sold = min(available, step.demand)
-        stock[k] = available -% sold
-        position[k] = position[k] -% sold
-
-        lowered = refill[k] -% step.loose_demand
-        raised = if lowered < top_up_to[k] { lowered +% case_size } else { lowered }
-        refill[k] = if stock[k] == 0 { refill_if_empty[k] } else { raised }
-
-        delivered[k] = delivered[k] +% arrived[k]
-        supplied[k] = supplied[k] +% sold
-        unit_days[k] = unit_days[k] +% stock[k]
-      }
+      proof mul_monotonic(today + 1 - start, block_days, batch.peak)
+      shelves.run_day(today, steps[today], edit ring, edit sums, batch, proof_only(start))
     }
 
     for k, edit tally in tallies {
-      tally.supplied += supplied[k]
-      tally.delivered += delivered[k]
-      tally.orders += orders[k]
-      tally.unit_days += unit_days[k]
-      tally.closing = stock[k]
+      tally.supplied += sums.supplied[k]
+      tally.delivered += sums.delivered[k]
+      tally.orders += sums.orders[k]
+      tally.unit_days += sums.unit_days[k]
+      tally.closing = shelves.stock[k]
     }
   }
+
+  prove every k, tally in tallies { is_tally(shelf, policies[k], batch.days, tally) } by {
+    rules.starts(batch.replay(k), 0)
+    rules.demand_adds_up(batch.replay(k), 0, steps.size)
+  }
+}
+
+// A shelf in each lane.
+//
+// Rounding an order up to whole cases would take a division. Each lane instead tracks `refill`, the
+// position that an order would bring it to. Only whole cases are ever on order, so that's the first
+// level from `top_up_to` on that has as many loose units as the shelf does.
+data Shelves {
+  case_size: i32,
+  reorder_at: Row = [0; lanes],
+  top_up_to: Row = [0; lanes],
+  refill_if_empty: Row = [0; lanes],
+  refill: Row = [0; lanes],
+  stock: Row,
+  position: Row,
+}
+
+// Each lane's totals for a block of days.
+data Sums {
+  supplied: Row = [0; lanes],
+  delivered: Row = [0; lanes],
+  orders: Row = [0; lanes],
+  unit_days: Row = [0; lanes],
+}
+
+inline fn Shelves.new(shelf: Shelf, policies: [Policy], batch: ProofOnly<Batch>) -> Shelves {
+  proved require batch.shelf == shelf and batch.policies == policies and batch.fits()
+  claim batch.has_shelves(0, result)
+
+  case_size = i32(shelf.case_size)
+  stock: Row = [i32(shelf.opening_stock); lanes]
+  var shelves = Shelves { case_size, stock, position: stock }
+  for k, policy in policies {
+    invariant shelves.case_size == case_size
+      and shelves.stock == stock
+      and shelves.position == stock
+    invariant every lane in 0..k { has_shelf(batch.replay(lane), 0, shelves, lane) }
+
+    shelves.reorder_at[k] = i32(policy.reorder_at)
+    shelves.top_up_to[k] = i32(policy.top_up_to)
+    shelves.refill[k] =
+      i32(policy.top_up_to + (shelf.opening_stock - policy.top_up_to).floor_mod(case_size))
+    shelves.refill_if_empty[k] = i32(policy.top_up_to.round_up(case_size))
+    proof first_refills(batch.replay(k))
+  }
+
+  shelves
+}
+
+// The wrapping operators only keep guards out of the loops.
+inline fn Shelves.run_day(
+  edit self,
+  today: Size,
+  step: Step,
+  edit ring: [Row],
+  edit sums: Sums,
+  batch: ProofOnly<Batch>,
+  start: ProofOnly<Int>,
+) {
+  require ring.size.is_power_of_two()
+  proved require batch.fits() and today < batch.days.size and batch.has_step(today, step)
+  proved require batch.is_at(today, self, ring) and batch.has_sums(start, today, sums)
+  proved require 0 <= start <= today and (today + 1 - start) * batch.peak <= lane_max
+  claim batch.is_at(today + 1, self, ring) and batch.has_sums(start, today + 1, sums)
+
+  spec count = batch.policies.size
+  prove every k in 0..count { day_fits(batch.replay(k), start, today, batch.peak) } by {
+    nothing_wraps(batch.replay(k), start, today, batch.peak)
+  }
+
+  mask = ring.size - 1
+  due = (today + step.delay) & mask
+  proof slots(today, step.delay, ring.size)
+  var pending = ring[due]
+  prove every k in 0..count { pending[k] == batch.replay(k).due(today, today + step.delay) }
+  for k in 0..lanes {
+    is_low = @position[k] <= @reorder_at[k]
+    raised = if is_low { @refill[k] } else { @position[k] }
+    pending[k] = pending[k] +% (raised -% @position[k])
+    sums.orders[k] = sums.orders[k] +% i32(is_low)
+    @position[k] = raised
+  }
+
+  prove every k in 0..count {
+    replay = batch.replay(k)
+    pending[k] == replay.due(today + 1, today + step.delay)
+      and @position[k] == replay.position(today) + replay.ordered(today)
+      and sums.orders[k] == replay.books(today + 1).orders - replay.books(start).orders
+  }
+
+  ring[due] = pending
+  arrived = replace(edit ring[today & mask], [0; lanes])
+  prove every k in 0..count { arrived[k] == batch.replay(k).delivered(today) } by {
+    rules.order_falls_due(batch.replay(k), today, today)
+  }
+
+  prove every k in 0..count { has_ring(batch.replay(k), today + 1, ring, k) } by {
+    ring_turns(batch.replay(k), today, old ring, ring, k)
+  }
+
+  for k in 0..lanes {
+    available = @stock[k] +% arrived[k]
+    sold = min(available, step.demand)
+    @stock[k] = available -% sold
+    @position[k] = @position[k] -% sold
+
+    lowered = @refill[k] -% step.loose_demand
+    raised = if lowered < @top_up_to[k] { lowered +% @case_size } else { lowered }
+    @refill[k] = if @stock[k] == 0 { @refill_if_empty[k] } else { raised }
+
+    sums.delivered[k] = sums.delivered[k] +% arrived[k]
+    sums.supplied[k] = sums.supplied[k] +% sold
+    sums.unit_days[k] = sums.unit_days[k] +% @stock[k]
+  }
+
+  prove every k in 0..count { has_shelf(batch.replay(k), today + 1, self, k) }
 }

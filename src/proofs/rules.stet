@@ -159,3 +159,116 @@ pub proof fn entries_add_up(replay: Replay, entries: [Entry], start: Int, end: I
     prove part == entries[start..end - 1] + [entries[end - 1]]
   }
 }
+
+pub proof fn nothing_is_due_after(replay: Replay, count: Int, day: Int) {
+  require count >= 0, every at in 0..count { at + replay.day(at).delay < day }
+  claim replay.due(count, day) == 0
+
+  if count == 0 {
+    starts(replay, 0)
+    unfold replay.due(0, day)
+  } else {
+    nothing_is_due_after(replay, count - 1, day)
+    order_falls_due(replay, count - 1, day)
+  }
+}
+
+pub proof fn multiples_add_up(a: Int, b: Int, case_size: Int) {
+  require case_size >= 1, a % case_size == 0, b % case_size == 0
+  claim (a + b) % case_size == 0 and (a - b) % case_size == 0
+
+  prove a + b == (a / case_size + b / case_size) * case_size
+  prove a - b == (a / case_size - b / case_size) * case_size
+}
+
+proof fn whole_cases_are_due(replay: Replay, count: Int, day: Int) {
+  claim replay.due(count, day) % replay.shelf.case_size == 0
+
+  if count <= 0 {
+    starts(replay, count)
+    unfold replay.due(count, day)
+  } else {
+    whole_cases_are_due(replay, count - 1, day)
+    order_falls_due(replay, count - 1, day)
+    orders_are_sound(replay, replay.position(count - 1))
+    multiples_add_up(replay.due(count - 1, day), replay.ordered(count - 1), replay.shelf.case_size)
+  }
+}
+
+pub proof fn moves_whole_cases(replay: Replay, day: Int) {
+  require day >= 0
+
+  spec case_size = replay.shelf.case_size
+  claim replay.on_order(day) % case_size == 0 and replay.delivered(day) % case_size == 0
+  claim replay.books(day).delivered % case_size == 0
+
+  whole_cases_are_due(replay, day + 1, day)
+  if day == 0 {
+    starts(replay, 0)
+  } else {
+    moves_whole_cases(replay, day - 1)
+    day_passes(replay, day - 1)
+    orders_are_sound(replay, replay.position(day - 1))
+    multiples_add_up(replay.on_order(day - 1), replay.ordered(day - 1), case_size)
+    multiples_add_up(
+      replay.on_order(day - 1) + replay.ordered(day - 1),
+      replay.delivered(day - 1),
+      case_size,
+    )
+    multiples_add_up(replay.books(day - 1).delivered, replay.delivered(day - 1), case_size)
+  }
+}
+
+// Neither the opening stock nor any order can take the position above `peak`.
+pub spec fn Replay.stays_within(self, peak: Int) -> Bool {
+  @shelf.opening_stock <= peak and @policy.top_up_to + @shelf.case_size - 1 <= peak
+}
+
+pub proof fn position_is_limited(replay: Replay, day: Int, peak: Int) {
+  require day >= 0, replay.stays_within(peak)
+  claim replay.position(day) + replay.ordered(day) <= peak
+
+  orders_are_sound(replay, replay.position(day))
+  if day == 0 {
+    starts(replay, 0)
+  } else {
+    position_is_limited(replay, day - 1, peak)
+    keeps_its_promises(replay, day - 1)
+  }
+}
+
+// No total ever falls, and nor does the count of units short.
+pub proof fn totals_grow(replay: Replay, start: Int, end: Int) {
+  require 0 <= start <= end
+
+  spec was = replay.books(start)
+  spec now = replay.books(end)
+  claim 0 <= now.orders - was.orders <= end - start
+  claim 0 <= now.supplied - was.supplied <= now.demand - was.demand
+  claim was.delivered <= now.delivered and was.unit_days <= now.unit_days
+
+  if start < end {
+    totals_grow(replay, start, end - 1)
+    day_passes(replay, end - 1)
+    keeps_its_promises(replay, end - 1)
+  }
+}
+
+pub proof fn totals_are_limited(replay: Replay, start: Int, end: Int, peak: Int) {
+  require 0 <= start <= end, replay.stays_within(peak)
+
+  spec was = replay.books(start)
+  spec now = replay.books(end)
+  claim 0 <= now.orders - was.orders <= end - start
+  claim 0 <= now.supplied - was.supplied <= (end - start) * peak
+  claim 0 <= now.delivered - was.delivered <= (end - start) * peak
+  claim 0 <= now.unit_days - was.unit_days <= (end - start) * peak
+
+  totals_grow(replay, start, end)
+  if start < end {
+    totals_are_limited(replay, start, end - 1, peak)
+    day_passes(replay, end - 1)
+    keeps_its_promises(replay, end - 1)
+    position_is_limited(replay, end - 1, peak)
+  }
+}

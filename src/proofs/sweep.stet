@@ -1,0 +1,280 @@
+// Why each 32-bit lane has a plain replay's figures.
+part of sweep
+
+// What one row of lanes is given. No stock, order or demand is above `peak`.
+spec data Batch { shelf: Shelf, policies: List<Policy>, days: List<Day>, peak: Int, ring_size: Int }
+
+spec fn Batch.replay(self, lane: Int) -> Replay {
+  policy = @policies.get(lane) else Policy { reorder_at: 0, top_up_to: 1 }
+  Replay { shelf: @shelf, policy, days: @days }
+}
+
+spec fn Batch.fits(self) -> Bool {
+  1 <= @policies.size <= lanes
+    and @shelf.opening_stock <= @peak <= lane_max
+    and (every policy in @policies { policy.top_up_to + @shelf.case_size <= @peak })
+    and (every day in @days { day.demand <= @peak and day.delay < @ring_size })
+}
+
+spec fn Batch.has_step(self, today: Int, step: Step) -> Bool {
+  @days.get(today) is some(day)
+    and step.demand == day.demand
+    and step.loose_demand == day.demand % @shelf.case_size
+    and step.delay == day.delay
+}
+
+spec fn Batch.has_steps(self, steps: [Step]) -> Bool {
+  steps.size == @days.size and every today, step in steps { @has_step(today, step) }
+}
+
+// The first level from `top_up_to` on that's whole cases away from `stock`.
+spec fn refill_for(replay: Replay, stock: Int) -> Int {
+  opaque
+
+  replay.policy.top_up_to + (stock - replay.policy.top_up_to).floor_mod(replay.shelf.case_size)
+}
+
+spec fn has_shelf(replay: Replay, today: Int, shelves: Shelves, lane: Int) -> Bool {
+  0 <= lane < lanes
+    and shelves.case_size == replay.shelf.case_size
+    and shelves.reorder_at[lane] == replay.policy.reorder_at
+    and shelves.top_up_to[lane] == replay.policy.top_up_to
+    and shelves.refill_if_empty[lane] == refill_for(replay, 0)
+    and shelves.refill[lane] == refill_for(replay, replay.stock(today))
+    and shelves.stock[lane] == replay.stock(today)
+    and shelves.position[lane] == replay.position(today)
+}
+
+spec fn Batch.has_shelves(self, today: Int, shelves: Shelves) -> Bool {
+  every lane in 0..@policies.size { has_shelf(@replay(lane), today, shelves, lane) }
+}
+
+spec fn slot_of(day: Int, ring_size: Int) -> Int {
+  opaque
+
+  if ring_size > 0 { day % ring_size } else { 0 }
+}
+
+// The first day from `today` on that has this slot.
+spec fn day_in(slot: Int, today: Int, ring_size: Int) -> Int {
+  ahead = slot - slot_of(today, ring_size)
+  today + (if ahead >= 0 { ahead } else { ahead + ring_size })
+}
+
+spec fn has_ring(replay: Replay, today: Int, ring: [Row], lane: Int) -> Bool {
+  0 <= lane < lanes and every slot, row in ring {
+    row[lane] == replay.due(today, day_in(slot, today, ring.size))
+  }
+}
+
+spec fn Batch.is_at(self, today: Int, shelves: Shelves, ring: [Row]) -> Bool {
+  ring.size == @ring_size
+    and @has_shelves(today, shelves)
+    and every lane in 0..@policies.size { has_ring(@replay(lane), today, ring, lane) }
+}
+
+spec fn Batch.has_sums(self, start: Int, end: Int, sums: Sums) -> Bool {
+  every lane in 0..min(@policies.size, lanes) {
+    was = @replay(lane).books(start)
+    now = @replay(lane).books(end)
+    sums.supplied[lane] == now.supplied - was.supplied
+      and sums.delivered[lane] == now.delivered - was.delivered
+      and sums.orders[lane] == now.orders - was.orders
+      and sums.unit_days[lane] == now.unit_days - was.unit_days
+  }
+}
+
+spec fn has_so_far(replay: Replay, count: Int, tally: Tally) -> Bool {
+  books = replay.books(count)
+  tally.supplied == books.supplied
+    and tally.delivered == books.delivered
+    and tally.orders == books.orders
+    and tally.unit_days == books.unit_days
+    and (count == 0 or tally.closing == books.stock)
+}
+
+proof fn starts_empty(batch: Batch, ring: [Row]) {
+  require batch.policies.size <= lanes, every row in ring { row == [0; lanes] }
+  claim every lane in 0..batch.policies.size {
+    has_ring(batch.replay(lane), 0, ring, lane)
+      and batch.replay(lane).books(0) == rules.Books { stock: batch.shelf.opening_stock }
+  } by {
+    rules.starts(batch.replay(lane), 0)
+    prove every slot, row in ring {
+      batch.replay(lane).due(0, day_in(slot, 0, ring.size)) == 0
+    } by {
+      rules.nothing_is_due_after(batch.replay(lane), 0, day_in(slot, 0, ring.size))
+    }
+  }
+}
+
+proof fn slots(today: Size, delay: Int, ring_size: Size) {
+  require ring_size.is_power_of_two(), 0 <= delay < ring_size
+
+  spec now = slot_of(today, ring_size)
+  claim 0 <= now < ring_size and today & (ring_size - 1) == now
+  claim (today + delay) & (ring_size - 1)
+    == if now + delay < ring_size { now + delay } else { now + delay - ring_size }
+
+  slot_moves(today, delay, ring_size)
+  unfold slot_of(today, ring_size)
+  unfold slot_of(today + delay, ring_size)
+}
+
+proof fn slot_moves(today: Int, ahead: Int, ring_size: Int) {
+  require today >= 0, ring_size >= 1, 0 <= ahead <= ring_size
+
+  spec now = slot_of(today, ring_size)
+  claim 0 <= now < ring_size
+  claim slot_of(today + ahead, ring_size)
+    == if now + ahead < ring_size { now + ahead } else { now + ahead - ring_size }
+
+  unfold slot_of(today, ring_size)
+  unfold slot_of(today + ahead, ring_size)
+  if now + ahead < ring_size {
+    division_is_unique(today + ahead, ring_size, today / ring_size, now + ahead)
+  } else {
+    division_is_unique(today + ahead, ring_size, today / ring_size + 1, now + ahead - ring_size)
+  }
+}
+
+// Today's slot is emptied, and stands for the day one lap later.
+proof fn ring_turns(replay: Replay, today: Int, was: [Row], ring: [Row], lane: Int) {
+  spec due_day = today + replay.day(today).delay
+
+  require today >= 0, ring.size == was.size, ring.size >= 1, has_ring(replay, today, was, lane)
+  require every day in replay.days { day.delay < ring.size }
+  require every slot, row in ring {
+    day = day_in(slot, today, ring.size)
+    row[lane]
+      == if day == today {
+        0
+      } else if day == due_day {
+        replay.due(today + 1, day)
+      } else {
+        was[slot][lane]
+      }
+  }
+
+  claim every slot, row in ring {
+    row[lane] == replay.due(today + 1, day_in(slot, today + 1, ring.size))
+  } by {
+    slot_moves(today, 1, ring.size)
+    rules.order_falls_due(replay, today, day_in(slot, today, ring.size))
+    rules.nothing_is_due_after(replay, today + 1, today + ring.size)
+  }
+}
+
+proof fn refill_is(replay: Replay, stock: Int, level: Int, cases: Int) {
+  require 0 <= level - replay.policy.top_up_to < replay.shelf.case_size
+  require level == stock + cases * replay.shelf.case_size
+  claim refill_for(replay, stock) == level
+
+  unfold refill_for(replay, stock)
+}
+
+spec fn cases_to_refill(replay: Replay, stock: Int) -> Int {
+  opaque
+
+  claim 0 <= refill_for(replay, stock) - replay.policy.top_up_to < replay.shelf.case_size
+  claim refill_for(replay, stock) == stock + result * replay.shelf.case_size
+
+  -(stock - replay.policy.top_up_to).floor_div(replay.shelf.case_size)
+}
+
+proof fn first_refills(replay: Replay) {
+  spec top_up_to = replay.policy.top_up_to
+  spec case_size = replay.shelf.case_size
+  spec opening = replay.shelf.opening_stock
+  claim replay.stock(0) == opening and replay.position(0) == opening
+  claim refill_for(replay, opening) == top_up_to + (opening - top_up_to).floor_mod(case_size)
+  claim refill_for(replay, 0) == top_up_to.round_up(case_size)
+
+  rules.starts(replay, 0)
+  unfold refill_for(replay, opening)
+  refill_is(replay, 0, top_up_to.round_up(case_size), top_up_to.round_up(case_size) / case_size)
+}
+
+proof fn order_reaches_refill(replay: Replay, today: Int) {
+  require today >= 0, replay.position(today) <= replay.policy.reorder_at
+  claim replay.position(today) + replay.ordered(today) == refill_for(replay, replay.stock(today))
+
+  spec case_size = replay.shelf.case_size
+  rules.keeps_its_promises(replay, today)
+  rules.moves_whole_cases(replay, today)
+  refill_is(
+    replay,
+    replay.stock(today),
+    replay.position(today) + replay.ordered(today),
+    replay.on_order(today) / case_size + replay.ordered(today) / case_size,
+  )
+}
+
+spec fn next_refill(replay: Replay, today: Int) -> Int {
+  lowered =
+    refill_for(replay, replay.stock(today)) - replay.day(today).demand % replay.shelf.case_size
+  if lowered < replay.policy.top_up_to { lowered + replay.shelf.case_size } else { lowered }
+}
+
+proof fn refill_follows_demand(replay: Replay, today: Int) {
+  require today >= 0, replay.stock(today + 1) != 0
+  claim refill_for(replay, replay.stock(today + 1)) == next_refill(replay, today)
+
+  spec case_size = replay.shelf.case_size
+  spec demand = Int(replay.day(today).demand)
+  spec cases = cases_to_refill(replay, replay.stock(today))
+    - replay.delivered(today) / case_size
+    + demand / case_size
+  rules.keeps_its_promises(replay, today)
+  rules.moves_whole_cases(replay, today)
+  if refill_for(replay, replay.stock(today)) - demand % case_size < replay.policy.top_up_to {
+    refill_is(replay, replay.stock(today + 1), next_refill(replay, today), cases + 1)
+  } else {
+    refill_is(replay, replay.stock(today + 1), next_refill(replay, today), cases)
+  }
+}
+
+// All that a lane has to know about a day: what it does to each figure, and that each fits.
+spec fn day_fits(replay: Replay, start: Int, today: Int, peak: Int) -> Bool {
+  (first, was, now) = (replay.books(start), replay.books(today), replay.books(today + 1))
+  (position, ordered) = (replay.position(today), replay.ordered(today))
+  (delivered, supplied) = (replay.delivered(today), replay.supplied(today))
+  refill = refill_for(replay, was.stock)
+  due_day = today + replay.day(today).delay
+  0 <= was.stock <= position
+    and 0 <= ordered <= peak - position
+    and 0 <= delivered <= position + ordered - was.stock
+    and 0 <= replay.due(today, due_day) <= position
+    and replay.due(today + 1, due_day) == replay.due(today, due_day) + ordered
+    and replay.policy.top_up_to <= refill < replay.policy.top_up_to + replay.shelf.case_size
+    and position + ordered == (if position <= replay.policy.reorder_at { refill } else { position })
+    and now.stock == was.stock + delivered - supplied
+    and replay.position(today + 1) == position + ordered - supplied
+    and (now.stock == 0 or refill_for(replay, now.stock) == next_refill(replay, today))
+    and now.orders == was.orders + (if position <= replay.policy.reorder_at { 1 } else { 0 })
+    and now.supplied == was.supplied + supplied
+    and now.delivered == was.delivered + delivered
+    and now.unit_days == was.unit_days + now.stock
+    and 0 <= now.orders - first.orders <= lane_max
+    and 0 <= now.supplied - first.supplied <= lane_max
+    and 0 <= now.delivered - first.delivered <= lane_max
+    and 0 <= now.unit_days - first.unit_days <= lane_max
+}
+
+proof fn nothing_wraps(replay: Replay, start: Int, today: Int, peak: Int) {
+  require 0 <= start <= today, (today + 1 - start) * peak <= lane_max
+  require replay.stays_within(peak)
+  claim day_fits(replay, start, today, peak)
+
+  rules.keeps_its_promises(replay, today)
+  rules.day_passes(replay, today)
+  rules.position_is_limited(replay, today, peak)
+  rules.totals_are_limited(replay, start, today + 1, peak)
+  rules.due_is_on_order(replay, today, today + replay.day(today).delay)
+  rules.order_falls_due(replay, today, today + replay.day(today).delay)
+  mul_monotonic(1, peak, today + 1 - start)
+  prove cases_to_refill(replay, replay.stock(today)) * replay.shelf.case_size
+    == refill_for(replay, replay.stock(today)) - replay.stock(today)
+  if replay.position(today) <= replay.policy.reorder_at { order_reaches_refill(replay, today) }
+  if replay.stock(today + 1) != 0 { refill_follows_demand(replay, today) }
+}
