@@ -59,14 +59,31 @@ pub fn cheapest(trials: [Trial], target: Target) -> Trial? {
     }
   }
 
+  // A full tie goes to the first.
+  claim if result is some(chosen) {
+    any at, trial in trials { trial == chosen and beats_those_before(trials, at, target) }
+  }
+
   var best: Trial? = none
-  for trial in trials {
+  spec var best_at = 0
+  for at, trial in trials {
+    invariant if best is some(held) {
+      0 <= best_at < at and trials[best_at] == held and beats_those_before(trials, best_at, target)
+    }
+
     if not meets(trial.tally, target) { continue }
     if best is some(held) and not trial.beats(held) { continue }
     best = trial
+    spec best_at = at
   }
 
   best
+}
+
+pub spec fn beats_those_before(trials: [Trial], at: Int, target: Target) -> Bool {
+  0 <= at < trials.size and every i in 0..at {
+    if meets(trials[i].tally, target) { trials[at].beats(trials[i]) }
+  }
 }
 
 fn Trial.beats(self, other: Trial) -> Bool {

@@ -6,6 +6,7 @@ const usual_points = 24
 const high_points = 8
 pub const point_count = usual_points + high_points
 pub const size_count = 16
+pub const policy_count = point_count * size_count
 
 // Every pairing of a reorder point with a smallest order is a policy. Both go from low to high.
 pub data Grid {
@@ -14,8 +15,29 @@ pub data Grid {
   extra_cases: [Int; size_count],
 }
 
+pub spec fn is_rising(numbers: [Int]) -> Bool {
+  every j, number in numbers {
+    number >= 0 and every i in 0..j { numbers[i] < number }
+  }
+}
+
+// So no two of its policies are the same.
+pub spec fn Grid.is_ordered(self) -> Bool { is_rising(@reorder_points) and is_rising(@extra_cases) }
+
+// The policy at this place in the grid's order. Where there's none, any will do.
+pub spec fn Grid.policy_at(self, at: Int) -> Policy {
+  opaque
+
+  if not (0 <= at < policy_count) { return Policy { reorder_at: 0, top_up_to: 1 } }
+  reorder_at = @reorder_points[at / size_count]
+  top_up_to = reorder_at + 1 + @extra_cases[at % size_count] * @case_size
+  if not (0 <= reorder_at < top_up_to <= 1 << 56) { return Policy { reorder_at: 0, top_up_to: 1 } }
+  Policy { reorder_at, top_up_to }
+}
+
 pub fn Grid.of(case_size: CaseSize, costs: Costs, days: [Day]) -> Grid {
   require not days.is_empty()
+  claim result.case_size == case_size and result.is_ordered()
 
   demand = total_demand(days)
   extra_cases = spread<size_count>(0, largest_batch(costs, demand, days.size) / case_size)
@@ -23,6 +45,9 @@ pub fn Grid.of(case_size: CaseSize, costs: Costs, days: [Day]) -> Grid {
 }
 
 pub fn Grid.policy(self, point: Int, size: Int) -> Policy {
+  claim result == @policy_at(point * size_count + size)
+
+  proof unfold @policy_at(point * size_count + size)
   reorder_at = @reorder_points[point]
   Policy { reorder_at, top_up_to: reorder_at + 1 + @extra_cases[size] * @case_size }
 }
@@ -35,14 +60,18 @@ pub fn Grid.highest_position(self, point: Int, size: Int) -> Int {
 // Returns all of the grid's policies, from low to high.
 pub fn policies(case_size: CaseSize, costs: Costs, days: [Day]) -> List<Policy> {
   require not days.is_empty()
+  claim result.size == policy_count
+  claim every at, policy in result { policy == Grid.of(case_size, costs, days).policy_at(at) }
 
   tried = Grid.of(case_size, costs, days)
-  List.filled_by(point_count * size_count, at => tried.policy(at / size_count, at % size_count))
+  List.filled_by(policy_count, at => tried.policy(at / size_count, at % size_count))
 }
 
 // The highest point covers the worst demand that could come before the next morning's order did.
 // Most points stay near the usual demand, so that one freak day doesn't thin them out.
 simd fn reorder_points(days: [Day]) -> [Int; point_count] {
+  claim is_rising(result)
+
   var longest_delay: u32 = 0
   for day in days { longest_delay = max(longest_delay, day.delay) }
   span = min(Int(longest_delay) + 1, days.size)
@@ -82,9 +111,21 @@ fn worst_demand(days: [Day], span: Size) -> Int {
 // between them, it goes on past `high`.
 pub fn spread<count>(low: Int, high: Int) -> [Int; count] {
   require count >= 2
+  claim result[0] == low and every j in 0..count {
+    every i in 0..j { result[i] < result[j] }
+  }
 
   width = max(high - low, count - 1)
   var numbers = [0; count]
-  for step in 0..count { numbers[step] = low + width * step / (count - 1) }
+  for step in 0..count {
+    invariant step == 0 or numbers[0] == low
+    invariant every i in 0..step { numbers[i] < low + width * step / (count - 1) }
+    invariant every j in 0..step {
+      every i in 0..j { numbers[i] < numbers[j] }
+    }
+
+    numbers[step] = low + width * step / (count - 1)
+  }
+
   numbers
 }

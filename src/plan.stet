@@ -1,6 +1,7 @@
 // Chooses a product's policy on its earlier days, and checks it on the rest.
 import time
 import ./choice { Costs, Target, Trial, Verdict }
+import ./contest { Contest, cheapest_wins, cost_of, trials_meet_alike }
 import ./grid { Grid }
 import ./narrow
 import ./shelf { CaseSize, Day, Policy, Shelf, total_demand }
@@ -38,6 +39,12 @@ pub fn Product.choosing_days(self, share: Share) -> Size {
 // on the first morning arrives.
 fn Terms.shelf(self, earlier: [Day]) -> Shelf {
   require not earlier.is_empty()
+  claim result.case_size == @case_size
+  claim if @opening_stock is some(given) {
+    result.opening_stock == given
+  } else {
+    result.opening_stock == earlier[..min(earlier[0].delay, earlier.size)].sum(day => day.demand)
+  }
 
   opening_stock = if @opening_stock is some(given) {
     Int(given)
@@ -48,9 +55,15 @@ fn Terms.shelf(self, earlier: [Day]) -> Shelf {
   Shelf { case_size: @case_size, opening_stock }
 }
 
+spec fn Terms.contest(self, shelf: Shelf, tried: Grid, earlier: [Day]) -> Contest {
+  Contest { shelf, grid: tried, days: earlier, costs: @costs, target: @target }
+}
+
 // Tests every policy. This is given only the earlier days, so the later ones can't sway it.
 pub fn Terms.trials(self, earlier: [Day]) -> List<Trial> {
   require not earlier.is_empty()
+  spec contest = @contest(@shelf(earlier), Grid.of(@case_size, @costs, earlier), earlier)
+  claim contest.has_trials(result)
   claim every trial in result { trial.cost == @costs.total(trial.tally) }
 
   policies = grid.policies(@case_size, @costs, earlier)
@@ -59,18 +72,28 @@ pub fn Terms.trials(self, earlier: [Day]) -> List<Trial> {
 }
 
 fn Terms.trial(self, policy: Policy, tally: Tally) -> Trial {
+  claim result.policy == policy and result.tally == tally
+  claim result.cost == cost_of(@costs, tally.orders, tally.unit_days, tally.demand - tally.supplied)
+
   Trial { policy, tally, cost: @costs.total(tally) }
 }
 
 fn Terms.plain_verdict(self, earlier: [Day]) -> Verdict {
   require not earlier.is_empty()
+  spec contest = @contest(@shelf(earlier), Grid.of(@case_size, @costs, earlier), earlier)
+  claim contest.has_verdict(result)
   claim if result is :cheapest(chosen) { choice.cheapest(@trials(earlier), @target) == chosen }
   claim if result is :none_met(_) {
     every trial in @trials(earlier) { not choice.meets(trial.tally, @target) }
   }
 
   trials = @trials(earlier)
-  if choice.cheapest(trials, @target) is some(chosen) { return :cheapest(chosen) }
+  proof trials_meet_alike(contest, trials)
+  if choice.cheapest(trials, @target) is some(chosen) {
+    proof cheapest_wins(contest, trials, chosen)
+    return :cheapest(chosen)
+  }
+
   best = trials.max_by(trial => trial.tally.supplied) else panic("the grid is never empty")
   :none_met(Tally { demand: best.tally.demand, supplied: best.tally.supplied })
 }
