@@ -10,9 +10,12 @@
 //
 // Shortages and costs only grow. So a tile is stopped as soon as each of its policies is sure to
 // miss the target, or to cost more than one that has met it. That changes no verdict.
+part proofs/course
+
 import masks
 import ./choice { Costs, Target, Trial, Verdict }
 import ./grid { Grid, largest_batch, point_count, size_count }
+import ./rules { Replay }
 import ./shelf { Day, Shelf }
 import ./tally { Tally }
 
@@ -34,6 +37,8 @@ const days_max = 65_535
 
 // Returns the verdict on every policy of the grid, or none if the product doesn't suit these lanes.
 pub fn verdict(shelf: Shelf, grid: Grid, costs: Costs, target: Target, days: [Day]) -> Verdict? {
+  proved require grid.is_ordered() and grid.case_size == shelf.case_size
+
   course = try Course.of(shelf, grid, days)
   var log = course.new_log()
   enough = (course.demand * target.units).ceil_div(10_000)
@@ -103,7 +108,7 @@ data Stretch { end: Size, demand: Int }
 const stretch_days = 64
 
 // What every tile of a product has to run through.
-data Course {
+type Course {
   case_size: u16,
   reciprocal: u16,  // 2^(16 + shift) / case_size, unless that's a power of two
   shift: u8,
@@ -115,12 +120,27 @@ data Course {
   highest_demand: u16,
   demand: Int,
   stretches: List<Stretch>,
+  source: ProofOnly<Source>,
 }
+  claim @source.suits(@delay, @highest_demand)
+  claim @case_size == @source.shelf.case_size and @opening_stock == @source.shelf.opening_stock
+  claim @case_size.is_power_of_two() or is_reciprocal(@reciprocal, @shift, @case_size)
+  claim has_points(@source.grid, @reorder_points) and has_steps(@source.grid, @steps)
+  claim has_demands(@source.days, @demands) and @demand == demand_before(@demands, @demands.size)
+  claim are_stretches(@stretches, @demands, @demands.size, @source.room())
 
 simd fn Course.of(shelf: Shelf, grid: Grid, days: [Day]) -> Course? {
+  proved require grid.is_ordered() and grid.case_size == shelf.case_size
+  claim if result is some(course) { course.source == Source { shelf, grid, days } }
+
   first_day = try days.first()
   var highest_demand: u32 = 0, other_delays: u32 = 0
-  for day in days {
+  for at, day in days {
+    invariant every i in 0..at { days[i].demand <= highest_demand }
+    invariant if other_delays == 0 {
+      every i in 0..at { days[i].delay == first_day.delay }
+    }
+
     highest_demand = max(highest_demand, day.demand)
     other_delays |= day.delay ^ first_day.delay
   }
@@ -133,57 +153,117 @@ simd fn Course.of(shelf: Shelf, grid: Grid, days: [Day]) -> Course? {
   }
 
   demands = days.map(day => u16.wrap(day.demand))
-  var stretches = List<Stretch>(), start: Size = 0, total = 0
-  while start < days.size {
-    var end = min(start + stretch_days, days.size)
-    var demand = demands[start..end].sum(units => Int(units))
-    while demand > room {
-      end -= 1
-      demand -= demands[end]
-    }
-
-    total += demand
-    stretches.push(Stretch { end, demand: total })
-    start = end
-  }
+  stretches = stretches_of(demands, room)
 
   // Each stretch moves every pending delivery, which mustn't take longer than the replay itself.
   delay = min(first_day.delay, days.size)
   if (stretches.size - 1) * delay > 8 * days.size { return none }
 
-  var reorder_points = [[u16(0); lanes]; point_bands], steps = [[u16(0); lanes]; size_bands]
-  for point, reorder_at in grid.reorder_points {
-    reorder_points[point / tile_points].chunk(point % tile_points, tile_sizes).fill(u16(reorder_at))
-  }
-
-  for size, extra_cases in grid.extra_cases {
-    step = u16((extra_cases + 1) * shelf.case_size)
-    for point in 0..tile_points {
-      steps[size / tile_sizes][point * tile_sizes + size % tile_sizes] = step
-    }
-  }
-
-  // The reciprocal is rounded up by less than 1, which can't change the quotient of 15 bits.
-  shift = shelf.case_size.bit_width() - 1
-  reciprocal = if shelf.case_size.is_power_of_two() {
-    0
-  } else {
-    (1 << (16 + shift)).ceil_div(shelf.case_size)
-  }
-
+  (reciprocal, shift) = reciprocal_of(u16(shelf.case_size))
   Course {
     case_size: u16(shelf.case_size),
-    reciprocal: u16(reciprocal),
-    shift: u8(shift),
+    reciprocal,
+    shift,
     opening_stock: u16(shelf.opening_stock),
-    reorder_points,
-    steps,
+    reorder_points: point_rows(grid),
+    steps: step_rows(grid),
     delay,
     demands,
     highest_demand: u16(highest_demand),
-    demand: total,
+    demand: stretches[stretches.size - 1].demand,
     stretches,
+    source: proof_only(Source { shelf, grid, days }),
   }
+}
+
+// Cuts the days into stretches, none of which has more demand than `room`.
+inline fn stretches_of(demands: [u16], room: Int) -> List<Stretch> {
+  proved require every units in demands { units <= room }
+  claim are_stretches(result, demands, demands.size, room)
+
+  var stretches = List<Stretch>(), start: Size = 0, total = 0
+  while start < demands.size {
+    invariant start <= demands.size and total == demand_before(demands, start)
+    invariant are_stretches(stretches, demands, start, room)
+
+    var end = min(start + stretch_days, demands.size)
+    var demand = demands[start..end].sum(units => Int(units))
+    while demand > room {
+      invariant start < end <= min(start + stretch_days, demands.size)
+      invariant demand == demands[start..end].sum(units => Int(units))
+
+      end -= 1
+      demand -= demands[end]
+    }
+
+    proof demand_between(demands, start, end)
+    total += demand
+    stretches.push(Stretch { end, demand: total })
+    start = end
+  }
+
+  stretches
+}
+
+inline fn point_rows(grid: Grid) -> [Row; point_bands] {
+  claim has_points(grid, result)
+
+  var rows = [[u16(0); lanes]; point_bands]
+  for point, reorder_at in grid.reorder_points {
+    invariant every band in 0..point_bands {
+      every lane in 0..lanes {
+        if point_in(band, lane) < point {
+          rows[band][lane] == grid.reorder_points[point_in(band, lane)]
+        }
+      }
+    }
+
+    rows[point / tile_points].chunk(point % tile_points, tile_sizes).fill(u16(reorder_at))
+  }
+
+  rows
+}
+
+inline fn step_rows(grid: Grid) -> [Row; size_bands] {
+  claim has_steps(grid, result)
+
+  var rows = [[u16(0); lanes]; size_bands]
+  for size, extra_cases in grid.extra_cases {
+    invariant every band in 0..size_bands {
+      every lane in 0..lanes {
+        if size_in(band, lane) < size { rows[band][lane] == step_of(grid, size_in(band, lane)) }
+      }
+    }
+
+    step = u16((extra_cases + 1) * grid.case_size)
+    spec before = rows
+    for point in 0..tile_points {
+      invariant every band in 0..size_bands {
+        every lane in 0..lanes {
+          rows[band][lane]
+            == if size_in(band, lane) == size and lane / tile_sizes < point {
+              step
+            } else {
+              before[band][lane]
+            }
+        }
+      }
+
+      rows[size / tile_sizes][point * tile_sizes + size % tile_sizes] = step
+    }
+  }
+
+  rows
+}
+
+// The reciprocal is rounded up by less than 1, which can't change the quotient of 15 bits.
+inline fn reciprocal_of(case_size: u16) -> (u16, u8) {
+  require 1 <= case_size <= level_max
+  claim case_size.is_power_of_two() or is_reciprocal(result.0, result.1, case_size)
+
+  shift = case_size.bit_width() - 1
+  if case_size.is_power_of_two() { return (0, u8(shift)) }
+  (u16((1 << (16 + shift)).ceil_div(case_size)), u8(shift))
 }
 
 // Returns scratch space for `run`, with a row for each day on which a stretch's orders can arrive.
