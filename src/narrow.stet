@@ -10,7 +10,7 @@
 //
 // Shortages and costs only grow. So a tile is stopped as soon as each of its policies is sure to
 // miss the target, or to cost more than one that has met it. That changes no verdict.
-part proofs/course
+part proofs/course, proofs/narrow_lanes
 
 import masks
 import ./choice { Costs, Target, Trial, Verdict }
@@ -96,6 +96,7 @@ fn Bar.new(costs: Costs) -> Bar {
 }
 
 data Tile { point_band: Int, size_band: Int }
+  where 0 <= point_band < point_bands and 0 <= size_band < size_bands
 
 fn Tile.point(self, lane: Int) -> Int { @point_band * tile_points + lane / tile_sizes }
 fn Tile.size(self, lane: Int) -> Int { @size_band * tile_sizes + lane % tile_sizes }
@@ -120,6 +121,7 @@ type Course {
   highest_demand: u16,
   demand: Int,
   stretches: List<Stretch>,
+  days_per_sum: Int,  // how many days' stock can be summed in 16 bits
   source: ProofOnly<Source>,
 }
   claim @source.suits(@delay, @highest_demand)
@@ -128,6 +130,7 @@ type Course {
   claim has_points(@source.grid, @reorder_points) and has_steps(@source.grid, @steps)
   claim has_demands(@source.days, @demands) and @demand == demand_before(@demands, @demands.size)
   claim are_stretches(@stretches, @demands, @demands.size, @source.room())
+  claim @days_per_sum >= 1 and @days_per_sum * @source.peak() <= u16.max_value()
 
 simd fn Course.of(shelf: Shelf, grid: Grid, days: [Day]) -> Course? {
   proved require grid.is_ordered() and grid.case_size == shelf.case_size
@@ -172,6 +175,7 @@ simd fn Course.of(shelf: Shelf, grid: Grid, days: [Day]) -> Course? {
     highest_demand: u16(highest_demand),
     demand: stretches[stretches.size - 1].demand,
     stretches,
+    days_per_sum: Int(u16.max_value()) / peak,
     source: proof_only(Source { shelf, grid, days }),
   }
 }
@@ -306,23 +310,55 @@ fn Course.tally(self, totals: Totals, lane: Int) -> Tally {
 
 // Runs a tile through the days, or returns none once no policy of it can clear the bar.
 simd fn Course.run(self, tile: Tile, bar: Bar, edit log: [Row]) -> Totals? {
+  spec heat = @heat(tile)
+  claim if result is some(totals) { heat.has_totals(totals) }
+
   case_size = @case_size
   if case_size.is_power_of_two() {
     mask = ~(case_size - 1)
+    prove every units: u16 { units & mask == units - units % case_size } by {
+      mask_rounds(units, case_size)
+    }
+
     return @run_rounding(tile, bar, edit log, units => units & mask)
   }
 
   (reciprocal, shift) = (@reciprocal, Int(@shift & 15))
-  @run_rounding(tile, bar, edit log, units => {
-    (u16((u32(units) * u32(reciprocal)) >> 16) >> shift) *% case_size
-  })
+  prove every units: u16 {
+    if units <= level_max {
+      by_reciprocal(units, case_size, reciprocal, shift) == units - units % case_size
+    }
+  } by {
+    reciprocal_rounds(units, case_size, reciprocal, shift)
+  }
+
+  @run_rounding(tile, bar, edit log, units => by_reciprocal(units, case_size, reciprocal, shift))
+}
+
+inline fn by_reciprocal(units: u16, case_size: u16, reciprocal: u16, shift: Int) -> u16 {
+  require 0 <= shift <= 15
+
+  (u16((u32(units) * u32(reciprocal)) >> 16) >> shift) *% case_size
+}
+
+// A tile's shelves, with one in each lane. An order raises `bought` to `step` above the whole cases
+// in `sold + reorder_at`.
+//
+// Nothing that changes them wraps. `Course.of` has checked that `sold + reorder_at` and every
+// position are at most `level_max`, and `bought` is a position above `sold`. The stock is summed
+// for only as many days at a time as fit in 16 bits. The wrapping operators only keep guards out of
+// the loops.
+data Shelves {
+  reorder_at: Row,
+  step: Row,
+  bought: Row,
+  sold: Row,
+  orders: Row = [0; lanes],
+  supplied: Sums = [0; lanes],
+  unit_days: Sums = [0; lanes],
 }
 
 // `whole_cases` rounds units down to whole cases.
-//
-// Nothing here wraps. `Course.of` has checked that `sold + reorder_at` and every position are at
-// most `level_max`, and `bought` is a position above `sold`. The stock is summed for only as many
-// days at a time as fit in 16 bits. The wrapping operators only keep guards out of the loops.
 inline fn Course.run_rounding(
   self,
   tile: Tile,
@@ -331,63 +367,58 @@ inline fn Course.run_rounding(
   whole_cases: fn(u16) -> u16,
 ) -> Totals? {
   require log.size == stretch_days + @delay
+  spec heat = @heat(tile)
+  proved require rounds_down(whole_cases, @case_size)
+  claim if result is some(totals) { heat.has_totals(totals) }
 
-  // An order raises `bought` to `step` above the whole cases in `sold + reorder_at`.
-  (reorder_at, step) = (@reorder_points[tile.point_band], @steps[tile.size_band])
+  opening_cases = @opening_stock.round_up(@case_size)
+  var shelves = Shelves {
+    reorder_at: @reorder_points[tile.point_band],
+    step: @steps[tile.size_band],
+    bought: [opening_cases; lanes],
+    sold: [opening_cases - @opening_stock; lanes],
+  }
 
   // After the first day, the position is less than a day's demand below the reorder point when an
   // order is placed. That limits its size, so each unit that's yet to be ordered has a least cost.
   var per_unit_ordered = [F32(0); lanes]
   catch_up = i32(whole_cases(@highest_demand))
   for k in 0..lanes {
-    per_unit_ordered[k] = bar.per_order / F32(i32(step[k]) +% catch_up)
+    per_unit_ordered[k] = bar.per_order / F32(i32(shelves.step[k]) +% catch_up)
   }
 
-  peak = max(@opening_stock, reorder_at[lanes - 1] + step[lanes - 1])
-  days_per_sum = Int(u16.max_value() / peak)
-  (delay, demands) = (@delay, @demands[..])
-  opening_cases = @opening_stock.round_up(@case_size)
+  (delay, demands, days_per_sum) = (@delay, @demands[..], @days_per_sum)
+  log[..delay].fill(shelves.bought)
+  proof heat_starts(self, tile, shelves, log)
 
-  var bought: Row = [opening_cases; lanes], sold: Row = [opening_cases - @opening_stock; lanes]
-  var supplied: Sums = [0; lanes], unit_days: Sums = [0; lanes], orders: Row = [0; lanes]
-  log[..delay].fill(bought)
   var today: Size = 0, contenders: u32 = 0, closing: Row = [0; lanes]
-  for stretch in @stretches {
-    (start, sold_before) = (today, sold)
-    while today < stretch.end {
-      end = min(today + days_per_sum, stretch.end)
-      edit window = log[today - start..end - start + delay]
-      var held: Row = [0; lanes]
-      for at, demand in demands[today..end] {
-        for k in 0..lanes {
-          needed = sold[k] +% reorder_at[k]
-          is_low = bought[k] <= needed
-          raised = whole_cases(needed) +% step[k]
-          bought[k] = if is_low { raised } else { bought[k] }
-          orders[k] = orders[k] +% u16(is_low)
-        }
+  for at, stretch in @stretches {
+    invariant today == start_of(@stretches, at) and heat.is_at(today, today, shelves, log)
+    invariant heat.has_supplied(today, shelves) and (at == 0 or heat.has_closing(today, closing))
 
-        window[at + delay] = bought
-        arrived = window[at]
-        for k in 0..lanes {
-          sold[k] = min(sold[k] +% demand, arrived[k])
-          held[k] = held[k] +% (arrived[k] -% sold[k])
-        }
-      }
-
-      for k in 0..lanes { unit_days[k] = unit_days[k] +% i32(held[k]) }
-      today = end
-    }
-
-    for k in 0..lanes { supplied[k] = supplied[k] +% i32(sold[k] -% sold_before[k]) }
+    start = today
+    shelves.run_stretch(
+      demands,
+      start,
+      stretch.end,
+      days_per_sum,
+      delay,
+      edit log,
+      whole_cases,
+      proof_only(heat),
+    )
+    today = stretch.end
 
     (demand_so_far, most_short) = (i32(stretch.demand), i32(@demand - bar.least_supplied))
     contenders = 0
     for k in 0..lanes {
-      short = demand_so_far -% supplied[k]
-      to_order = max(bar.least_supplied -% supplied[k] -% i32(bought[k] -% sold[k]), 0)
-      least_cost = F32(i32(orders[k])) * bar.per_order
-        + F32(unit_days[k]) * bar.per_unit_day
+      short = demand_so_far -% shelves.supplied[k]
+      to_order = max(
+        bar.least_supplied -% shelves.supplied[k] -% i32(shelves.bought[k] -% shelves.sold[k]),
+        0,
+      )
+      least_cost = F32(i32(shelves.orders[k])) * bar.per_order
+        + F32(shelves.unit_days[k]) * bar.per_unit_day
         + F32(short) * bar.per_unit_short
         + F32(to_order) * per_unit_ordered[k]
       contenders |= if (short <= most_short) & (least_cost <= bar.most_cost) {
@@ -398,22 +429,182 @@ inline fn Course.run_rounding(
     }
 
     if contenders == 0 { return none }
+    closing = shelves.end_stretch(start, today, delay, edit log, whole_cases, proof_only(heat))
+  }
 
-    arrived = log[today - start - 1]
-    var cases: Row = [0; lanes]
-    for k in 0..lanes {
-      closing[k] = arrived[k] -% sold[k]
-      cases[k] = whole_cases(sold[k])
-      sold[k] = sold[k] -% cases[k]
-      bought[k] = bought[k] -% cases[k]
+  Totals {
+    supplied: shelves.supplied,
+    unit_days: shelves.unit_days,
+    orders: shelves.orders,
+    closing,
+    contenders,
+  }
+}
+
+// Runs the days from `start` up to `end`. The log's first row is for day `start`.
+inline fn Shelves.run_stretch(
+  edit self,
+  demands: [u16],
+  start: Size,
+  end: Size,
+  days_per_sum: Int,
+  delay: Size,
+  edit log: [Row],
+  whole_cases: fn(u16) -> u16,
+  heat: ProofOnly<Heat>,
+) {
+  proved require heat.is_stretch(start, end) and rounds_down(whole_cases, heat.case_size())
+  proved require heat.demands == demands and heat.delay == delay
+  proved require days_per_sum >= 1 and days_per_sum * heat.peak() <= u16.max_value()
+  proved require heat.is_at(start, start, self, log) and heat.has_supplied(start, self)
+  claim heat.is_at(start, end, self, log) and heat.has_supplied(end, self)
+
+  sold_before = @sold
+  var today = start
+  while today < end {
+    invariant start <= today <= end and heat.is_at(start, today, self, log)
+    invariant @supplied == old @supplied
+
+    next = min(today + days_per_sum, end)
+    proof block_fits(heat, start, today, next, end, days_per_sum)
+    spec before = log
+    held = @run_days(
+      demands[today..next],
+      delay,
+      edit log[today - start..next - start + delay],
+      whole_cases,
+      heat,
+      proof_only(start),
+      proof_only(today),
+    )
+    for k in 0..lanes { @unit_days[k] = @unit_days[k] +% i32(held[k]) }
+    prove every k in 0..lanes { @unit_days[k] == heat.replay(k).books(next).unit_days } by {
+      totals_fit(heat, k, next)
+      totals_fit(heat, k, today)
     }
 
-    for at in 0..delay {
-      var pending = log[today - start + at]
-      for k in 0..lanes { pending[k] = pending[k] -% cases[k] }
-      log[at] = pending
+    prove heat.has_log(start, start, next - start + delay, log)
+    today = next
+  }
+
+  for k in 0..lanes {
+    @supplied[k] = @supplied[k] +% i32(@sold[k] -% sold_before[k])
+  }
+
+  prove every k in 0..lanes { @supplied[k] == heat.replay(k).books(end).supplied } by {
+    totals_fit(heat, k, end)
+    rules.totals_grow(heat.replay(k), start, end)
+  }
+}
+
+// Runs some days of a stretch, and returns the sum of their closing stocks. `window` is the log
+// from the first of them on.
+inline fn Shelves.run_days(
+  edit self,
+  demands: [u16],
+  delay: Size,
+  edit window: [Row],
+  whole_cases: fn(u16) -> u16,
+  heat: ProofOnly<Heat>,
+  start: ProofOnly<Int>,
+  first: ProofOnly<Int>,
+) -> Row {
+  require window.size == demands.size + delay
+  spec end = first + demands.size
+  proved require heat.is_block(start, first, end) and rounds_down(whole_cases, heat.case_size())
+  proved require heat.delay == delay
+    and every at, units in demands { heat.demands.get(first + at) == units }
+  proved require heat.has_levels(start, first, self) and heat.has_log(start, first, delay, window)
+  claim heat.has_levels(start, end, self) and heat.has_log(start, first, window.size, window)
+  claim heat.has_held(first, end, result)
+  claim @supplied == old @supplied and @unit_days == old @unit_days
+
+  var held: Row = [0; lanes]
+  for at, demand in demands {
+    spec today = first + at
+
+    invariant heat.has_levels(start, today, self) and heat.has_log(start, first, at + delay, window)
+    invariant heat.has_held(first, today, held)
+    invariant @supplied == old @supplied and @unit_days == old @unit_days
+
+    prove every k in 0..lanes { day_fits(heat, k, start, first, today) } by {
+      nothing_wraps(heat, k, start, first, today, end)
+    }
+
+    for k in 0..lanes {
+      needed = @sold[k] +% @reorder_at[k]
+      is_low = @bought[k] <= needed
+      raised = whole_cases(needed) +% @step[k]
+      @bought[k] = if is_low { raised } else { @bought[k] }
+      @orders[k] = @orders[k] +% u16(is_low)
+    }
+
+    prove every k in 0..lanes {
+      @bought[k] == heat.bought(k, start, today + 1)
+        and @orders[k] == heat.replay(k).books(today + 1).orders
+    }
+
+    window[at + delay] = @bought
+    prove heat.has_log(start, first, at + 1 + delay, window)
+    arrived = window[at]
+    prove every k in 0..lanes { arrived[k] == heat.arrived(k, start, today) }
+    for k in 0..lanes {
+      @sold[k] = min(@sold[k] +% demand, arrived[k])
+      held[k] = held[k] +% (arrived[k] -% @sold[k])
     }
   }
 
-  Totals { supplied, unit_days, orders, closing, contenders }
+  held
+}
+
+// Takes whole cases off the running totals, and moves the pending deliveries to the top of the log.
+// Returns the closing stock.
+inline fn Shelves.end_stretch(
+  edit self,
+  start: Size,
+  end: Size,
+  delay: Size,
+  edit log: [Row],
+  whole_cases: fn(u16) -> u16,
+  heat: ProofOnly<Heat>,
+) -> Row {
+  proved require heat.is_stretch(start, end) and rounds_down(whole_cases, heat.case_size())
+  proved require heat.delay == delay and heat.is_at(start, end, self, log)
+  claim heat.is_at(end, end, self, log) and heat.has_closing(end, result)
+  claim @supplied == old @supplied
+
+  prove every k in 0..lanes { end_fits(heat, k, start, end) } by {
+    stretch_ends(heat, k, start, end)
+  }
+
+  arrived = log[end - start - 1]
+  prove every k in 0..lanes { arrived[k] == heat.arrived(k, start, end - 1) }
+  var cases: Row = [0; lanes], closing: Row = [0; lanes]
+  for k in 0..lanes {
+    closing[k] = arrived[k] -% @sold[k]
+    cases[k] = whole_cases(@sold[k])
+    @sold[k] = @sold[k] -% cases[k]
+    @bought[k] = @bought[k] -% cases[k]
+  }
+
+  prove every k in 0..lanes {
+    cases[k] == taken_off(heat.replay(k), end) - taken_off(heat.replay(k), start)
+  }
+
+  prove heat.has_levels(end, end, self) and heat.has_closing(end, closing)
+  for at in 0..delay {
+    invariant heat.has_log(end, end, at, log)
+    invariant every i in at..log.size { log[i] == (old log)[i] }
+
+    var pending = log[end - start + at]
+    prove every k in 0..lanes { pending[k] == heat.arrived(k, start, end + at) }
+    for k in 0..lanes { pending[k] = pending[k] -% cases[k] }
+    prove every k in 0..lanes { pending[k] == heat.arrived(k, end, end + at) } by {
+      pending_moves(heat, k, start, end, end + at)
+    }
+
+    log[at] = pending
+  }
+
+  closing
 }
