@@ -10,10 +10,11 @@
 //
 // Shortages and costs only grow. So a tile is stopped as soon as each of its policies is sure to
 // miss the target, or to cost more than one that has met it. That changes no verdict.
-part proofs/course, proofs/narrow_lanes
+part proofs/course, proofs/narrow_lanes, proofs/early_stop
 
 import masks
 import ./choice { Costs, Target, Trial, Verdict }
+import ./contest { cost_of }
 import ./grid { Grid, largest_batch, point_count, size_count }
 import ./rules { Replay }
 import ./shelf { Day, Shelf }
@@ -42,7 +43,7 @@ pub fn verdict(shelf: Shelf, grid: Grid, costs: Costs, target: Target, days: [Da
   course = try Course.of(shelf, grid, days)
   var log = course.new_log()
   enough = (course.demand * target.units).ceil_div(10_000)
-  var bar = Bar.new(costs), best: Trial? = none, most_supplied = 0
+  var bar = Bar { costs }, best: Trial? = none, most_supplied = 0
   for tile in course.tiles(grid, costs) {
     // Until some policy meets the target, one that only beats the best service counts too.
     bar.least_supplied = i32(min(enough, most_supplied + 1))
@@ -58,7 +59,7 @@ pub fn verdict(shelf: Shelf, grid: Grid, costs: Costs, target: Target, days: [Da
       trial = Trial { policy, tally, cost: costs.total(tally) }
       if best is some(held) and rank(held) < rank(trial) { continue }
       best = trial
-      bar.most_cost = F32(trial.cost) * rounding_margin
+      bar.most_cost = Int.of(trial.cost)
     }
   }
 
@@ -71,28 +72,32 @@ fn rank(trial: Trial) -> (i128, Int, Int, Int) {
   (trial.cost, -trial.tally.supplied, trial.policy.reorder_at, trial.policy.top_up_to)
 }
 
-// What a policy has to do to matter. Costs are in millionths, and are rounded, so they only rule
-// policies out. Those that are left are compared exactly.
-data Bar {
-  least_supplied: i32,
-  most_cost: F32,
-  per_order: F32,
-  per_unit_day: F32,
-  per_unit_short: F32,
-}
+// What a policy has to do to matter. `most_cost` is in millionths.
+data Bar { costs: Costs, least_supplied: i32 = 0, most_cost: Int? = none }
 
-// Each step of an estimated cost rounds by at most 2^-24, and there are fewer than 16 in a row.
+// Costs are estimated in floats, so they only rule policies out. Those that are left are compared
+// exactly. Each step of an estimate rounds by at most 2^-24, and there are fewer than 16 in a row.
 const rounding_margin: F32 = 1.0001
 
-// Returns a bar that every policy clears.
-fn Bar.new(costs: Costs) -> Bar {
-  Bar {
-    least_supplied: 0,
-    most_cost: F32.infinity(),
-    per_order: F32(costs.per_order.units),
-    per_unit_day: F32(costs.per_unit_day.units),
-    per_unit_short: F32(costs.per_unit_short.units),
-  }
+// The least that a unit can cost to order, if no order is above `largest_order`.
+inline fn Bar.per_unit_ordered(self, largest_order: i32) -> F32 {
+  F32(@costs.per_order.units) / F32(largest_order)
+}
+
+// Returns false only if these figures, and `to_order` more units, are sure to cost too much.
+inline fn Bar.may_afford(
+  self,
+  orders: i32,
+  unit_days: i32,
+  short: i32,
+  to_order: i32,
+  per_unit_ordered: F32,
+) -> Bool {
+  least_cost = F32(orders) * F32(@costs.per_order.units)
+    + F32(unit_days) * F32(@costs.per_unit_day.units)
+    + F32(short) * F32(@costs.per_unit_short.units)
+    + F32(to_order) * per_unit_ordered
+  least_cost <= if @most_cost is some(most) { F32(most) * rounding_margin } else { F32.infinity() }
 }
 
 data Tile { point_band: Int, size_band: Int }
@@ -311,7 +316,11 @@ fn Course.tally(self, totals: Totals, lane: Int) -> Tally {
 // Runs a tile through the days, or returns none once no policy of it can clear the bar.
 simd fn Course.run(self, tile: Tile, bar: Bar, edit log: [Row]) -> Totals? {
   spec heat = @heat(tile)
+  proved require bar.least_supplied >= 0
   claim if result is some(totals) { heat.has_totals(totals) }
+  claim every lane in 0..lanes {
+    if heat.clears(lane, bar) { result is some(totals) and has_bit(totals.contenders, lane) }
+  }
 
   case_size = @case_size
   if case_size.is_power_of_two() {
@@ -369,7 +378,11 @@ inline fn Course.run_rounding(
   require log.size == stretch_days + @delay
   spec heat = @heat(tile)
   proved require rounds_down(whole_cases, @case_size)
+  proved require bar.least_supplied >= 0
   claim if result is some(totals) { heat.has_totals(totals) }
+  claim every lane in 0..lanes {
+    if heat.clears(lane, bar) { result is some(totals) and has_bit(totals.contenders, lane) }
+  }
 
   opening_cases = @opening_stock.round_up(@case_size)
   var shelves = Shelves {
@@ -384,17 +397,19 @@ inline fn Course.run_rounding(
   var per_unit_ordered = [F32(0); lanes]
   catch_up = i32(whole_cases(@highest_demand))
   for k in 0..lanes {
-    per_unit_ordered[k] = bar.per_order / F32(i32(shelves.step[k]) +% catch_up)
+    per_unit_ordered[k] = bar.per_unit_ordered(i32(shelves.step[k]) +% catch_up)
   }
 
   (delay, demands, days_per_sum) = (@delay, @demands[..], @days_per_sum)
   log[..delay].fill(shelves.bought)
   proof heat_starts(self, tile, shelves, log)
+  prove heat.has_order_costs(bar, per_unit_ordered)
 
   var today: Size = 0, contenders: u32 = 0, closing: Row = [0; lanes]
   for at, stretch in @stretches {
     invariant today == start_of(@stretches, at) and heat.is_at(today, today, shelves, log)
     invariant heat.has_supplied(today, shelves) and (at == 0 or heat.has_closing(today, closing))
+    invariant at == 0 or heat.has_contenders(bar, contenders)
 
     start = today
     shelves.run_stretch(
@@ -409,25 +424,14 @@ inline fn Course.run_rounding(
     )
     today = stretch.end
 
-    (demand_so_far, most_short) = (i32(stretch.demand), i32(@demand - bar.least_supplied))
-    contenders = 0
-    for k in 0..lanes {
-      short = demand_so_far -% shelves.supplied[k]
-      to_order = max(
-        bar.least_supplied -% shelves.supplied[k] -% i32(shelves.bought[k] -% shelves.sold[k]),
-        0,
-      )
-      least_cost = F32(i32(shelves.orders[k])) * bar.per_order
-        + F32(shelves.unit_days[k]) * bar.per_unit_day
-        + F32(short) * bar.per_unit_short
-        + F32(to_order) * per_unit_ordered[k]
-      contenders |= if (short <= most_short) & (least_cost <= bar.most_cost) {
-        u32(1) << k
-      } else {
-        0
-      }
-    }
-
+    contenders = shelves.contenders(
+      bar,
+      per_unit_ordered,
+      stretch,
+      @demand,
+      proof_only(heat),
+      proof_only(start),
+    )
     if contenders == 0 { return none }
     closing = shelves.end_stretch(start, today, delay, edit log, whole_cases, proof_only(heat))
   }
@@ -555,6 +559,50 @@ inline fn Shelves.run_days(
   }
 
   held
+}
+
+// Returns a bit for each lane that may yet clear the bar, at the end of `stretch`.
+inline fn Shelves.contenders(
+  self,
+  bar: Bar,
+  per_unit_ordered: [F32; lanes],
+  stretch: Stretch,
+  whole_demand: Int,
+  heat: ProofOnly<Heat>,
+  start: ProofOnly<Int>,
+) -> u32 {
+  spec today = stretch.end
+  proved require heat.is_stretch(start, today) and heat.has_order_costs(bar, per_unit_ordered)
+  proved require heat.has_levels(start, today, self) and heat.has_supplied(today, self)
+  proved require heat.has_unit_days(today, self) and bar.least_supplied >= 0
+  proved require stretch.demand == demand_before(heat.demands, today)
+  proved require whole_demand == demand_before(heat.demands, heat.demands.size)
+  claim heat.has_contenders(bar, result)
+
+  (demand_so_far, most_short) = (i32(stretch.demand), i32(whole_demand - bar.least_supplied))
+  prove every k in 0..lanes {
+    if heat.clears(k, bar) {
+      @may_clear(k, bar, per_unit_ordered[k], demand_so_far, most_short)
+    }
+  } by {
+    is_never_dropped(heat, k, start, today, self, bar, demand_so_far, most_short)
+  }
+
+  masks.bitmask_x32(k => @may_clear(k, bar, per_unit_ordered[k], demand_so_far, most_short))
+}
+
+inline fn Shelves.may_clear(
+  self,
+  k: masks.Lane32,
+  bar: Bar,
+  per_unit_ordered: F32,
+  demand_so_far: i32,
+  most_short: i32,
+) -> Bool {
+  short = demand_so_far -% @supplied[k]
+  to_order = max(bar.least_supplied -% @supplied[k] -% i32(@bought[k] -% @sold[k]), 0)
+  (short <= most_short)
+    & bar.may_afford(i32(@orders[k]), @unit_days[k], short, to_order, per_unit_ordered)
 }
 
 // Takes whole cases off the running totals, and moves the pending deliveries to the top of the log.

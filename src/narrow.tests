@@ -3,7 +3,7 @@ import ./grid { spread }
 import ./model
 import ./samples
 
-const no_bar = Bar.new(Costs { per_order: 1, per_unit_day: 1, per_unit_short: 1 })
+const no_bar = Bar { costs: Costs { per_order: 1, per_unit_day: 1, per_unit_short: 1 } }
 
 fn expect_like_the_model(shelf: Shelf, tried: Grid, days: [Day], tile: Tile) {
   course = Course.of(shelf, tried, days) else panic("the product should suit narrow lanes")
@@ -88,8 +88,7 @@ test "a policy that just clears the bar is never dropped" (day_count: u8, any_co
   var log = course.new_log()
   lane = Sim.below(lanes)
   tally = model.tally(shelf, tried.policy(tile.point(lane), tile.size(lane)), days)
-  most_cost = F32(costs.total(tally)) * rounding_margin
-  bar = Bar { ..Bar.new(costs), least_supplied: i32(tally.supplied), most_cost }
+  bar = Bar { costs, least_supplied: i32(tally.supplied), most_cost: Int.of(costs.total(tally)) }
   expect course.run(tile, bar, edit log) is some(totals) and (totals.contenders >> lane) & 1 == 1
 }
 
@@ -99,7 +98,7 @@ test "a tile that's too short or too dear is stopped" {
   course = Course.of(Shelf { case_size: 1, opening_stock: 0 }, tried, days) else panic("it fits")
   var log = course.new_log()
   expect course.run(last_tile, Bar { ..no_bar, least_supplied: 4750 }, edit log) is none
-  expect course.run(last_tile, Bar { ..no_bar, most_cost: 1000.0 }, edit log) is none
+  expect course.run(last_tile, Bar { ..no_bar, most_cost: 1000 }, edit log) is none
 }
 
 expect nearest_bands.all(bands => bands.sorted() == [0, 1, 2, 3])

@@ -138,7 +138,11 @@ spec fn Heat.has_log(self, start: Int, first: Int, count: Int, rows: [Row]) -> B
 spec fn Heat.is_at(self, start: Int, today: Int, shelves: Shelves, log: [Row]) -> Bool {
   @has_levels(start, today, shelves)
     and @has_log(start, start, today - start + @delay, log)
-    and every k in 0..lanes { shelves.unit_days[k] == @replay(k).books(today).unit_days }
+    and @has_unit_days(today, shelves)
+}
+
+spec fn Heat.has_unit_days(self, today: Int, shelves: Shelves) -> Bool {
+  every k in 0..lanes { shelves.unit_days[k] == @replay(k).books(today).unit_days }
 }
 
 spec fn Heat.has_supplied(self, today: Int, shelves: Shelves) -> Bool {
