@@ -10,12 +10,12 @@
 //
 // Shortages and costs only grow. So a tile is stopped as soon as each of its policies is sure to
 // miss the target, or to cost more than one that has met it. That changes no verdict.
-part proofs/course, proofs/narrow_lanes, proofs/early_stop
+part proofs/course, proofs/narrow_lanes, proofs/early_stop, proofs/standing
 
 import masks
 import ./choice { Costs, Target, Trial, Verdict }
-import ./contest { cost_of }
-import ./grid { Grid, largest_batch, point_count, size_count }
+import ./contest { Contest, cost_of, tally_meets_alike }
+import ./grid { Grid, largest_batch, point_count, policy_count, size_count }
 import ./rules { Replay }
 import ./shelf { Day, Shelf }
 import ./tally { Tally }
@@ -38,33 +38,122 @@ const days_max = 65_535
 
 // Returns the verdict on every policy of the grid, or none if the product doesn't suit these lanes.
 pub fn verdict(shelf: Shelf, grid: Grid, costs: Costs, target: Target, days: [Day]) -> Verdict? {
+  spec contest = Contest { shelf, grid, days, costs, target }
   proved require grid.is_ordered() and grid.case_size == shelf.case_size
+  claim if result is some(found) { contest.has_verdict(found) }
 
   course = try Course.of(shelf, grid, days)
-  var log = course.new_log()
+  var log = course.new_log(), standing = Standing {}
   enough = (course.demand * target.units).ceil_div(10_000)
-  var bar = Bar { costs }, best: Trial? = none, most_supplied = 0
-  for tile in course.tiles(grid, costs) {
-    // Until some policy meets the target, one that only beats the best service counts too.
-    bar.least_supplied = i32(min(enough, most_supplied + 1))
-    totals = course.run(tile, bar, edit log) else continue
-    var contenders = u64(totals.contenders)
-    while contenders != 0 {
-      lane = masks.first_set_bit(contenders)
-      contenders = masks.clear_first_set_bit(contenders)
-      tally = course.tally(totals, lane)
-      most_supplied = max(most_supplied, tally.supplied)
-      if not choice.meets(tally, target) { continue }
-      policy = grid.policy(tile.point(lane), tile.size(lane))
-      trial = Trial { policy, tally, cost: costs.total(tally) }
-      if best is some(held) and rank(held) < rank(trial) { continue }
-      best = trial
-      bar.most_cost = Int.of(trial.cost)
+  tiles = course.tiles(grid, costs)
+  proof enough_meets(contest, course, enough)
+  for done, tile in tiles {
+    invariant standing.is_sound(contest)
+    invariant every at in 0..policy_count {
+      if any i in 0..done { tiles[i] == tile_of(at) } { standing.has_judged(contest, at) }
+    }
+
+    spec before = standing
+    bar = standing.bar(costs, enough)
+    if course.run(tile, bar, edit log) is some(totals) {
+      standing.add_tile(course, tile, totals, grid, costs, target, proof_only(contest))
+    }
+
+    prove every at in 0..policy_count {
+      if tile_of(at) == tile and not course.heat(tile).clears(lane_of(at), bar) {
+        before.has_judged(contest, at)
+      }
+    } by {
+      is_out_of_the_running(contest, course, before, bar, enough, at)
     }
   }
 
-  if best is some(trial) { return :cheapest(trial) }
-  :none_met(Tally { demand: course.demand, supplied: most_supplied })
+  proof all_are_judged(contest, standing, course.demand)
+  if standing.best is some(trial) { return :cheapest(trial) }
+  :none_met(Tally { demand: course.demand, supplied: standing.most_supplied })
+}
+
+// The best that has been found so far: of the policies that met the target, and in service.
+data Standing {
+  best: Trial? = none,
+  most_supplied: Int = 0,
+  best_at: ProofOnly<Int> = proof_only(0),  // its place in the grid's order
+}
+
+// Until some policy meets the target, one that only beats the best service counts too.
+inline fn Standing.bar(self, costs: Costs, enough: Int) -> Bar {
+  most_cost = if @best is some(trial) { Int.of(trial.cost) } else { none }
+  Bar { costs, least_supplied: i32(min(enough, @most_supplied + 1)), most_cost }
+}
+
+// Takes in each of a finished tile's contenders.
+inline fn Standing.add_tile(
+  edit self,
+  course: Course,
+  tile: Tile,
+  totals: Totals,
+  grid: Grid,
+  costs: Costs,
+  target: Target,
+  contest: ProofOnly<Contest>,
+) {
+  proved require course.is_for(contest) and course.heat(tile).has_totals(totals)
+  proved require contest.grid == grid and contest.costs == costs and contest.target == target
+  proved require @is_sound(contest)
+  claim @is_sound(contest) and @follows(contest, old self)
+  claim every lane in 0..lanes {
+    if has_bit(totals.contenders, lane) { @has_judged(contest, tile.place(lane)) }
+  }
+
+  var contenders = u64(totals.contenders)
+  while contenders != 0 {
+    invariant contenders <= u32.max_value() and @is_sound(contest) and @follows(contest, old self)
+    invariant every lane in 0..lanes {
+      if has_bit(totals.contenders, lane) and not has_bit(contenders, lane) {
+        @has_judged(contest, tile.place(lane))
+      }
+    }
+
+    lane = masks.first_set_bit(contenders)
+    prove lane < lanes
+    contenders = masks.clear_first_set_bit(contenders)
+    tally = course.tally(totals, lane)
+    proof lane_has_tally(contest, course, tile, totals, lane, tally)
+    @add(tile.point(lane), tile.size(lane), tally, grid, costs, target, contest)
+  }
+}
+
+inline fn Standing.add(
+  edit self,
+  point: Int,
+  size: Int,
+  tally: Tally,
+  grid: Grid,
+  costs: Costs,
+  target: Target,
+  contest: ProofOnly<Contest>,
+) {
+  spec at = point * size_count + size
+  proved require 0 <= point < point_count and 0 <= size < size_count and is_in_order(grid)
+  proved require contest.grid == grid and contest.costs == costs and contest.target == target
+  proved require @is_sound(contest) and contest.replay(at).has_totals(0, contest.days.size, tally)
+  claim @is_sound(contest) and @follows(contest, old self) and @has_judged(contest, at)
+
+  proof tally_meets_alike(contest, at, tally)
+  @most_supplied = max(@most_supplied, tally.supplied)
+  if not choice.meets(tally, target) { return }
+  trial = Trial { policy: grid.policy(point, size), tally, cost: costs.total(tally) }
+  prove contest.has_trial(at, trial) by {
+    unfold cost_of(costs, tally.orders, tally.unit_days, tally.demand - tally.supplied)
+  }
+
+  if @best is some(held) {
+    proof ranks_alike(contest, @best_at, held, at, trial)
+    if rank(held) < rank(trial) { return }
+  }
+
+  @best = trial
+  @best_at = proof_only(at)
 }
 
 // Tiles aren't run in the grid's order, so a full tie has to be settled by it here.
@@ -284,17 +373,21 @@ const nearest_bands = [[0, 1, 2, 3], [1, 2, 0, 3], [2, 3, 1, 0], [3, 2, 1, 0]]
 // Returns every tile. The sooner a cheap policy is found, the sooner other tiles can be stopped, so
 // they start from the textbook's: reorder at a delay's demand, and order the economic quantity.
 fn Course.tiles(self, grid: Grid, costs: Costs) -> [Tile; point_bands * size_bands] {
+  claim every at in 0..policy_count {
+    any i in 0..result.size { result[i] == tile_of(at) }
+  }
+
   delay_demand = @demand * @delay / @demands.size
   likely_cases = largest_batch(costs, @demand, @demands.size) / 2 / @case_size
   point = max(grid.reorder_points.count(point => point <= delay_demand) - 1, 0)
   size = max(grid.extra_cases.count(cases => cases <= likely_cases) - 1, 0)
   var tiles = [Tile { point_band: 0, size_band: 0 }; point_bands * size_bands]
-  for i, size_band in nearest_bands[size / tile_sizes] {
-    for j, point_band in nearest_bands[point / tile_points] {
-      tiles[i * point_bands + j] = Tile { point_band, size_band }
-    }
+  (sizes, points) = (nearest_bands[size / tile_sizes], nearest_bands[point / tile_points])
+  for at, edit tile in tiles {
+    tile = Tile { point_band: points[at % point_bands], size_band: sizes[at / point_bands] }
   }
 
+  proof every_tile_is_listed(tiles, points, sizes)
   tiles
 }
 
