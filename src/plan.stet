@@ -1,9 +1,12 @@
 // Chooses a product's policy on its earlier days, and checks it on the rest.
+part proofs/plan
+
 import time
 import ./choice { Costs, Target, Trial, Verdict }
-import ./contest { Contest, cheapest_wins, cost_of, trials_meet_alike }
+import ./contest { Contest, cheapest_wins, cost_of, recommends_one, trials_meet_alike }
 import ./grid { Grid }
 import ./narrow
+import ./rules { Replay }
 import ./shelf { CaseSize, Day, Policy, Shelf, total_demand }
 import ./sweep
 import ./tally { Tally, of_replay }
@@ -100,6 +103,8 @@ fn Terms.plain_verdict(self, earlier: [Day]) -> Verdict {
 
 fn Terms.verdict(self, earlier: [Day]) -> Verdict {
   require not earlier.is_empty()
+  spec contest = @contest(@shelf(earlier), Grid.of(@case_size, @costs, earlier), earlier)
+  claim contest.has_verdict(result)
   tested claim same as Terms.plain_verdict
 
   tried = Grid.of(@case_size, @costs, earlier)
@@ -108,20 +113,34 @@ fn Terms.verdict(self, earlier: [Day]) -> Verdict {
 
 pub fn Product.plan(self, share: Share) -> Outcome {
   spec first_days = @days[..@days.size * share / 100]
+  spec tried = Grid.of(@terms.case_size, @terms.costs, first_days)
+  spec contest = @terms.contest(@terms.shelf(first_days), tried, first_days)
   claim (result is :too_little_history) == first_days.is_empty()
-  tested claim if result is :recommended(found) {
-    choice.cheapest(@terms.trials(first_days), @terms.target) == found.chosen
+
+  // The recommendation is the cheapest tested policy that met the target on the first days.
+  claim if result is :recommended(found) {
+    found.shelf == contest.shelf and contest.recommends(found.chosen)
   }
 
-  tested claim if result is :none_met(_) {
-    every trial in @terms.trials(first_days) { not choice.meets(trial.tally, @terms.target) }
+  // "None met" is said only if none did, and comes with the best service that any gave.
+  claim if result is :none_met(best) { contest.has_no_winner(best) }
+
+  // Both agree with the trials that `--policies` lists.
+  claim if result is :recommended(found) and @terms.trials(first_days) returns trials {
+    choice.cheapest(trials, @terms.target) == found.chosen
+  }
+
+  claim if result is :none_met(_) and @terms.trials(first_days) returns trials {
+    every trial in trials { not choice.meets(trial.tally, @terms.target) }
   }
 
   split = @choosing_days(share)
   if split == 0 { return :too_little_history }
 
   earlier = @days[..split]
-  chosen = match @terms.verdict(earlier) {
+  verdict = @terms.verdict(earlier)
+  proof trials_agree(@terms, earlier, verdict)
+  chosen = match verdict {
     :cheapest(trial) => trial
     :none_met(best) => return :none_met(best)
   }
