@@ -34,6 +34,7 @@ pub type Outcome =
 // Returns how many days choose the policy. At least one is always left to check it.
 pub fn Product.choosing_days(self, share: Share) -> Size {
   claim @days.is_empty() or result < @days.size
+  claim result * 100 <= @days.size * share < (result + 1) * 100
 
   @days.size * share / 100
 }
@@ -111,6 +112,24 @@ fn Terms.verdict(self, earlier: [Day]) -> Verdict {
   narrow.verdict(@shelf(earlier), tried, @costs, @target, earlier) else @plain_verdict(earlier)
 }
 
+spec fn Recommendation.is_checked(self, days: [Day], split: Int, costs: Costs) -> Bool {
+  replay = Replay { shelf: @shelf, policy: @chosen.policy, days }
+  later = @checked.tally
+  @checked.policy == @chosen.policy
+    and replay.has_totals(0, split, @chosen.tally)
+    and replay.has_totals(split, days.size, later)
+    and @checked.cost
+      == cost_of(costs, later.orders, later.unit_days, later.demand - later.supplied)
+}
+
+spec fn is_balanced(opening: Int, tally: Tally, case_size: CaseSize) -> Bool {
+  opening + tally.delivered - tally.supplied == tally.closing
+    and tally.closing >= 0
+    and 0 <= tally.supplied <= tally.demand
+    and tally.delivered >= 0
+    and tally.delivered % case_size == 0
+}
+
 pub fn Product.plan(self, share: Share) -> Outcome {
   spec first_days = @days[..@days.size * share / 100]
   spec tried = Grid.of(@terms.case_size, @terms.costs, first_days)
@@ -134,6 +153,15 @@ pub fn Product.plan(self, share: Share) -> Outcome {
     every trial in trials { not choice.meets(trial.tally, @terms.target) }
   }
 
+  // The check's figures are those of the later days, in one replay of the chosen policy.
+  claim if result is :recommended(found) { found.is_checked(@days, first_days.size, @terms.costs) }
+
+  // What the planner is told adds up: no stock appears or vanishes, and it comes in whole cases.
+  claim if result is :recommended(found) {
+    is_balanced(found.shelf.opening_stock, found.chosen.tally, @terms.case_size)
+      and is_balanced(found.chosen.tally.closing, found.checked.tally, @terms.case_size)
+  }
+
   split = @choosing_days(share)
   if split == 0 { return :too_little_history }
 
@@ -147,6 +175,10 @@ pub fn Product.plan(self, share: Share) -> Outcome {
 
   start = @terms.shelf(earlier)
   (replayed, later) = of_replay(start, chosen.policy, @days, split)
+  proof check_carries_on(contest, @days, chosen, replayed, later)
+
+  // This is proved, and is still checked in case the built lanes differ from their source.
+  prove replayed == chosen.tally
   if replayed != chosen.tally { panic("the sweep differs from a plain replay") }
 
   checked = @terms.trial(chosen.policy, later)

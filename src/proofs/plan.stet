@@ -36,3 +36,46 @@ proof fn trials_agree(terms: Terms, earlier: [Day], verdict: Verdict) {
     if verdict is :cheapest(chosen) { cheapest_agrees(contest, trials, chosen) }
   }
 }
+
+proof fn totals_are_balanced(replay: Replay, start: Int, end: Int, tally: Tally) {
+  require 0 <= start < end, replay.has_totals(start, end, tally)
+  claim is_balanced(replay.stock(start), tally, replay.shelf.case_size)
+
+  rules.totals_balance(replay, start)
+  rules.totals_balance(replay, end)
+  rules.totals_grow(replay, start, end)
+  rules.is_never_negative(replay, end)
+  rules.moves_whole_cases(replay, start)
+  rules.moves_whole_cases(replay, end)
+  rules.multiples_add_up(
+    replay.books(end).delivered,
+    replay.books(start).delivered,
+    replay.shelf.case_size,
+  )
+}
+
+// A replay of the whole history starts as the contest's did.
+proof fn check_carries_on(
+  contest: Contest,
+  days: [Day],
+  chosen: Trial,
+  earlier: Tally,
+  later: Tally,
+) {
+  spec replay = Replay { shelf: contest.shelf, policy: chosen.policy, days }
+  spec split = contest.days.size
+
+  require 0 < split < days.size, contest.days == days[..split], contest.recommends(chosen)
+  require replay.has_totals(0, split, earlier), replay.has_totals(split, days.size, later)
+
+  claim earlier == chosen.tally
+  claim is_balanced(contest.shelf.opening_stock, earlier, contest.shelf.case_size)
+  claim is_balanced(earlier.closing, later, contest.shelf.case_size)
+
+  spec shorter = Replay { shelf: contest.shelf, policy: chosen.policy, days: contest.days }
+  rules.ignores_later_days(shorter, replay, split)
+  rules.starts(shorter, 0)
+  rules.starts(replay, 0)
+  totals_are_balanced(replay, 0, split, earlier)
+  totals_are_balanced(replay, split, days.size, later)
+}

@@ -272,3 +272,19 @@ pub proof fn totals_are_limited(replay: Replay, start: Int, end: Int, peak: Int)
     position_is_limited(replay, end - 1, peak)
   }
 }
+
+pub proof fn ignores_later_days(one: Replay, other: Replay, count: Int) {
+  require one.shelf == other.shelf, one.policy == other.policy
+  require every at in 0..count { one.day(at) == other.day(at) }
+  claim one.books(count) == other.books(count)
+
+  unfold one.books(count)
+  unfold other.books(count)
+  if count > 0 {
+    ignores_later_days(one, other, count - 1)
+    spec was = one.books(count - 1)
+    spec position = was.stock + units_due_from(was.placed, count - 1)
+    unfold one.order_at(position)
+    unfold other.order_at(position)
+  }
+}
