@@ -3,7 +3,9 @@ part proofs/plan
 
 import time
 import ./choice { Costs, Target, Trial, Verdict }
-import ./contest { Contest, cheapest_wins, cost_of, recommends_one, trials_meet_alike }
+import ./contest {
+  Contest, cheapest_wins, cost_of, has_one_verdict, recommends_one, trials_meet_alike,
+}
 import ./grid { Grid }
 import ./narrow
 import ./rules { Replay }
@@ -106,7 +108,9 @@ fn Terms.verdict(self, earlier: [Day]) -> Verdict {
   require not earlier.is_empty()
   spec contest = @contest(@shelf(earlier), Grid.of(@case_size, @costs, earlier), earlier)
   claim contest.has_verdict(result)
-  tested claim same as Terms.plain_verdict
+  claim if @plain_verdict(earlier) returns plain { result == plain } by {
+    verdicts_agree(self, earlier, result)
+  }
 
   tried = Grid.of(@case_size, @costs, earlier)
   narrow.verdict(@shelf(earlier), tried, @costs, @target, earlier) else @plain_verdict(earlier)

@@ -100,3 +100,12 @@ test "narrow lanes reach the plain verdict" (day_count: u8) {
   days = samples.days(demands, delay: sim.one_of([u16(0), 1, 3, 10, 21]))
   expect terms.verdict(days) == terms.plain_verdict(days)
 }
+
+// The claims only cover calls that return, so this is also a search for a panic.
+test "any terms reach the plain verdict" (terms: Terms, first: Day, rest: List<Day>) {
+  days = [first] + rest.first_items(40)
+  expect terms.verdict(days) == terms.plain_verdict(days)
+
+  one_delay = days.map(day => Day { ..day, delay: first.delay })
+  expect terms.verdict(one_delay) == terms.plain_verdict(one_delay)
+}

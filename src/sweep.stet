@@ -19,7 +19,7 @@ type Row = [i32; lanes]
 pub fn sweep(shelf: Shelf, policies: [Policy], days: [Day]) -> List<Tally> {
   claim result.size == policies.size
   claim every at, tally in result { is_tally(shelf, policies[at], days, tally) }
-  tested claim same as one_at_a_time
+  claim if one_at_a_time(shelf, policies, days) returns plain { result == plain }
 
   // No stock, order or demand can be above `peak`.
   var peak: Int = shelf.opening_stock, longest_delay = 0, demand = 0

@@ -70,3 +70,13 @@ test "an order with the longest delay never arrives" {
     samples.days([1, 1, 1, 1], delay: u16.max_value()),
   )
 }
+
+// The claims only cover calls that return, so this is also a search for a panic.
+test "any input gives the plain replay's totals" (
+  shelf: Shelf,
+  policies: List<Policy>,
+  days: List<Day>,
+) {
+  (some_policies, some_days) = (policies.first_items(40), days.first_items(100))
+  expect sweep(shelf, some_policies, some_days) == one_at_a_time(shelf, some_policies, some_days)
+}

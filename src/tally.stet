@@ -37,7 +37,7 @@ pub fn of_replay(shelf: Shelf, policy: Policy, days: [Day], split: Size) -> (Tal
   require split <= days.size
   spec replay = Replay { shelf, policy, days }
   claim replay.has_totals(0, split, result.0) and replay.has_totals(split, days.size, result.1)
-  tested claim same as of_entries
+  claim result == of_entries(shelf, policy, days, split)
 
   var room = Stockroom.new(shelf, policy, days)
   earlier = run_days(edit room, days, 0, split)

@@ -7,4 +7,5 @@ test "the totals of a replay are those of its entries" (
   soon = days.map(day => Day { ..day, delay: day.delay % 4 })
   at = Int(split) % (days.size + 1)
   expect of_replay(shelf, policy, soon, at) == of_entries(shelf, policy, soon, at)
+  expect of_replay(shelf, policy, days, at) == of_entries(shelf, policy, days, at)
 }

@@ -76,3 +76,25 @@ pub proof fn recommends_one(contest: Contest, one: Trial, other: Trial) {
     recommends_only_the_winner(contest, at, other)
   }
 }
+
+pub proof fn has_one_verdict(contest: Contest, one: Verdict, other: Verdict) {
+  require contest.has_verdict(one), contest.has_verdict(other)
+  claim one == other
+
+  prove every at in 0..policy_count {
+    if contest.is_won_by(at) { contest.meets(at) }
+  } by {
+    has_one_winner(contest, at, at)
+  }
+
+  prove every at in 0..policy_count {
+    contest.outcome(at).demand == contest.days.sum(day => day.demand)
+  } by {
+    rules.starts(contest.replay(at), 0)
+    rules.demand_adds_up(contest.replay(at), 0, contest.days.size)
+  }
+
+  if one is :cheapest(first) and other is :cheapest(second) {
+    recommends_one(contest, first, second)
+  }
+}

@@ -79,3 +79,14 @@ proof fn check_carries_on(
   totals_are_balanced(replay, 0, split, earlier)
   totals_are_balanced(replay, split, days.size, later)
 }
+
+proof fn verdicts_agree(terms: Terms, earlier: [Day], verdict: Verdict) {
+  spec tried = Grid.of(terms.case_size, terms.costs, earlier)
+  spec contest = terms.contest(terms.shelf(earlier), tried, earlier)
+
+  require not earlier.is_empty(), contest.has_verdict(verdict)
+
+  claim if terms.plain_verdict(earlier) returns plain { verdict == plain }
+
+  if terms.plain_verdict(earlier) returns plain { has_one_verdict(contest, verdict, plain) }
+}
