@@ -188,3 +188,30 @@ pub fn Product.plan(self, share: Share) -> Outcome {
   checked = @terms.trial(chosen.policy, later)
   :recommended(Recommendation { shelf: start, chosen, checked })
 }
+
+// Whatever the later days hold, the same first days get the same choice.
+pub proof fn later_days_have_no_say(one: Product, other: Product, share: Share) {
+  spec split = one.days.size * share / 100
+
+  require one.terms == other.terms, one.days.size == other.days.size
+  require one.days[..split] == other.days[..split]
+
+  claim if one.plan(share) returns first and other.plan(share) returns second {
+    match first {
+      :recommended(found) => second is :recommended(again)
+        and again.chosen == found.chosen
+        and again.shelf == found.shelf
+      else => second == first
+    }
+  }
+
+  if split > 0 and one.plan(share) returns first and other.plan(share) returns second {
+    spec earlier = one.days[..split]
+    spec tried = Grid.of(one.terms.case_size, one.terms.costs, earlier)
+    has_one_verdict(
+      one.terms.contest(one.terms.shelf(earlier), tried, earlier),
+      first.verdict(),
+      second.verdict(),
+    )
+  }
+}

@@ -25,8 +25,12 @@ test "the recommendation is the model's cheapest, and so is its check" (
   target: Target,
 ) {
   terms = Terms { ..usual, opening_stock: u32(opening_stock), target }
-  days = history(small + small + [SmallDay { demand: 9, delay: 1 }; 2])
+  varied = history(small + small + [SmallDay { demand: 9, delay: 1 }; 2])
+  has_one_delay = each(false, true)
+  days = varied.map(day => if has_one_delay { Day { ..day, delay: varied[0].delay } } else { day })
   earlier = days[..days.size / 2]
+  if has_one_delay { expect takes_narrow_lanes(terms, earlier) }
+
   start = Shelf { case_size: 6, opening_stock }
   tried = grid.policies(6, usual.costs, earlier).map(p => (p, model.tally(start, p, earlier)))
   good = tried.filter(((_, t)) => t.supplied * 10_000 >= t.demand * target.units)
@@ -55,6 +59,39 @@ test "the later days have no say" (pairs: List<(SmallDay, Day, Day)>, last: Day)
   one = product(usual, earlier + some_pairs.map(pair => pair.1) + [last]).plan(50)
   other = product(usual, earlier + some_pairs.map(pair => pair.2) + [earlier[0]]).plan(50)
   expect one is :recommended(a) and other is :recommended(b) and a.chosen == b.chosen
+}
+
+fn takes_narrow_lanes(terms: Terms, earlier: [Day]) -> Bool {
+  tried = Grid.of(terms.case_size, terms.costs, earlier)
+  narrow.verdict(terms.shelf(earlier), tried, terms.costs, terms.target, earlier) is not none
+}
+
+// The test above has delays that vary, which the 32 lanes don't take. Here the earlier days have
+// one delay, and the later ones may have a demand or a delay that those lanes couldn't hold.
+test "the later days have no say in the 32 lanes" (day_count: u8, any_day: Day) {
+  count = 1 + Int(day_count)
+  delay = sim.one_of([u16(0), 1, 4, 21])
+  terms = Terms {
+    ..usual,
+    opening_stock: sim.one_of([none, some(u32(0))]),
+    target: sim.one_of([Target(80), 95, 100]),
+  }
+
+  earlier = samples.days(List.filled_by(count, _ => u32(Sim.below(60))), delay: delay)
+  expect takes_narrow_lanes(terms, earlier)
+
+  later = sim.one_of([
+    samples.days(List.filled(count, u32(0)), delay: delay),
+    samples.days(List.filled_by(count, _ => u32(Sim.below(600))), delay: delay),
+    List.filled(count, any_day),
+  ])
+
+  other = product(terms, earlier + later).plan(50)
+  match product(terms, earlier + earlier).plan(50) {
+    :recommended(found) => expect other is :recommended(again) and again.chosen == found.chosen
+    :none_met(best) => expect other == :none_met(best)
+    :too_little_history => panic("there are two days or more")
+  }
 }
 
 test "with no opening stock given, some policy is never short" (

@@ -90,3 +90,11 @@ proof fn verdicts_agree(terms: Terms, earlier: [Day], verdict: Verdict) {
 
   if terms.plain_verdict(earlier) returns plain { has_one_verdict(contest, verdict, plain) }
 }
+
+spec fn Outcome.verdict(self) -> Verdict {
+  match self {
+    :recommended(found) => :cheapest(found.chosen)
+    :none_met(best) => :none_met(best)
+    :too_little_history => :none_met(Tally {})
+  }
+}
