@@ -1,8 +1,11 @@
 // The daily stock trace, which is by far the longest output. Its rows are put together from whole
 // words, each of which may run past its cell, to be overwritten by the next.
+part trace_text, proofs/stock_trace
+
 import time
 import ./details { name_cell }
 import ./plan { Outcome, Product, Recommendation, Share }
+import ./rules { Replay }
 import ./shelf { Day, Entry, Stockroom }
 
 pub const header =
@@ -13,11 +16,16 @@ const usual_row_size = 48
 
 // Returns each recommended policy's stock on every day.
 pub fn rows(products: [Product], share: Share, outcomes: [Outcome]) -> List<u8> {
+  claim result == all_rows(products, share, outcomes, products.size)
+
   var out = Output { bytes: [], size: 0 }
   out.bytes.reserve(
     products.sum(product => product.days.size * (product.name.size + usual_row_size))
   )
   for at, product in products {
+    invariant out.size <= out.bytes.size
+      and out.bytes[..out.size] == all_rows(products, share, outcomes, at)
+
     if outcomes[at] is :recommended(found) { out.add_product(product, share, found) }
   }
 
@@ -29,6 +37,11 @@ pub fn rows(products: [Product], share: Share, outcomes: [Outcome]) -> List<u8> 
 data Output { bytes: List<u8>, size: Size }
 
 fn Output.add_product(edit self, product: Product, share: Share, found: Recommendation) {
+  spec sheet = sheet_of(product, name_cell(product.name).bytes, share, found)
+  spec before = (old @bytes)[..old @size]
+  proved require @size <= @bytes.size
+  claim @size <= @bytes.size and @bytes[..@size] == before + sheet.rows(0, product.days.size)
+
   first_date = product.first_date else panic("a recommendation comes from a history")
   split = product.choosing_days(share)
   var room = Stockroom.new(found.shelf, found.chosen.policy, product.days)
@@ -40,7 +53,9 @@ fn Output.add_product(edit self, product: Product, share: Share, found: Recommen
 
   var today: Size = 0
   while today < product.days.size {
-    invariant room.today == today and room.replay.days == product.days
+    invariant room.is_at(sheet.replay, today) and today <= product.days.size
+    invariant @size <= @bytes.size and @bytes[..@size] == before + sheet.rows(0, today)
+    invariant prefix.size == prefix_size + stride and has_name(prefix, sheet.name)
 
     date = first_date.plus_days(today) else panic("every day was read with its date")
     prefix.store_le16(name_size + 1, two_digits[date.year / 100])
@@ -51,6 +66,15 @@ fn Output.add_product(edit self, product: Product, share: Share, found: Recommen
     days_left = time.days_in_month(date.year, date.month) - date.day + 1
     end = min(today + days_left, if today < split { split } else { product.days.size })
     part = if today < split { choose } else { check }
+    proof time.date_round_trip_from_day(time.epoch_day(first_date) + today)
+    prove has_month(prefix, sheet.name, date)
+    prove every day in today..end {
+      sheet.lead(day) == lead_of(prefix[..prefix_size], date.day + day - today, part)
+    } by {
+      lead_is_right(sheet, prefix, today, day, date, part)
+    }
+
+    proof rows_join(sheet, 0, today, end)
     @bytes.grow_to(@size + (end - today) * (prefix_size + longest_rest), 0)
     @size = write_days(
       edit @bytes,
@@ -61,6 +85,7 @@ fn Output.add_product(edit self, product: Product, share: Share, found: Recommen
       edit room,
       today,
       product.days[today..end],
+      proof_only(sheet),
     )
     today = end
   }
@@ -92,45 +117,107 @@ simd fn write_days(
   edit room: Stockroom,
   first: Size,
   days: [Day],
+  sheet: ProofOnly<Sheet>,
 ) -> Size {
   require prefix.size > stride, part.size <= 8
-  proved require room.today == first
+  proved require every day in first..first + days.size {
+    sheet.lead(day) == lead_of(prefix[..prefix.size - stride], day_of_month + day - first, part)
+  }
+
+  proved require start <= bytes.size
+    and room.is_at(sheet.replay, first)
     and every at, day in days { room.replay.days.get(first + at) == day }
-  claim room.is_at(old room.replay, first + days.size)
+  claim room.is_at(sheet.replay, first + days.size)
+  claim result <= bytes.size
+    and bytes[..result] == (old bytes)[..start] + sheet.rows(first, first + days.size)
 
   prefix_size = prefix.size - stride
   day_digits = two_digits[day_of_month..][..days.size]
-  cells = small_cells[..small_limit]
+  cells = small_cells.words[..small_limit]
   var at = start
   for offset, day in days {
-    invariant room.is_at(old room.replay, first + offset)
+    invariant room.is_at(sheet.replay, first + offset)
+    invariant at <= bytes.size
+      and bytes[..at] == (old bytes)[..start] + sheet.rows(first, first + offset)
 
+    spec before = bytes[..at]
     bytes[at..][..stride].copy_from(prefix[..stride])
     if prefix_size > stride { bytes[at..][..prefix_size].copy_from(prefix[..prefix_size]) }
 
-    edit rest = bytes[at + prefix_size..][..longest_rest]
-    rest.store_le16(0, day_digits[offset])
-    rest.store_le64(2, part.word)
-    end = write_numbers(edit rest, 2 + part.size, room.run_day(first + offset, day), cells)
-    rest[end - 1] = '\n'
+    prove bytes[..at + prefix_size] == before + prefix[..prefix_size]
+    entry = room.run_day(first + offset, day)
+    proof entry_is_written(sheet, first + offset, entry)
+    end = write_rest(
+      edit bytes[at + prefix_size..][..longest_rest],
+      day_digits[offset],
+      part,
+      entry,
+      cells,
+    )
+    prove bytes[..at + prefix_size + end]
+      == before + prefix[..prefix_size] + rest_of(day_digits[offset], part, entry)
+    prove bytes[..at + prefix_size + end] == before + sheet.row(first + offset)
     at += prefix_size + end
   }
 
   at
 }
 
+// Writes all of a row that follows its prefix, and returns how long that is.
+inline fn write_rest(
+  edit rest: [u8],
+  day_digits: u16,
+  part: Part,
+  entry: Entry,
+  cells: [u64],
+) -> Size {
+  require rest.size == longest_rest, part.size <= 8, cells.size == small_limit
+  proved require are_cells(cells) and is_writable(entry)
+  claim result <= rest.size and rest[..result] == rest_of(day_digits, part, entry)
+
+  rest.store_le16(0, day_digits)
+  rest.store_le64(2, part.word)
+  prove rest[..2 + part.size] == day_digits.le_bytes() + part.text()
+  end = write_numbers(edit rest, 2 + part.size, entry, cells)
+  prove rest[..end - 1]
+    == day_digits.le_bytes()
+      + part.text()
+      + cells_of(numbers_of(entry), 7)
+      + signed_decimal(entry.on_order)
+  rest[end - 1] = '\n'
+  end
+}
+
 // Numbers below this are looked up.
 const small_limit = 1 << 14
 
 // Each small number's digits and a comma, with their count in the top three bits.
-const small_cells: List<u64> = List.filled_by(small_limit, n => {
-  cell = "{n},"
-  cell.bytes.load_le64_padded() | (u64(cell.size) << 61)
-})
+type SmallCells { words: List<u64> }
+  claim @words.size == small_limit and are_cells(@words)
+
+const small_cells = SmallCells.new()
+
+// The build runs this, so a wrong word stops it.
+fn SmallCells.new() -> SmallCells {
+  var words = List<u64>()
+  for number in 0..small_limit {
+    invariant words.size == number and are_cells(words)
+
+    cell = "{number},"
+    word = cell.bytes.load_le64_padded() | (u64(cell.size) << 61)
+    if word.le_bytes()[..Int(word >> 61)] != cell.bytes { panic("a cell doesn't fit its word") }
+    words.push(word)
+  }
+
+  SmallCells { words }
+}
 
 // Writes the entry's numbers at `start`, each with a comma after it, and returns where they end.
 inline fn write_numbers(edit bytes: [u8], start: Size, entry: Entry, cells: [u64]) -> Size {
   require bytes.size == longest_rest, start <= 10, cells.size == small_limit
+  proved require are_cells(cells) and is_writable(entry)
+  claim start < result <= bytes.size
+    and bytes[..result] == (old bytes)[..start] + cells_of(numbers_of(entry), 8)
 
   short = entry.demand - entry.supplied
   numbers = [
@@ -149,6 +236,10 @@ inline fn write_numbers(edit bytes: [u8], start: Size, entry: Entry, cells: [u64
 
   var at = start
   for k in 0..8 {
+    invariant at <= bytes.size
+      and at == start + cells_of(numbers, k).size
+      and bytes[..at] == (old bytes)[..start] + cells_of(numbers, k)
+
     cell = cells[numbers[k]]
     bytes.store_le64(at, cell)
     at += Int(cell >> 61)
@@ -158,20 +249,40 @@ inline fn write_numbers(edit bytes: [u8], start: Size, entry: Entry, cells: [u64
 }
 
 fn write_any(edit bytes: [u8], start: Size, numbers: [Int; 8]) -> Size {
+  proved require start <= bytes.size and every number in numbers { number >= 0 }
+  claim start < result <= bytes.size
+    and bytes[..result] == (old bytes)[..start] + cells_of(numbers, 8)
+
   var at = start
-  for number in numbers { at = write_number(edit bytes, at, number) }
+  for k, number in numbers {
+    invariant start + k <= at <= bytes.size
+      and bytes[..at] == (old bytes)[..start] + cells_of(numbers, k)
+
+    at = write_number(edit bytes, at, number)
+  }
+
   at
 }
 
 fn write_number(edit bytes: [u8], at: Size, number: Int) -> Size {
+  proved require number >= 0 and at <= bytes.size
+  claim at < result <= bytes.size and bytes[..result] == (old bytes)[..at] + cell_of(number)
+
   if number < small_limit {
-    bytes.store_le64(at, small_cells[number])
-    return at + Int(small_cells[number] >> 61)
+    bytes.store_le64(at, small_cells.words[number])
+    return at + Int(small_cells.words[number] >> 61)
   }
 
   end = at + number.ilog10() + 1
   var rest = number
+  proof digit_count(number)
   for place in reverse at..end {
+    invariant bytes[..at] == (old bytes)[..at] and rest >= 0 and digits_of(rest).size == place - at
+    invariant place == end or end <= bytes.size
+    invariant decimal(number)
+      == digits_of(rest) + (if place == end { [] } else { bytes[place..end] })
+
+    proof last_digit(rest)
     bytes[place] = u8('0' + rest % 10)
     rest /= 10
   }
