@@ -189,6 +189,13 @@ pub fn Product.plan(self, share: Share) -> Outcome {
   :recommended(Recommendation { shelf: start, chosen, checked })
 }
 
+// Each product has its own plan, by this share. Whatever shows outcomes to the planner asks for
+// this.
+pub spec fn are_plans(products: [Product], share: Share, outcomes: [Outcome]) -> Bool {
+  outcomes.size == products.size
+    and every at, product in products { outcomes[at] == product.plan(share) }
+}
+
 // Whatever the later days hold, the same first days get the same choice.
 pub proof fn later_days_have_no_say(one: Product, other: Product, share: Share) {
   spec split = one.days.size * share / 100

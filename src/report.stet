@@ -3,7 +3,7 @@ import csv
 import unicode
 import ./choice
 import ./figures
-import ./plan { Outcome, Product, Share }
+import ./plan { Outcome, Product, Share, are_plans }
 
 table Column     | top: Str   | bottom: Str | align: unicode.Align {
   product        | ""         | "product"   | :left
@@ -22,6 +22,11 @@ table Column     | top: Str   | bottom: Str | align: unicode.Align {
 }
 
 fn verdict(product: Product, outcome: Outcome) -> Str {
+  // Only a recommendation that met the target on the later days too is called "ok".
+  claim (result == "ok")
+    == (outcome is :recommended(found) and choice.meets(found.checked.tally, product.terms.target))
+  claim (result == "no tested policy met the target") == (outcome is :none_met(_))
+
   match outcome {
     :recommended(found) if choice.meets(found.checked.tally, product.terms.target) => "ok"
     :recommended(_) => "missed the target in the check"
@@ -32,6 +37,24 @@ fn verdict(product: Product, outcome: Outcome) -> Str {
 
 // Returns a cell for each column.
 fn row(product: Product, share: Share, outcome: Outcome) -> List<Text> {
+  spec later_days = product.days.size - product.choosing_days(share)
+  claim result.size == Column.all.size and result[Int(Column.product)] == product.name
+  claim result[Int(Column.result)] == verdict(product, outcome)
+  claim if outcome is :recommended(found) {
+    result[Int(Column.reorder_at)] == "{found.chosen.policy.reorder_at}"
+      and result[Int(Column.top_up_to)] == "{found.chosen.policy.top_up_to}"
+      and result[Int(Column.choose_service)] == figures.service(found.chosen.tally)
+      and result[Int(Column.choose_cost)] == figures.money(found.chosen.cost)
+      and result[Int(Column.check_service)] == figures.service(found.checked.tally)
+      and result[Int(Column.check_cost)] == figures.money(found.checked.cost)
+      and result[Int(Column.check_short)] == "{found.checked.tally.short()}"
+      and result[Int(Column.expected_short)]
+        == figures.monthly_shortage(found.checked.tally, later_days)
+  } else {
+    // With no recommendation, there are no settings that could be taken for one.
+    result[Int(Column.reorder_at)] == "" and result[Int(Column.top_up_to)] == ""
+  }
+
   choose_days = product.choosing_days(share)
   check_days = product.days.size - choose_days
   var cells = List.filled(Column.all.size, Text(""))
@@ -63,6 +86,9 @@ fn row(product: Product, share: Share, outcome: Outcome) -> List<Text> {
 pub type Report { csv_rows: Text, table_rows: List<List<Text>>, pub readonly is_complete: Bool }
 
 pub fn Report.of(products: [Product], share: Share, outcomes: [Outcome], as_csv: Bool) -> Report {
+  proved require are_plans(products, share, outcomes)
+  claim result.is_complete == every outcome in outcomes { outcome is :recommended(_) }
+
   var writer = csv_writer(), table_rows = List<List<Text>>()
   for at, product in products {
     cells = row(product, share, outcomes[at])

@@ -4,7 +4,7 @@ part trace_text, proofs/stock_trace
 
 import time
 import ./details { name_cell }
-import ./plan { Outcome, Product, Recommendation, Share }
+import ./plan { Outcome, Product, Recommendation, Share, are_plans }
 import ./rules { Replay }
 import ./shelf { Day, Entry, Stockroom }
 
@@ -16,6 +16,7 @@ const usual_row_size = 48
 
 // Returns each recommended policy's stock on every day.
 pub fn rows(products: [Product], share: Share, outcomes: [Outcome]) -> List<u8> {
+  proved require are_plans(products, share, outcomes)
   claim result == all_rows(products, share, outcomes, products.size)
 
   var out = Output { bytes: [], size: 0 }
