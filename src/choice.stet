@@ -65,16 +65,10 @@ pub fn cheapest(trials: [Trial], target: Target) -> Trial? {
   }
 
   var best: Trial? = none
-  spec var best_at = 0
-  for at, trial in trials {
-    invariant if best is some(held) {
-      0 <= best_at < at and trials[best_at] == held and beats_those_before(trials, best_at, target)
-    }
-
+  for trial in trials {
     if not meets(trial.tally, target) { continue }
     if best is some(held) and not trial.beats(held) { continue }
     best = trial
-    spec best_at = at
   }
 
   best

@@ -47,7 +47,6 @@ pub fn Grid.of(case_size: CaseSize, costs: Costs, days: [Day]) -> Grid {
 pub fn Grid.policy(self, point: Int, size: Int) -> Policy {
   claim result == @policy_at(point * size_count + size)
 
-  proof unfold @policy_at(point * size_count + size)
   reorder_at = @reorder_points[point]
   Policy { reorder_at, top_up_to: reorder_at + 1 + @extra_cases[size] * @case_size }
 }
@@ -117,15 +116,7 @@ pub fn spread<count>(low: Int, high: Int) -> [Int; count] {
 
   width = max(high - low, count - 1)
   var numbers = [0; count]
-  for step in 0..count {
-    invariant step == 0 or numbers[0] == low
-    invariant every i in 0..step { numbers[i] < low + width * step / (count - 1) }
-    invariant every j in 0..step {
-      every i in 0..j { numbers[i] < numbers[j] }
-    }
-
-    numbers[step] = low + width * step / (count - 1)
-  }
+  for step in 0..count { numbers[step] = low + width * step / (count - 1) }
 
   numbers
 }

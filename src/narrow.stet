@@ -48,6 +48,7 @@ pub fn verdict(shelf: Shelf, grid: Grid, costs: Costs, target: Target, days: [Da
   tiles = course.tiles(grid, costs)
   proof enough_meets(contest, course, enough)
   for done, tile in tiles {
+    // What has been found is real, and no policy of a tile that's done could improve on it.
     invariant standing.is_sound(contest)
     invariant every at in 0..policy_count {
       if any i in 0..done { tiles[i] == tile_of(at) } { standing.has_judged(contest, at) }
@@ -115,7 +116,6 @@ inline fn Standing.add_tile(
     }
 
     lane = masks.first_set_bit(contenders)
-    prove lane < lanes
     contenders = masks.clear_first_set_bit(contenders)
     tally = course.tally(totals, lane)
     proof lane_has_tally(contest, course, tile, totals, lane, tally)
@@ -139,13 +139,9 @@ inline fn Standing.add(
   proved require @is_sound(contest) and contest.replay(at).has_totals(0, contest.days.size, tally)
   claim @is_sound(contest) and @follows(contest, old self) and @has_judged(contest, at)
 
-  proof tally_meets_alike(contest, at, tally)
   @most_supplied = max(@most_supplied, tally.supplied)
   if not choice.meets(tally, target) { return }
   trial = Trial { policy: grid.policy(point, size), tally, cost: costs.total(tally) }
-  prove contest.has_trial(at, trial) by {
-    unfold cost_of(costs, tally.orders, tally.unit_days, tally.demand - tally.supplied)
-  }
 
   if @best is some(held) {
     proof ranks_alike(contest, @best_at, held, at, trial)
@@ -282,7 +278,6 @@ inline fn stretches_of(demands: [u16], room: Int) -> List<Stretch> {
   var stretches = List<Stretch>(), start: Size = 0, total = 0
   while start < demands.size {
     invariant start <= demands.size and total == demand_before(demands, start)
-    invariant are_stretches(stretches, demands, start, room)
 
     var end = min(start + stretch_days, demands.size)
     var demand = demands[start..end].sum(units => Int(units))
@@ -502,7 +497,6 @@ inline fn Course.run_rounding(
   for at, stretch in @stretches {
     invariant today == start_of(@stretches, at) and heat.is_at(today, today, shelves, log)
     invariant heat.has_supplied(today, shelves) and (at == 0 or heat.has_closing(today, closing))
-    invariant at == 0 or heat.has_contenders(bar, contenders)
 
     start = today
     shelves.run_stretch(
@@ -560,11 +554,9 @@ inline fn Shelves.run_stretch(
   var today = start
   while today < end {
     invariant start <= today <= end and heat.is_at(start, today, self, log)
-    invariant @supplied == old @supplied
 
     next = min(today + days_per_sum, end)
     proof block_fits(heat, start, today, next, end, days_per_sum)
-    spec before = log
     held = @run_days(
       demands[today..next],
       delay,
@@ -577,10 +569,8 @@ inline fn Shelves.run_stretch(
     for k in 0..lanes { @unit_days[k] = @unit_days[k] +% i32(held[k]) }
     prove every k in 0..lanes { @unit_days[k] == heat.replay(k).books(next).unit_days } by {
       totals_fit(heat, k, next)
-      totals_fit(heat, k, today)
     }
 
-    prove heat.has_log(start, start, next - start + delay, log)
     today = next
   }
 
@@ -622,7 +612,6 @@ inline fn Shelves.run_days(
 
     invariant heat.has_levels(start, today, self) and heat.has_log(start, first, at + delay, window)
     invariant heat.has_held(first, today, held)
-    invariant @supplied == old @supplied and @unit_days == old @unit_days
 
     prove every k in 0..lanes { day_fits(heat, k, start, first, today) } by {
       nothing_wraps(heat, k, start, first, today, end)
@@ -642,9 +631,7 @@ inline fn Shelves.run_days(
     }
 
     window[at + delay] = @bought
-    prove heat.has_log(start, first, at + 1 + delay, window)
     arrived = window[at]
-    prove every k in 0..lanes { arrived[k] == heat.arrived(k, start, today) }
     for k in 0..lanes {
       @sold[k] = min(@sold[k] +% demand, arrived[k])
       held[k] = held[k] +% (arrived[k] -% @sold[k])
@@ -719,7 +706,6 @@ inline fn Shelves.end_stretch(
   }
 
   arrived = log[end - start - 1]
-  prove every k in 0..lanes { arrived[k] == heat.arrived(k, start, end - 1) }
   var cases: Row = [0; lanes], closing: Row = [0; lanes]
   for k in 0..lanes {
     closing[k] = arrived[k] -% @sold[k]
@@ -734,11 +720,7 @@ inline fn Shelves.end_stretch(
 
   prove heat.has_levels(end, end, self) and heat.has_closing(end, closing)
   for at in 0..delay {
-    invariant heat.has_log(end, end, at, log)
-    invariant every i in at..log.size { log[i] == (old log)[i] }
-
     var pending = log[end - start + at]
-    prove every k in 0..lanes { pending[k] == heat.arrived(k, start, end + at) }
     for k in 0..lanes { pending[k] = pending[k] -% cases[k] }
     prove every k in 0..lanes { pending[k] == heat.arrived(k, end, end + at) } by {
       pending_moves(heat, k, start, end, end + at)

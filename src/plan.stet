@@ -3,9 +3,7 @@ part proofs/plan
 
 import time
 import ./choice { Costs, Target, Trial, Verdict }
-import ./contest {
-  Contest, cheapest_wins, cost_of, has_one_verdict, recommends_one, trials_meet_alike,
-}
+import ./contest { Contest, cheapest_wins, cost_of, has_one_verdict, trials_meet_alike }
 import ./grid { Grid }
 import ./narrow
 import ./rules { Replay }
@@ -170,9 +168,7 @@ pub fn Product.plan(self, share: Share) -> Outcome {
   if split == 0 { return :too_little_history }
 
   earlier = @days[..split]
-  verdict = @terms.verdict(earlier)
-  proof trials_agree(@terms, earlier, verdict)
-  chosen = match verdict {
+  chosen = match @terms.verdict(earlier) {
     :cheapest(trial) => trial
     :none_met(best) => return :none_met(best)
   }

@@ -144,8 +144,5 @@ pub proof fn keeps_its_promises(replay: Replay, day: Int) {
   }
 
   day_passes(replay, day)
-  orders_are_sound(replay, position)
   is_never_negative(replay, day)
-  is_never_negative(replay, day + 1)
-  due_is_on_order(replay, day + 1, day)
 }

@@ -100,12 +100,7 @@ pub fn Shelf.replay(self, policy: Policy, days: [Day]) -> List<Entry> {
   }
 
   var entries = List<Entry>(), room = Stockroom.new(self, policy, days)
-  for today, day in days {
-    invariant entries.size == today and room.is_at(replay, today)
-    invariant every at, entry in entries { replay.has_entry(at, entry) }
-
-    entries.push(room.run_day(today, day))
-  }
+  for today, day in days { entries.push(room.run_day(today, day)) }
 
   proof entries_keep_the_rules(replay, entries)
   entries
@@ -135,7 +130,6 @@ pub inline fn Stockroom.new(shelf: Shelf, policy: Policy, days: [Day]) -> Stockr
   spec replay = Replay { shelf, policy, days }
   claim result.is_at(replay, 0)
 
-  proof rules.starts(replay, 0)
   Stockroom {
     case_size: shelf.case_size,
     policy,
@@ -157,8 +151,6 @@ pub inline fn Stockroom.run_day(edit self, today: Size, day: Day) -> Entry {
   prove every at in 0..@arriving.size {
     added = if at == today + day.delay { @replay.ordered(today) } else { 0 }
     @replay.due(today + 1, at) == @replay.due(today, at) + added
-  } by {
-    rules.order_falls_due(@replay, today, at)
   }
 
   opening = @stock

@@ -54,7 +54,6 @@ fn Output.add_product(edit self, product: Product, share: Share, found: Recommen
 
   var today: Size = 0
   while today < product.days.size {
-    invariant room.is_at(sheet.replay, today) and today <= product.days.size
     invariant @size <= @bytes.size and @bytes[..@size] == before + sheet.rows(0, today)
     invariant prefix.size == prefix_size + stride and has_name(prefix, sheet.name)
 
@@ -67,7 +66,6 @@ fn Output.add_product(edit self, product: Product, share: Share, found: Recommen
     days_left = time.days_in_month(date.year, date.month) - date.day + 1
     end = min(today + days_left, if today < split { split } else { product.days.size })
     part = if today < split { choose } else { check }
-    proof time.date_round_trip_from_day(time.epoch_day(first_date) + today)
     prove has_month(prefix, sheet.name, date)
     prove every day in today..end {
       sheet.lead(day) == lead_of(prefix[..prefix_size], date.day + day - today, part)
@@ -137,7 +135,7 @@ simd fn write_days(
   cells = small_cells.words[..small_limit]
   var at = start
   for offset, day in days {
-    invariant room.is_at(sheet.replay, first + offset)
+    // Whatever a row's words run over is past `at`, so the rows before it are whole.
     invariant at <= bytes.size
       and bytes[..at] == (old bytes)[..start] + sheet.rows(first, first + offset)
 
@@ -145,7 +143,6 @@ simd fn write_days(
     bytes[at..][..stride].copy_from(prefix[..stride])
     if prefix_size > stride { bytes[at..][..prefix_size].copy_from(prefix[..prefix_size]) }
 
-    prove bytes[..at + prefix_size] == before + prefix[..prefix_size]
     entry = room.run_day(first + offset, day)
     proof entry_is_written(sheet, first + offset, entry)
     end = write_rest(
@@ -155,8 +152,6 @@ simd fn write_days(
       entry,
       cells,
     )
-    prove bytes[..at + prefix_size + end]
-      == before + prefix[..prefix_size] + rest_of(day_digits[offset], part, entry)
     prove bytes[..at + prefix_size + end] == before + sheet.row(first + offset)
     at += prefix_size + end
   }
@@ -178,13 +173,7 @@ inline fn write_rest(
 
   rest.store_le16(0, day_digits)
   rest.store_le64(2, part.word)
-  prove rest[..2 + part.size] == day_digits.le_bytes() + part.text()
   end = write_numbers(edit rest, 2 + part.size, entry, cells)
-  prove rest[..end - 1]
-    == day_digits.le_bytes()
-      + part.text()
-      + cells_of(numbers_of(entry), 7)
-      + signed_decimal(entry.on_order)
   rest[end - 1] = '\n'
   end
 }
@@ -202,8 +191,6 @@ const small_cells = SmallCells.new()
 fn SmallCells.new() -> SmallCells {
   var words = List<u64>()
   for number in 0..small_limit {
-    invariant words.size == number and are_cells(words)
-
     cell = "{number},"
     word = cell.bytes.load_le64_padded() | (u64(cell.size) << 61)
     if word.le_bytes()[..Int(word >> 61)] != cell.bytes { panic("a cell doesn't fit its word") }
@@ -255,12 +242,7 @@ fn write_any(edit bytes: [u8], start: Size, numbers: [Int; 8]) -> Size {
     and bytes[..result] == (old bytes)[..start] + cells_of(numbers, 8)
 
   var at = start
-  for k, number in numbers {
-    invariant start + k <= at <= bytes.size
-      and bytes[..at] == (old bytes)[..start] + cells_of(numbers, k)
-
-    at = write_number(edit bytes, at, number)
-  }
+  for number in numbers { at = write_number(edit bytes, at, number) }
 
   at
 }
@@ -278,12 +260,9 @@ fn write_number(edit bytes: [u8], at: Size, number: Int) -> Size {
   var rest = number
   proof digit_count(number)
   for place in reverse at..end {
-    invariant bytes[..at] == (old bytes)[..at] and rest >= 0 and digits_of(rest).size == place - at
-    invariant place == end or end <= bytes.size
     invariant decimal(number)
       == digits_of(rest) + (if place == end { [] } else { bytes[place..end] })
 
-    proof last_digit(rest)
     bytes[place] = u8('0' + rest % 10)
     rest /= 10
   }

@@ -125,6 +125,7 @@ simd fn run_lanes(
   var shelves = Shelves.new(shelf, policies, batch)
   proof starts_empty(batch, ring)
   for start in 0..steps.size by block_days {
+    // The shelves and the ring carry on from block to block, and only the sums start again.
     invariant batch.is_at(min(start, steps.size), shelves, ring)
     invariant every k, tally in tallies {
       tally.demand == (old tallies)[k].demand
@@ -135,7 +136,6 @@ simd fn run_lanes(
     for today in start..min(start + block_days, steps.size) {
       invariant batch.is_at(today, shelves, ring) and batch.has_sums(start, today, sums)
 
-      proof mul_monotonic(today + 1 - start, block_days, batch.peak)
       shelves.run_day(today, steps[today], edit ring, edit sums, batch, proof_only(start))
     }
 
@@ -149,7 +149,6 @@ simd fn run_lanes(
   }
 
   prove every k, tally in tallies { is_tally(shelf, policies[k], batch.days, tally) } by {
-    rules.starts(batch.replay(k), 0)
     rules.demand_adds_up(batch.replay(k), 0, steps.size)
   }
 }
@@ -185,9 +184,6 @@ inline fn Shelves.new(shelf: Shelf, policies: [Policy], batch: ProofOnly<Batch>)
   stock: Row = [i32(shelf.opening_stock); lanes]
   var shelves = Shelves { case_size, stock, position: stock }
   for k, policy in policies {
-    invariant shelves.case_size == case_size
-      and shelves.stock == stock
-      and shelves.position == stock
     invariant every lane in 0..k { has_shelf(batch.replay(lane), 0, shelves, lane) }
 
     shelves.reorder_at[k] = i32(policy.reorder_at)

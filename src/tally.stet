@@ -69,7 +69,6 @@ inline fn run_days(edit room: Stockroom, days: [Day], start: Size, end: Size) ->
   }
 
   proof rules.totals_balance(replay, start)
-  proof rules.totals_balance(replay, end)
   proof rules.demand_adds_up(replay, start, end)
   Tally {
     demand: total_demand(days[start..end]),

@@ -63,9 +63,6 @@ proof fn demand_between(demands: [u16], start: Int, end: Int) {
   require 0 <= start <= end <= demands.size
   claim demand_before(demands, end)
     == demand_before(demands, start) + demands[start..end].sum(units => Int(units))
-
-  unfold demand_before(demands, start)
-  unfold demand_before(demands, end)
 }
 
 // The day on which stretch `at` starts.

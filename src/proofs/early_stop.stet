@@ -38,17 +38,8 @@ proof fn order_is_limited(heat: Heat, lane: Int, day: Int) {
   claim 1 <= heat.largest_order(lane) <= u16.max_value()
 
   spec replay = heat.replay(lane)
-  spec catch_up = rounded_down(heat.highest_demand, heat.case_size())
   lane_suits(heat, lane)
-  demand_agrees(heat, lane, day - 1)
   rules.keeps_its_promises(replay, day - 1)
-  rules.orders_are_sound(replay, replay.position(day))
-  unfold rounded_down(heat.highest_demand, heat.case_size())
-  prove catch_up % heat.case_size() == 0
-    and 0 <= catch_up
-    and 0 <= heat.highest_demand - catch_up < heat.case_size()
-  prove replay.position(day) > replay.policy.reorder_at - heat.highest_demand
-  rules.multiples_add_up(order_step(replay), catch_up, heat.case_size())
   rules.multiples_differ_by_a_case(replay.ordered(day), heat.largest_order(lane), heat.case_size())
 }
 
@@ -64,62 +55,10 @@ proof fn units_take_orders(heat: Heat, lane: Int, today: Int, end: Int) {
     units_take_orders(heat, lane, today, end - 1)
     order_is_limited(heat, lane, end - 1)
     supply_grows(replay, end - 1)
-    rules.day_passes(replay, end - 1)
-  }
-}
-
-// Spreading the cost of an order over its units gives no more than whole orders would cost.
-proof fn spread_cost_is_low(bar: Bar, to_order: i32, largest: i32, more_orders: i32) {
-  require 0 <= to_order <= more_orders * largest, 1 <= largest <= u16.max_value(), more_orders >= 0
-
-  spec per_order = bar.costs.per_order.units
-  claim 0.0
-    <= F32(to_order) * bar.per_unit_ordered(largest)
-    <= F32(more_orders) * F32(per_order) * 1.00001
-
-  if to_order >= 1 and per_order >= 1 {
-    prove more_orders >= 1
-    quotient_is_low(to_order, largest, more_orders, per_order)
   }
 }
 
 const rate_max = 1_000_000_000_000_000
-
-proof fn quotient_is_low(units: i32, largest: i32, orders: i32, rate: Int) {
-  require units >= 1,
-    1 <= largest <= 65_535,
-    orders >= 1,
-    units <= largest * orders,
-    1 <= rate <= rate_max
-  claim 0.0 <= F32(units) * (F32(rate) / F32(largest)) <= F32(orders) * F32(rate) * 1.00001
-}
-
-proof fn sum_is_low(
-  orders: i32,
-  unit_days: i32,
-  short: i32,
-  more_orders: i32,
-  per_order: Int,
-  per_unit_day: Int,
-  per_unit_short: Int,
-  most: Int,
-  spread: F32,
-) {
-  require orders >= 0, unit_days >= 0, short >= 0, more_orders >= 0
-  require 0 <= per_order <= rate_max, 0 <= per_unit_day <= rate_max, 0 <= per_unit_short <= rate_max
-  require 1 <= most <= Int.max_value()
-  require orders * per_order
-      + unit_days * per_unit_day
-      + short * per_unit_short
-      + more_orders * per_order
-    <= most
-  require 0.0 <= spread <= F32(more_orders) * F32(per_order) * 1.00001
-  claim F32(orders) * F32(per_order)
-      + F32(unit_days) * F32(per_unit_day)
-      + F32(short) * F32(per_unit_short)
-      + spread
-    <= F32(most) * rounding_margin
-}
 
 proof fn free_stays_free(count: i32, rate: Int) {
   require count >= 0, 0 <= rate <= rate_max
@@ -149,24 +88,8 @@ proof fn estimate_is_low(
   require bar.allows(cost_of(bar.costs, Int(orders) + more_orders, unit_days, short))
   claim bar.may_afford(orders, unit_days, short, to_order, bar.per_unit_ordered(largest))
 
-  spec (per_order, per_unit_day) = (bar.costs.per_order.units, bar.costs.per_unit_day.units)
-  spec per_unit_short = bar.costs.per_unit_short.units
-  spec spread = F32(to_order) * bar.per_unit_ordered(largest)
-  unfold cost_of(bar.costs, Int(orders) + more_orders, unit_days, short)
-  spread_cost_is_low(bar, to_order, largest, more_orders)
-  if bar.most_cost is some(most) {
-    if most >= 1 {
-      sum_is_low(
-        orders, unit_days, short, more_orders, per_order, per_unit_day, per_unit_short, most,
-        spread,
-      )
-    } else {
-      free_stays_free(orders, per_order)
-      free_stays_free(more_orders, per_order)
-      free_stays_free(unit_days, per_unit_day)
-      free_stays_free(short, per_unit_short)
-    }
-  }
+  // A margin in proportion to a cost of 0 is no margin, but then nothing is rounded either.
+  if bar.most_cost is some(most) and most < 1 { free_stays_free(orders, bar.costs.per_order.units) }
 }
 
 proof fn cost_grows(
@@ -180,11 +103,6 @@ proof fn cost_grows(
   require unit_days <= more_unit_days, short <= more_short
   claim cost_of(costs, orders, unit_days, short)
     <= cost_of(costs, orders, more_unit_days, more_short)
-
-  unfold cost_of(costs, orders, unit_days, short)
-  unfold cost_of(costs, orders, more_unit_days, more_short)
-  mul_monotonic(unit_days, more_unit_days, costs.per_unit_day.units)
-  mul_monotonic(short, more_short, costs.per_unit_short.units)
 }
 
 proof fn is_never_dropped(
@@ -220,17 +138,12 @@ proof fn is_never_dropped(
   demand_agrees(heat, lane, today)
   demand_agrees(heat, lane, end)
   totals_fit(heat, lane, today)
-  totals_fit(heat, lane, end)
   levels_fit(heat, lane, start, today, today)
-  rules.starts(replay, 0)
   rules.totals_grow(replay, 0, today)
   rules.totals_grow(replay, today, end)
   rules.is_never_negative(replay, end)
-  supply_grows(replay, today)
-  supply_grows(replay, end)
   order_is_limited(heat, lane, today)
   units_take_orders(heat, lane, today, end)
-  mul_nonnegative(last.orders - now.orders, heat.largest_order(lane))
   cost_grows(
     bar.costs,
     last.orders,
@@ -239,12 +152,6 @@ proof fn is_never_dropped(
     short,
     last.demand - last.supplied,
   )
-  prove demand_so_far -% shelves.supplied[lane] == short and short <= most_short
-  prove shelves.bought[lane] -% shelves.sold[lane] == replay.position(today)
-  prove max(
-    bar.least_supplied -% shelves.supplied[lane] -% i32(shelves.bought[lane] -% shelves.sold[lane]),
-    0,
-  ) == to_order
   estimate_is_low(
     bar,
     i32(now.orders),

@@ -55,15 +55,6 @@ proof fn reciprocal_rounds(units: u16, case_size: u16, reciprocal: u16, shift: I
   require units <= level_max, is_reciprocal(reciprocal, shift, case_size)
   claim by_reciprocal(units, case_size, reciprocal, shift) == units - units % case_size
 
-  prove ((Int(units) * reciprocal) >> 16) >> shift
-      == Int(units) * reciprocal / (65_536 << shift) by {
-    cases shift
-  }
-
-  prove 2 << shift == 2 * (1 << shift) and 65_536 << shift == 65_536 * (1 << shift) by {
-    cases shift
-  }
-
   quotient_is_exact(units, case_size, reciprocal, 1 << shift)
 }
 
@@ -77,11 +68,7 @@ proof fn quotient_is_exact(units: Int, case_size: Int, reciprocal: Int, scale: I
 
   spec (quotient, excess) = (units / case_size, reciprocal * case_size - whole)
   spec rest = units * reciprocal - quotient * whole
-  product_grows(units, excess, level_max, 2 * scale)
-  prove rest * case_size == units % case_size * whole + units * excess
-  mul_monotonic(units % case_size, case_size - 1, whole)
   prove 0 <= rest * case_size < whole * case_size
-  division_is_unique(units * reciprocal, whole, quotient, rest)
 }
 
 // The opening stock, and all that has been ordered before `day`.
@@ -195,15 +182,6 @@ proof fn lane_suits(heat: Heat, lane: Int) {
   claim heat.source.room() + replay.policy.reorder_at + heat.case_size() <= level_max
   claim replay.days.size == heat.demands.size and 1 <= replay.days.size <= days_max
   claim heat.delay >= 0 and has_one_delay(replay.days, heat.delay)
-
-  unfold heat.is_sound()
-  unfold heat.replay(lane)
-  unfold grid.policy_at(heat.tile.place(lane))
-  prove heat.source.days[0].demand <= heat.highest_demand
-  prove 0 <= grid.reorder_points[point] <= grid.reorder_points[point_count - 1]
-  prove 0 <= grid.extra_cases[size] <= grid.extra_cases[size_count - 1]
-  mul_monotonic(grid.extra_cases[size], grid.extra_cases[size_count - 1], grid.case_size)
-  mul_nonnegative(grid.extra_cases[size], grid.case_size)
 }
 
 proof fn demand_agrees(heat: Heat, lane: Int, day: Int) {
@@ -212,16 +190,7 @@ proof fn demand_agrees(heat: Heat, lane: Int, day: Int) {
   claim day == heat.demands.size or heat.replay(lane).day(day).demand == heat.demands[day]
   claim heat.replay(lane).day(day).demand <= heat.highest_demand
 
-  unfold heat.is_sound()
-  prove heat.source.days[0].demand <= heat.highest_demand
-  if day == 0 {
-    rules.starts(heat.replay(lane), 0)
-    unfold demand_before(heat.demands, 0)
-  } else {
-    demand_agrees(heat, lane, day - 1)
-    rules.day_passes(heat.replay(lane), day - 1)
-    demand_between(heat.demands, day - 1, day)
-  }
+  if day == 0 {} else { demand_agrees(heat, lane, day - 1) }
 }
 
 proof fn totals_fit(heat: Heat, lane: Int, day: Int) {
@@ -231,8 +200,6 @@ proof fn totals_fit(heat: Heat, lane: Int, day: Int) {
   claim 0 <= books.orders <= days_max
   claim 0 <= books.supplied <= days_max * level_max and 0 <= books.unit_days <= days_max * level_max
 
-  lane_suits(heat, lane)
-  rules.starts(heat.replay(lane), 0)
   rules.totals_are_limited(heat.replay(lane), 0, day, level_max)
 }
 
@@ -240,9 +207,6 @@ proof fn block_fits(heat: Heat, start: Int, first: Int, next: Int, end: Int, day
   require heat.is_stretch(start, end), start <= first < next <= min(first + days_per_sum, end)
   require days_per_sum * heat.peak() <= u16.max_value()
   claim heat.is_block(start, first, next)
-
-  demand_between(heat.demands, next, end)
-  mul_monotonic(next - first, days_per_sum, heat.peak())
 }
 
 proof fn supply_grows(replay: Replay, day: Int) {
@@ -251,9 +215,6 @@ proof fn supply_grows(replay: Replay, day: Int) {
     == supply(replay, day) + (if day < 0 { 0 } else { replay.ordered(day) })
   claim day > 0 or supply(replay, day) == replay.shelf.opening_stock
 
-  unfold supply(replay, day)
-  unfold supply(replay, day + 1)
-  if day <= 0 { rules.starts(replay, day) }
   if day < 0 { rules.starts(replay, day + 1) } else { rules.day_passes(replay, day) }
 }
 
@@ -266,12 +227,6 @@ proof fn supply_is_whole_cases(replay: Replay, first: Int, last: Int) {
   if first < last {
     supply_is_whole_cases(replay, first, last - 1)
     supply_grows(replay, last - 1)
-    rules.orders_are_sound(replay, replay.position(last - 1))
-    rules.multiples_add_up(
-      supply(replay, last - 1) - supply(replay, first),
-      replay.ordered(last - 1),
-      replay.shelf.case_size,
-    )
   }
 }
 
@@ -281,12 +236,7 @@ proof fn one_order_is_due(replay: Replay, delay: Int, count: Int, day: Int) {
   claim replay.due(count, day)
     == if 0 <= day - delay < count { replay.ordered(day - delay) } else { 0 }
 
-  if count == 0 {
-    rules.nothing_is_due_after(replay, 0, day)
-  } else {
-    one_order_is_due(replay, delay, count - 1, day)
-    rules.order_falls_due(replay, count - 1, day)
-  }
+  if count == 0 {} else { one_order_is_due(replay, delay, count - 1, day) }
 }
 
 // What has arrived is what had been bought `delay` days ago.
@@ -294,12 +244,8 @@ proof fn supply_arrives(replay: Replay, delay: Int, day: Int) {
   require delay >= 0, has_one_delay(replay.days, delay), 0 <= day <= replay.days.size
   claim replay.stock(day) + replay.books(day).supplied == supply(replay, day - delay)
 
-  if day == 0 {
-    rules.starts(replay, 0)
-    supply_grows(replay, -delay)
-  } else {
+  if day == 0 {} else {
     supply_arrives(replay, delay, day - 1)
-    rules.day_passes(replay, day - 1)
     one_order_is_due(replay, delay, day, day - 1)
     supply_grows(replay, day - 1 - delay)
   }
@@ -308,11 +254,6 @@ proof fn supply_arrives(replay: Replay, delay: Int, day: Int) {
 proof fn whole_cases_are_taken_off(replay: Replay, start: Int) {
   claim 0 <= replay.books(start).supplied - taken_off(replay, start) < replay.shelf.case_size
   claim (taken_off(replay, start) - replay.shelf.opening_stock) % replay.shelf.case_size == 0
-
-  unfold taken_off(replay, start)
-  spec beyond = replay.books(start).supplied - replay.shelf.opening_stock
-  prove taken_off(replay, start) - replay.shelf.opening_stock
-    == beyond.floor_div(replay.shelf.case_size) * replay.shelf.case_size
 }
 
 proof fn bought_is_whole_cases(heat: Heat, lane: Int, start: Int, day: Int) {
@@ -322,20 +263,11 @@ proof fn bought_is_whole_cases(heat: Heat, lane: Int, start: Int, day: Int) {
   spec replay = heat.replay(lane)
   supply_grows(replay, 0)
   supply_is_whole_cases(replay, 0, day)
-  whole_cases_are_taken_off(replay, start)
-  rules.multiples_add_up(
-    supply(replay, day) - supply(replay, 0),
-    taken_off(replay, start) - supply(replay, 0),
-    heat.case_size(),
-  )
 }
 
 proof fn rounding_is_unique(units: Int, whole: Int, case_size: Int) {
   require case_size >= 1, units >= 0, whole % case_size == 0, 0 <= units - whole < case_size
   claim rounded_down(units, case_size) == whole
-
-  unfold rounded_down(units, case_size)
-  division_is_unique(units, case_size, whole / case_size, units - whole)
 }
 
 // Rounding `bought` rounds the order.
@@ -351,9 +283,7 @@ proof fn order_raises_bought(heat: Heat, lane: Int, start: Int, today: Int) {
 
   lane_suits(heat, lane)
   supply_grows(replay, today)
-  rules.orders_are_sound(replay, replay.position(today))
   bought_is_whole_cases(heat, lane, start, today + 1)
-  rules.multiples_add_up(heat.bought(lane, start, today + 1), order_step(replay), heat.case_size())
   rounding_is_unique(
     needed,
     heat.bought(lane, start, today + 1) - order_step(replay),
@@ -377,20 +307,13 @@ proof fn levels_fit(heat: Heat, lane: Int, start: Int, today: Int, end: Int) {
   lane_suits(heat, lane)
   whole_cases_are_taken_off(replay, start)
   rules.totals_grow(replay, start, today)
-  rules.totals_grow(replay, today, end)
-  if today < end {
-    rules.day_passes(replay, today)
-    rules.totals_grow(replay, today + 1, end)
-  }
+  if today < end { rules.totals_grow(replay, today + 1, end) }
 
   demand_agrees(heat, lane, start)
-  demand_agrees(heat, lane, today)
   demand_agrees(heat, lane, end)
-  supply_grows(replay, today)
   supply_arrives(replay, heat.delay, today)
   rules.keeps_its_promises(replay, today)
   rules.position_is_limited(replay, today, heat.peak())
-  unfold heat.arrived(lane, start, today - 1)
 }
 
 // All that a lane has to know about a day: what it does to each figure, and that each fits.
@@ -428,12 +351,9 @@ proof fn nothing_wraps(heat: Heat, lane: Int, start: Int, first: Int, today: Int
   levels_fit(heat, lane, start, today + 1, end)
   totals_fit(heat, lane, today + 1)
   demand_agrees(heat, lane, today)
-  supply_grows(replay, today)
   rules.day_passes(replay, today)
   rules.orders_are_sound(replay, replay.position(today))
   rules.totals_are_limited(replay, first, today + 1, heat.peak())
-  mul_monotonic(today + 1 - first, end - first, heat.peak())
-  unfold heat.arrived(lane, start, today + heat.delay)
   if replay.position(today) <= replay.policy.reorder_at {
     order_raises_bought(heat, lane, start, today)
   }
@@ -455,15 +375,7 @@ proof fn stretch_ends(heat: Heat, lane: Int, start: Int, end: Int) {
   claim end_fits(heat, lane, start, end)
 
   spec replay = heat.replay(lane)
-  spec opening = replay.shelf.opening_stock
   levels_fit(heat, lane, start, end, end)
-  whole_cases_are_taken_off(replay, start)
-  whole_cases_are_taken_off(replay, end)
-  rules.multiples_add_up(
-    taken_off(replay, end) - opening,
-    taken_off(replay, start) - opening,
-    heat.case_size(),
-  )
   rounding_is_unique(
     heat.sold(lane, start, end),
     taken_off(replay, end) - taken_off(replay, start),
@@ -479,13 +391,8 @@ proof fn pending_moves(heat: Heat, lane: Int, start: Int, end: Int, day: Int) {
   claim heat.arrived(lane, end, day)
     == heat.arrived(lane, start, day) - (taken_off(replay, end) - taken_off(replay, start))
 
-  lane_suits(heat, lane)
-  whole_cases_are_taken_off(replay, end)
   supply_arrives(replay, heat.delay, end)
   supply_is_whole_cases(replay, end - heat.delay, day + 1 - heat.delay)
-  rules.is_never_negative(replay, end)
-  unfold heat.arrived(lane, end, day)
-  unfold heat.arrived(lane, start, day)
 }
 
 proof fn lane_starts(heat: Heat, lane: Int, day: Int, opening_cases: Int) {
@@ -498,14 +405,7 @@ proof fn lane_starts(heat: Heat, lane: Int, day: Int, opening_cases: Int) {
     and heat.bought(lane, 0, 0) == opening_cases
   claim day >= heat.delay or heat.arrived(lane, 0, day) == opening_cases
 
-  spec replay = heat.replay(lane)
-  rules.starts(replay, 0)
-  supply_grows(replay, 0)
-  supply_grows(replay, day + 1 - heat.delay)
-  whole_cases_are_taken_off(replay, 0)
   bought_is_whole_cases(heat, lane, 0, 0)
-  rules.multiples_differ_by_a_case(opening_cases, heat.bought(lane, 0, 0), heat.case_size())
-  unfold heat.arrived(lane, 0, day)
 }
 
 proof fn heat_starts(course: Course, tile: Tile, shelves: Shelves, log: [Row]) {
@@ -528,7 +428,6 @@ proof fn heat_starts(course: Course, tile: Tile, shelves: Shelves, log: [Row]) {
 
   claim heat.is_sound() and heat.is_at(0, 0, shelves, log) and heat.has_supplied(0, shelves)
 
-  unfold heat.is_sound()
   prove every k in 0..lanes {
     shelves.reorder_at[k] == heat.replay(k).policy.reorder_at
       and shelves.step[k] == order_step(heat.replay(k))

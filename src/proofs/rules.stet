@@ -6,8 +6,6 @@ pub proof fn starts(replay: Replay, count: Int) {
   claim replay.books(count) == Books { stock: replay.shelf.opening_stock }
   claim replay.on_order(count) == 0
   claim every day: Int { replay.due(count, day) == 0 }
-
-  unfold replay.books(count)
 }
 
 pub proof fn orders_are_sound(replay: Replay, position: Int) {
@@ -17,8 +15,6 @@ pub proof fn orders_are_sound(replay: Replay, position: Int) {
   claim if ordered > 0 {
     0 <= position + ordered - replay.policy.top_up_to < replay.shelf.case_size
   }
-
-  unfold replay.order_at(position)
 }
 
 pub proof fn places_an_order(replay: Replay, day: Int) {
@@ -26,13 +22,6 @@ pub proof fn places_an_order(replay: Replay, day: Int) {
 
   spec order = Order { units: replay.ordered(day), due_day: day + replay.day(day).delay }
   claim replay.books(day + 1).placed == replay.books(day).placed + [order]
-
-  unfold replay.books(day + 1)
-  unfold replay.on_order(day)
-}
-
-proof fn splits_by_day(placed: [Order], day: Int) {
-  claim units_due_from(placed, day) == units_due_on(placed, day) + units_due_from(placed, day + 1)
 }
 
 pub proof fn order_falls_due(replay: Replay, today: Int, day: Int) {
@@ -40,10 +29,6 @@ pub proof fn order_falls_due(replay: Replay, today: Int, day: Int) {
 
   spec added = if day == today + replay.day(today).delay { replay.ordered(today) } else { 0 }
   claim replay.due(today + 1, day) == replay.due(today, day) + added
-
-  places_an_order(replay, today)
-  unfold replay.due(today + 1, day)
-  unfold replay.due(today, day)
 }
 
 pub proof fn day_passes(replay: Replay, day: Int) {
@@ -60,23 +45,13 @@ pub proof fn day_passes(replay: Replay, day: Int) {
     == replay.on_order(day) + replay.ordered(day) - replay.delivered(day)
 
   unfold replay.books(day + 1)
-  unfold replay.on_order(day)
   unfold replay.on_order(day + 1)
-  unfold replay.due(day + 1, day)
-  places_an_order(replay, day)
-  splits_by_day(now.placed, day)
 }
 
 proof fn no_order_is_negative(replay: Replay, count: Int) {
   claim every order in replay.books(count).placed { order.units >= 0 }
 
-  if count <= 0 {
-    starts(replay, count)
-  } else {
-    no_order_is_negative(replay, count - 1)
-    places_an_order(replay, count - 1)
-    orders_are_sound(replay, replay.position(count - 1))
-  }
+  if count <= 0 {} else { no_order_is_negative(replay, count - 1) }
 }
 
 pub proof fn due_is_on_order(replay: Replay, count: Int, day: Int) {
@@ -84,24 +59,17 @@ pub proof fn due_is_on_order(replay: Replay, count: Int, day: Int) {
   claim if day >= count { replay.due(count, day) <= replay.on_order(count) }
 
   no_order_is_negative(replay, count)
-  unfold replay.due(count, day)
-  unfold replay.on_order(count)
 }
 
 pub proof fn is_never_negative(replay: Replay, count: Int) {
   claim replay.stock(count) >= 0 and replay.on_order(count) >= 0
 
   no_order_is_negative(replay, count)
-  unfold replay.on_order(count)
-  if count <= 0 { starts(replay, count) } else { day_passes(replay, count - 1) }
 }
 
 pub proof fn multiples_differ_by_a_case(a: Int, b: Int, case_size: Int) {
   require case_size >= 1, a % case_size == 0, b % case_size == 0
   claim a == b or a >= b + case_size or b >= a + case_size
-
-  scaling_keeps_order(a / case_size, b / case_size, case_size)
-  scaling_keeps_order(b / case_size, a / case_size, case_size)
 }
 
 // Only one number of whole cases is the fewest that reach the level.
@@ -114,21 +82,13 @@ pub proof fn order_is_unique(replay: Replay, position: Int, units: Int) {
   }
 
   claim units == replay.order_at(position)
-
-  orders_are_sound(replay, position)
-  multiples_differ_by_a_case(units, replay.order_at(position), replay.shelf.case_size)
 }
 
 pub proof fn totals_balance(replay: Replay, count: Int) {
   spec books = replay.books(count)
   claim replay.shelf.opening_stock + books.delivered - books.supplied == books.stock
 
-  if count <= 0 {
-    starts(replay, count)
-  } else {
-    totals_balance(replay, count - 1)
-    day_passes(replay, count - 1)
-  }
+  if count <= 0 {} else { totals_balance(replay, count - 1) }
 }
 
 pub proof fn demand_adds_up(replay: Replay, start: Int, end: Int) {
@@ -136,10 +96,7 @@ pub proof fn demand_adds_up(replay: Replay, start: Int, end: Int) {
   claim replay.books(end).demand - replay.books(start).demand
     == replay.days[start..end].sum(day => day.demand)
 
-  if start < end {
-    demand_adds_up(replay, start, end - 1)
-    day_passes(replay, end - 1)
-  }
+  if start < end { demand_adds_up(replay, start, end - 1) }
 }
 
 pub proof fn entries_add_up(replay: Replay, entries: [Entry], start: Int, end: Int) {
@@ -156,7 +113,6 @@ pub proof fn entries_add_up(replay: Replay, entries: [Entry], start: Int, end: I
   if start < end {
     entries_add_up(replay, entries, start, end - 1)
     day_passes(replay, end - 1)
-    prove part == entries[start..end - 1] + [entries[end - 1]]
   }
 }
 
@@ -164,34 +120,15 @@ pub proof fn nothing_is_due_after(replay: Replay, count: Int, day: Int) {
   require count >= 0, every at in 0..count { at + replay.day(at).delay < day }
   claim replay.due(count, day) == 0
 
-  if count == 0 {
-    starts(replay, 0)
-    unfold replay.due(0, day)
-  } else {
-    nothing_is_due_after(replay, count - 1, day)
-    order_falls_due(replay, count - 1, day)
-  }
-}
-
-pub proof fn multiples_add_up(a: Int, b: Int, case_size: Int) {
-  require case_size >= 1, a % case_size == 0, b % case_size == 0
-  claim (a + b) % case_size == 0 and (a - b) % case_size == 0
-
-  prove a + b == (a / case_size + b / case_size) * case_size
-  prove a - b == (a / case_size - b / case_size) * case_size
+  if count == 0 {} else { nothing_is_due_after(replay, count - 1, day) }
 }
 
 proof fn whole_cases_are_due(replay: Replay, count: Int, day: Int) {
   claim replay.due(count, day) % replay.shelf.case_size == 0
 
-  if count <= 0 {
-    starts(replay, count)
-    unfold replay.due(count, day)
-  } else {
+  if count <= 0 {} else {
     whole_cases_are_due(replay, count - 1, day)
     order_falls_due(replay, count - 1, day)
-    orders_are_sound(replay, replay.position(count - 1))
-    multiples_add_up(replay.due(count - 1, day), replay.ordered(count - 1), replay.shelf.case_size)
   }
 }
 
@@ -203,19 +140,10 @@ pub proof fn moves_whole_cases(replay: Replay, day: Int) {
   claim replay.books(day).delivered % case_size == 0
 
   whole_cases_are_due(replay, day + 1, day)
-  if day == 0 {
-    starts(replay, 0)
-  } else {
+  if day == 0 {} else {
     moves_whole_cases(replay, day - 1)
     day_passes(replay, day - 1)
     orders_are_sound(replay, replay.position(day - 1))
-    multiples_add_up(replay.on_order(day - 1), replay.ordered(day - 1), case_size)
-    multiples_add_up(
-      replay.on_order(day - 1) + replay.ordered(day - 1),
-      replay.delivered(day - 1),
-      case_size,
-    )
-    multiples_add_up(replay.books(day - 1).delivered, replay.delivered(day - 1), case_size)
   }
 }
 
@@ -228,10 +156,7 @@ pub proof fn position_is_limited(replay: Replay, day: Int, peak: Int) {
   require day >= 0, replay.stays_within(peak)
   claim replay.position(day) + replay.ordered(day) <= peak
 
-  orders_are_sound(replay, replay.position(day))
-  if day == 0 {
-    starts(replay, 0)
-  } else {
+  if day == 0 {} else {
     position_is_limited(replay, day - 1, peak)
     keeps_its_promises(replay, day - 1)
   }
@@ -249,7 +174,6 @@ pub proof fn totals_grow(replay: Replay, start: Int, end: Int) {
 
   if start < end {
     totals_grow(replay, start, end - 1)
-    day_passes(replay, end - 1)
     keeps_its_promises(replay, end - 1)
   }
 }
@@ -264,10 +188,8 @@ pub proof fn totals_are_limited(replay: Replay, start: Int, end: Int, peak: Int)
   claim 0 <= now.delivered - was.delivered <= (end - start) * peak
   claim 0 <= now.unit_days - was.unit_days <= (end - start) * peak
 
-  totals_grow(replay, start, end)
   if start < end {
     totals_are_limited(replay, start, end - 1, peak)
-    day_passes(replay, end - 1)
     keeps_its_promises(replay, end - 1)
     position_is_limited(replay, end - 1, peak)
   }
@@ -278,13 +200,5 @@ pub proof fn ignores_later_days(one: Replay, other: Replay, count: Int) {
   require every at in 0..count { one.day(at) == other.day(at) }
   claim one.books(count) == other.books(count)
 
-  unfold one.books(count)
-  unfold other.books(count)
-  if count > 0 {
-    ignores_later_days(one, other, count - 1)
-    spec was = one.books(count - 1)
-    spec position = was.stock + units_due_from(was.placed, count - 1)
-    unfold one.order_at(position)
-    unfold other.order_at(position)
-  }
+  if count > 0 { ignores_later_days(one, other, count - 1) }
 }

@@ -8,14 +8,10 @@ proof fn entries_are_the_orders(replay: Replay, entries: [Entry], count: Int, da
   claim units_awaited(entries[..count], day)
     == rules.units_due_from(replay.books(count).placed, day + 1)
 
-  if count == 0 {
-    rules.starts(replay, 0)
-    unfold replay.due(0, day)
-  } else {
+  if count == 0 {} else {
     entries_are_the_orders(replay, entries, count - 1, day)
     rules.order_falls_due(replay, count - 1, day)
     rules.places_an_order(replay, count - 1)
-    prove entries[..count] == entries[..count - 1] + [entries[count - 1]]
   }
 }
 
@@ -23,17 +19,12 @@ proof fn later_orders_come_later(replay: Replay, count: Int, day: Int) {
   require 0 <= day < count
   claim replay.due(count, day) == replay.delivered(day)
 
-  if count > day + 1 {
-    later_orders_come_later(replay, count - 1, day)
-    rules.order_falls_due(replay, count - 1, day)
-  }
+  if count > day + 1 { later_orders_come_later(replay, count - 1, day) }
 }
 
 proof fn entries_keep_the_rules(replay: Replay, entries: [Entry]) {
   require every at, entry in entries { replay.has_entry(at, entry) }
-  claim replay.stock(0) == replay.shelf.opening_stock and replay.on_order(0) == 0 by {
-    rules.starts(replay, 0)
-  }
+  claim replay.stock(0) == replay.shelf.opening_stock and replay.on_order(0) == 0
 
   claim every at, entry in entries {
     is_balanced(entry)

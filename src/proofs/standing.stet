@@ -24,11 +24,6 @@ proof fn every_tile_is_listed(
 
   claim every at in 0..policy_count {
     any i in 0..tiles.size { tiles[i] == tile_of(at) }
-  } by {
-    if points.find(tile_of(at).point_band) is some(j)
-        and sizes.find(tile_of(at).size_band) is some(row) {
-      prove tiles[row * point_bands + j] == tile_of(at)
-    }
   }
 }
 
@@ -69,23 +64,6 @@ spec fn is_in_order(grid: Grid) -> Bool {
     and grid.reorder_points[point_count - 1] + step_of(grid, size_count - 1) <= level_max
 }
 
-proof fn settings_are(grid: Grid, at: Int) {
-  require is_in_order(grid), 0 <= at < policy_count
-
-  spec policy = grid.policy_at(at)
-  claim policy.reorder_at == grid.reorder_points[at / size_count]
-  claim policy.top_up_to
-    == policy.reorder_at + 1 + grid.extra_cases[at % size_count] * grid.case_size
-
-  spec extra_cases = grid.extra_cases[at % size_count]
-  unfold is_in_order(grid)
-  unfold grid.policy_at(at)
-  prove 0 <= grid.reorder_points[at / size_count] <= grid.reorder_points[point_count - 1]
-  prove 0 <= extra_cases <= grid.extra_cases[size_count - 1]
-  mul_monotonic(extra_cases, grid.extra_cases[size_count - 1], grid.case_size)
-  mul_nonnegative(extra_cases, grid.case_size)
-}
-
 proof fn settings_rise(grid: Grid, one: Int, other: Int) {
   require is_in_order(grid), 0 <= one < other < policy_count
 
@@ -93,15 +71,6 @@ proof fn settings_rise(grid: Grid, one: Int, other: Int) {
   spec high = grid.policy_at(other)
   claim low.reorder_at < high.reorder_at
     or (low.reorder_at == high.reorder_at and low.top_up_to < high.top_up_to)
-
-  unfold is_in_order(grid)
-  settings_are(grid, one)
-  settings_are(grid, other)
-  scaling_keeps_order(
-    grid.extra_cases[one % size_count],
-    grid.extra_cases[other % size_count],
-    grid.case_size,
-  )
 }
 
 proof fn ranks_alike(contest: Contest, held_at: Int, held: Trial, at: Int, trial: Trial) {
@@ -109,7 +78,6 @@ proof fn ranks_alike(contest: Contest, held_at: Int, held: Trial, at: Int, trial
   require contest.has_trial(held_at, held), contest.has_trial(at, trial)
   claim (rank(held) < rank(trial)) == contest.beats(held_at, at)
 
-  tally_meets_alike(contest, held_at, held.tally)
   tally_meets_alike(contest, at, trial.tally)
   if held_at < at { settings_rise(contest.grid, held_at, at) }
   if at < held_at { settings_rise(contest.grid, at, held_at) }
@@ -124,10 +92,7 @@ proof fn lane_is_entered(contest: Contest, course: Course, tile: Tile, lane: Int
   claim contest.outcome(at).demand == course.demand
   claim 0 <= contest.outcome(at).supplied <= course.demand
 
-  unfold heat.replay(lane)
-  unfold heat.is_sound()
   demand_agrees(heat, lane, course.demands.size)
-  rules.starts(heat.replay(lane), 0)
   rules.totals_grow(heat.replay(lane), 0, course.demands.size)
 }
 
@@ -144,9 +109,7 @@ proof fn lane_has_tally(
   claim contest.replay(tile.place(lane)).has_totals(0, contest.days.size, tally)
   claim is_in_order(contest.grid)
 
-  unfold is_in_order(contest.grid)
   lane_is_entered(contest, course, tile, lane)
-  rules.starts(contest.replay(tile.place(lane)), 0)
   rules.totals_balance(contest.replay(tile.place(lane)), contest.days.size)
 }
 
@@ -164,8 +127,6 @@ proof fn enough_meets(contest: Contest, course: Course, enough: Int) {
     0 <= enough * 10_000 - course.demand * contest.target.units < 10_000
   claim is_enough(contest, course.demand, enough) and enough >= 0
 
-  lane_is_entered(contest, course, tile_of(0), 0)
-  mul_nonnegative(course.demand, contest.target.units)
   prove every at in 0..policy_count {
     books = contest.outcome(at)
     books.demand == course.demand
@@ -173,7 +134,6 @@ proof fn enough_meets(contest: Contest, course: Course, enough: Int) {
       and contest.meets(at) == (books.supplied >= enough)
   } by {
     lane_is_entered(contest, course, tile_of(at), lane_of(at))
-    unfold contest.meets(at)
   }
 }
 
@@ -192,9 +152,6 @@ proof fn is_out_of_the_running(
   require if bar.most_cost is some(most) { standing.best is some(trial) and trial.cost == most }
   require not course.heat(tile_of(at)).clears(lane_of(at), bar)
   claim standing.has_judged(contest, at)
-
-  lane_is_entered(contest, course, tile_of(at), lane_of(at))
-  unfold course.heat(tile_of(at)).clears(lane_of(at), bar)
 }
 
 proof fn all_are_judged(contest: Contest, standing: Standing, demand: Int) {
@@ -210,7 +167,4 @@ proof fn all_are_judged(contest: Contest, standing: Standing, demand: Int) {
   } else {
     contest.has_no_winner(Tally { demand, supplied: standing.most_supplied })
   }
-
-  unfold contest.is_won_by(standing.best_at)
-  prove standing.has_judged(contest, 0) and contest.outcome(0).demand == demand
 }

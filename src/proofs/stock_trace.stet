@@ -31,11 +31,6 @@ spec fn digits_of(rest: Int) -> [u8] {
   if rest <= 0 { [] } else { decimal(rest) }
 }
 
-proof fn last_digit(rest: Int) {
-  require rest >= 1
-  claim digits_of(rest) == digits_of(rest / 10) + [u8('0' + rest % 10)]
-}
-
 proof fn digit_count(number: Int) {
   require 1 <= number <= Int.max_value()
   claim decimal(number).size == number.ilog10() + 1
@@ -60,8 +55,6 @@ proof fn entry_is_written(sheet: Sheet, day: Int, entry: Entry) {
   claim is_writable(entry) and sheet.row(day) == sheet.lead(day) + line_of(entry)
 
   rules.keeps_its_promises(sheet.replay, day)
-  unfold sheet.row(day)
-  prove figures_of(sheet.replay, day) == numbers_of(entry)
 }
 
 proof fn rows_join(sheet: Sheet, start: Int, middle: Int, end: Int) {
@@ -143,8 +136,5 @@ proof fn lead_is_right(
   digit_pair_is_right(date.month)
   digit_pair_is_right(day_of_month)
   year_is_two_pairs(date.year)
-  prove prefix[..sheet.name.size + 9]
-    == sheet.name + "," + zero_padded(date.year, 4) + "-" + zero_padded(date.month, 2) + "-"
   prove choose.text() == ",choose,".bytes and check.text() == ",check,".bytes
-  unfold sheet.lead(day)
 }

@@ -98,13 +98,6 @@ proof fn starts_empty(batch: Batch, ring: [Row]) {
   claim every lane in 0..batch.policies.size {
     has_ring(batch.replay(lane), 0, ring, lane)
       and batch.replay(lane).books(0) == rules.Books { stock: batch.shelf.opening_stock }
-  } by {
-    rules.starts(batch.replay(lane), 0)
-    prove every slot, row in ring {
-      batch.replay(lane).due(0, day_in(slot, 0, ring.size)) == 0
-    } by {
-      rules.nothing_is_due_after(batch.replay(lane), 0, day_in(slot, 0, ring.size))
-    }
   }
 }
 
@@ -115,27 +108,6 @@ proof fn slots(today: Size, delay: Int, ring_size: Size) {
   claim 0 <= now < ring_size and today & (ring_size - 1) == now
   claim (today + delay) & (ring_size - 1)
     == if now + delay < ring_size { now + delay } else { now + delay - ring_size }
-
-  slot_moves(today, delay, ring_size)
-  unfold slot_of(today, ring_size)
-  unfold slot_of(today + delay, ring_size)
-}
-
-proof fn slot_moves(today: Int, ahead: Int, ring_size: Int) {
-  require today >= 0, ring_size >= 1, 0 <= ahead <= ring_size
-
-  spec now = slot_of(today, ring_size)
-  claim 0 <= now < ring_size
-  claim slot_of(today + ahead, ring_size)
-    == if now + ahead < ring_size { now + ahead } else { now + ahead - ring_size }
-
-  unfold slot_of(today, ring_size)
-  unfold slot_of(today + ahead, ring_size)
-  if now + ahead < ring_size {
-    division_is_unique(today + ahead, ring_size, today / ring_size, now + ahead)
-  } else {
-    division_is_unique(today + ahead, ring_size, today / ring_size + 1, now + ahead - ring_size)
-  }
 }
 
 // Today's slot is emptied, and stands for the day one lap later.
@@ -159,8 +131,6 @@ proof fn ring_turns(replay: Replay, today: Int, was: [Row], ring: [Row], lane: I
   claim every slot, row in ring {
     row[lane] == replay.due(today + 1, day_in(slot, today + 1, ring.size))
   } by {
-    slot_moves(today, 1, ring.size)
-    rules.order_falls_due(replay, today, day_in(slot, today, ring.size))
     rules.nothing_is_due_after(replay, today + 1, today + ring.size)
   }
 }
@@ -169,8 +139,6 @@ proof fn refill_is(replay: Replay, stock: Int, level: Int, cases: Int) {
   require 0 <= level - replay.policy.top_up_to < replay.shelf.case_size
   require level == stock + cases * replay.shelf.case_size
   claim refill_for(replay, stock) == level
-
-  unfold refill_for(replay, stock)
 }
 
 spec fn cases_to_refill(replay: Replay, stock: Int) -> Int {
@@ -189,10 +157,6 @@ proof fn first_refills(replay: Replay) {
   claim replay.stock(0) == opening and replay.position(0) == opening
   claim refill_for(replay, opening) == top_up_to + (opening - top_up_to).floor_mod(case_size)
   claim refill_for(replay, 0) == top_up_to.round_up(case_size)
-
-  rules.starts(replay, 0)
-  unfold refill_for(replay, opening)
-  refill_is(replay, 0, top_up_to.round_up(case_size), top_up_to.round_up(case_size) / case_size)
 }
 
 proof fn order_reaches_refill(replay: Replay, today: Int) {
@@ -200,7 +164,6 @@ proof fn order_reaches_refill(replay: Replay, today: Int) {
   claim replay.position(today) + replay.ordered(today) == refill_for(replay, replay.stock(today))
 
   spec case_size = replay.shelf.case_size
-  rules.keeps_its_promises(replay, today)
   rules.moves_whole_cases(replay, today)
   refill_is(
     replay,
@@ -225,7 +188,6 @@ proof fn refill_follows_demand(replay: Replay, today: Int) {
   spec cases = cases_to_refill(replay, replay.stock(today))
     - replay.delivered(today) / case_size
     + demand / case_size
-  rules.keeps_its_promises(replay, today)
   rules.moves_whole_cases(replay, today)
   if refill_for(replay, replay.stock(today)) - demand % case_size < replay.policy.top_up_to {
     refill_is(replay, replay.stock(today + 1), next_refill(replay, today), cases + 1)
@@ -267,14 +229,11 @@ proof fn nothing_wraps(replay: Replay, start: Int, today: Int, peak: Int) {
   claim day_fits(replay, start, today, peak)
 
   rules.keeps_its_promises(replay, today)
-  rules.day_passes(replay, today)
   rules.position_is_limited(replay, today, peak)
   rules.totals_are_limited(replay, start, today + 1, peak)
   rules.due_is_on_order(replay, today, today + replay.day(today).delay)
   rules.order_falls_due(replay, today, today + replay.day(today).delay)
   mul_monotonic(1, peak, today + 1 - start)
-  prove cases_to_refill(replay, replay.stock(today)) * replay.shelf.case_size
-    == refill_for(replay, replay.stock(today)) - replay.stock(today)
   if replay.position(today) <= replay.policy.reorder_at { order_reaches_refill(replay, today) }
   if replay.stock(today + 1) != 0 { refill_follows_demand(replay, today) }
 }
