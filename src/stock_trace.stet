@@ -19,6 +19,13 @@ pub fn rows(products: [Product], share: Share, outcomes: [Outcome]) -> List<u8> 
   proved require are_plans(products, share, outcomes)
   claim result == all_rows(products, share, outcomes, products.size)
 
+  rows_for_any(products, share, outcomes)
+}
+
+// This takes any outcomes, so that tests can try policies that no plan would choose.
+fn rows_for_any(products: [Product], share: Share, outcomes: [Outcome]) -> List<u8> {
+  claim result == all_rows(products, share, outcomes, products.size)
+
   var out = Output { bytes: [], size: 0 }
   out.bytes.reserve(
     products.sum(product => product.days.size * (product.name.size + usual_row_size))

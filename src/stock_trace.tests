@@ -49,7 +49,7 @@ test "the rows are those that plain formatting gives" (day_count: u8, share: Sha
   }
 
   outcomes: [Outcome] = [:recommended(found), :too_little_history, :recommended(found)]
-  expect rows([product, product, product], share, outcomes)
+  expect rows_for_any([product, product, product], share, outcomes)
     == plain_rows(product, share, found).repeat(2).bytes
 }
 
