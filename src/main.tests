@@ -143,3 +143,20 @@ test "a reader that goes away ends the tool with 141" with scenarios {
     expect process.wait_for_exit(1m) == 141
   })
 }
+
+test "an unclosed quote, and a header that isn't text, are refused" with scenarios {
+  with_tool(() => {
+    write_file("d", "date,product,units\n2026-03-01,\"milk,4\n2026-03-02,milk,4\n")
+    expect run_command("p d") == refusal("d: a quote isn't closed, on line 2")
+    write_file("d", concat(["date,product,units", [0xff], "\n2026-03-01,milk,4\n"]))
+    expect run_command("p d") == refusal("d: it isn't UTF-8 text")
+  })
+}
+
+test "a product with no day to choose on has no policies and no trace" with scenarios {
+  with_tool(() => {
+    expect run_command("p d --choose-on 24 --policies all --trace t").exit_code == 1
+    expect read_file("all") == details.policies_header
+    expect read_file("t") == stock_trace.header
+  })
+}
