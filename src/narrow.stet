@@ -606,11 +606,14 @@ inline fn Shelves.run_days(
   claim heat.has_held(first, end, result)
   claim @supplied == old @supplied and @unit_days == old @unit_days
 
-  var held: Row = [0; lanes]
+  // As fields, these rows would be stored on every day, where locals stay in registers.
+  (reorder_at, step) = (@reorder_at, @step)
+  var bought = @bought, sold = @sold, orders = @orders, held: Row = [0; lanes]
   for at, demand in demands {
     spec today = first + at
 
-    invariant heat.has_levels(start, today, self) and heat.has_log(start, first, at + delay, window)
+    invariant heat.has_levels(start, today, Shelves { ..self, bought, sold, orders })
+    invariant heat.has_log(start, first, at + delay, window)
     invariant heat.has_held(first, today, held)
 
     prove every k in 0..lanes { day_fits(heat, k, start, first, today) } by {
@@ -618,26 +621,27 @@ inline fn Shelves.run_days(
     }
 
     for k in 0..lanes {
-      needed = @sold[k] +% @reorder_at[k]
-      is_low = @bought[k] <= needed
-      raised = whole_cases(needed) +% @step[k]
-      @bought[k] = if is_low { raised } else { @bought[k] }
-      @orders[k] = @orders[k] +% u16(is_low)
+      needed = sold[k] +% reorder_at[k]
+      is_low = bought[k] <= needed
+      raised = whole_cases(needed) +% step[k]
+      bought[k] = if is_low { raised } else { bought[k] }
+      orders[k] = orders[k] +% u16(is_low)
     }
 
     prove every k in 0..lanes {
-      @bought[k] == heat.bought(k, start, today + 1)
-        and @orders[k] == heat.replay(k).books(today + 1).orders
+      bought[k] == heat.bought(k, start, today + 1)
+        and orders[k] == heat.replay(k).books(today + 1).orders
     }
 
-    window[at + delay] = @bought
+    window[at + delay] = bought
     arrived = window[at]
     for k in 0..lanes {
-      @sold[k] = min(@sold[k] +% demand, arrived[k])
-      held[k] = held[k] +% (arrived[k] -% @sold[k])
+      sold[k] = min(sold[k] +% demand, arrived[k])
+      held[k] = held[k] +% (arrived[k] -% sold[k])
     }
   }
 
+  (@bought, @sold, @orders) = (bought, sold, orders)
   held
 }
 

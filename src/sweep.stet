@@ -99,7 +99,12 @@ data Step { demand: i32, loose_demand: i32, delay: u16 }
 // Runs up to a row of policies through all the days, and adds the outcomes to `tallies`.
 //
 // `sweep` has checked that every level fits in a lane, and the sums move to `tallies` after each
-// `block_days` days, before they could overflow.
+// `block_days` days, before they could overflow. The wrapping operators only keep guards out of the
+// loop. The rows are separate locals because, in a record, they were 3% slower with AVX2.
+//
+// Rounding an order up to whole cases would take a division. Each lane instead tracks `refill`, the
+// position that an order would bring it to. Only whole cases are ever on order, so that's the first
+// level from `top_up_to` on that has as many loose units as the shelf does.
 simd fn run_lanes(
   shelf: Shelf,
   policies: [Policy],
@@ -122,146 +127,154 @@ simd fn run_lanes(
 
   claim every k, tally in tallies { is_tally(shelf, policies[k], batch.days, tally) }
 
-  var shelves = Shelves.new(shelf, policies, batch)
+  case_size = i32(shelf.case_size)
+  var reorder_at: Row = [0; lanes], top_up_to: Row = [0; lanes]
+  var refill: Row = [0; lanes], refill_if_empty: Row = [0; lanes]
+  var stock: Row = [i32(shelf.opening_stock); lanes]
+  var position: Row = [i32(shelf.opening_stock); lanes]
+  for k, policy in policies {
+    spec shelves = Shelves {
+      case_size,
+      reorder_at,
+      top_up_to,
+      refill_if_empty,
+      refill,
+      stock,
+      position,
+    }
+
+    invariant every lane in 0..k { has_shelf(batch.replay(lane), 0, shelves, lane) }
+
+    reorder_at[k] = i32(policy.reorder_at)
+    top_up_to[k] = i32(policy.top_up_to)
+    refill[k] =
+      i32(policy.top_up_to + (shelf.opening_stock - policy.top_up_to).floor_mod(case_size))
+    refill_if_empty[k] = i32(policy.top_up_to.round_up(case_size))
+    proof first_refills(batch.replay(k))
+  }
+
+  spec shelves = Shelves {
+    case_size,
+    reorder_at,
+    top_up_to,
+    refill_if_empty,
+    refill,
+    stock,
+    position,
+  }
+
   proof starts_empty(batch, ring)
+  mask = ring.size - 1
   for start in 0..steps.size by block_days {
     // The shelves and the ring carry on from block to block, and only the sums start again.
-    invariant batch.is_at(min(start, steps.size), shelves, ring)
+    invariant batch.is_at(
+      min(start, steps.size),
+      Shelves { ..shelves, refill, stock, position },
+      ring,
+    )
     invariant every k, tally in tallies {
       tally.demand == (old tallies)[k].demand
         and has_so_far(batch.replay(k), min(start, steps.size), tally)
     }
 
-    var sums = Sums {}
+    var supplied: Row = [0; lanes], delivered: Row = [0; lanes]
+    var orders: Row = [0; lanes], unit_days: Row = [0; lanes]
     for today in start..min(start + block_days, steps.size) {
-      invariant batch.is_at(today, shelves, ring) and batch.has_sums(start, today, sums)
+      invariant batch.is_at(today, Shelves { ..shelves, refill, stock, position }, ring)
+      invariant batch.has_sums(start, today, Sums { supplied, delivered, orders, unit_days })
 
-      shelves.run_day(today, steps[today], edit ring, edit sums, batch, proof_only(start))
+      proof mul_monotonic(today + 1 - start, block_days, batch.peak)
+      prove batch.has_step(today, steps[today])
+      spec count = batch.policies.size
+      prove every k in 0..count { day_fits(batch.replay(k), start, today, batch.peak) } by {
+        nothing_wraps(batch.replay(k), start, today, batch.peak)
+      }
+
+      spec ring_before = ring
+      step = steps[today]
+      due = (today + step.delay) & mask
+      proof slots(today, step.delay, ring.size)
+      var pending = ring[due]
+      prove every k in 0..count { pending[k] == batch.replay(k).due(today, today + step.delay) }
+      for k in 0..lanes {
+        is_low = position[k] <= reorder_at[k]
+        raised = if is_low { refill[k] } else { position[k] }
+        pending[k] = pending[k] +% (raised -% position[k])
+        orders[k] = orders[k] +% i32(is_low)
+        position[k] = raised
+      }
+
+      prove every k in 0..count {
+        replay = batch.replay(k)
+        pending[k] == replay.due(today + 1, today + step.delay)
+          and position[k] == replay.position(today) + replay.ordered(today)
+          and orders[k] == replay.books(today + 1).orders - replay.books(start).orders
+      }
+
+      ring[due] = pending
+      arrived = replace(edit ring[today & mask], [0; lanes])
+      prove every k in 0..count { arrived[k] == batch.replay(k).delivered(today) } by {
+        rules.order_falls_due(batch.replay(k), today, today)
+      }
+
+      prove every k in 0..count { has_ring(batch.replay(k), today + 1, ring, k) } by {
+        ring_turns(batch.replay(k), today, ring_before, ring, k)
+      }
+
+      prove every k in 0..count {
+        replay = batch.replay(k)
+        stock[k] == replay.stock(today)
+          and 0 <= stock[k] + arrived[k] <= position[k]
+          and min(stock[k] + arrived[k], Int(step.demand)) == replay.supplied(today)
+          and step.loose_demand == replay.day(today).demand % replay.shelf.case_size
+      }
+
+      for k in 0..lanes {
+        available = stock[k] +% arrived[k]
+        sold = min(available, step.demand)
+        stock[k] = available -% sold
+        position[k] = position[k] -% sold
+
+        lowered = refill[k] -% step.loose_demand
+        raised = if lowered < top_up_to[k] { lowered +% case_size } else { lowered }
+        refill[k] = if stock[k] == 0 { refill_if_empty[k] } else { raised }
+
+        delivered[k] = delivered[k] +% arrived[k]
+        supplied[k] = supplied[k] +% sold
+        unit_days[k] = unit_days[k] +% stock[k]
+      }
+
+      prove every k in 0..count { stock[k] == batch.replay(k).stock(today + 1) }
+      prove every k in 0..count { position[k] == batch.replay(k).position(today + 1) }
+      prove every k in 0..count {
+        refill[k] == refill_for(batch.replay(k), batch.replay(k).stock(today + 1))
+      }
+
+      prove every k in 0..count {
+        supplied[k]
+          == batch.replay(k).books(today + 1).supplied - batch.replay(k).books(start).supplied
+      }
+
+      prove every k in 0..count {
+        unit_days[k]
+          == batch.replay(k).books(today + 1).unit_days - batch.replay(k).books(start).unit_days
+      }
+
+      prove every k in 0..count {
+        has_shelf(batch.replay(k), today + 1, Shelves { ..shelves, refill, stock, position }, k)
+      }
     }
 
     for k, edit tally in tallies {
-      tally.supplied += sums.supplied[k]
-      tally.delivered += sums.delivered[k]
-      tally.orders += sums.orders[k]
-      tally.unit_days += sums.unit_days[k]
-      tally.closing = shelves.stock[k]
+      tally.supplied += supplied[k]
+      tally.delivered += delivered[k]
+      tally.orders += orders[k]
+      tally.unit_days += unit_days[k]
+      tally.closing = stock[k]
     }
   }
 
   prove every k, tally in tallies { is_tally(shelf, policies[k], batch.days, tally) } by {
     rules.demand_adds_up(batch.replay(k), 0, steps.size)
   }
-}
-
-// A shelf in each lane.
-//
-// Rounding an order up to whole cases would take a division. Each lane instead tracks `refill`, the
-// position that an order would bring it to. Only whole cases are ever on order, so that's the first
-// level from `top_up_to` on that has as many loose units as the shelf does.
-data Shelves {
-  case_size: i32,
-  reorder_at: Row = [0; lanes],
-  top_up_to: Row = [0; lanes],
-  refill_if_empty: Row = [0; lanes],
-  refill: Row = [0; lanes],
-  stock: Row,
-  position: Row,
-}
-
-// Each lane's totals for a block of days.
-data Sums {
-  supplied: Row = [0; lanes],
-  delivered: Row = [0; lanes],
-  orders: Row = [0; lanes],
-  unit_days: Row = [0; lanes],
-}
-
-inline fn Shelves.new(shelf: Shelf, policies: [Policy], batch: ProofOnly<Batch>) -> Shelves {
-  proved require batch.shelf == shelf and batch.policies == policies and batch.fits()
-  claim batch.has_shelves(0, result)
-
-  case_size = i32(shelf.case_size)
-  stock: Row = [i32(shelf.opening_stock); lanes]
-  var shelves = Shelves { case_size, stock, position: stock }
-  for k, policy in policies {
-    invariant every lane in 0..k { has_shelf(batch.replay(lane), 0, shelves, lane) }
-
-    shelves.reorder_at[k] = i32(policy.reorder_at)
-    shelves.top_up_to[k] = i32(policy.top_up_to)
-    shelves.refill[k] =
-      i32(policy.top_up_to + (shelf.opening_stock - policy.top_up_to).floor_mod(case_size))
-    shelves.refill_if_empty[k] = i32(policy.top_up_to.round_up(case_size))
-    proof first_refills(batch.replay(k))
-  }
-
-  shelves
-}
-
-// The wrapping operators only keep guards out of the loops.
-inline fn Shelves.run_day(
-  edit self,
-  today: Size,
-  step: Step,
-  edit ring: [Row],
-  edit sums: Sums,
-  batch: ProofOnly<Batch>,
-  start: ProofOnly<Int>,
-) {
-  require ring.size.is_power_of_two()
-  proved require batch.fits() and today < batch.days.size and batch.has_step(today, step)
-  proved require batch.is_at(today, self, ring) and batch.has_sums(start, today, sums)
-  proved require 0 <= start <= today and (today + 1 - start) * batch.peak <= lane_max
-  claim batch.is_at(today + 1, self, ring) and batch.has_sums(start, today + 1, sums)
-
-  spec count = batch.policies.size
-  prove every k in 0..count { day_fits(batch.replay(k), start, today, batch.peak) } by {
-    nothing_wraps(batch.replay(k), start, today, batch.peak)
-  }
-
-  mask = ring.size - 1
-  due = (today + step.delay) & mask
-  proof slots(today, step.delay, ring.size)
-  var pending = ring[due]
-  prove every k in 0..count { pending[k] == batch.replay(k).due(today, today + step.delay) }
-  for k in 0..lanes {
-    is_low = @position[k] <= @reorder_at[k]
-    raised = if is_low { @refill[k] } else { @position[k] }
-    pending[k] = pending[k] +% (raised -% @position[k])
-    sums.orders[k] = sums.orders[k] +% i32(is_low)
-    @position[k] = raised
-  }
-
-  prove every k in 0..count {
-    replay = batch.replay(k)
-    pending[k] == replay.due(today + 1, today + step.delay)
-      and @position[k] == replay.position(today) + replay.ordered(today)
-      and sums.orders[k] == replay.books(today + 1).orders - replay.books(start).orders
-  }
-
-  ring[due] = pending
-  arrived = replace(edit ring[today & mask], [0; lanes])
-  prove every k in 0..count { arrived[k] == batch.replay(k).delivered(today) } by {
-    rules.order_falls_due(batch.replay(k), today, today)
-  }
-
-  prove every k in 0..count { has_ring(batch.replay(k), today + 1, ring, k) } by {
-    ring_turns(batch.replay(k), today, old ring, ring, k)
-  }
-
-  for k in 0..lanes {
-    available = @stock[k] +% arrived[k]
-    sold = min(available, step.demand)
-    @stock[k] = available -% sold
-    @position[k] = @position[k] -% sold
-
-    lowered = @refill[k] -% step.loose_demand
-    raised = if lowered < @top_up_to[k] { lowered +% @case_size } else { lowered }
-    @refill[k] = if @stock[k] == 0 { @refill_if_empty[k] } else { raised }
-
-    sums.delivered[k] = sums.delivered[k] +% arrived[k]
-    sums.supplied[k] = sums.supplied[k] +% sold
-    sums.unit_days[k] = sums.unit_days[k] +% @stock[k]
-  }
-
-  prove every k in 0..count { has_shelf(batch.replay(k), today + 1, self, k) }
 }

@@ -4,6 +4,19 @@ part of sweep
 // What one row of lanes is given. No stock, order or demand is above `peak`.
 spec data Batch { shelf: Shelf, policies: List<Policy>, days: List<Day>, peak: Int, ring_size: Int }
 
+// The rows of `run_lanes`, gathered up.
+spec data Shelves {
+  case_size: i32,
+  reorder_at: Row,
+  top_up_to: Row,
+  refill_if_empty: Row,
+  refill: Row,
+  stock: Row,
+  position: Row,
+}
+
+spec data Sums { supplied: Row, delivered: Row, orders: Row, unit_days: Row }
+
 spec fn Batch.replay(self, lane: Int) -> Replay {
   policy = @policies.get(lane) else Policy { reorder_at: 0, top_up_to: 1 }
   Replay { shelf: @shelf, policy, days: @days }
