@@ -143,6 +143,5 @@ pub proof fn keeps_its_promises(replay: Replay, day: Int) {
     0 <= position + ordered - replay.policy.top_up_to < case_size
   }
 
-  day_passes(replay, day)
   is_never_negative(replay, day)
 }

@@ -147,7 +147,6 @@ pub inline fn Stockroom.run_day(edit self, today: Size, day: Day) -> Entry {
   claim @is_at(old @replay, today + 1) and @replay.has_entry(today, result)
 
   proof rules.day_passes(@replay, today)
-  proof rules.orders_are_sound(@replay, @position)
   prove every at in 0..@arriving.size {
     added = if at == today + day.delay { @replay.ordered(today) } else { 0 }
     @replay.due(today + 1, at) == @replay.due(today, at) + added

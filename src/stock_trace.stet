@@ -146,7 +146,6 @@ simd fn write_days(
     invariant at <= bytes.size
       and bytes[..at] == (old bytes)[..start] + sheet.rows(first, first + offset)
 
-    spec before = bytes[..at]
     bytes[at..][..stride].copy_from(prefix[..stride])
     if prefix_size > stride { bytes[at..][..prefix_size].copy_from(prefix[..prefix_size]) }
 
@@ -159,7 +158,6 @@ simd fn write_days(
       entry,
       cells,
     )
-    prove bytes[..at + prefix_size + end] == before + sheet.row(first + offset)
     at += prefix_size + end
   }
 

@@ -24,7 +24,6 @@ pub fn sweep(shelf: Shelf, policies: [Policy], days: [Day]) -> List<Tally> {
   // No stock, order or demand can be above `peak`.
   var peak: Int = shelf.opening_stock, longest_delay = 0, demand = 0
   for at, policy in policies {
-    invariant peak >= shelf.opening_stock
     invariant every i in 0..at { policies[i].top_up_to + shelf.case_size <= peak }
 
     peak = max(peak, policy.top_up_to + shelf.case_size)
@@ -248,20 +247,6 @@ simd fn run_lanes(
       prove every k in 0..count { position[k] == batch.replay(k).position(today + 1) }
       prove every k in 0..count {
         refill[k] == refill_for(batch.replay(k), batch.replay(k).stock(today + 1))
-      }
-
-      prove every k in 0..count {
-        supplied[k]
-          == batch.replay(k).books(today + 1).supplied - batch.replay(k).books(start).supplied
-      }
-
-      prove every k in 0..count {
-        unit_days[k]
-          == batch.replay(k).books(today + 1).unit_days - batch.replay(k).books(start).unit_days
-      }
-
-      prove every k in 0..count {
-        has_shelf(batch.replay(k), today + 1, Shelves { ..shelves, refill, stock, position }, k)
       }
     }
 

@@ -39,7 +39,6 @@ proof fn order_is_limited(heat: Heat, lane: Int, day: Int) {
 
   spec replay = heat.replay(lane)
   lane_suits(heat, lane)
-  rules.keeps_its_promises(replay, day - 1)
   rules.multiples_differ_by_a_case(replay.ordered(day), heat.largest_order(lane), heat.case_size())
 }
 
@@ -134,7 +133,6 @@ proof fn is_never_dropped(
   spec (now, last) = (replay.books(today), replay.books(end))
   spec short = now.demand - now.supplied
   spec to_order = max(bar.least_supplied - now.supplied - replay.position(today), 0)
-  unfold heat.clears(lane, bar)
   demand_agrees(heat, lane, today)
   demand_agrees(heat, lane, end)
   totals_fit(heat, lane, today)

@@ -251,11 +251,6 @@ proof fn supply_arrives(replay: Replay, delay: Int, day: Int) {
   }
 }
 
-proof fn whole_cases_are_taken_off(replay: Replay, start: Int) {
-  claim 0 <= replay.books(start).supplied - taken_off(replay, start) < replay.shelf.case_size
-  claim (taken_off(replay, start) - replay.shelf.opening_stock) % replay.shelf.case_size == 0
-}
-
 proof fn bought_is_whole_cases(heat: Heat, lane: Int, start: Int, day: Int) {
   require day >= 0
   claim heat.bought(lane, start, day) % heat.case_size() == 0
@@ -305,7 +300,6 @@ proof fn levels_fit(heat: Heat, lane: Int, start: Int, today: Int, end: Int) {
   claim heat.arrived(lane, start, today - 1) == sold + replay.stock(today)
 
   lane_suits(heat, lane)
-  whole_cases_are_taken_off(replay, start)
   rules.totals_grow(replay, start, today)
   if today < end { rules.totals_grow(replay, today + 1, end) }
 
@@ -352,7 +346,6 @@ proof fn nothing_wraps(heat: Heat, lane: Int, start: Int, first: Int, today: Int
   totals_fit(heat, lane, today + 1)
   demand_agrees(heat, lane, today)
   rules.day_passes(replay, today)
-  rules.orders_are_sound(replay, replay.position(today))
   rules.totals_are_limited(replay, first, today + 1, heat.peak())
   if replay.position(today) <= replay.policy.reorder_at {
     order_raises_bought(heat, lane, start, today)
@@ -404,8 +397,6 @@ proof fn lane_starts(heat: Heat, lane: Int, day: Int, opening_cases: Int) {
   claim heat.sold(lane, 0, 0) == opening_cases - opening
     and heat.bought(lane, 0, 0) == opening_cases
   claim day >= heat.delay or heat.arrived(lane, 0, day) == opening_cases
-
-  bought_is_whole_cases(heat, lane, 0, 0)
 }
 
 proof fn heat_starts(course: Course, tile: Tile, shelves: Shelves, log: [Row]) {
@@ -435,7 +426,6 @@ proof fn heat_starts(course: Course, tile: Tile, shelves: Shelves, log: [Row]) {
       and heat.sold(k, 0, 0) == shelves.sold[k]
       and heat.bought(k, 0, 0) == opening_cases
   } by {
-    lane_suits(heat, k)
     lane_starts(heat, k, 0, opening_cases)
   }
 

@@ -78,7 +78,6 @@ proof fn ranks_alike(contest: Contest, held_at: Int, held: Trial, at: Int, trial
   require contest.has_trial(held_at, held), contest.has_trial(at, trial)
   claim (rank(held) < rank(trial)) == contest.beats(held_at, at)
 
-  tally_meets_alike(contest, at, trial.tally)
   if held_at < at { settings_rise(contest.grid, held_at, at) }
   if at < held_at { settings_rise(contest.grid, at, held_at) }
 }
