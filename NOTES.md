@@ -8,18 +8,18 @@ SPEC.md leaves these open. Each has the answer that the program gives today.
 - **Which days decide whether a policy met the target?** The earlier days alone. A recommendation
   that then misses the target on the later days is flagged, and isn't replaced.
 - **Does a missing day mean no demand?** It may as well mean lost data, so it's refused.
-- **Must every policy be replayed to the last day?** No. Each is started, and may be stopped once it
-  can't be the recommendation. `--policies` still gives every policy's full figures.
 
 ## Rules that always hold
 1. No stock appears or vanishes. Each day, opening stock plus deliveries minus units supplied is
    the closing stock, which is never negative and is the next day's opening stock.
-2. I only ever order whole cases, and each order arrives once, after its delay.
-3. The lanes give each policy that they finish exactly the figures that a plain replay gives it,
-   and stopping the others early never changes a recommendation.
+2. I order just when the policy says to, and only whole cases. Each order arrives once, after its
+   delay.
+3. The lanes give each policy that they finish exactly the figures that a plain replay gives it.
+   A policy may be stopped early, so long as that never changes the report.
 4. The recommendation is the cheapest tested policy that met my service target. If none did, the
    report says so and recommends nothing.
-5. The days that check a recommendation have no say in choosing it.
+5. The days that check a recommendation have no say in choosing it. The check and the trace show
+   what the chosen policy did in a plain replay.
 6. A mistake in my files is refused, and never guessed at.
 
 ## Other rules

@@ -86,26 +86,45 @@ AVX-512, and nearly twice as long with AVX2. Saving their 1.4 GB trace makes tha
   times as long, and about 30 bytes for each row. A pipe is held in memory whole.
 
 ## What's proved, and what's only tested
-**Proved,** for every run that finishes:
-- In the plain replay, opening stock plus deliveries minus units supplied is the closing stock, and
-  that's the next day's opening stock. Stock is never negative, and nobody is turned away while
-  there is some.
-- In that replay, every order is whole cases, and a day's deliveries are exactly the orders due then.
-- The plain way to choose, going by the 16-lane sweep's totals for the earlier days, picks a policy
-  that met the target, and no tested policy that met it costs less. It finds "none met" only if none
-  did. Neither costs nor service are rounded before they're compared. But most products don't take
-  that way, so **that the recommendation is the cheapest is only tested.**
+The proofs start from a product's terms and days, as they were read, and hold for every run that
+finishes. They measure the code against three short files that are never compiled: src/rules.stet
+says what a replay does, src/contest.stet what the right verdict is, and src/trace_text.stet what
+the trace says. The lemmas are in src/proofs/.
 
-**Checked on every run:** the lanes' totals for the recommended policy equal those of a replay that
-goes a day at a time, with the plain replay's code for each day.
+**Proved:**
+- **The stock.** Each day, opening stock plus deliveries minus units supplied is the closing stock,
+  and that's the next day's opening stock. Stock is never negative, and nobody is turned away while
+  there is some.
+- **The orders.** One is placed just when the stock on hand and on order is down to the reorder
+  point, for the fewest whole cases that reach the top-up level. It arrives once, after its delay,
+  and counts as on order until then.
+- **The lanes.** Both the 16 and the 32 give each policy that they finish exactly the plain replay's
+  totals.
+- **The recommendation** met the target on the earlier days, and no tested policy that met it costs
+  less. A tie goes to the better service, and then to the lower settings. "None met" is said only if
+  none did, with the best service that any gave. All that is by exact costs and service, whichever
+  lanes are used: neither an early stop nor its rounded estimate of a cost can change it.
+- **The check** has the later days' figures, from one replay of the chosen policy through the whole
+  history. Changing the later days' demand or delays can't change the choice.
+- **The trace** has a row for each day of that replay, with its date, part and figures, byte for
+  byte.
+- **A row of the report** has the recommendation's settings, service, costs and shortages in their
+  own columns, and says "ok" only if the check met the target. Service is rounded so that a miss
+  never looks like the target, and expected shortages so that 0.0 means none.
+
+**Checked as well:** on every run, the lanes' totals for the recommended policy are compared with a
+day-by-day replay's. That's proved to pass, and is kept in case the built code differs from its
+source. The trace's table of small numbers is checked as the program is built.
 
 **Only tested:**
-- That the 32 lanes, with their early stops, choose what the plain way does, and that the 16 lanes
-  give every policy a plain replay's totals.
-- That the trace and the check have the plain replay's figures. They share its code for a day, but
-  have loops of their own.
-- That the replay orders when the policy says to, which policies are tried, that the later days have
-  no say, reading the files, and writing the figures.
+- Reading the files, refusing their mistakes, and handing each product its own days.
+- Which settings the 512 policies have. The recommendation is the cheapest of those, whatever they
+  are.
+- The rest of the output: the report's other cells, the digits of its decimals, its layout, the
+  quoting of names, the rows of `--policies`, saving and printing, and the exit code.
+- That a run finishes, with no number too large for it.
+- That most products take the 32 lanes, and that hopeless policies are stopped. Those only affect
+  the speed.
 
 The tests compare with a separate model, a plain reader and plain formatting, and test/audit.sh
 replays all that the built program writes.
