@@ -124,6 +124,8 @@ simd fn run_lanes(
     tally == Tally { demand: tally.demand } and tally.demand == batch.days.sum(day => day.demand)
   }
 
+  // The ring is cleared for each row of policies, which mustn't take longer than the replay itself.
+  proved require ring.size <= 2 * steps.size
   claim every k, tally in tallies { is_tally(shelf, policies[k], batch.days, tally) }
 
   case_size = i32(shelf.case_size)
