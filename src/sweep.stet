@@ -21,6 +21,25 @@ pub fn sweep(shelf: Shelf, policies: [Policy], days: [Day]) -> List<Tally> {
   claim every at, tally in result { is_tally(shelf, policies[at], days, tally) }
   claim if one_at_a_time(shelf, policies, days) returns plain { result == plain }
 
+  // An order that's due after the last day is never delivered, however late it is.
+  shortened = days.map(day => Day { ..day, delay: u32(min(day.delay, days.size)) })
+  tallies = in_lanes(shelf, policies, shortened)
+  prove every at, tally in tallies { is_tally(shelf, policies[at], days, tally) } by {
+    rules.ignores_how_late(
+      Replay { shelf, policy: policies[at], days },
+      Replay { shelf, policy: policies[at], days: shortened },
+      days.size,
+    )
+  }
+
+  tallies
+}
+
+fn in_lanes(shelf: Shelf, policies: [Policy], days: [Day]) -> List<Tally> {
+  proved require every day in days { day.delay <= days.size }
+  claim result.size == policies.size
+  claim every at, tally in result { is_tally(shelf, policies[at], days, tally) }
+
   // No stock, order or demand can be above `peak`.
   var peak: Int = shelf.opening_stock, longest_delay = 0, demand = 0
   for at, policy in policies {
@@ -33,7 +52,7 @@ pub fn sweep(shelf: Shelf, policies: [Policy], days: [Day]) -> List<Tally> {
     invariant peak >= shelf.opening_stock and demand == days[..at].sum(each => each.demand)
     invariant every policy in policies { policy.top_up_to + shelf.case_size <= peak }
     invariant every i in 0..at { days[i].demand <= peak and days[i].delay <= longest_delay }
-    invariant 0 <= longest_delay <= 65_535
+    invariant 0 <= longest_delay <= min(days.size, 65_535)
 
     peak = max(peak, day.demand)
     longest_delay = max(longest_delay, day.delay)
@@ -97,7 +116,7 @@ data Step { demand: i32, loose_demand: i32, delay: u16 }
 
 // Runs up to a row of policies through all the days, and adds the outcomes to `tallies`.
 //
-// `sweep` has checked that every level fits in a lane, and the sums move to `tallies` after each
+// `in_lanes` has checked that every level fits in a lane, and the sums move to `tallies` after each
 // `block_days` days, before they could overflow. The wrapping operators only keep guards out of the
 // loop. The rows are separate locals because, in a record, they were 3% slower with AVX2.
 //

@@ -202,3 +202,34 @@ pub proof fn ignores_later_days(one: Replay, other: Replay, count: Int) {
 
   if count > 0 { ignores_later_days(one, other, count - 1) }
 }
+
+// If an order is due after the history, no total depends on when.
+pub proof fn ignores_how_late(one: Replay, other: Replay, count: Int) {
+  spec end = one.days.size
+
+  require one.shelf == other.shelf, one.policy == other.policy, 0 <= count <= end
+  require every at in 0..count {
+    one.day(at).demand == other.day(at).demand
+      and min(at + one.day(at).delay, end) == min(at + other.day(at).delay, end)
+  }
+
+  claim Books { ..one.books(count), placed: [] } == Books { ..other.books(count), placed: [] }
+  claim one.on_order(count) == other.on_order(count)
+  claim every day in 0..end { one.due(count, day) == other.due(count, day) } by {
+    if count > 0 {
+      order_falls_due(one, count - 1, day)
+      order_falls_due(other, count - 1, day)
+    }
+  }
+
+  if count == 0 {
+    starts(one, 0)
+    starts(other, 0)
+  } else {
+    ignores_how_late(one, other, count - 1)
+    order_falls_due(one, count - 1, count - 1)
+    order_falls_due(other, count - 1, count - 1)
+    day_passes(one, count - 1)
+    day_passes(other, count - 1)
+  }
+}
