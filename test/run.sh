@@ -29,6 +29,10 @@ mv out from_file
 cat "$demo/demand.csv" | expect_exit 1 "$PROGRAM" "$demo/products.csv" /dev/stdin
 cmp out from_file
 
+# The report is being printed to the file out, so the trace can't have that name.
+expect_exit 2 "$PROGRAM" "$demo/products.csv" "$demo/demand.csv" --trace out
+expect_text err '^reorder: out would overwrite the report$'
+
 expect_exit 2 "$PROGRAM" "$demo/products.csv" missing
 expect_text err 'no such file or folder'
 
