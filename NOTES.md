@@ -34,6 +34,6 @@ SPEC.md leaves these open. Each has the answer that the program gives today.
 - A recommendation that misses the target in the check doesn't change the exit code.
 - A slow seller still gets 512 different policies, so they may go past the README's ranges.
 - An unknown column, an unlisted product and a repeated product or day are refused.
-- An output may not replace an input or the other output. If both outputs name one new file, the
-  trace is saved before that's noticed.
+- An output may not replace an input, the other output or the file that the report is printed to.
+  If both outputs name one new file, the trace is saved before that's noticed.
 - In CSV output, a name that a spreadsheet would run as a formula gets a ' in front.

@@ -87,14 +87,24 @@ fn refuse_overwriting(output: cli.File?, others: [cli.File?]) {
   file = output else return
   for other in others {
     kept = other else continue
-    is_same = io.is_same_file(file.path(), kept.path()) catch e {
-      fail Failure.bad_input(e.unquoted())
-    }
-
-    if is_same {
+    if is_same_file(file.path(), kept.path()) {
       fail Failure.bad_input("{file.path()} would overwrite {kept.path()}")
     }
   }
+}
+
+// If the report is printed to a file that a save has replaced, nobody can read it.
+fn refuse_overwriting_report(output: cli.File?) {
+  file = output else return
+
+  // /dev/stdout, or a link to its file, is printed to and isn't replaced.
+  if is_plain_file(file) and is_same_file(file.path(), "/dev/stdout") {
+    fail Failure.bad_input("{file.path()} would overwrite the report")
+  }
+}
+
+fn is_same_file(one: Path, other: Path) -> Bool {
+  io.is_same_file(one, other) catch e { fail Failure.bad_input(e.unquoted()) }
 }
 
 // A batch of products with this many days between them fits in a core's cache.
@@ -162,6 +172,8 @@ fn is_plain_file(file: cli.File) -> Bool {
 fn run(options: Options) -> Bool {
   refuse_overwriting(options.trace, [options.products, options.demand])
   refuse_overwriting(options.policies, [options.products, options.demand, options.trace])
+  refuse_overwriting_report(options.trace)
+  refuse_overwriting_report(options.policies)
 
   all = read_histories(options)
   (share, as_csv) = (options.choose_on, options.as_csv)

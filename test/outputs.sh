@@ -9,9 +9,10 @@ printf '%s\n' date,product,units 2026-01-01,tea,3 2026-01-02,tea,4 > demand
 "$PROGRAM" products demand --trace trace --policies policies > report
 sort trace policies report > expected
 
-# Each is a name, and the file that it leads to.
+# Each is a name, and the file that it leads to. A link to the report's file is standard output.
 places="new:new ./new:new link_to_new:new old:old link_to_old:old products:products
-  link_to_demand:demand report:report link_to_report:report /dev/stdout:printed link_to_stdout:printed"
+  link_to_demand:demand report:report link_to_report:printed /dev/stdout:printed
+  link_to_stdout:printed"
 
 fail() {
   echo "--trace ${trace%:*} --policies ${policies%:*}: $1: $(cat err)"
