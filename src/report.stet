@@ -38,6 +38,7 @@ fn verdict(product: Product, outcome: Outcome) -> Str {
 // Returns a cell for each column.
 fn row(product: Product, share: Share, outcome: Outcome) -> List<Text> {
   spec later_days = product.days.size - product.choosing_days(share)
+  proved require outcome == product.plan(share)
   claim result.size == Column.all.size and result[Int(Column.product)] == product.name
   claim result[Int(Column.result)] == verdict(product, outcome)
   claim if outcome is :recommended(found) {
