@@ -8,6 +8,14 @@ SPEC.md leaves these open. Each has the answer that the program gives today.
 - **Which days decide whether a policy met the target?** The earlier days alone. A recommendation
   that then misses the target on the later days is flagged, and isn't replaced.
 - **Does a missing day mean no demand?** It may as well mean lost data, so it's refused.
+- **Is a history that ends before the others a mistake?** No, since the product may have been
+  dropped. So a file that's cut short between rows, or inside its last number, gets no warning.
+- **Is a history too short if the opening stock carries it?** No. With 90 days of 10 units, a 7-day
+  delay and 900 in stock, the report says to reorder at 0, and "ok", though no order was ever placed.
+  A delay as long as the earlier days gives the same settings. Both could be "too little history".
+- **Should one very late delivery widen the reorder points?** It does, so the recommendation may cost
+  two or three times what an untested policy would. Spacing most points by the average delay would
+  help there, but would leave fewer high ones for a product that's often late.
 
 ## Rules that always hold
 1. No stock appears or vanishes. Each day, opening stock plus deliveries minus units supplied is
@@ -36,4 +44,5 @@ SPEC.md leaves these open. Each has the answer that the program gives today.
 - An unknown column, an unlisted product and a repeated product or day are refused.
 - An output may not replace an input, the other output or the file that the report is printed to.
   If both outputs name one new file, the trace is saved before that's noticed.
-- In CSV output, a name that a spreadsheet would run as a formula gets a ' in front.
+- In CSV output, a name that a spreadsheet would run as a formula gets a ' in front. So may one
+  that already starts with a '.

@@ -66,11 +66,19 @@ Each morning any order is placed, then deliveries arrive, and then customers are
 can't be met is lost. The cost is that of the orders, each night's stock and the shortages. The
 check carries on with the stock and the orders that the earlier days left.
 
+Give each product a history that's several times its delay, and that outlasts its opening stock. If
+that stock alone meets the target, the cheapest policy is to reorder at 0, which will leave you short
+once it's gone. With no `opening_stock`, the shelf starts with at most the earlier days' demand, even
+if the first order would arrive after them.
+
 The policies pair 32 reorder points, from 0 to the worst demand during a delay, with 16 order sizes,
-from one case to twice the economic order quantity. A setting between them may be a little cheaper:
-on 40 random products, a far finer search saved about 2.5% on average, and 11% at most. The cheapest
-policy usually only just meets the target, so it often just misses it in the check. Set the target
-a little higher if you need a margin.
+from one case to twice the economic order quantity, or to all of the earlier days' demand if that's
+less. A setting between them may be cheaper: on 40 random products, a far finer search saved about
+2.5% on average, and 11% at most. But one very late delivery spreads the reorder points far apart.
+With a 60-day delay among 2-day ones, a finer search saved 37% and 48% on two products.
+
+The cheapest policy usually only just meets the target, so it often just misses it in the check. Set
+the target a little higher if you need a margin.
 
 ## Speed
 40,000 products with two years each (a 690 MB file) take about 0.5 s and 58 MB on four cores with
@@ -120,8 +128,9 @@ source. The trace's table of small numbers is checked as the program is built.
 - Reading the files, refusing their mistakes, and handing each product its own days.
 - Which settings the 512 policies have. The recommendation is the cheapest of those, whatever they
   are.
-- The rest of the output: the report's other cells, the digits of its decimals, its layout, the
-  quoting of names, the rows of `--policies`, saving and printing, and the exit code.
+- The rest of the output: that no product is left out, the headings, the report's other cells,
+  turning its rounded figures into text, its layout, the quoting of names, the rows of `--policies`,
+  saving and printing, that no output replaces another file of the run, and the exit code.
 - That a run finishes, with no number too large for it.
 - That most products take the 32 lanes, and that hopeless policies are stopped. Those only affect
   the speed.
