@@ -42,11 +42,7 @@ fn in_lanes(shelf: Shelf, policies: [Policy], days: [Day]) -> List<Tally> {
 
   // No stock, order or demand can be above `peak`.
   var peak: Int = shelf.opening_stock, longest_delay = 0, demand = 0
-  for at, policy in policies {
-    invariant every i in 0..at { policies[i].top_up_to + shelf.case_size <= peak }
-
-    peak = max(peak, policy.top_up_to + shelf.case_size)
-  }
+  for policy in policies { peak = max(peak, policy.top_up_to + shelf.case_size) }
 
   for at, day in days {
     invariant peak >= shelf.opening_stock and demand == days[..at].sum(each => each.demand)
@@ -72,12 +68,9 @@ fn in_lanes(shelf: Shelf, policies: [Policy], days: [Day]) -> List<Tally> {
   var ring = List.filled(1 << longest_delay.bit_width(), [i32(0); lanes])
   var tallies = List.filled(policies.size, Tally { demand })
   for first in 0..policies.size by lanes {
-    invariant tallies.size == policies.size and ring.size > longest_delay
     invariant every at in 0..min(first, policies.size) {
       is_tally(shelf, policies[at], days, tallies[at])
     }
-
-    invariant every at in first..policies.size { tallies[at] == Tally { demand } }
 
     end = min(first + lanes, policies.size)
     ring.fill([0; lanes])
@@ -203,6 +196,7 @@ simd fn run_lanes(
       invariant batch.is_at(today, Shelves { ..shelves, refill, stock, position }, ring)
       invariant batch.has_sums(start, today, Sums { supplied, delivered, orders, unit_days })
 
+      // No day adds more than `peak` to a sum, so those of a block fit in a lane.
       proof mul_monotonic(today + 1 - start, block_days, batch.peak)
       prove batch.has_step(today, steps[today])
       spec count = batch.policies.size

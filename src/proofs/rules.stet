@@ -222,10 +222,7 @@ pub proof fn ignores_how_late(one: Replay, other: Replay, count: Int) {
     }
   }
 
-  if count == 0 {
-    starts(one, 0)
-    starts(other, 0)
-  } else {
+  if count == 0 {} else {
     ignores_how_late(one, other, count - 1)
     order_falls_due(one, count - 1, count - 1)
     order_falls_due(other, count - 1, count - 1)
