@@ -2,6 +2,9 @@
 import server/scenarios {
   CommandResult, check_all_or_nothing, read_file, run_command, start_command, write_file,
 }
+import time
+import ./samples
+import ./shelf { Day }
 
 const header = "product,case_size,delay_days,order_cost,holding_cost,opening_stock"
 
@@ -158,5 +161,44 @@ test "a product with no day to choose on has no policies and no trace" with scen
     expect run_command("p d --choose-on 24 --policies all --trace t").exit_code == 1
     expect read_file("all") == details.policies_header
     expect read_file("t") == stock_trace.header
+  })
+}
+
+// Gives the same days to each of `products`, which are rows of the products file.
+fn with_products(products: [Str], days: [Day], scene: fn()) {
+  var demand = "date,product,units,delay_days\n"
+  for at, day in days {
+    date = time.Date.of(2026, 1, 1)?.plus_days(at) else panic("the histories are short")
+    for row in products {
+      demand.add("{date},{row.cut(',').0},{day.demand},{day.delay}\n")
+    }
+  }
+
+  scenarios.run(main, autostart: false, () => {
+    write_file("p", "{header},shortage_cost,service_target\n{products.join("\n")}\n")
+    write_file("d", demand)
+    scene()
+  })
+}
+
+fn ten_a_day(day_count: Size, delay: u16) -> List<Day> {
+  samples.days(List.filled(day_count, u32(10)), delay: delay)
+}
+
+test "a product whose opening stock did the work gets no settings" with scenarios {
+  table_text = """
+             reorder  top up  target  CHOOSE  service          CHECK  service         units  short in
+    product       at      to       %    days        %    cost   days        %   cost  short   30 days  result
+    tea                        95.00      63                      27                                   no order was needed to meet the target
+    rice          70     221   95.00      63    97.14  169.20     27    96.66  75.30      9      10.0  ok
+    """
+
+  with_products(["tea,1,7,20,0.02,900,,", "rice,1,7,20,0.02,,,"], ten_a_day(90, delay: 7), () => {
+    expect run_command("p d --policies all --trace t")
+      == CommandResult { exit_code: 1, stdout: "{table_text}\n" }
+    for (file, row_count) in [("all", 512), ("t", 90)] {
+      saved = read_file(file) else ""
+      expect saved.lines().size == 1 + row_count and saved.count("\nrice,") == row_count
+    }
   })
 }
