@@ -143,6 +143,13 @@ pub fn Product.plan(self, share: Share) -> Outcome {
     found.shelf == contest.shelf and contest.recommends(found.chosen)
   }
 
+  // Settings never get the credit for the opening stock's work. On the first days, they supplied
+  // more than it could have. A target of 0 needs nothing supplied, but that stock still ran out.
+  claim if result is :recommended(found) {
+    tally = found.chosen.tally
+    found.shelf.opening_stock < if @terms.target == 0 { tally.demand } else { tally.supplied }
+  }
+
   // "None met" is said only if none did, and comes with the best service that any gave.
   claim if result is :none_met(best) { contest.has_no_winner(best) }
 
