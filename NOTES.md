@@ -10,9 +10,6 @@ SPEC.md leaves these open. Each has the answer that the program gives today.
 - **Does a missing day mean no demand?** It may as well mean lost data, so it's refused.
 - **Is a history that ends before the others a mistake?** No, since the product may have been
   dropped. So a file that's cut short between rows, or inside its last number, gets no warning.
-- **Is a history too short if the opening stock carries it?** No. With 90 days of 10 units, a 7-day
-  delay and 900 in stock, the report says to reorder at 0, and "ok", though no order was ever placed.
-  A delay as long as the earlier days gives the same settings. Both could be "too little history".
 - **Should one very late delivery widen the reorder points?** It does, so the recommendation may cost
   two or three times what an untested policy would. Spacing most points by the average delay would
   help there, but would leave fewer high ones for a product that's often late.
@@ -26,14 +23,16 @@ SPEC.md leaves these open. Each has the answer that the program gives today.
    A policy may be stopped early, so long as that never changes the report.
 4. The recommendation is the cheapest tested policy that met my service target. If none did, the
    report says so and recommends nothing.
-5. The days that check a recommendation have no say in choosing it. The check and the trace show
-   what the chosen policy did in a plain replay.
+5. The days that check have no say in whether a product gets a recommendation, in which policies are
+   tried or in which is chosen. The check and the trace show what that one did in a plain replay.
 6. A mistake in my files is refused, and never guessed at.
+7. I'm never given settings for a product whose opening stock, given or assumed, is at least its
+   target's share of the demand on its choosing days, or all of that demand if the target is 0.
 
 ## Other rules
 - Of policies that cost the same, the one that supplied most wins, and then the one with the lowest
   reorder point and top-up level.
-- Days with no demand at all count as 100% service.
+- A check with no demand at all counts as 100% service.
 - Service is shown rounded down, and expected shortages rounded up. The report's costs are rounded
   to two places, and those of `--policies` are exact.
 - Where delays vary, a later order may arrive before an earlier one.

@@ -67,9 +67,15 @@ can't be met is lost. The cost is that of the orders, each night's stock and the
 check carries on with the stock and the orders that the earlier days left.
 
 Give each product a history that's several times its delay, and that outlasts its opening stock. If
-that stock alone meets the target, the cheapest policy is to reorder at 0, which will leave you short
-once it's gone. With no `opening_stock`, the shelf starts with at most the earlier days' demand, even
-if the first order would arrive after them.
+that stock, given or assumed, is at least the target's share of the earlier days' demand, the result
+is `no order was needed to meet the target`. With 140 demanded and a target of 95, 133 is enough, and
+132 isn't. With a target of 0, it takes all 140. No policy is then tested, so the product has no
+settings, and no rows in `--policies` or the trace.
+
+If you get that result, give a longer history, or leave `opening_stock` blank. Only the longer
+history helps if the earlier days have no demand, or if the delay is so long that the assumed stock
+covers them. A stock that's a little under the line still sways the choice: the orders have little
+left to do, so the settings may leave you short once it's gone.
 
 The policies pair 32 reorder points, from 0 to the worst demand during a delay, with 16 order sizes,
 from one case to twice the economic order quantity, or to all of the earlier days' demand if that's
@@ -112,8 +118,11 @@ the trace says. The lemmas are in src/proofs/.
   less. A tie goes to the better service, and then to the lower settings. "None met" is said only if
   none did, with the best service that any gave. All that is by exact costs and service, whichever
   lanes are used: neither an early stop nor its rounded estimate of a cost can change it.
+- **The opening stock.** "No order was needed" is said just when that stock reaches the line above,
+  and the product then has no settings, and no rows in `--policies` or the trace. With a target above
+  0, a recommendation supplied more on the earlier days than that stock could have.
 - **The check** has the later days' figures, from one replay of the chosen policy through the whole
-  history. Changing the later days' demand or delays can't change the choice.
+  history. Changing the later days' demand or delays can't change the choice, or whether there is one.
 - **The trace** has a row for each day of that replay, with its date, part and figures, byte for
   byte.
 - **A row of the report** has the recommendation's settings, service, costs and shortages in their
@@ -129,7 +138,7 @@ source. The trace's table of small numbers is checked as the program is built.
 - Which settings the 512 policies have. The recommendation is the cheapest of those, whatever they
   are.
 - The rest of the output: that no product is left out, the headings, the report's other cells,
-  turning its rounded figures into text, its layout, the quoting of names, the rows of `--policies`,
+  turning its rounded figures into text, its layout, the quoting of names, the text of `--policies`,
   saving and printing, that no output replaces another file of the run, and the exit code.
 - That a run finishes, with no number too large for it.
 - That most products take the 32 lanes, and that hopeless policies are stopped. Those only affect

@@ -10,12 +10,17 @@ pub const policies_header =
 // How every tested policy did on the days that choose. The costs are exact, so that they can be
 // compared. Sweeping again is quick, and saves keeping the trials of every product in memory.
 pub fn policy_rows(product: Product, share: Share) -> Text {
-  split = product.choosing_days(share)
-  if split == 0 { return "" }
+  claim if product.plan(share) returns outcome
+      and outcome is :no_order_needed | :too_little_history {
+    result == ""
+  }
+
+  earlier = product.days[..product.choosing_days(share)]
+  if earlier.is_empty() or product.terms.needs_no_order(earlier) { return "" }
 
   name = name_cell(product.name)
   var rows = ""
-  for trial in product.terms.trials(product.days[..split]) {
+  for trial in product.terms.trials(earlier) {
     tally = trial.tally
     met = if choice.meets(tally, product.terms.target) { "yes" } else { "no" }
     rows.add("{name},{trial.policy.reorder_at},{trial.policy.top_up_to},{tally.orders},")

@@ -25,6 +25,9 @@ fn with_tool(scene: fn()) {
   })
 }
 
+// With these products, both get a recommendation for a target of 50.
+const empty_shelves = "{header}\nmilk,10,1,0,1,0\nsalt,1,1,2,0.5,0\n"
+
 fn csv_rows(arguments: Str) -> List<Text> {
   run_command("{arguments} --csv").stdout.lines()[1..].map(line => Text(line))
 }
@@ -48,10 +51,11 @@ test "the report" with scenarios {
 
 test "the target and the split can be chosen" with scenarios {
   with_tool(() => {
-    expect run_command("p d --service 50").exit_code == 0
     expect csv_rows("p d --service 50")[1] == "salt,0,3,50.00,2,50.00,2.00,2,50.00,2.00,3,45.0,ok"
     expect csv_rows("p d --choose-on 75")[0].starts_with("milk,10,11,95.00,3,100.00,0.00,1,40.00,")
     expect csv_rows("p d --choose-on 24")[0] == "milk,,,95.00,0,,,4,,,,,too little history"
+    write_file("p", empty_shelves)
+    expect run_command("p d --service 50").exit_code == 0
   })
 }
 
@@ -113,6 +117,7 @@ test "a trace that can't be saved is reported" with scenarios {
 
 test "whatever fails, the trace is the old one or the new one" with scenarios {
   with_tool(() => {
+    write_file("p", empty_shelves)
     write_file("t", "an earlier trace")
     check_all_or_nothing("p d --service 50 --trace t")
   })
@@ -200,5 +205,65 @@ test "a product whose opening stock did the work gets no settings" with scenario
       saved = read_file(file) else ""
       expect saved.lines().size == 1 + row_count and saved.count("\nrice,") == row_count
     }
+  })
+}
+
+const no_order = "no order was needed to meet the target"
+
+test "the opening stock is compared exactly with the target's share" with scenarios {
+  products = [
+    "just enough,1,2,20,0.02,133,,",
+    "one less,1,2,20,0.02,132,,",
+    "own target,1,2,20,0.02,133,,95.01",
+  ]
+
+  with_products(products, ten_a_day(20, delay: 2), () => {
+    expect csv_rows("p d") == [
+      "just enough,,,95.00,14,,,6,,,,,{no_order}",
+      "one less,22,51,95.00,14,100.00,36.54,6,100.00,41.32,0,0.0,ok",
+      "own target,23,52,95.01,14,100.00,36.82,6,100.00,41.44,0,0.0,ok",
+    ]
+  })
+}
+
+test "with a target of 0, the opening stock has to cover all of the demand" with scenarios {
+  products = ["all,1,2,20,0.02,140,3,", "half,1,2,20,0.02,70,3,"]
+  with_products(products, ten_a_day(20, delay: 2), () => {
+    expect csv_rows("p d --service 0") == [
+      "all,,,0.00,14,,,6,,,,,{no_order}",
+      "half,20,105,0.00,14,100.00,30.50,6,91.66,40.30,5,25.0,ok",
+    ]
+  })
+}
+
+test "the stock that's assumed for a long delay can be enough" with scenarios {
+  products = ["import,1,14,20,0.02,,,", "empty import,1,14,20,0.02,0,,"]
+  with_products(products, ten_a_day(20, delay: 14), () => {
+    expect csv_rows("p d") == [
+      "import,,,95.00,14,,,6,,,,,{no_order}",
+      "empty import,,,95.00,14,0.00,,6,,,,,no tested policy met the target",
+    ]
+  })
+}
+
+test "choosing days with no demand need no order" with scenarios {
+  days = samples.days(List.filled(14, u32(0)) + List.filled(6, u32(8)), delay: 2)
+  with_products(["new line,1,2,20,0.02,,,"], days, () => {
+    expect csv_rows("p d") == ["new line,,,95.00,14,,,6,,,,,{no_order}"]
+  })
+}
+
+test "no choosing day is too little history, whatever the stock" with scenarios {
+  with_products(["one day,1,7,20,0.02,50,,"], samples.days([5], delay: 7), () => {
+    expect csv_rows("p d") == ["one day,,,95.00,0,,,1,,,,,too little history"]
+  })
+}
+
+test "more choosing days can outlast the opening stock" with scenarios {
+  with_products(["tea,1,2,20,0.02,140,,"], ten_a_day(20, delay: 2), () => {
+    expect run_command("p d").exit_code == 1
+    expect run_command("p d --choose-on 90").exit_code == 0
+    expect csv_rows("p d --choose-on 90")
+      == ["tea,20,81,95.00,18,100.00,41.08,2,100.00,20.24,0,0.0,ok"]
   })
 }

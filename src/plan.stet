@@ -29,6 +29,7 @@ pub data Recommendation {
 pub type Outcome =
   | recommended(Recommendation)
   | none_met(best: Tally)  // with the best service that any policy gave
+  | no_order_needed        // the opening stock was enough, so no policy was tested
   | too_little_history
 
 // Returns how many days choose the policy. At least one is always left to check it.
@@ -57,6 +58,20 @@ fn Terms.shelf(self, earlier: [Day]) -> Shelf {
   }
 
   Shelf { case_size: @case_size, opening_stock }
+}
+
+// If the opening stock alone meets the target, these days can't tell good settings from bad. A
+// target of 0 asks only for the lowest cost, and an order may lower that while anything is short.
+pub fn Terms.needs_no_order(self, earlier: [Day]) -> Bool {
+  require not earlier.is_empty()
+  spec stock = @shelf(earlier).opening_stock
+  spec asked = earlier.sum(day => day.demand)
+  claim result
+    == if @target == 0 { stock >= asked } else { stock * 10_000 >= asked * @target.units }
+
+  demand = total_demand(earlier)
+  unaided = Tally { demand, supplied: min(@shelf(earlier).opening_stock, demand) }
+  choice.meets(unaided, if @target == 0 { 100 } else { @target })
 }
 
 spec fn Terms.contest(self, shelf: Shelf, tried: Grid, earlier: [Day]) -> Contest {
@@ -137,6 +152,8 @@ pub fn Product.plan(self, share: Share) -> Outcome {
   spec tried = Grid.of(@terms.case_size, @terms.costs, first_days)
   spec contest = @terms.contest(@terms.shelf(first_days), tried, first_days)
   claim (result is :too_little_history) == first_days.is_empty()
+  claim (result is :no_order_needed)
+    == (not first_days.is_empty() and @terms.needs_no_order(first_days))
 
   // The recommendation is the cheapest tested policy that met the target on the first days.
   claim if result is :recommended(found) {
@@ -175,6 +192,8 @@ pub fn Product.plan(self, share: Share) -> Outcome {
   if split == 0 { return :too_little_history }
 
   earlier = @days[..split]
+  if @terms.needs_no_order(earlier) { return :no_order_needed }
+
   chosen = match @terms.verdict(earlier) {
     :cheapest(trial) => trial
     :none_met(best) => return :none_met(best)
@@ -215,7 +234,9 @@ pub proof fn later_days_have_no_say(one: Product, other: Product, share: Share) 
     }
   }
 
-  if split > 0 and one.plan(share) returns first and other.plan(share) returns second {
+  if one.plan(share) returns first
+      and other.plan(share) returns second
+      and first is :recommended(_) | :none_met(_) {
     spec earlier = one.days[..split]
     spec tried = Grid.of(one.terms.case_size, one.terms.costs, earlier)
     has_one_verdict(

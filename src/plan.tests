@@ -38,7 +38,13 @@ test "the recommendation is the model's cheapest, and so is its check" (
     ((_, t)) => (t.orders * 1000 + Int(t.unit_days) * 5 + (t.demand - t.supplied) * 50, -t.supplied)
   )
 
-  match product(terms, days).plan(50) {
+  demand = earlier.sum(day => Int(day.demand))
+  is_stock_enough =
+    opening_stock >= demand or (target > 0 and Int(opening_stock) * 10_000 >= demand * target.units)
+  outcome = product(terms, days).plan(50)
+  expect (outcome is :no_order_needed) == is_stock_enough
+
+  match outcome {
     :recommended(found) => {
       expect best == (found.chosen.policy, found.chosen.tally)
       whole = model.tally(start, found.chosen.policy, days)
@@ -49,15 +55,19 @@ test "the recommendation is the model's cheapest, and so is its check" (
       expect best is none
       expect tried.map(((_, t)) => t.supplied).max() == closest.supplied
     }
+    :no_order_needed => {}
     :too_little_history => panic("there are two days or more")
   }
 }
 
 test "the later days have no say" (pairs: List<(SmallDay, Day, Day)>, last: Day) {
   some_pairs = pairs.first_items(30)
-  earlier = [Day { demand: 7, delay: 40 }] + history(some_pairs.map(pair => pair.0))
-  one = product(usual, earlier + some_pairs.map(pair => pair.1) + [last]).plan(50)
-  other = product(usual, earlier + some_pairs.map(pair => pair.2) + [earlier[0]]).plan(50)
+
+  // With no delay on the first day, the shelf starts empty, and so an order is needed.
+  start = [Day { demand: 7, delay: 0 }, Day { demand: 7, delay: 40 }]
+  earlier = start + history(some_pairs.map(pair => pair.0))
+  one = product(usual, earlier + some_pairs.map(pair => pair.1) + [last, last]).plan(50)
+  other = product(usual, earlier + some_pairs.map(pair => pair.2) + start).plan(50)
   expect one is :recommended(a) and other is :recommended(b) and a.chosen == b.chosen
 }
 
@@ -90,11 +100,12 @@ test "the later days have no say in the 32 lanes" (day_count: u8, any_day: Day) 
   match product(terms, earlier + earlier).plan(50) {
     :recommended(found) => expect other is :recommended(again) and again.chosen == found.chosen
     :none_met(best) => expect other == :none_met(best)
+    :no_order_needed => expect other is :no_order_needed
     :too_little_history => panic("there are two days or more")
   }
 }
 
-test "with no opening stock given, some policy is never short" (
+test "with no opening stock given, either it lasts or some policy is never short" (
   case_size: CaseSize,
   costs: Costs,
   small: List<SmallDay>,
@@ -102,7 +113,13 @@ test "with no opening stock given, some policy is never short" (
 ) {
   terms = Terms { case_size, opening_stock: none, costs, target: 100 }
   days = history(small) + [large, large]
-  expect product(terms, days).plan(99) is :recommended(found) and found.chosen.tally.short() == 0
+  outcome = product(terms, days).plan(99)
+  earlier = days[..days.size - 1]
+  if earlier[min(days[0].delay, earlier.size)..].all(day => day.demand == 0) {
+    expect outcome is :no_order_needed
+  } else {
+    expect outcome is :recommended(found) and found.chosen.tally.short() == 0
+  }
 }
 
 test "an empty shelf and a long delay leave no policy that meets the target" {

@@ -26,11 +26,13 @@ fn verdict(product: Product, outcome: Outcome) -> Str {
   claim (result == "ok")
     == (outcome is :recommended(found) and choice.meets(found.checked.tally, product.terms.target))
   claim (result == "no tested policy met the target") == (outcome is :none_met(_))
+  claim (result == "no order was needed to meet the target") == (outcome is :no_order_needed)
 
   match outcome {
     :recommended(found) if choice.meets(found.checked.tally, product.terms.target) => "ok"
     :recommended(_) => "missed the target in the check"
     :none_met(_) => "no tested policy met the target"
+    :no_order_needed => "no order was needed to meet the target"
     :too_little_history => "too little history"
   }
 }
@@ -76,7 +78,7 @@ fn row(product: Product, share: Share, outcome: Outcome) -> List<Text> {
       cells[Int(Column.expected_short)] = figures.monthly_shortage(found.checked.tally, check_days)
     }
     :none_met(best) => cells[Int(Column.choose_service)] = figures.service(best)
-    :too_little_history => {}
+    :no_order_needed | :too_little_history => {}
   }
 
   cells

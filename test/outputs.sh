@@ -4,7 +4,7 @@
 set -eu
 export LC_ALL=C
 
-printf '%s\n' product,case_size,delay_days,order_cost,holding_cost tea,6,1,10,0.05 > products
+printf '%s\n' product,case_size,delay_days,order_cost,holding_cost tea,6,0,10,0.05 > products
 printf '%s\n' date,product,units 2026-01-01,tea,3 2026-01-02,tea,4 > demand
 "$PROGRAM" products demand --trace trace --policies policies > report
 sort trace policies report > expected

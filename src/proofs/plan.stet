@@ -25,12 +25,14 @@ proof fn check_carries_on(
   require 0 < split < days.size, contest.days == days[..split], contest.recommends(chosen)
   require replay.has_totals(0, split, earlier), replay.has_totals(split, days.size, later)
 
-  claim earlier == chosen.tally
+  claim earlier == chosen.tally and choice.meets(earlier, contest.target)
+  claim earlier.demand == contest.days.sum(day => day.demand)
   claim is_balanced(contest.shelf.opening_stock, earlier, contest.shelf.case_size)
   claim is_balanced(earlier.closing, later, contest.shelf.case_size)
 
   spec shorter = Replay { shelf: contest.shelf, policy: chosen.policy, days: contest.days }
   rules.ignores_later_days(shorter, replay, split)
+  rules.demand_adds_up(shorter, 0, split)
   totals_are_balanced(replay, 0, split, earlier)
 }
 
@@ -49,6 +51,6 @@ spec fn Outcome.verdict(self) -> Verdict {
   match self {
     :recommended(found) => :cheapest(found.chosen)
     :none_met(best) => :none_met(best)
-    :too_little_history => :none_met(Tally {})
+    :no_order_needed | :too_little_history => :none_met(Tally {})
   }
 }
