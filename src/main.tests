@@ -267,3 +267,15 @@ test "more choosing days can outlast the opening stock" with scenarios {
       == ["tea,20,81,95.00,18,100.00,41.08,2,100.00,20.24,0,0.0,ok"]
   })
 }
+
+// Returns 90 days with a 2-day delay, apart from 60 days on `late_day`.
+fn bakery_days(late_day: Int?) -> List<Day> {
+  week: [u32] = [30, 35, 40, 40, 50, 70, 15]
+  List.filled_by(90, at => Day { demand: week[at % 7], delay: if late_day == at { 60 } else { 2 } })
+}
+
+test "one very late delivery doesn't hide the cheap policies" with scenarios {
+  with_products(["bread,6,2,10,0.1,,,"], bakery_days(late_day: 20), () => {
+    expect csv_rows("p d") == ["bread,110,189,95.00,63,98.57,542.40,27,98.55,242.50,16,17.8,ok"]
+  })
+}
