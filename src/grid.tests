@@ -1,3 +1,4 @@
+import sim
 import ./samples
 
 const costs = Costs { per_order: 10, per_unit_day: 0.05, per_unit_short: 0 }
@@ -27,4 +28,52 @@ test "one freak day leaves most reorder points near the usual demand" {
   points = reorder_points(samples.days(List.filled(999, u32(10)) + [10_000], delay: 4))
   expect points.count(point => point <= 200) == 24
   expect points.last() == 10_040
+}
+
+// The most that's asked for from one morning until the next morning's order arrives.
+fn plain_worst(days: [Day], delay: Int) -> Int {
+  var worst = 0
+  for start in 0..days.size {
+    worst = max(worst, days[start..].first_items(delay + 1).sum(day => Int(day.demand)))
+  }
+
+  worst
+}
+
+// They go past `goal` only as far as they must to differ.
+fn expect_even_rise(points: [Int], goal: Int) {
+  steps = points.size - 1
+  expect points[steps] == max(goal, points[0] + steps)
+  for step, point in points {
+    expect ((point - points[0]) * steps - (points[steps] - points[0]) * step).abs() < steps
+  }
+}
+
+test "the average delay sets all but four reorder points" (day_count: u8) {
+  scale = sim.one_of([2, 9, 400, 1 << 32])
+  usual_delay = Sim.below(10)
+  odd_one_in = sim.one_of([1, 3, 50])
+  days = List.filled_by(1 + Int(day_count), _ => {
+    odd_delay = sim.one_of([0, usual_delay + 1, Sim.below(100), 65_535])
+    delay = if Sim.below(odd_one_in) == 0 { odd_delay } else { usual_delay }
+    Day { demand: u32(Sim.below(sim.one_of([1, scale]))), delay: u32(delay) }
+  })
+
+  delays = days.map(day => Int(day.delay))
+  average = (delays.sum() + days.size - 1) / days.size
+  longest = delays.max() else panic("there's a day")
+  points = reorder_points(days)
+  if average < longest {
+    steady = samples.days(days.map(day => day.demand), delay: u16(average))
+    expect points[..24] == reorder_points(steady)[..24]
+    expect_even_rise(points[23..28], plain_worst(days, average))
+    expect_even_rise(points[27..], plain_worst(days, longest))
+  } else {
+    expect_even_rise(points[23..], plain_worst(days, longest))
+  }
+
+  demand = days.sum(day => Int(day.demand))
+  twice_usual = 2 * demand * min(average + 1, days.size) / days.size
+  expect points[0] == 0
+  expect_even_rise(points[..24], min(twice_usual, plain_worst(days, average) * 3 / 4))
 }
