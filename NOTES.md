@@ -10,9 +10,6 @@ SPEC.md leaves these open. Each has the answer that the program gives today.
 - **Does a missing day mean no demand?** It may as well mean lost data, so it's refused.
 - **Is a history that ends before the others a mistake?** No, since the product may have been
   dropped. So a file that's cut short between rows, or inside its last number, gets no warning.
-- **Should one very late delivery widen the reorder points?** It does, so the recommendation may cost
-  two or three times what an untested policy would. Spacing most points by the average delay would
-  help there, but would leave fewer high ones for a product that's often late.
 
 ## Rules that always hold
 1. No stock appears or vanishes. Each day, opening stock plus deliveries minus units supplied is
@@ -39,7 +36,10 @@ SPEC.md leaves these open. Each has the answer that the program gives today.
 - A product with no day to choose on is reported as "too little history", and the others go ahead.
 - A product with no recommendation has no rows in the trace.
 - A recommendation that misses the target in the check doesn't change the exit code.
-- A slow seller still gets 512 different policies, so they may go past the README's ranges.
+- Evenly spaced reorder points are rounded down.
+- The 512 policies all differ, so they may go past the README's ranges: for a slow seller, or where
+  the worst demand is about the same during the average delay as during the longest.
+- A delay counts in full toward the average, even if it ends after the history.
 - An unknown column, an unlisted product and a repeated product or day are refused.
 - An output may not replace an input, the other output or the file that the report is printed to.
   If both outputs name one new file, the trace is saved before that's noticed.

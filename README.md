@@ -80,8 +80,18 @@ left to do, so the settings may leave you short once it's gone.
 The policies pair 32 reorder points, from 0 to the worst demand during a delay, with 16 order sizes,
 from one case to twice the economic order quantity, or to all of the earlier days' demand if that's
 less. A setting between them may be cheaper: on 40 random products, a far finer search saved about
-2.5% on average, and 11% at most. But one very late delivery spreads the reorder points far apart.
-With a 60-day delay among 2-day ones, a finer search saved 37% and 48% on two products.
+2.5% on average, and 11% at most. Demand during a delay is counted over one more day than the delay,
+since orders are only placed each morning, and over no more than the earlier days.
+
+If the earlier days' average delay, rounded up to whole days, is less than their longest, the lowest
+24 reorder points are those that the product would get if every day had that average. The next four
+rise evenly to the worst demand during the average delay, and the last four to the worst during the
+longest. Each replay still uses every day's own delay.
+
+That's cheaper on average than spacing them all by the longest delay, but not for every product. One
+that's often late has only four points to cover its late deliveries, so a cheaper setting may lie
+between them. And a delay that's long enough to raise the average a lot, such as 65,535 days, still
+spreads all of the points.
 
 The cheapest policy usually only just meets the target, so it often just misses it in the check. Set
 the target a little higher if you need a margin.

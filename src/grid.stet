@@ -67,18 +67,30 @@ pub fn policies(case_size: CaseSize, costs: Costs, days: [Day]) -> List<Policy> 
 }
 
 // The highest point covers the worst demand that could come before the next morning's order did.
-// Most points stay near the usual demand, so that one freak day doesn't thin them out.
+// Most points stay near the usual demand during the average delay, so that neither one freak day
+// nor one late delivery thins them out.
 simd fn reorder_points(days: [Day]) -> [Int; point_count] {
   claim is_rising(result)
 
-  var longest_delay: u32 = 0
-  for day in days { longest_delay = max(longest_delay, day.delay) }
-  span = min(Int(longest_delay) + 1, days.size)
+  var longest_delay: u32 = 0, total_delay = 0
+  for day in days {
+    longest_delay = max(longest_delay, day.delay)
+    total_delay += day.delay
+  }
+
+  average_delay = total_delay.ceil_div(days.size)
+  span = min(average_delay + 1, days.size)
   worst = worst_demand(days, span)
   twice_average = Int(i128(total_demand(days)) * 2 * span / days.size)
 
   usual: [Int; usual_points] = spread(0, min(twice_average, worst * 3 / 4))
-  high: [Int; high_points + 1] = spread(usual[usual_points - 1], worst)
+  high: [Int; high_points + 1] = if average_delay < longest_delay {
+    worst_if_late = worst_demand(days, min(Int(longest_delay) + 1, days.size))
+    spread_through(usual[usual_points - 1], worst, worst_if_late)
+  } else {
+    spread(usual[usual_points - 1], worst)
+  }
+
   var points = [0; point_count]
   points[..usual_points].copy_from(usual)
   points[usual_points..].copy_from(high[1..])
@@ -118,5 +130,19 @@ pub fn spread<count>(low: Int, high: Int) -> [Int; count] {
   var numbers = [0; count]
   for step in 0..count { numbers[step] = low + width * step / (count - 1) }
 
+  numbers
+}
+
+// Like `spread`, but half of the steps lead up to `middle`, and the rest go on to `high`.
+fn spread_through(low: Int, middle: Int, high: Int) -> [Int; high_points + 1] {
+  claim result[0] == low and every j in 0..=high_points {
+    every i in 0..j { result[i] < result[j] }
+  }
+
+  lower: [Int; high_points / 2 + 1] = spread(low, middle)
+  upper: [Int; high_points / 2 + 1] = spread(lower[high_points / 2], high)
+  var numbers = [0; high_points + 1]
+  numbers[..lower.size].copy_from(lower)
+  numbers[lower.size..].copy_from(upper[1..])
   numbers
 }

@@ -279,3 +279,19 @@ test "one very late delivery doesn't hide the cheap policies" with scenarios {
     expect csv_rows("p d") == ["bread,110,189,95.00,63,98.57,542.40,27,98.55,242.50,16,17.8,ok"]
   })
 }
+
+test "a late delivery on a day that checks doesn't change the policies" with scenarios {
+  late_day = each(none, some(80))
+  checked = if late_day is none {
+    "96.38,193.50,40,44.5,ok"
+  } else {
+    "65.61,137.50,380,422.3,missed the target in the check"
+  }
+
+  with_products(["rolls,6,2,10,0.1,,,"], bakery_days(late_day), () => {
+    expect csv_rows("p d --policies all") == ["rolls,104,195,95.00,63,96.66,467.40,27,{checked}"]
+
+    // The highest reorder point is still the worst three days' demand.
+    expect (read_file("all") else "").lines()[512].starts_with("rolls,160,")
+  })
+}

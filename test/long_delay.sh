@@ -1,5 +1,5 @@
 #!/bin/sh
-# A delay that reaches far past the history takes no longer than one that ends with it.
+# A delay that reaches far past the history takes no longer than a much shorter one.
 set -eu
 
 awk 'BEGIN {
@@ -17,7 +17,8 @@ demand() {
   }'
 }
 
-for delay in 10 65535; do
+# With either, the average delay spans all seven choosing days, so the same policies are tried.
+for delay in 30 65535; do
   demand $delay > demand
 
   # A run needs about a second of processor time.
@@ -25,4 +26,4 @@ for delay in 10 65535; do
     { echo "with a delay of $delay days, it failed or took over 30 s of processor time"; exit 1; }
 done
 
-cmp report_10 report_65535
+cmp report_30 report_65535
