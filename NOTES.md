@@ -1,15 +1,7 @@
 # Notes
 
 ## Open questions
-SPEC.md leaves these open. Each has the answer that the program gives today.
-- **What is the service level?** The share of demanded units that the shelf supplied on the day
-  (the fill rate), and not the share of days or of order cycles without a shortage.
-- **Does a customer wait?** No. Demand that the shelf can't meet is lost.
-- **Which days decide whether a policy met the target?** The earlier days alone. A recommendation
-  that then misses the target on the later days is flagged, and isn't replaced.
-- **Does a missing day mean no demand?** It may as well mean lost data, so it's refused.
-- **Is a history that ends before the others a mistake?** No, since the product may have been
-  dropped. So a file that's cut short between rows, or inside its last number, gets no warning.
+None.
 
 ## Rules that always hold
 1. No stock appears or vanishes. Each day, opening stock plus deliveries minus units supplied is
@@ -35,12 +27,13 @@ SPEC.md leaves these open. Each has the answer that the program gives today.
 - Where delays vary, a later order may arrive before an earlier one.
 - A product with no day to choose on is reported as "too little history", and the others go ahead.
 - A product with no recommendation has no rows in the trace.
-- A recommendation that misses the target in the check doesn't change the exit code.
+- A recommendation that misses the target in the check is flagged. It isn't replaced, and doesn't
+  change the exit code.
 - Evenly spaced reorder points are rounded down.
 - The 512 policies all differ, so they may go past the README's ranges: for a slow seller, or where
   the worst demand is about the same during the average delay as during the longest.
 - A delay counts in full toward the average, even if it ends after the history.
-- An unknown column, an unlisted product and a repeated product or day are refused.
+- An unknown column, an unlisted product, a missing day and a repeated product or day are refused.
 - An output may not replace an input, the other output or the file that the report is printed to.
   If both outputs name one new file, the trace is saved before that's noticed.
 - In CSV output, a name that a spreadsheet would run as a formula gets a ' in front. So may one

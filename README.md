@@ -61,6 +61,10 @@ Both files are CSV with a header. A column marked ? may be left out, or left bla
 
 Quantities are whole numbers below 2^32. Costs go up to a billion, with up to six decimal places.
 
+Make sure that the demand file is whole. One product's history may end before the others', since it
+may have been dropped. So a file that's cut short between rows, or inside its last number, is accepted
+with no warning if what's left is valid. The report's counts of days show how much was read.
+
 ## How a policy is judged
 Each morning any order is placed, then deliveries arrive, and then customers are served. Demand that
 can't be met is lost. The cost is that of the orders, each night's stock and the shortages. The
