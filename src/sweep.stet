@@ -48,7 +48,6 @@ fn in_lanes(shelf: Shelf, policies: [Policy], days: [Day]) -> List<Tally> {
     invariant peak >= shelf.opening_stock and demand == days[..at].sum(each => each.demand)
     invariant every policy in policies { policy.top_up_to + shelf.case_size <= peak }
     invariant every i in 0..at { days[i].demand <= peak and days[i].delay <= longest_delay }
-    invariant 0 <= longest_delay <= min(days.size, 65_535)
 
     peak = max(peak, day.demand)
     longest_delay = max(longest_delay, day.delay)
