@@ -149,10 +149,10 @@ source. The trace's table of small numbers is checked as the program is built.
 
 **Only tested:**
 - Reading the files, refusing their mistakes, and handing each product its own days.
-- Which settings the 512 policies have. The recommendation is the cheapest of those, whatever they
-  are.
+- Which settings the 512 policies have, including how the delays space the reorder points. The
+  recommendation is the cheapest of those, whatever they are.
 - The rest of the output: that no product is left out, the headings, the report's other cells,
-  turning its rounded figures into text, its layout, the quoting of names, the text of `--policies`,
+  turning its rounded figures into text, its layout, the quoting of names, the rows of `--policies`,
   saving and printing, that no output replaces another file of the run, and the exit code.
 - That a run finishes, with no number too large for it.
 - That most products take the 32 lanes, and that hopeless policies are stopped. Those only affect
