@@ -6,17 +6,20 @@ None.
 ## Rules that always hold
 1. No stock appears or vanishes. Each day, opening stock plus deliveries minus units supplied is
    the closing stock, which is never negative and is the next day's opening stock.
-2. I order just when the policy says to, and only whole cases. Each order arrives once, after its
-   delay.
+2. Under every tested policy, I order just when it's an order day and the policy says to. Each order
+   is whole cases, reaches my minimum, and arrives once, on the first delivery day that its delay
+   allows.
 3. The lanes give each policy that they finish exactly the figures that a plain replay gives it.
    A policy may be stopped early, so long as that never changes the report.
-4. The recommendation is the cheapest tested policy that met my service target. If none did, the
-   report says so and recommends nothing.
+4. The recommendation is the cheapest tested policy that met my service target under my supplier's
+   terms. If none did, the report says so and recommends nothing.
 5. The days that check have no say in whether a product gets a recommendation, in which policies are
    tried or in which is chosen. The check and the trace show what that one did in a plain replay.
 6. A mistake in my files is refused, and never guessed at.
 7. I'm never given settings for a product whose opening stock, given or assumed, is at least its
    target's share of the demand on its choosing days, or all of that demand if the target is 0.
+8. Order days, delivery days and a minimum that rule nothing out change no report row, policy or
+   trace, and don't slow the run.
 
 ## Other rules
 - Of policies that cost the same, the one that supplied most wins, and then the one with the lowest
@@ -25,14 +28,17 @@ None.
 - Service is shown rounded down, and expected shortages rounded up. The report's costs are rounded
   to two places, and those of `--policies` are exact.
 - Where delays vary, a later order may arrive before an earlier one.
-- A product with no day to choose on is reported as "too little history", and the others go ahead.
+- A product with no order day among its choosing days is reported as "too little history", whatever
+  its stock. It has no rows in `--policies`, and the others go ahead.
+- A cell of weekdays that has only spaces is blank. A tab or a comma between weekdays is refused.
 - A product with no recommendation has no rows in the trace.
 - A recommendation that misses the target in the check is flagged. It isn't replaced, and doesn't
   change the exit code.
 - Evenly spaced reorder points are rounded down.
-- The 512 policies all differ, so they may go past the README's ranges: for a slow seller, or where
-  the worst demand is about the same during the average delay as during the longest.
-- A delay counts in full toward the average, even if it ends after the history.
+- The 512 policies all differ, so they may go past the README's ranges: for a slow seller, for a
+  large minimum, or where the worst demand is about the same during the average delay as during the
+  longest.
+- An order day's full delay all counts toward the average, even if it ends after the history.
 - An unknown column, an unlisted product, a missing day and a repeated product or day are refused.
 - An output may not replace an input, the other output or the file that the report is printed to.
   If both outputs name one new file, the trace is saved before that's noticed.
