@@ -35,12 +35,14 @@ pub spec fn Grid.policy_at(self, at: Int) -> Policy {
   Policy { reorder_at, top_up_to }
 }
 
-pub fn Grid.of(case_size: CaseSize, costs: Costs, days: [Day]) -> Grid {
+pub fn Grid.of(case_size: CaseSize, min_order: u32, costs: Costs, days: [Day]) -> Grid {
   require not days.is_empty()
   claim result.case_size == case_size and result.is_ordered()
 
   demand = total_demand(days)
-  extra_cases = spread<size_count>(0, largest_batch(costs, demand, days.size) / case_size)
+  fewest_cases = max(Int(min_order).ceil_div(case_size), 1)
+  extra_cases =
+    spread<size_count>(fewest_cases - 1, largest_batch(costs, demand, days.size) / case_size)
   Grid { case_size, reorder_points: reorder_points(days), extra_cases }
 }
 
@@ -57,13 +59,11 @@ pub fn Grid.highest_position(self, point: Int, size: Int) -> Int {
 }
 
 // Returns all of the grid's policies, from low to high.
-pub fn policies(case_size: CaseSize, costs: Costs, days: [Day]) -> List<Policy> {
-  require not days.is_empty()
+pub fn Grid.policies(self) -> List<Policy> {
   claim result.size == policy_count
-  claim every at, policy in result { policy == Grid.of(case_size, costs, days).policy_at(at) }
+  claim every at, policy in result { policy == @policy_at(at) }
 
-  tried = Grid.of(case_size, costs, days)
-  List.filled_by(policy_count, at => tried.policy(at / size_count, at % size_count))
+  List.filled_by(policy_count, at => @policy(at / size_count, at % size_count))
 }
 
 // The highest point covers the worst demand that could come before the next morning's order did.

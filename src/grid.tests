@@ -9,19 +9,38 @@ expect worst_demand(samples.days([9, 0, 5, 6, 1], delay: 0), 2) == 11
 
 test "there are always 512 different policies" (
   case_size: CaseSize,
+  min_order: u32,
   any_costs: Costs,
   first: Day,
   rest: List<Day>,
 ) {
-  tried = policies(case_size, any_costs, [first] + rest)
+  tried = Grid.of(case_size, each(0, min_order), any_costs, [first] + rest).policies()
   expect tried.size == 512
   expect Set.of(tried).size == 512
 }
 
 test "steady demand spans the delay and twice the economic order" {
-  tried = policies(10, costs, samples.days(List.filled(60, u32(100)), delay: 4))
+  tried = Grid.of(10, 0, costs, samples.days(List.filled(60, u32(100)), delay: 4)).policies()
   expect tried[0] == Policy { reorder_at: 0, top_up_to: 1 }
   expect tried[511] == Policy { reorder_at: 500, top_up_to: 901 }
+}
+
+// With 100 a day, twice the economic order is 400 units.
+fn order_sizes(case_size: CaseSize, min_order: u32) -> List<Int> {
+  tried = Grid.of(case_size, min_order, costs, samples.days(List.filled(60, u32(100)), delay: 4))
+  tried.extra_cases.map(extra => (extra + 1) * case_size)
+}
+
+test "the order sizes start at the fewest cases that reach the minimum" {
+  expect [u32(0), 1, 12, 13, 96, 100, 108].map(least => order_sizes(12, least)[0])
+    == [12, 12, 12, 24, 96, 108, 108]
+  expect order_sizes(12, 100)
+    == [108, 120, 144, 168, 180, 204, 228, 240, 264, 288, 300, 324, 348, 360, 384, 408]
+}
+
+test "near the goal or past it, the order sizes rise a case at a time" {
+  least = each(240, 408, 6000, 4_294_967_292)
+  expect order_sizes(12, u32(least)) == List.filled_by(16, at => least + 12 * at)
 }
 
 test "one freak day leaves most reorder points near the usual demand" {

@@ -17,6 +17,7 @@ data ProductRow {
   shortage_cost: Rate?,
   opening_stock: u32?,
   service_target: Target?,
+  min_order: u32?,
 }
 
 ProductRow is csv.Csv
@@ -48,7 +49,7 @@ pub fn mistake_at(line: Int, message: Str) -> Mistake {
 }
 
 const required: [Str] = ["product", "case_size", "delay_days", "order_cost", "holding_cost"]
-const optional: [Str] = ["shortage_cost", "opening_stock", "service_target"]
+const optional: [Str] = ["shortage_cost", "opening_stock", "service_target", "min_order"]
 
 // Reads the rows on all cores, in pieces of about `piece_bytes`.
 pub fn Catalog.read(text: Str, usual_target: Target, piece_bytes: Size = 1 << 15) -> Catalog {
@@ -115,6 +116,7 @@ fn each_row<E>(text: Str, usual_target: Target, add: fn(take Named) fails E) {
         per_unit_short: row.shortage_cost else 0,
       },
       target: row.service_target else usual_target,
+      min_order: row.min_order else 0,
     }
 
     listing = Listing { terms, usual_delay: row.delay_days }

@@ -30,6 +30,10 @@ test "mistakes in the products" {
     == "a row has a different number of cells than the header, on line 2"
   expect complaint("{header},service_target\na,1,1,1,1,101")
     == "service_target: must be from 0 to 100, on line 2"
+  expect complaint("{header},min_order\na,1,1,1,1,{each(-1, 1 << 32)}")
+    == "min_order: must be from 0 to 4294967295, on line 2"
+  expect complaint("{header},min_order\na,1,1,1,1,1.5")
+    == "min_order: must be a whole number, on line 2"
 }
 
 fn outcome<E: Shown>(read: fn() -> Catalog fails E) -> (List<(Text, Listing)>, Text) {

@@ -171,16 +171,20 @@ test "a product with no day to choose on has no policies and no trace" with scen
 
 // Gives the same days to each of `products`, which are rows of the products file.
 fn with_products(products: [Str], days: [Day], scene: fn()) {
+  with_files("{header},shortage_cost,service_target", products, "2026-01-01", days, scene)
+}
+
+fn with_files(columns: Str, products: [Str], first_date: Str, days: [Day], scene: fn()) {
   var demand = "date,product,units,delay_days\n"
   for at, day in days {
-    date = time.Date.of(2026, 1, 1)?.plus_days(at) else panic("the histories are short")
+    date = time.Date.parse(first_date)?.plus_days(at) else panic("the histories are short")
     for row in products {
       demand.add("{date},{row.cut(',').0},{day.demand},{day.delay}\n")
     }
   }
 
   scenarios.run(main, autostart: false, () => {
-    write_file("p", "{header},shortage_cost,service_target\n{products.join("\n")}\n")
+    write_file("p", "{columns}\n{products.join("\n")}\n")
     write_file("d", demand)
     scene()
   })
@@ -293,5 +297,31 @@ test "a late delivery on a day that checks doesn't change the policies" with sce
 
     // The highest reorder point is still the worst three days' demand.
     expect (read_file("all") else "").lines()[512].starts_with("rolls,160,")
+  })
+}
+
+const a_monday = "2026-01-05"
+
+test "the settings keep the minimum order" with scenarios {
+  products = [
+    "blank,12,2,1,0.1,,",
+    "min 0,12,2,1,0.1,,0",
+    "min 12,12,2,1,0.1,,12",
+    "min 96,12,2,1,0.1,,96",
+    "min 100,12,2,1,0.1,,100",
+    "min 108,12,2,1,0.1,,108",
+    "wide,2,2,200,0.1,,31",
+  ]
+
+  with_files("{header},min_order", products, a_monday, ten_a_day(40, delay: 2), () => {
+    expect csv_rows("p d") == [
+      "blank,26,27,95.00,28,96.42,34.20,12,96.66,14.00,4,10.0,ok",
+      "min 0,26,27,95.00,28,96.42,34.20,12,96.66,14.00,4,10.0,ok",
+      "min 12,26,27,95.00,28,96.42,34.20,12,96.66,14.00,4,10.0,ok",
+      "min 96,20,105,95.00,28,97.14,123.40,12,96.66,46.60,4,10.0,ok",
+      "min 100,18,115,95.00,28,95.00,136.40,12,98.33,60.80,2,5.0,ok",
+      "min 108,18,115,95.00,28,95.00,136.40,12,98.33,60.80,2,5.0,ok",
+      "wide,10,273,95.00,28,96.42,536.00,12,86.66,398.40,16,40.0,missed the target in the check",
+    ]
   })
 }

@@ -15,7 +15,13 @@ import ./tally { Tally, of_replay }
 pub type Share = Int where 1 <= it <= 99
 
 // All that's known of a product, apart from its history.
-pub data Terms { case_size: CaseSize, opening_stock: u32?, costs: Costs, target: Target }
+pub data Terms {
+  case_size: CaseSize,
+  opening_stock: u32?,
+  costs: Costs,
+  target: Target,
+  min_order: u32 = 0,
+}
 
 // `days` run from `first_date` with no gaps. A product with no days has no date.
 pub data Product { name: Text, terms: Terms, first_date: time.Date?, days: List<Day> }
@@ -74,6 +80,12 @@ pub fn Terms.needs_no_order(self, earlier: [Day]) -> Bool {
   choice.meets(unaided, if @target == 0 { 100 } else { @target })
 }
 
+fn Terms.grid(self, earlier: [Day]) -> Grid {
+  require not earlier.is_empty()
+
+  Grid.of(@case_size, @min_order, @costs, earlier)
+}
+
 spec fn Terms.contest(self, shelf: Shelf, tried: Grid, earlier: [Day]) -> Contest {
   Contest { shelf, grid: tried, days: earlier, costs: @costs, target: @target }
 }
@@ -81,11 +93,11 @@ spec fn Terms.contest(self, shelf: Shelf, tried: Grid, earlier: [Day]) -> Contes
 // Tests every policy. This is given only the earlier days, so the later ones can't sway it.
 pub fn Terms.trials(self, earlier: [Day]) -> List<Trial> {
   require not earlier.is_empty()
-  spec contest = @contest(@shelf(earlier), Grid.of(@case_size, @costs, earlier), earlier)
+  spec contest = @contest(@shelf(earlier), @grid(earlier), earlier)
   claim contest.has_trials(result)
   claim every trial in result { trial.cost == @costs.total(trial.tally) }
 
-  policies = grid.policies(@case_size, @costs, earlier)
+  policies = @grid(earlier).policies()
   tallies = sweep.sweep(@shelf(earlier), policies, earlier)
   List.filled_by(policies.size, at => @trial(policies[at], tallies[at]))
 }
@@ -99,7 +111,7 @@ fn Terms.trial(self, policy: Policy, tally: Tally) -> Trial {
 
 fn Terms.plain_verdict(self, earlier: [Day]) -> Verdict {
   require not earlier.is_empty()
-  spec contest = @contest(@shelf(earlier), Grid.of(@case_size, @costs, earlier), earlier)
+  spec contest = @contest(@shelf(earlier), @grid(earlier), earlier)
   claim contest.has_verdict(result)
   claim if result is :cheapest(chosen) { choice.cheapest(@trials(earlier), @target) == chosen }
   claim if result is :none_met(_) {
@@ -119,13 +131,13 @@ fn Terms.plain_verdict(self, earlier: [Day]) -> Verdict {
 
 fn Terms.verdict(self, earlier: [Day]) -> Verdict {
   require not earlier.is_empty()
-  spec contest = @contest(@shelf(earlier), Grid.of(@case_size, @costs, earlier), earlier)
+  spec contest = @contest(@shelf(earlier), @grid(earlier), earlier)
   claim contest.has_verdict(result)
   claim if @plain_verdict(earlier) returns plain { result == plain } by {
     verdicts_agree(self, earlier, result)
   }
 
-  tried = Grid.of(@case_size, @costs, earlier)
+  tried = @grid(earlier)
   narrow.verdict(@shelf(earlier), tried, @costs, @target, earlier) else @plain_verdict(earlier)
 }
 
@@ -149,7 +161,7 @@ spec fn is_balanced(opening: Int, tally: Tally, case_size: CaseSize) -> Bool {
 
 pub fn Product.plan(self, share: Share) -> Outcome {
   spec first_days = @days[..@days.size * share / 100]
-  spec tried = Grid.of(@terms.case_size, @terms.costs, first_days)
+  spec tried = @terms.grid(first_days)
   spec contest = @terms.contest(@terms.shelf(first_days), tried, first_days)
   claim (result is :too_little_history) == first_days.is_empty()
   claim (result is :no_order_needed)
@@ -238,7 +250,7 @@ pub proof fn later_days_have_no_say(one: Product, other: Product, share: Share) 
       and other.plan(share) returns second
       and first is :recommended(_) | :none_met(_) {
     spec earlier = one.days[..split]
-    spec tried = Grid.of(one.terms.case_size, one.terms.costs, earlier)
+    spec tried = one.terms.grid(earlier)
     has_one_verdict(
       one.terms.contest(one.terms.shelf(earlier), tried, earlier),
       first.verdict(),

@@ -32,7 +32,7 @@ test "the recommendation is the model's cheapest, and so is its check" (
   if has_one_delay { expect takes_narrow_lanes(terms, earlier) }
 
   start = Shelf { case_size: 6, opening_stock }
-  tried = grid.policies(6, usual.costs, earlier).map(p => (p, model.tally(start, p, earlier)))
+  tried = terms.grid(earlier).policies().map(p => (p, model.tally(start, p, earlier)))
   good = tried.filter(((_, t)) => t.supplied * 10_000 >= t.demand * target.units)
   best = good.min_by(
     ((_, t)) => (t.orders * 1000 + Int(t.unit_days) * 5 + (t.demand - t.supplied) * 50, -t.supplied)
@@ -72,7 +72,7 @@ test "the later days have no say" (pairs: List<(SmallDay, Day, Day)>, last: Day)
 }
 
 fn takes_narrow_lanes(terms: Terms, earlier: [Day]) -> Bool {
-  tried = Grid.of(terms.case_size, terms.costs, earlier)
+  tried = terms.grid(earlier)
   narrow.verdict(terms.shelf(earlier), tried, terms.costs, terms.target, earlier) is not none
 }
 
@@ -147,6 +147,7 @@ test "narrow lanes reach the plain verdict" (day_count: u8) {
       per_unit_short: sim.one_of(rates),
     },
     target: sim.one_of([Target(0), 50, 90, 95, 95, 99.99, 100]),
+    min_order: u32(Sim.below(sim.one_of([1, 10 * scale]))),
   }
 
   demands =
@@ -156,7 +157,9 @@ test "narrow lanes reach the plain verdict" (day_count: u8) {
 }
 
 // The claims only cover calls that return, so this is also a search for a panic.
-test "any terms reach the plain verdict" (terms: Terms, first: Day, rest: List<Day>) {
+test "any terms reach the plain verdict" (any_terms: Terms, first: Day, rest: List<Day>) {
+  // Most suppliers' terms that are drawn would keep a product out of the 32 lanes.
+  terms = each(any_terms, Terms { ..any_terms, min_order: 0 })
   days = [first] + rest.first_items(40)
   expect terms.verdict(days) == terms.plain_verdict(days)
 

@@ -37,7 +37,7 @@ proof fn check_carries_on(
 }
 
 proof fn verdicts_agree(terms: Terms, earlier: [Day], verdict: Verdict) {
-  spec tried = Grid.of(terms.case_size, terms.costs, earlier)
+  spec tried = terms.grid(earlier)
   spec contest = terms.contest(terms.shelf(earlier), tried, earlier)
 
   require not earlier.is_empty(), contest.has_verdict(verdict)
