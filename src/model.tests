@@ -8,14 +8,19 @@ pub fn tally(shelf: Shelf, policy: Policy, days: [Day]) -> Tally {
   var total = Tally {}, stock: Int = shelf.opening_stock, awaited = List<Delivery>()
   for today, day in days {
     position = stock + awaited.sum(delivery => delivery.cases) * shelf.case_size
-    if position <= policy.reorder_at {
+    if shelf.calendar.order_days.marks[today % 7] and position <= policy.reorder_at {
       var cases = (policy.top_up_to - position) / shelf.case_size
       if position + cases * shelf.case_size < policy.top_up_to { cases += 1 }
       awaited.push(Delivery { day: today + day.delay, cases })
       total.orders += 1
     }
 
-    for delivery in awaited {
+    for edit delivery in awaited {
+      // With no delivery today, it waits for another day.
+      if delivery.day == today and not shelf.calendar.delivery_days.marks[today % 7] {
+        delivery.day += 1
+      }
+
       if delivery.day == today {
         stock += delivery.cases * shelf.case_size
         total.delivered += delivery.cases * shelf.case_size

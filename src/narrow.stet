@@ -1,9 +1,9 @@
 // Replays a product's grid in 16-bit lanes, which hold 32 policies where the sweep's hold 16.
 //
-// That takes levels below 2^15 and one delay for every day, which most products have. A lane keeps
-// two running totals: `bought`, the units that have been ordered, and `sold`. Its position is the
-// difference. What has arrived is what had been bought `delay` days ago, so a log of that one row
-// is all the pending deliveries, and `sold` can't pass it.
+// That takes levels below 2^15, one delay for every day, and daily orders and deliveries. A lane
+// keeps two running totals: `bought`, the units that have been ordered, and `sold`. Its position is
+// the difference. What has arrived is what had been bought `delay` days ago, so a log of that one
+// row is all the pending deliveries, and `sold` can't pass it.
 //
 // `bought` is always whole cases, and `sold` starts at the loose units that are missing from the
 // opening stock's last case. So to round an order up to whole cases, a lane just rounds `bought`.
@@ -17,7 +17,7 @@ import ./choice { Costs, Target, Trial, Verdict }
 import ./contest { Contest, cost_of, tally_meets_alike }
 import ./grid { Grid, largest_batch, point_count, policy_count, size_count }
 import ./rules { Replay }
-import ./shelf { Day, Shelf }
+import ./shelf { Day, Shelf, daily }
 import ./tally { Tally }
 
 // A *tile* is the policies that share a vector: 8 reorder points, each with 4 order sizes.
@@ -225,6 +225,8 @@ type Course {
 simd fn Course.of(shelf: Shelf, grid: Grid, days: [Day]) -> Course? {
   proved require grid.is_ordered() and grid.case_size == shelf.case_size
   claim if result is some(course) { course.source == Source { shelf, grid, days } }
+
+  if shelf.calendar != daily { return none }
 
   first_day = try days.first()
   var highest_demand: u32 = 0, other_delays: u32 = 0

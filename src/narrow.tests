@@ -60,6 +60,12 @@ test "a delay of many stretches is left to the sweep" {
   expect Course.of(Shelf { case_size: 1, opening_stock: 0 }, grid_up_to(1, 600, 15), days) is none
 }
 
+test "order days and delivery days are left to the sweep" {
+  calendar = each(samples.calendar("mon", ""), samples.calendar("", "mon tue wed thu fri sat"))
+  shelf = Shelf { case_size: 1, opening_stock: 0, calendar }
+  expect Course.of(shelf, grid_up_to(1, 31, 15), samples.days([1, 1, 1], delay: 1)) is none
+}
+
 test "the longest history, with an order on every day" {
   shelf = Shelf { case_size: 1, opening_stock: 0 }
   tried = grid_up_to(1, 31, 15)

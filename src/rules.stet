@@ -6,6 +6,7 @@ part proofs/rules
 
 import ./shelf { Day, Entry, Policy, Shelf }
 import ./tally { Tally }
+import ./week { Weekdays }
 
 // One policy, run through one history.
 pub spec data Replay { shelf: Shelf, policy: Policy, days: List<Day> }
@@ -34,7 +35,28 @@ pub spec fn units_due_from(placed: [Order], day: Int) -> Int {
 // Days past the end have no demand, so that every day has a meaning.
 pub spec fn Replay.day(self, at: Int) -> Day { @days.get(at) else Day { demand: 0, delay: 0 } }
 
-// The order that's placed when `position` units are on hand or on order.
+pub spec fn is_among(days: Weekdays, day: Int) -> Bool { days.marks[day.floor_mod(7)] }
+
+// The first of `days` that's on or after `day`.
+pub spec fn first_among(days: Weekdays, day: Int) -> Int {
+  opaque
+
+  claim day <= result < day + 7 and is_among(days, result)
+  claim every earlier in day..result { not is_among(days, earlier) }
+
+  day + ([0, 1, 2, 3, 4, 5, 6].find_where(wait => is_among(days, day + wait)) else 0)
+}
+
+pub spec fn Replay.is_order_day(self, day: Int) -> Bool {
+  is_among(@shelf.calendar.order_days, day)
+}
+
+// When an order that's placed on `day` arrives.
+pub spec fn Replay.due_day(self, day: Int) -> Int {
+  first_among(@shelf.calendar.delivery_days, day + @day(day).delay)
+}
+
+// The order that's placed on an order day, when `position` units are on hand or on order.
 pub spec fn Replay.order_at(self, position: Int) -> Int {
   opaque
 
@@ -49,8 +71,9 @@ pub spec fn Replay.books(self, count: Int) -> Books {
   if count <= 0 { return Books { stock: @shelf.opening_stock } }
   today = count - 1
   was = @books(today)
-  ordered = @order_at(was.stock + units_due_from(was.placed, today))
-  placed = was.placed + [Order { units: ordered, due_day: today + @day(today).delay }]
+  position = was.stock + units_due_from(was.placed, today)
+  ordered = if @is_order_day(today) { @order_at(position) } else { 0 }
+  placed = was.placed + [Order { units: ordered, due_day: @due_day(today) }]
   delivered = units_due_on(placed, today)
   supplied = min(Int(@day(today).demand), was.stock + delivered)
   stock = was.stock + delivered - supplied
@@ -77,7 +100,10 @@ pub spec fn Replay.on_order(self, day: Int) -> Int {
 pub spec fn Replay.position(self, day: Int) -> Int { @stock(day) + @on_order(day) }
 
 // These three are what happens on `day`.
-pub spec fn Replay.ordered(self, day: Int) -> Int { @order_at(@position(day)) }
+pub spec fn Replay.ordered(self, day: Int) -> Int {
+  if @is_order_day(day) { @order_at(@position(day)) } else { 0 }
+}
+
 pub spec fn Replay.delivered(self, day: Int) -> Int { @due(day + 1, day) }
 
 pub spec fn Replay.supplied(self, day: Int) -> Int {
@@ -94,7 +120,7 @@ pub spec fn Replay.due(self, count: Int, day: Int) -> Int {
 pub spec fn Replay.has_entry(self, day: Int, entry: Entry) -> Bool {
   entry.opening == @stock(day)
     and entry.ordered == @ordered(day)
-    and entry.due_day == day + @day(day).delay
+    and entry.due_day == @due_day(day)
     and entry.delivered == @delivered(day)
     and entry.demand == @day(day).demand
     and entry.supplied == @supplied(day)
@@ -136,9 +162,10 @@ pub proof fn keeps_its_promises(replay: Replay, day: Int) {
   claim 0 <= supplied <= replay.day(day).demand
   claim supplied == replay.day(day).demand or closing == 0
 
-  // It orders just when the policy says to, and then the fewest whole cases that reach the level.
+  // It orders just when the policy says to on an order day, and then the fewest whole cases that
+  // reach the level.
   claim ordered >= 0 and ordered % case_size == 0
-  claim (ordered > 0) == (position <= replay.policy.reorder_at)
+  claim (ordered > 0) == (replay.is_order_day(day) and position <= replay.policy.reorder_at)
   claim if ordered > 0 {
     0 <= position + ordered - replay.policy.top_up_to < case_size
   }

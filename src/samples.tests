@@ -1,6 +1,23 @@
 // Inputs that the tests share.
-import ./shelf { Day }
+import arrays
+import sim
+import ./shelf { Calendar, Day }
+import ./week { Weekdays }
 
 pub fn days(demands: [u32], delay: u16) -> List<Day> {
   demands.map(demand => Day { demand, delay })
+}
+
+// The history starts on a Monday.
+pub fn calendar(order_days: Str, delivery_days: Str) -> Calendar {
+  Calendar { order_days: Weekdays.parse(order_days), delivery_days: Weekdays.parse(delivery_days) }
+}
+
+pub fn any_weekdays() -> Weekdays {
+  bits = sim.one_of([127, 1 << Sim.below(7), 1 + Sim.below(127)])
+  Weekdays { marks: arrays.map([0, 1, 2, 3, 4, 5, 6], day => (bits >> day) & 1 == 1) }
+}
+
+pub fn any_calendar() -> Calendar {
+  Calendar { order_days: any_weekdays(), delivery_days: any_weekdays() }
 }

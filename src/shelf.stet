@@ -4,10 +4,12 @@
 part proofs/shelf
 
 import ./rules { Replay }
+import ./week { Weekdays, every_day }
 
 pub type CaseSize = u32 where it >= 1
 
-// A day of history. `delay` is how many days an order that's placed on it takes to arrive.
+// A day of history. An order that's placed on it arrives after `delay` days, or on the next
+// delivery day after that.
 pub data Day { demand: u32, delay: Delay }
 
 // As wide as the demand, since loops over days are only vectorized if their fields are alike.
@@ -21,11 +23,23 @@ pub simd fn total_demand(days: [Day]) -> Int {
   total
 }
 
-// What every policy for a product has in common. Nothing is on order at the start.
-pub data Shelf { case_size: CaseSize, opening_stock: Size }
+// A supplier's days, in weeks that start on the history's first day.
+pub data Calendar { order_days: Weekdays = every_day, delivery_days: Weekdays = every_day }
 
-// When the stock on hand and on order is down to `reorder_at`, order the fewest whole cases that
-// bring it to `top_up_to` or more.
+pub const daily = Calendar {}
+
+pub fn Calendar.first_order_day(self) -> Size { @order_days.wait_from(0) }
+
+// Returns how many days an order that's placed `today` takes, with the wait for a delivery day.
+pub inline fn Calendar.full_delay(self, today: Size, delay: Delay) -> Size {
+  @delivery_days.wait_from(today + delay) + delay
+}
+
+// What every policy for a product has in common. Nothing is on order at the start.
+pub data Shelf { case_size: CaseSize, opening_stock: Size, calendar: Calendar = daily }
+
+// When the stock on hand and on order is down to `reorder_at` on an order day, order the fewest
+// whole cases that bring it to `top_up_to` or more.
 pub data Policy { reorder_at: Size, top_up_to: Size } where reorder_at < top_up_to
 
 // What happened on one day.
@@ -83,16 +97,17 @@ pub fn Shelf.replay(self, policy: Policy, days: [Day]) -> List<Entry> {
 
   claim every entry in result { entry.ordered >= 0 and entry.ordered % @case_size == 0 }
   claim every at, entry in result {
-    entry.due_day == at + days[at].delay and entry.delivered == units_due(result, at)
+    entry.due_day == replay.due_day(at) and entry.delivered == units_due(result, at)
   }
 
   // What's on order is all that has been ordered and is still to come.
   claim every at, entry in result { entry.on_order == units_awaited(result[..at + 1], at) }
 
-  // It orders just when the policy says to, and then the fewest cases that reach the level.
+  // It orders just when the policy says to on an order day, and the fewest cases that reach the
+  // level.
   claim every at, entry in result {
     position = entry.opening + (if at == 0 { 0 } else { result[at - 1].on_order })
-    if position > policy.reorder_at {
+    if position > policy.reorder_at or not replay.is_order_day(at) {
       entry.ordered == 0
     } else {
       policy.top_up_to <= position + entry.ordered < policy.top_up_to + @case_size
@@ -110,6 +125,7 @@ pub fn Shelf.replay(self, policy: Policy, days: [Day]) -> List<Entry> {
 // units that are due on each day of the history.
 pub type Stockroom {
   case_size: CaseSize,
+  calendar: Calendar,
   policy: Policy,
   pub readonly stock: Int,
   position: Int,  // on hand and on order
@@ -118,6 +134,7 @@ pub type Stockroom {
   pub readonly today: ProofOnly<Int>,  // the next day to run
 }
   claim @case_size == @replay.shelf.case_size and @policy == @replay.policy and @today >= 0
+  claim @calendar == @replay.shelf.calendar
   claim @stock == @replay.stock(@today) and @position == @replay.position(@today)
   claim @arriving.size == @replay.days.size
   claim every day, units in @arriving { units == @replay.due(@today, day) }
@@ -132,6 +149,7 @@ pub inline fn Stockroom.new(shelf: Shelf, policy: Policy, days: [Day]) -> Stockr
 
   Stockroom {
     case_size: shelf.case_size,
+    calendar: shelf.calendar,
     policy,
     stock: shelf.opening_stock,
     position: shelf.opening_stock,
@@ -148,14 +166,15 @@ pub inline fn Stockroom.run_day(edit self, today: Size, day: Day) -> Entry {
 
   proof rules.day_passes(@replay, today)
   prove every at in 0..@arriving.size {
-    added = if at == today + day.delay { @replay.ordered(today) } else { 0 }
+    added = if at == @replay.due_day(today) { @replay.ordered(today) } else { 0 }
     @replay.due(today + 1, at) == @replay.due(today, at) + added
   }
 
   opening = @stock
-  ordered = @policy.order(@position, @case_size)
-  proof rules.order_is_unique(@replay, @position, ordered)
-  due_day = today + day.delay
+  wanted = @policy.order(@position, @case_size)
+  proof rules.order_is_unique(@replay, @position, wanted)
+  ordered = if wanted > 0 and @calendar.order_days.has(today) { wanted } else { 0 }
+  due_day = today + @calendar.full_delay(today, day.delay)
   if ordered > 0 and due_day < @arriving.size { @arriving[due_day] += ordered }
 
   delivered = @arriving[today]

@@ -24,3 +24,13 @@ test "a quick order can overtake a slow one, or arrive with it" {
   expect entries.map(day => day.ordered) == [1, 2, 2, 2]
   expect entries.map(day => day.delivered) == [0, 2, 0, 3]
 }
+
+test "Thursday's order waits for Monday's delivery, and is on order until then" {
+  shelf = Shelf { case_size: 6, opening_stock: 5, calendar: samples.calendar("thu", "mon fri") }
+  days = samples.days(List.filled(9, u32(1)), delay: 2)
+  entries = shelf.replay(Policy { reorder_at: 5, top_up_to: 12 }, days)
+  expect entries.map(day => day.ordered) == [0, 0, 0, 12, 0, 0, 0, 0, 0]
+  expect entries.map(day => day.delivered) == [0, 0, 0, 0, 0, 0, 0, 12, 0]
+  expect entries.map(day => day.on_order) == [0, 0, 0, 12, 12, 12, 12, 0, 0]
+  expect entries.map(day => day.closing) == [4, 3, 2, 1, 0, 0, 0, 11, 10]
+}

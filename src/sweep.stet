@@ -1,8 +1,8 @@
 // Replays many policies at once, with one in each 32-bit SIMD lane. narrow.stet is faster, for the
 // products that suit it.
 //
-// All lanes see the same demand and the same delay on a given day. So their pending deliveries are
-// a ring of rows, with a row for each day of arrival, and no lane has to gather or scatter.
+// All lanes see the same demand and the same full delay on a given day. So their pending deliveries
+// are a ring of rows, with a row for each day of arrival, and no lane has to gather or scatter.
 part proofs/sweep
 
 import ./rules { Replay, is_tally }
@@ -50,7 +50,7 @@ fn in_lanes(shelf: Shelf, policies: [Policy], days: [Day]) -> List<Tally> {
     invariant every i in 0..at { days[i].demand <= peak and days[i].delay <= longest_delay }
 
     peak = max(peak, day.demand)
-    longest_delay = max(longest_delay, day.delay)
+    longest_delay = max(longest_delay, shelf.calendar.full_delay(at, day.delay))
     demand += day.demand
   }
 
@@ -58,10 +58,11 @@ fn in_lanes(shelf: Shelf, policies: [Policy], days: [Day]) -> List<Tally> {
     return one_at_a_time(shelf, policies, days)
   }
 
-  steps = days.map(day => Step {
-    demand: i32(day.demand),
-    loose_demand: i32(day.demand % shelf.case_size),
-    delay: u16(day.delay),
+  steps = List.filled_by(days.size, at => Step {
+    demand: i32(days[at].demand),
+    loose_demand: i32(days[at].demand % shelf.case_size),
+    full_delay: u32(shelf.calendar.full_delay(at, days[at].delay)),
+    is_order_day: shelf.calendar.order_days.has(at),
   })
 
   var ring = List.filled(1 << longest_delay.bit_width(), [i32(0); lanes])
@@ -104,7 +105,7 @@ fn plain_tally(shelf: Shelf, policy: Policy, days: [Day]) -> Tally {
 }
 
 // A day, as the lanes need it. `loose_demand` is what's left of the demand after whole cases.
-data Step { demand: i32, loose_demand: i32, delay: u16 }
+data Step { demand: i32, loose_demand: i32, full_delay: u32, is_order_day: Bool }
 
 // Runs up to a row of policies through all the days, and adds the outcomes to `tallies`.
 //
@@ -205,12 +206,15 @@ simd fn run_lanes(
 
       spec ring_before = ring
       step = steps[today]
-      due = (today + step.delay) & mask
-      proof slots(today, step.delay, ring.size)
+      due = (today + step.full_delay) & mask
+      proof slots(today, step.full_delay, ring.size)
       var pending = ring[due]
-      prove every k in 0..count { pending[k] == batch.replay(k).due(today, today + step.delay) }
+      prove every k in 0..count {
+        pending[k] == batch.replay(k).due(today, today + step.full_delay)
+      }
+
       for k in 0..lanes {
-        is_low = position[k] <= reorder_at[k]
+        is_low = step.is_order_day & (position[k] <= reorder_at[k])
         raised = if is_low { refill[k] } else { position[k] }
         pending[k] = pending[k] +% (raised -% position[k])
         orders[k] = orders[k] +% i32(is_low)
@@ -219,7 +223,7 @@ simd fn run_lanes(
 
       prove every k in 0..count {
         replay = batch.replay(k)
-        pending[k] == replay.due(today + 1, today + step.delay)
+        pending[k] == replay.due(today + 1, today + step.full_delay)
           and position[k] == replay.position(today) + replay.ordered(today)
           and orders[k] == replay.books(today + 1).orders - replay.books(start).orders
       }

@@ -1,6 +1,7 @@
 import sim
 import ./model
 import ./samples
+import ./shelf { daily }
 
 fn expect_like_the_model(shelf: Shelf, policies: [Policy], days: [Day]) {
   tallies = sweep(shelf, policies, days)
@@ -19,6 +20,7 @@ test "every lane agrees with the model" (day_count: u8, policy_count: u8) {
   shelf = Shelf {
     case_size: u32(1 + Sim.below(sim.one_of([1, 12, scale]))),
     opening_stock: Sim.below(scale),
+    calendar: each(daily, samples.any_calendar()),
   }
 
   days = List.filled_by(day_count % 64, _ => Day {
@@ -69,6 +71,23 @@ test "an order with the longest delay never arrives" {
     [Policy { reorder_at: 5, top_up_to: 9 }],
     samples.days([1, 1, 1, 1], delay: u16.max_value()),
   )
+}
+
+test "orders that arrive together are counted separately" {
+  shelf = Shelf { case_size: 1, opening_stock: 9, calendar: samples.calendar("mon tue wed", "fri") }
+  days = samples.days([1, 1, 1, 1, 1], delay: 0)
+  expect sweep(shelf, [Policy { reorder_at: 9, top_up_to: 10 }], days)
+    == [Tally { demand: 5, supplied: 5, delivered: 3, orders: 3, unit_days: 33, closing: 7 }]
+}
+
+// Day 65,535 is a Tuesday, so the first order takes the longest that any can.
+test "the longest delay can still wait for a delivery day" {
+  shelf = Shelf { case_size: 2, opening_stock: 0, calendar: samples.calendar("", "mon") }
+  days = samples.days(List.filled(65_542, u32(0)), delay: u16.max_value())
+  count = each(65_541, 65_542)
+  [tally] = sweep(shelf, [Policy { reorder_at: 5, top_up_to: 9 }], days[..count])
+    else panic("there's one policy")
+  expect tally.delivered == if count == 65_542 { 10 } else { 0 }
 }
 
 // The claims only cover calls that return, so this is also a search for a panic.

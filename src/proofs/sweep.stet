@@ -33,7 +33,8 @@ spec fn Batch.has_step(self, today: Int, step: Step) -> Bool {
   @days.get(today) is some(day)
     and step.demand == day.demand
     and step.loose_demand == day.demand % @shelf.case_size
-    and step.delay == day.delay
+    and step.full_delay == @replay(0).due_day(today) - today
+    and step.is_order_day == @replay(0).is_order_day(today)
 }
 
 spec fn Batch.has_steps(self, steps: [Step]) -> Bool {
