@@ -15,12 +15,14 @@ pub fn policy_rows(product: Product, share: Share) -> Text {
     result == ""
   }
 
-  earlier = product.days[..product.choosing_days(share)]
-  if earlier.is_empty() or product.terms.needs_no_order(earlier) { return "" }
+  (calendar, earlier) = (product.calendar(), product.days[..product.choosing_days(share)])
+  if not calendar.can_order(earlier) or product.terms.needs_no_order(calendar, earlier) {
+    return ""
+  }
 
   name = name_cell(product.name)
   var rows = ""
-  for trial in product.terms.trials(earlier) {
+  for trial in product.terms.trials(calendar, earlier) {
     tally = trial.tally
     met = if choice.meets(tally, product.terms.target) { "yes" } else { "no" }
     rows.add("{name},{trial.policy.reorder_at},{trial.policy.top_up_to},{tally.orders},")

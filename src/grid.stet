@@ -1,6 +1,6 @@
 // Which policies are worth trying for a product.
 import ./choice { Costs }
-import ./shelf { CaseSize, Day, Policy, total_demand }
+import ./shelf { Calendar, CaseSize, Day, Policy, total_demand }
 
 const usual_points = 24
 const high_points = 8
@@ -35,15 +35,21 @@ pub spec fn Grid.policy_at(self, at: Int) -> Policy {
   Policy { reorder_at, top_up_to }
 }
 
-pub fn Grid.of(case_size: CaseSize, min_order: u32, costs: Costs, days: [Day]) -> Grid {
-  require not days.is_empty()
+pub fn Grid.of(
+  case_size: CaseSize,
+  min_order: u32,
+  costs: Costs,
+  calendar: Calendar,
+  days: [Day],
+) -> Grid {
+  require calendar.can_order(days)
   claim result.case_size == case_size and result.is_ordered()
 
   demand = total_demand(days)
   fewest_cases = max(Int(min_order).ceil_div(case_size), 1)
   extra_cases =
     spread<size_count>(fewest_cases - 1, largest_batch(costs, demand, days.size) / case_size)
-  Grid { case_size, reorder_points: reorder_points(days), extra_cases }
+  Grid { case_size, reorder_points: reorder_points(calendar, days), extra_cases }
 }
 
 pub fn Grid.policy(self, point: Int, size: Int) -> Policy {
@@ -66,26 +72,36 @@ pub fn Grid.policies(self) -> List<Policy> {
   List.filled_by(policy_count, at => @policy(at / size_count, at % size_count))
 }
 
-// The highest point covers the worst demand that could come before the next morning's order did.
-// Most points stay near the usual demand during the average delay, so that neither one freak day
-// nor one late delivery thins them out.
-simd fn reorder_points(days: [Day]) -> [Int; point_count] {
-  claim is_rising(result)
-
-  var longest_delay: u32 = 0, total_delay = 0
-  for day in days {
-    longest_delay = max(longest_delay, day.delay)
-    total_delay += day.delay
+// Returns the average delay of the order days, rounded up, and their longest. Each is a full delay,
+// plus the longest wait for an order day.
+inline fn delays_to_cover(calendar: Calendar, days: [Day]) -> (Int, Int) {
+  var longest = 0, total = 0, count = 0
+  for today, day in days {
+    if not calendar.order_days.has(today) { continue }
+    delay = calendar.full_delay(today, day.delay)
+    longest = max(longest, delay)
+    total += delay
+    count += 1
   }
 
-  average_delay = total_delay.ceil_div(days.size)
+  gap = calendar.order_days.longest_gap()
+  (total.ceil_div(count) + gap, longest + gap)
+}
+
+// The highest point covers the worst demand that could come before the next order day's order did.
+// Most points stay near the usual demand during the average delay, so that neither one freak day
+// nor one late delivery thins them out.
+simd fn reorder_points(calendar: Calendar, days: [Day]) -> [Int; point_count] {
+  claim is_rising(result)
+
+  (average_delay, longest_delay) = delays_to_cover(calendar, days)
   span = min(average_delay + 1, days.size)
   worst = worst_demand(days, span)
   twice_average = Int(i128(total_demand(days)) * 2 * span / days.size)
 
   usual: [Int; usual_points] = spread(0, min(twice_average, worst * 3 / 4))
   high: [Int; high_points + 1] = if average_delay < longest_delay {
-    worst_if_late = worst_demand(days, min(Int(longest_delay) + 1, days.size))
+    worst_if_late = worst_demand(days, min(longest_delay + 1, days.size))
     spread_through(usual[usual_points - 1], worst, worst_if_late)
   } else {
     spread(usual[usual_points - 1], worst)

@@ -1,5 +1,6 @@
 import sim
 import ./samples
+import ./shelf { daily }
 
 const costs = Costs { per_order: 10, per_unit_day: 0.05, per_unit_short: 0 }
 
@@ -14,20 +15,21 @@ test "there are always 512 different policies" (
   first: Day,
   rest: List<Day>,
 ) {
-  tried = Grid.of(case_size, each(0, min_order), any_costs, [first] + rest).policies()
+  tried = Grid.of(case_size, each(0, min_order), any_costs, daily, [first] + rest).policies()
   expect tried.size == 512
   expect Set.of(tried).size == 512
 }
 
 test "steady demand spans the delay and twice the economic order" {
-  tried = Grid.of(10, 0, costs, samples.days(List.filled(60, u32(100)), delay: 4)).policies()
+  tried = Grid.of(10, 0, costs, daily, samples.days(List.filled(60, u32(100)), delay: 4)).policies()
   expect tried[0] == Policy { reorder_at: 0, top_up_to: 1 }
   expect tried[511] == Policy { reorder_at: 500, top_up_to: 901 }
 }
 
 // With 100 a day, twice the economic order is 400 units.
 fn order_sizes(case_size: CaseSize, min_order: u32) -> List<Int> {
-  tried = Grid.of(case_size, min_order, costs, samples.days(List.filled(60, u32(100)), delay: 4))
+  tried =
+    Grid.of(case_size, min_order, costs, daily, samples.days(List.filled(60, u32(100)), delay: 4))
   tried.extra_cases.map(extra => (extra + 1) * case_size)
 }
 
@@ -44,7 +46,7 @@ test "near the goal or past it, the order sizes rise a case at a time" {
 }
 
 test "one freak day leaves most reorder points near the usual demand" {
-  points = reorder_points(samples.days(List.filled(999, u32(10)) + [10_000], delay: 4))
+  points = reorder_points(daily, samples.days(List.filled(999, u32(10)) + [10_000], delay: 4))
   expect points.count(point => point <= 200) == 24
   expect points.last() == 10_040
 }
@@ -81,10 +83,10 @@ test "the average delay sets all but four reorder points" (day_count: u8) {
   delays = days.map(day => Int(day.delay))
   average = (delays.sum() + days.size - 1) / days.size
   longest = delays.max() else panic("there's a day")
-  points = reorder_points(days)
+  points = reorder_points(daily, days)
   if average < longest {
     steady = samples.days(days.map(day => day.demand), delay: u16(average))
-    expect points[..24] == reorder_points(steady)[..24]
+    expect points[..24] == reorder_points(daily, steady)[..24]
     expect_even_rise(points[23..28], plain_worst(days, average))
     expect_even_rise(points[27..], plain_worst(days, longest))
   } else {
@@ -95,4 +97,38 @@ test "the average delay sets all but four reorder points" (day_count: u8) {
   twice_usual = 2 * demand * min(average + 1, days.size) / days.size
   expect points[0] == 0
   expect_even_rise(points[..24], min(twice_usual, plain_worst(days, average) * 3 / 4))
+}
+
+test "the reorder points cover each order day's full delay, and the wait for an order day" (
+  day_count: u8,
+) {
+  calendar = samples.any_calendar()
+  usual_delay = Sim.below(10)
+  days = List.filled_by(7 + Int(day_count), _ => Day {
+    demand: u32(Sim.below(400)),
+    delay: u32(if Sim.below(9) == 0 { Sim.below(40) } else { usual_delay }),
+  })
+
+  two_weeks = List.filled_by(14, day => calendar.order_days.marks[day % 7])
+  gap = two_weeks.split_where(is_open => is_open).map(run => run.size).max() else 0
+  var figures = List<Int>()
+  for today, day in days {
+    var arrival = today + day.delay
+    while not calendar.delivery_days.marks[arrival % 7] { arrival += 1 }
+    if two_weeks[today % 7] { figures.push(arrival - today + gap) }
+  }
+
+  average = (figures.sum() + figures.size - 1) / figures.size
+  longest = figures.max() else panic("a week has an order day")
+  points = reorder_points(calendar, days)
+  steady = reorder_points(daily, samples.days(days.map(day => day.demand), delay: u16(average)))
+  if average < longest {
+    expect points[..24] == steady[..24]
+    expect_even_rise(points[23..28], plain_worst(days, average))
+    expect_even_rise(points[27..], plain_worst(days, longest))
+  } else {
+    expect points == steady
+  }
+
+  expect Set.of(Grid.of(6, 50, costs, calendar, days).policies()).size == 512
 }

@@ -1,6 +1,31 @@
 // A slow and obvious stockroom, written from the README's words. It calls none of the real code.
-import ./shelf { Day, Policy, Shelf }
+import time
+import ./shelf { Calendar, CaseSize, Day, Policy, Shelf }
 import ./tally { Tally }
+import ./week { Weekdays }
+
+pub fn calendar(order_days: Weekdays, delivery_days: Weekdays, first_date: time.Date) -> Calendar {
+  var can_order = [false; 7], can_arrive = [false; 7]
+  for day in 0..7 {
+    date = first_date.plus_days(day) else panic("the tests' dates aren't that late")
+    can_order[day] = order_days.marks[date.weekday() - 1]
+    can_arrive[day] = delivery_days.marks[date.weekday() - 1]
+  }
+
+  Calendar {
+    order_days: Weekdays { marks: can_order },
+    delivery_days: Weekdays { marks: can_arrive },
+  }
+}
+
+// Returns none if none of the days is an order day.
+pub fn shelf(case_size: CaseSize, given: u32?, weeks: Calendar, days: [Day]) -> Shelf? {
+  first = try weeks.order_days.marks.find(true)
+  var arrival = first + (try days.get(first)).delay
+  while not weeks.delivery_days.marks[arrival % 7] { arrival += 1 }
+  assumed = days.first_items(arrival).sum(day => Int(day.demand))
+  Shelf { case_size, opening_stock: given.map(units => Int(units)) else assumed, calendar: weeks }
+}
 
 data Delivery { day: Int, cases: Int }
 

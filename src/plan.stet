@@ -7,9 +7,10 @@ import ./contest { Contest, cheapest_wins, cost_of, has_one_verdict, trials_meet
 import ./grid { Grid }
 import ./narrow
 import ./rules { Replay }
-import ./shelf { CaseSize, Day, Policy, Shelf, total_demand }
+import ./shelf { Calendar, CaseSize, Day, Policy, Shelf, total_demand }
 import ./sweep
 import ./tally { Tally, of_replay }
+import ./week { Weekdays, every_day }
 
 // The percentage of a history's days that choose the policy.
 pub type Share = Int where 1 <= it <= 99
@@ -20,6 +21,8 @@ pub data Terms {
   opening_stock: u32?,
   costs: Costs,
   target: Target,
+  order_days: Weekdays = every_day,
+  delivery_days: Weekdays = every_day,
   min_order: u32 = 0,
 }
 
@@ -36,7 +39,7 @@ pub type Outcome =
   | recommended(Recommendation)
   | none_met(best: Tally)  // with the best service that any policy gave
   | no_order_needed        // the opening stock was enough, so no policy was tested
-  | too_little_history
+  | too_little_history     // none of the earlier days is an order day
 
 // Returns how many days choose the policy. At least one is always left to check it.
 pub fn Product.choosing_days(self, share: Share) -> Size {
@@ -46,44 +49,58 @@ pub fn Product.choosing_days(self, share: Share) -> Size {
   @days.size * share / 100
 }
 
+// Returns the supplier's days, as they fall in this history.
+pub fn Product.calendar(self) -> Calendar {
+  // With no date there are no days either, so any weekday will do.
+  offset = if @first_date is some(date) { date.weekday() - 1 } else { 0 }
+  Calendar {
+    order_days: @terms.order_days.starting_on(offset),
+    delivery_days: @terms.delivery_days.starting_on(offset),
+  }
+}
+
 // Unless the planner gave it, the opening stock is just enough to last until an order that's placed
-// on the first morning arrives.
-fn Terms.shelf(self, earlier: [Day]) -> Shelf {
-  require not earlier.is_empty()
-  claim result.case_size == @case_size
+// on the first order day arrives.
+fn Terms.shelf(self, calendar: Calendar, earlier: [Day]) -> Shelf {
+  require calendar.can_order(earlier)
+  spec first = rules.first_among(calendar.order_days, 0)
+  spec arrival = rules.first_among(calendar.delivery_days, first + earlier[first].delay)
+  claim result.case_size == @case_size and result.calendar == calendar
   claim if @opening_stock is some(given) {
     result.opening_stock == given
   } else {
-    result.opening_stock == earlier[..min(earlier[0].delay, earlier.size)].sum(day => day.demand)
+    result.opening_stock == earlier[..min(arrival, earlier.size)].sum(day => day.demand)
   }
 
   opening_stock = if @opening_stock is some(given) {
     Int(given)
   } else {
-    total_demand(earlier.first_items(earlier[0].delay))
+    order_day = calendar.first_order_day()
+    delay = calendar.full_delay(order_day, earlier[order_day].delay)
+    total_demand(earlier.first_items(order_day + delay))
   }
 
-  Shelf { case_size: @case_size, opening_stock }
+  Shelf { case_size: @case_size, opening_stock, calendar }
 }
 
 // If the opening stock alone meets the target, these days can't tell good settings from bad. A
 // target of 0 asks only for the lowest cost, and an order may lower that while anything is short.
-pub fn Terms.needs_no_order(self, earlier: [Day]) -> Bool {
-  require not earlier.is_empty()
-  spec stock = @shelf(earlier).opening_stock
+pub fn Terms.needs_no_order(self, calendar: Calendar, earlier: [Day]) -> Bool {
+  require calendar.can_order(earlier)
+  spec stock = @shelf(calendar, earlier).opening_stock
   spec asked = earlier.sum(day => day.demand)
   claim result
     == if @target == 0 { stock >= asked } else { stock * 10_000 >= asked * @target.units }
 
   demand = total_demand(earlier)
-  unaided = Tally { demand, supplied: min(@shelf(earlier).opening_stock, demand) }
+  unaided = Tally { demand, supplied: min(@shelf(calendar, earlier).opening_stock, demand) }
   choice.meets(unaided, if @target == 0 { 100 } else { @target })
 }
 
-fn Terms.grid(self, earlier: [Day]) -> Grid {
-  require not earlier.is_empty()
+fn Terms.grid(self, calendar: Calendar, earlier: [Day]) -> Grid {
+  require calendar.can_order(earlier)
 
-  Grid.of(@case_size, @min_order, @costs, earlier)
+  Grid.of(@case_size, @min_order, @costs, calendar, earlier)
 }
 
 spec fn Terms.contest(self, shelf: Shelf, tried: Grid, earlier: [Day]) -> Contest {
@@ -91,14 +108,14 @@ spec fn Terms.contest(self, shelf: Shelf, tried: Grid, earlier: [Day]) -> Contes
 }
 
 // Tests every policy. This is given only the earlier days, so the later ones can't sway it.
-pub fn Terms.trials(self, earlier: [Day]) -> List<Trial> {
-  require not earlier.is_empty()
-  spec contest = @contest(@shelf(earlier), @grid(earlier), earlier)
+pub fn Terms.trials(self, calendar: Calendar, earlier: [Day]) -> List<Trial> {
+  require calendar.can_order(earlier)
+  spec contest = @contest(@shelf(calendar, earlier), @grid(calendar, earlier), earlier)
   claim contest.has_trials(result)
   claim every trial in result { trial.cost == @costs.total(trial.tally) }
 
-  policies = @grid(earlier).policies()
-  tallies = sweep.sweep(@shelf(earlier), policies, earlier)
+  policies = @grid(calendar, earlier).policies()
+  tallies = sweep.sweep(@shelf(calendar, earlier), policies, earlier)
   List.filled_by(policies.size, at => @trial(policies[at], tallies[at]))
 }
 
@@ -109,16 +126,19 @@ fn Terms.trial(self, policy: Policy, tally: Tally) -> Trial {
   Trial { policy, tally, cost: @costs.total(tally) }
 }
 
-fn Terms.plain_verdict(self, earlier: [Day]) -> Verdict {
-  require not earlier.is_empty()
-  spec contest = @contest(@shelf(earlier), @grid(earlier), earlier)
+fn Terms.plain_verdict(self, calendar: Calendar, earlier: [Day]) -> Verdict {
+  require calendar.can_order(earlier)
+  spec contest = @contest(@shelf(calendar, earlier), @grid(calendar, earlier), earlier)
   claim contest.has_verdict(result)
-  claim if result is :cheapest(chosen) { choice.cheapest(@trials(earlier), @target) == chosen }
-  claim if result is :none_met(_) {
-    every trial in @trials(earlier) { not choice.meets(trial.tally, @target) }
+  claim if result is :cheapest(chosen) {
+    choice.cheapest(@trials(calendar, earlier), @target) == chosen
   }
 
-  trials = @trials(earlier)
+  claim if result is :none_met(_) {
+    every trial in @trials(calendar, earlier) { not choice.meets(trial.tally, @target) }
+  }
+
+  trials = @trials(calendar, earlier)
   proof trials_meet_alike(contest, trials)
   if choice.cheapest(trials, @target) is some(chosen) {
     proof cheapest_wins(contest, trials, chosen)
@@ -129,16 +149,17 @@ fn Terms.plain_verdict(self, earlier: [Day]) -> Verdict {
   :none_met(Tally { demand: best.tally.demand, supplied: best.tally.supplied })
 }
 
-fn Terms.verdict(self, earlier: [Day]) -> Verdict {
-  require not earlier.is_empty()
-  spec contest = @contest(@shelf(earlier), @grid(earlier), earlier)
+fn Terms.verdict(self, calendar: Calendar, earlier: [Day]) -> Verdict {
+  require calendar.can_order(earlier)
+  spec contest = @contest(@shelf(calendar, earlier), @grid(calendar, earlier), earlier)
   claim contest.has_verdict(result)
-  claim if @plain_verdict(earlier) returns plain { result == plain } by {
-    verdicts_agree(self, earlier, result)
+  claim if @plain_verdict(calendar, earlier) returns plain { result == plain } by {
+    verdicts_agree(self, calendar, earlier, result)
   }
 
-  tried = @grid(earlier)
-  narrow.verdict(@shelf(earlier), tried, @costs, @target, earlier) else @plain_verdict(earlier)
+  tried = @grid(calendar, earlier)
+  narrow.verdict(@shelf(calendar, earlier), tried, @costs, @target, earlier)
+    else @plain_verdict(calendar, earlier)
 }
 
 spec fn Recommendation.is_checked(self, days: [Day], split: Int, costs: Costs) -> Bool {
@@ -161,11 +182,11 @@ spec fn is_balanced(opening: Int, tally: Tally, case_size: CaseSize) -> Bool {
 
 pub fn Product.plan(self, share: Share) -> Outcome {
   spec first_days = @days[..@days.size * share / 100]
-  spec tried = @terms.grid(first_days)
-  spec contest = @terms.contest(@terms.shelf(first_days), tried, first_days)
-  claim (result is :too_little_history) == first_days.is_empty()
+  spec tried = @terms.grid(@calendar(), first_days)
+  spec contest = @terms.contest(@terms.shelf(@calendar(), first_days), tried, first_days)
+  claim (result is :too_little_history) == not @calendar().can_order(first_days)
   claim (result is :no_order_needed)
-    == (not first_days.is_empty() and @terms.needs_no_order(first_days))
+    == (@calendar().can_order(first_days) and @terms.needs_no_order(@calendar(), first_days))
 
   // The recommendation is the cheapest tested policy that met the target on the first days.
   claim if result is :recommended(found) {
@@ -183,11 +204,11 @@ pub fn Product.plan(self, share: Share) -> Outcome {
   claim if result is :none_met(best) { contest.has_no_winner(best) }
 
   // Both agree with the trials that `--policies` lists.
-  claim if result is :recommended(found) and @terms.trials(first_days) returns trials {
+  claim if result is :recommended(found) and @terms.trials(@calendar(), first_days) returns trials {
     choice.cheapest(trials, @terms.target) == found.chosen
   }
 
-  claim if result is :none_met(_) and @terms.trials(first_days) returns trials {
+  claim if result is :none_met(_) and @terms.trials(@calendar(), first_days) returns trials {
     every trial in trials { not choice.meets(trial.tally, @terms.target) }
   }
 
@@ -201,17 +222,16 @@ pub fn Product.plan(self, share: Share) -> Outcome {
   }
 
   split = @choosing_days(share)
-  if split == 0 { return :too_little_history }
+  (calendar, earlier) = (@calendar(), @days[..split])
+  if not calendar.can_order(earlier) { return :too_little_history }
+  if @terms.needs_no_order(calendar, earlier) { return :no_order_needed }
 
-  earlier = @days[..split]
-  if @terms.needs_no_order(earlier) { return :no_order_needed }
-
-  chosen = match @terms.verdict(earlier) {
+  chosen = match @terms.verdict(calendar, earlier) {
     :cheapest(trial) => trial
     :none_met(best) => return :none_met(best)
   }
 
-  start = @terms.shelf(earlier)
+  start = @terms.shelf(calendar, earlier)
   (replayed, later) = of_replay(start, chosen.policy, @days, split)
   proof check_carries_on(contest, @days, chosen, replayed, later)
 
@@ -234,7 +254,9 @@ pub spec fn are_plans(products: [Product], share: Share, outcomes: [Outcome]) ->
 pub proof fn later_days_have_no_say(one: Product, other: Product, share: Share) {
   spec split = one.days.size * share / 100
 
-  require one.terms == other.terms, one.days.size == other.days.size
+  require one.terms == other.terms,
+    one.calendar() == other.calendar(),
+    one.days.size == other.days.size
   require one.days[..split] == other.days[..split]
 
   claim if one.plan(share) returns first and other.plan(share) returns second {
@@ -249,10 +271,10 @@ pub proof fn later_days_have_no_say(one: Product, other: Product, share: Share) 
   if one.plan(share) returns first
       and other.plan(share) returns second
       and first is :recommended(_) | :none_met(_) {
-    spec earlier = one.days[..split]
-    spec tried = one.terms.grid(earlier)
+    spec (calendar, earlier) = (one.calendar(), one.days[..split])
+    spec tried = one.terms.grid(calendar, earlier)
     has_one_verdict(
-      one.terms.contest(one.terms.shelf(earlier), tried, earlier),
+      one.terms.contest(one.terms.shelf(calendar, earlier), tried, earlier),
       first.verdict(),
       second.verdict(),
     )

@@ -1,6 +1,7 @@
 import sim
 import ./model
 import ./samples
+import ./shelf { daily }
 
 const usual = Terms {
   case_size: 6,
@@ -32,7 +33,7 @@ test "the recommendation is the model's cheapest, and so is its check" (
   if has_one_delay { expect takes_narrow_lanes(terms, earlier) }
 
   start = Shelf { case_size: 6, opening_stock }
-  tried = terms.grid(earlier).policies().map(p => (p, model.tally(start, p, earlier)))
+  tried = terms.grid(daily, earlier).policies().map(p => (p, model.tally(start, p, earlier)))
   good = tried.filter(((_, t)) => t.supplied * 10_000 >= t.demand * target.units)
   best = good.min_by(
     ((_, t)) => (t.orders * 1000 + Int(t.unit_days) * 5 + (t.demand - t.supplied) * 50, -t.supplied)
@@ -72,8 +73,8 @@ test "the later days have no say" (pairs: List<(SmallDay, Day, Day)>, last: Day)
 }
 
 fn takes_narrow_lanes(terms: Terms, earlier: [Day]) -> Bool {
-  tried = terms.grid(earlier)
-  narrow.verdict(terms.shelf(earlier), tried, terms.costs, terms.target, earlier) is not none
+  tried = terms.grid(daily, earlier)
+  narrow.verdict(terms.shelf(daily, earlier), tried, terms.costs, terms.target, earlier) is not none
 }
 
 // The test above has delays that vary, which the 32 lanes don't take. Here the earlier days have
@@ -153,7 +154,7 @@ test "narrow lanes reach the plain verdict" (day_count: u8) {
   demands =
     List.filled_by(1 + Int(day_count), _ => u32(Sim.below(sim.one_of([1, scale / 2, scale]))))
   days = samples.days(demands, delay: sim.one_of([u16(0), 1, 3, 10, 21]))
-  expect terms.verdict(days) == terms.plain_verdict(days)
+  expect terms.verdict(daily, days) == terms.plain_verdict(daily, days)
 }
 
 // The claims only cover calls that return, so this is also a search for a panic.
@@ -161,8 +162,71 @@ test "any terms reach the plain verdict" (any_terms: Terms, first: Day, rest: Li
   // Most suppliers' terms that are drawn would keep a product out of the 32 lanes.
   terms = each(any_terms, Terms { ..any_terms, min_order: 0 })
   days = [first] + rest.first_items(40)
-  expect terms.verdict(days) == terms.plain_verdict(days)
+  expect terms.verdict(daily, days) == terms.plain_verdict(daily, days)
 
   one_delay = days.map(day => Day { ..day, delay: first.delay })
-  expect terms.verdict(one_delay) == terms.plain_verdict(one_delay)
+  expect terms.verdict(daily, one_delay) == terms.plain_verdict(daily, one_delay)
+}
+
+// These start on any weekday, and the model finds each day's weekday from its date.
+test "under a supplier's terms, the recommendation is the model's cheapest" (day_count: u8) {
+  first_date = time.Date.from_day_number(Sim.below(3_000_000) - 700_000)
+  terms = Terms {
+    ..usual,
+    opening_stock: sim.one_of([none, some(u32(Sim.below(200)))]),
+    order_days: samples.any_weekdays(),
+    delivery_days: samples.any_weekdays(),
+    min_order: u32(Sim.below(sim.one_of([1, 300]))),
+  }
+
+  days = List.filled_by(2 + day_count % 60, _ => Day {
+    demand: u32(Sim.below(50)),
+    delay: u32(Sim.below(sim.one_of([1, 5]))),
+  })
+
+  earlier = days[..days.size / 2]
+  calendar = model.calendar(terms.order_days, terms.delivery_days, first_date)
+  outcome = Product { name: "tea", terms, first_date, days }.plan(50)
+  start = model.shelf(6, terms.opening_stock, calendar, earlier) else {
+    expect outcome is :too_little_history
+    return
+  }
+
+  if start.opening_stock * 100 >= earlier.sum(day => Int(day.demand)) * 95 {
+    expect outcome is :no_order_needed
+    return
+  }
+
+  tried = terms.grid(calendar, earlier).policies().map(p => (p, model.tally(start, p, earlier)))
+  best = tried
+    .filter(((_, t)) => t.supplied * 100 >= t.demand * 95)
+    .min_by(
+      ((_, t)) => (
+        t.orders * 1000 + Int(t.unit_days) * 5 + (t.demand - t.supplied) * 50,
+        -t.supplied,
+      )
+    )
+
+  (policy, tally) = best else {
+    expect outcome is :none_met(closest)
+      and tried.map(((_, t)) => t.supplied).max() == closest.supplied
+    return
+  }
+
+  :recommended(found) = outcome else panic("a policy met the target")
+  expect (found.shelf, found.chosen.policy, found.chosen.tally) == (start, policy, tally)
+  expect found.checked.cost
+    == usual.costs.total(model.tally(start, policy, days)) - found.chosen.cost
+}
+
+test "whatever the supplier's terms, the assumed stock lasts or some policy is never short" (
+  any_terms: Terms,
+  small: List<SmallDay>,
+  large: Day,
+) {
+  terms = Terms { ..any_terms, opening_stock: none, target: 100 }
+  days = history(small) + List.filled(4, large) + samples.days([9, 9, 9, 9], delay: 1)
+  outcome = product(terms, days).plan(99)
+  expect outcome is :no_order_needed
+    or (outcome is :recommended(found) and found.chosen.tally.short() == 0)
 }

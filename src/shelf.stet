@@ -30,6 +30,9 @@ pub const daily = Calendar {}
 
 pub fn Calendar.first_order_day(self) -> Size { @order_days.wait_from(0) }
 
+// Returns whether any of a history's first days is an order day.
+pub fn Calendar.can_order(self, days: [Day]) -> Bool { @first_order_day() < days.size }
+
 // Returns how many days an order that's placed `today` takes, with the wait for a delivery day.
 pub inline fn Calendar.full_delay(self, today: Size, delay: Delay) -> Size {
   @delivery_days.wait_from(today + delay) + delay

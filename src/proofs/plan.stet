@@ -36,15 +36,17 @@ proof fn check_carries_on(
   totals_are_balanced(replay, 0, split, earlier)
 }
 
-proof fn verdicts_agree(terms: Terms, earlier: [Day], verdict: Verdict) {
-  spec tried = terms.grid(earlier)
-  spec contest = terms.contest(terms.shelf(earlier), tried, earlier)
+proof fn verdicts_agree(terms: Terms, calendar: Calendar, earlier: [Day], verdict: Verdict) {
+  spec tried = terms.grid(calendar, earlier)
+  spec contest = terms.contest(terms.shelf(calendar, earlier), tried, earlier)
 
-  require not earlier.is_empty(), contest.has_verdict(verdict)
+  require calendar.can_order(earlier), contest.has_verdict(verdict)
 
-  claim if terms.plain_verdict(earlier) returns plain { verdict == plain }
+  claim if terms.plain_verdict(calendar, earlier) returns plain { verdict == plain }
 
-  if terms.plain_verdict(earlier) returns plain { has_one_verdict(contest, verdict, plain) }
+  if terms.plain_verdict(calendar, earlier) returns plain {
+    has_one_verdict(contest, verdict, plain)
+  }
 }
 
 spec fn Outcome.verdict(self) -> Verdict {
