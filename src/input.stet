@@ -5,6 +5,7 @@ import csv/split
 import ./choice { Costs, Rate, Target }
 import ./plan { Terms }
 import ./shelf { CaseSize }
+import ./week { Weekdays, every_day }
 
 pub data Mistake { message: Text }
 
@@ -17,6 +18,8 @@ data ProductRow {
   shortage_cost: Rate?,
   opening_stock: u32?,
   service_target: Target?,
+  order_days: Text?,
+  delivery_days: Text?,
   min_order: u32?,
 }
 
@@ -49,7 +52,10 @@ pub fn mistake_at(line: Int, message: Str) -> Mistake {
 }
 
 const required: [Str] = ["product", "case_size", "delay_days", "order_cost", "holding_cost"]
-const optional: [Str] = ["shortage_cost", "opening_stock", "service_target", "min_order"]
+
+const optional: [Str] = [
+  "shortage_cost", "opening_stock", "service_target", "order_days", "delivery_days", "min_order",
+]
 
 // Reads the rows on all cores, in pieces of about `piece_bytes`.
 pub fn Catalog.read(text: Str, usual_target: Target, piece_bytes: Size = 1 << 15) -> Catalog {
@@ -116,12 +122,19 @@ fn each_row<E>(text: Str, usual_target: Target, add: fn(take Named) fails E) {
         per_unit_short: row.shortage_cost else 0,
       },
       target: row.service_target else usual_target,
+      order_days: read_weekdays(row.order_days, "order_days", reader.line),
+      delivery_days: read_weekdays(row.delivery_days, "delivery_days", reader.line),
       min_order: row.min_order else 0,
     }
 
     listing = Listing { terms, usual_delay: row.delay_days }
     add(Named { name: take row.product, listing, line: reader.line })
   }
+}
+
+fn read_weekdays(cell: Text?, column: Str, line: Int) -> Weekdays {
+  text = cell else return every_day
+  Weekdays.parse(text) catch problem { fail mistake_at(line, "{column}: {problem.message}") }
 }
 
 pub fn Catalog.size(self) -> Size { @listings.size }

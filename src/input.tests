@@ -36,6 +36,15 @@ test "mistakes in the products" {
     == "min_order: must be a whole number, on line 2"
 }
 
+test "mistakes in the weekdays" {
+  column = each("order_days", "delivery_days")
+  rows = "{header},{column}\na,1,1,1,1,  \nb,1,1,1,1, Mon \nc,1,1,1,1"
+  expect complaint("{rows},") == "accepted"
+  expect complaint("{rows},{each("mon thurs", "\tmon", "\"mon,thu\"")}")
+    == "{column}: must be weekdays, such as mon thu, on line 4"
+  expect complaint("{rows},fri mon Fri") == "{column}: has a weekday twice, on line 4"
+}
+
 fn outcome<E: Shown>(read: fn() -> Catalog fails E) -> (List<(Text, Listing)>, Text) {
   catalog = read() catch e { return ([], "{e}") }
   (catalog.listings.map((name, listing) => (name, listing)), "")

@@ -301,6 +301,7 @@ test "a late delivery on a day that checks doesn't change the policies" with sce
 }
 
 const a_monday = "2026-01-05"
+const a_tuesday = "2026-01-06"
 
 test "the settings keep the minimum order" with scenarios {
   products = [
@@ -323,5 +324,137 @@ test "the settings keep the minimum order" with scenarios {
       "min 108,18,115,95.00,28,95.00,136.40,12,98.33,60.80,2,5.0,ok",
       "wide,10,273,95.00,28,96.42,536.00,12,86.66,398.40,16,40.0,missed the target in the check",
     ]
+  })
+}
+
+const with_days = "{header},order_days,delivery_days"
+
+test "orders on Mondays only" with scenarios {
+  table_text = """
+             reorder  top up  target  CHOOSE  service         CHECK  service         units  short in
+    product       at      to       %    days        %   cost   days        %   cost  short   30 days  result
+    tea           32      92   95.00      49    95.10  99.70     21    92.38  43.30     16      22.9  missed the target in the check
+    rice          35      77   95.00      49    96.93  95.50     21    97.14  40.30      6       8.6  ok
+    """
+
+  products = ["tea,1,3,5,0.05,,mon", "rice,1,3,5,0.05,,"]
+  with_files("{header},order_days", products, a_monday, ten_a_day(70, delay: 3), () => {
+    expect run_command("p d") == CommandResult { exit_code: 0, stdout: "{table_text}\n" }
+  })
+}
+
+// Demand that's busiest on Saturdays. `start` counts days from a Monday, and `odd_delays` has the
+// days whose delay isn't the usual one.
+fn shop_days(start: Size, count: Size, delay: u16, odd_delays: [(Int, u16)] = []) -> List<Day> {
+  week: [u32] = [30, 35, 40, 40, 50, 70, 15]
+  List.filled_by(count, at => Day {
+    demand: week[(start + at) % 7] + u32((start + at) * 2 % 5),
+    delay: odd_delays.first_where(odd => odd.0 == at)?.1 else delay,
+  })
+}
+
+test "an order waits for a delivery day" with scenarios {
+  (delay, days, figures) = each(
+    (2, "thu,mon fri", "361,446,95.00,42,95.23,563.20,18,96.76,277.20,24,40.0"),
+    (4, "thu,", "361,446,95.00,42,95.23,563.20,18,96.76,277.20,24,40.0"),
+    (2, ",mon tue wed thu fri", "122,243,95.00,42,96.70,371.30,18,100.00,159.50,0,0.0"),
+    (0, "mon thu,mon fri", "71,168,95.00,42,96.02,354.10,18,96.76,167.20,24,40.0"),
+  )
+
+  products = ["rye,6,{delay},10,0.1,,{days}"]
+  with_files(with_days, products, a_monday, shop_days(0, 60, u16(delay)), () => {
+    expect csv_rows("p d") == ["rye,{figures},ok"]
+  })
+}
+
+test "no order day among the choosing days is too little history" with scenarios {
+  with_files(with_days, ["no monday,1,2,20,0.02,,mon,"], a_tuesday, ten_a_day(9, delay: 2), () => {
+    expect csv_rows("p d") == ["no monday,,,95.00,6,,,3,,,,,too little history"]
+    expect run_command("p d --policies all --trace t").exit_code == 1
+    expect read_file("all") == details.policies_header and read_file("t") == stock_trace.header
+  })
+}
+
+test "the assumed stock lasts until the first order day's order arrives" with scenarios {
+  products = [
+    "one monday,1,2,20,0.02,,mon,",
+    "late van,1,2,20,0.02,,thu,tue",
+    "early van,1,2,20,0.02,,thu,mon",
+    "empty shelf,1,2,20,0.02,0,thu,",
+  ]
+
+  with_files(with_days, products, a_tuesday, ten_a_day(10, delay: 2), () => {
+    expect csv_rows("p d") == [
+      "one monday,,,95.00,7,,,3,,,,,{no_order}",
+      "late van,,,95.00,7,,,3,,,,,{no_order}",
+      "early van,40,50,95.00,7,100.00,23.00,3,0.00,20.00,30,300.0,missed the target in the check",
+      "empty shelf,,,95.00,7,42.85,,3,,,,,no tested policy met the target",
+    ]
+  })
+}
+
+test "only an order day's delay has any effect" with scenarios {
+  on_time = "163,236,95.00,35,95.78,305.00,15,95.39,140.50,29,58.0,ok"
+
+  // The history starts on a Wednesday, so day 6 is a Tuesday, and days 12 and 40 are Mondays.
+  (late_day, delay, figures) = each(
+    (0, 2, on_time),
+    (6, 30, on_time),
+    (12, 9, "259,356,95.00,35,95.10,537.60,15,100.00,311.90,0,0.0,ok"),
+    (
+      40,
+      9,
+      "163,236,95.00,35,95.78,305.00,15,50.63,76.60,311,622.0,missed the target in the check",
+    ),
+  )
+
+  products = ["a,6,2,10,0.1,,mon thu,", "b,6,2,10,0.1,,THU  Mon,sun sat fri thu wed tue mon"]
+  with_files(
+    with_days,
+    products,
+    "2028-02-09",
+    shop_days(30, 50, 2, [(late_day, u16(delay))]),
+    () => { expect csv_rows("p d") == ["a,{figures}", "b,{figures}"] },
+  )
+}
+
+test "all of a supplier's terms at once" with scenarios {
+  table_text = """
+             reorder  top up  target  CHOOSE  service          CHECK  service          units  short in
+    product       at      to       %    days        %    cost   days        %    cost  short   30 days  result
+    flour        219     424   98.00      63    99.20  583.70     21    98.07  188.70     17      24.3  ok
+    """
+
+  columns = "{with_days},min_order,shortage_cost,service_target"
+  days = shop_days(5, 84, 3, [(10, 8), (24, 0), (66, 6)])
+  with_files(
+    columns,
+    ["flour,12,3,15,0.05,380,tue fri,mon wed,200,0.5,98"],
+    "2026-01-10",
+    days,
+    () => {
+      expect run_command("p d --choose-on 75")
+        == CommandResult { exit_code: 0, stdout: "{table_text}\n" }
+    },
+  )
+}
+
+test "terms that rule nothing out change no output" with scenarios {
+  week = "mon tue wed thu fri sat sun"
+  days = shop_days(0, 60, 2, [(9, each(u16(2), 5))])
+  with_files(header, ["rye,6,2,10,0.1,"], "2026-01-08", days, () => {
+    plain = (run_command("p d --trace t --policies all"), read_file("t"), read_file("all"))
+    write_file("p", "{with_days},min_order\nrye,6,2,10,0.1,,{week},{week},6\n")
+    expect (run_command("p d --trace t --policies all"), read_file("t"), read_file("all")) == plain
+  })
+}
+
+test "a wrong or repeated weekday is refused" with scenarios {
+  with_tool(() => {
+    write_file("p", "{header},order_days\ntea,6,1,10,0.05,,mon thurs\n")
+    expect run_command("p d")
+      == refusal("p: order_days: must be weekdays, such as mon thu, on line 2")
+    write_file("p", "{header},delivery_days\ntea,6,1,10,0.05,,fri mon Fri\n")
+    expect run_command("p d") == refusal("p: delivery_days: has a weekday twice, on line 2")
   })
 }

@@ -9,7 +9,7 @@ pub const every_day = Weekdays { marks: [true; 7] }
 const names: [Str] = ["mon", "tue", "wed", "thu", "fri", "sat", "sun"]
 
 pub table Problem | message: Str {
-  unknown         | "must be from mon tue wed thu fri sat sun, with spaces between them"
+  unknown         | "must be weekdays, such as mon thu"
   repeated        | "has a weekday twice"
 }
 
