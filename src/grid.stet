@@ -1,6 +1,6 @@
 // Which policies are worth trying for a product.
 import ./choice { Costs }
-import ./shelf { Calendar, CaseSize, Day, Policy, total_demand }
+import ./shelf { Calendar, CaseSize, Day, Policy, daily, total_demand }
 
 const usual_points = 24
 const high_points = 8
@@ -75,6 +75,17 @@ pub fn Grid.policies(self) -> List<Policy> {
 // Returns the average delay of the order days, rounded up, and their longest. Each is a full delay,
 // plus the longest wait for an order day.
 inline fn delays_to_cover(calendar: Calendar, days: [Day]) -> (Int, Int) {
+  // The loop at the end gives the same answer, but only this one is vectorized.
+  if calendar == daily {
+    var longest: u32 = 0, total = 0
+    for day in days {
+      longest = max(longest, day.delay)
+      total += day.delay
+    }
+
+    return (total.ceil_div(days.size), Int(longest))
+  }
+
   var longest = 0, total = 0, count = 0
   for today, day in days {
     if not calendar.order_days.has(today) { continue }

@@ -1,4 +1,5 @@
 import sim
+import ./model
 import ./samples
 import ./shelf { daily }
 
@@ -109,12 +110,12 @@ test "the reorder points cover each order day's full delay, and the wait for an 
     delay: u32(if Sim.below(9) == 0 { Sim.below(40) } else { usual_delay }),
   })
 
-  two_weeks = List.filled_by(14, day => calendar.order_days.marks[day % 7])
+  two_weeks = List.filled_by(14, day => model.is_on(calendar.order_days, day))
   gap = two_weeks.split_where(is_open => is_open).map(run => run.size).max() else 0
   var figures = List<Int>()
   for today, day in days {
     var arrival = today + day.delay
-    while not calendar.delivery_days.marks[arrival % 7] { arrival += 1 }
+    while not model.is_on(calendar.delivery_days, arrival) { arrival += 1 }
     if two_weeks[today % 7] { figures.push(arrival - today + gap) }
   }
 

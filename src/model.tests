@@ -4,25 +4,27 @@ import ./shelf { Calendar, CaseSize, Day, Policy, Shelf }
 import ./tally { Tally }
 import ./week { Weekdays }
 
+pub fn is_on(days: Weekdays, day: Int) -> Bool { days.bits & (u8(1) << (day % 7)) != 0 }
+
 pub fn calendar(order_days: Weekdays, delivery_days: Weekdays, first_date: time.Date) -> Calendar {
-  var can_order = [false; 7], can_arrive = [false; 7]
+  var can_order: u8 = 0, can_arrive: u8 = 0
   for day in 0..7 {
     date = first_date.plus_days(day) else panic("the tests' dates aren't that late")
-    can_order[day] = order_days.marks[date.weekday() - 1]
-    can_arrive[day] = delivery_days.marks[date.weekday() - 1]
+    if is_on(order_days, date.weekday() - 1) { can_order += u8(1) << day }
+    if is_on(delivery_days, date.weekday() - 1) { can_arrive += u8(1) << day }
   }
 
   Calendar {
-    order_days: Weekdays { marks: can_order },
-    delivery_days: Weekdays { marks: can_arrive },
+    order_days: Weekdays { bits: can_order },
+    delivery_days: Weekdays { bits: can_arrive },
   }
 }
 
 // Returns none if none of the days is an order day.
 pub fn shelf(case_size: CaseSize, given: u32?, weeks: Calendar, days: [Day]) -> Shelf? {
-  first = try weeks.order_days.marks.find(true)
+  first = try [0, 1, 2, 3, 4, 5, 6].first_where(day => is_on(weeks.order_days, day))
   var arrival = first + (try days.get(first)).delay
-  while not weeks.delivery_days.marks[arrival % 7] { arrival += 1 }
+  while not is_on(weeks.delivery_days, arrival) { arrival += 1 }
   assumed = days.first_items(arrival).sum(day => Int(day.demand))
   Shelf { case_size, opening_stock: given.map(units => Int(units)) else assumed, calendar: weeks }
 }
@@ -33,7 +35,7 @@ pub fn tally(shelf: Shelf, policy: Policy, days: [Day]) -> Tally {
   var total = Tally {}, stock: Int = shelf.opening_stock, awaited = List<Delivery>()
   for today, day in days {
     position = stock + awaited.sum(delivery => delivery.cases) * shelf.case_size
-    if shelf.calendar.order_days.marks[today % 7] and position <= policy.reorder_at {
+    if is_on(shelf.calendar.order_days, today) and position <= policy.reorder_at {
       var cases = (policy.top_up_to - position) / shelf.case_size
       if position + cases * shelf.case_size < policy.top_up_to { cases += 1 }
       awaited.push(Delivery { day: today + day.delay, cases })
@@ -42,7 +44,7 @@ pub fn tally(shelf: Shelf, policy: Policy, days: [Day]) -> Tally {
 
     for edit delivery in awaited {
       // With no delivery today, it waits for another day.
-      if delivery.day == today and not shelf.calendar.delivery_days.marks[today % 7] {
+      if delivery.day == today and not is_on(shelf.calendar.delivery_days, today) {
         delivery.day += 1
       }
 

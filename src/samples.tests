@@ -1,5 +1,4 @@
 // Inputs that the tests share.
-import arrays
 import sim
 import ./shelf { Calendar, Day }
 import ./week { Weekdays }
@@ -14,8 +13,7 @@ pub fn calendar(order_days: Str, delivery_days: Str) -> Calendar {
 }
 
 pub fn any_weekdays() -> Weekdays {
-  bits = sim.one_of([127, 1 << Sim.below(7), 1 + Sim.below(127)])
-  Weekdays { marks: arrays.map([0, 1, 2, 3, 4, 5, 6], day => (bits >> day) & 1 == 1) }
+  Weekdays { bits: u8(sim.one_of([127, 1 << Sim.below(7), 1 + Sim.below(127)])) }
 }
 
 pub fn any_calendar() -> Calendar {

@@ -6,7 +6,7 @@
 part proofs/sweep
 
 import ./rules { Replay, is_tally }
-import ./shelf { Day, Policy, Shelf }
+import ./shelf { Day, Policy, Shelf, daily }
 import ./tally { Tally }
 
 // One AVX-512 vector, or two of AVX2. With AVX-512, both 8 and 32 were slower.
@@ -41,16 +41,15 @@ fn in_lanes(shelf: Shelf, policies: [Policy], days: [Day]) -> List<Tally> {
   claim every at, tally in result { is_tally(shelf, policies[at], days, tally) }
 
   // No stock, order or demand can be above `peak`.
-  var peak: Int = shelf.opening_stock, longest_delay = 0, demand = 0
+  var peak: Int = shelf.opening_stock, demand = 0
   for policy in policies { peak = max(peak, policy.top_up_to + shelf.case_size) }
 
   for at, day in days {
     invariant peak >= shelf.opening_stock and demand == days[..at].sum(each => each.demand)
     invariant every policy in policies { policy.top_up_to + shelf.case_size <= peak }
-    invariant every i in 0..at { days[i].demand <= peak and days[i].delay <= longest_delay }
+    invariant every i in 0..at { days[i].demand <= peak }
 
     peak = max(peak, day.demand)
-    longest_delay = max(longest_delay, shelf.calendar.full_delay(at, day.delay))
     demand += day.demand
   }
 
@@ -58,12 +57,9 @@ fn in_lanes(shelf: Shelf, policies: [Policy], days: [Day]) -> List<Tally> {
     return one_at_a_time(shelf, policies, days)
   }
 
-  steps = List.filled_by(days.size, at => Step {
-    demand: i32(days[at].demand),
-    loose_demand: i32(days[at].demand % shelf.case_size),
-    full_delay: u32(shelf.calendar.full_delay(at, days[at].delay)),
-    is_order_day: shelf.calendar.order_days.has(at),
-  })
+  steps = steps_of(shelf, days)
+  var longest_delay = 0
+  for step in steps { longest_delay = max(longest_delay, step.full_delay) }
 
   var ring = List.filled(1 << longest_delay.bit_width(), [i32(0); lanes])
   var tallies = List.filled(policies.size, Tally { demand })
@@ -106,6 +102,23 @@ fn plain_tally(shelf: Shelf, policy: Policy, days: [Day]) -> Tally {
 
 // A day, as the lanes need it. `loose_demand` is what's left of the demand after whole cases.
 data Step { demand: i32, loose_demand: i32, full_delay: u32, is_order_day: Bool }
+
+inline fn steps_of(shelf: Shelf, days: [Day]) -> List<Step> {
+  var steps = days.map(day => Step {
+    demand: i32(day.demand),
+    loose_demand: i32(day.demand % shelf.case_size),
+    full_delay: day.delay,
+    is_order_day: true,
+  })
+
+  if shelf.calendar == daily { return steps }
+  for today, edit step in steps {
+    step.full_delay = u32(shelf.calendar.full_delay(today, days[today].delay))
+    step.is_order_day = shelf.calendar.order_days.has(today)
+  }
+
+  steps
+}
 
 // Runs up to a row of policies through all the days, and adds the outcomes to `tallies`.
 //
@@ -213,12 +226,14 @@ simd fn run_lanes(
         pending[k] == batch.replay(k).due(today, today + step.full_delay)
       }
 
-      for k in 0..lanes {
-        is_low = step.is_order_day & (position[k] <= reorder_at[k])
-        raised = if is_low { refill[k] } else { position[k] }
-        pending[k] = pending[k] +% (raised -% position[k])
-        orders[k] = orders[k] +% i32(is_low)
-        position[k] = raised
+      if step.is_order_day {
+        for k in 0..lanes {
+          is_low = position[k] <= reorder_at[k]
+          raised = if is_low { refill[k] } else { position[k] }
+          pending[k] = pending[k] +% (raised -% position[k])
+          orders[k] = orders[k] +% i32(is_low)
+          position[k] = raised
+        }
       }
 
       prove every k in 0..count {

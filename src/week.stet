@@ -1,10 +1,10 @@
 // The days of the week on which a supplier takes orders, and delivers them.
 
-// `marks` has each day of one week, and the weeks after it are the same. A week starts on Monday,
-// until `starting_on` moves it.
-pub data Weekdays { marks: [Bool; 7] } where marks.has(true)
+// `bits` has each day of one week, from the lowest up, and the weeks after it are the same. A week
+// starts on Monday, until `starting_on` moves it.
+pub data Weekdays { bits: u8 } where 1 <= bits <= 127
 
-pub const every_day = Weekdays { marks: [true; 7] }
+pub const every_day = Weekdays { bits: 127 }
 
 const names: [Str] = ["mon", "tue", "wed", "thu", "fri", "sat", "sun"]
 
@@ -15,32 +15,29 @@ pub table Problem | message: Str {
 
 // Reads a cell such as "mon thu". A blank one means all seven.
 pub fn Weekdays.parse(cell: Str) -> Weekdays {
-  var marks = [false; 7]
+  var bits: u8 = 0
   for word in cell.split(' ') {
     if word.is_empty() { continue }
     day = names.find_where(name => word.equals_no_case_ascii(name)) else fail Problem.unknown
-    if marks[day] { fail Problem.repeated }
-    marks[day] = true
+    if (bits >> day) & 1 == 1 { fail Problem.repeated }
+    bits |= u8(1) << day
   }
 
-  if marks.has(true) { Weekdays { marks } } else { every_day }
+  if bits == 0 { every_day } else { Weekdays { bits } }
 }
 
 // Returns the same days, in a week that starts `offset` days later.
 pub fn Weekdays.starting_on(self, offset: Size) -> Weekdays {
-  var marks = [false; 7]
-  for day in 0..7 { marks[day] = @has(offset + day) }
-  Weekdays { marks }
+  Weekdays { bits: u8(@bits_from(offset) & 127) }
 }
 
-pub inline fn Weekdays.has(self, day: Size) -> Bool { @marks[day % 7] }
+// Returns a bit for `day`, and for each of at least six days after it.
+inline fn Weekdays.bits_from(self, day: Size) -> u32 { (u32(@bits) * 129) >> (day % 7) }
+
+pub inline fn Weekdays.has(self, day: Size) -> Bool { @bits_from(day) & 1 == 1 }
 
 // Returns how many days it is from `day` to the first of these days that's on or after it.
-pub inline fn Weekdays.wait_from(self, day: Size) -> Size {
-  var wait = 0
-  while not @has(day + wait) { wait += 1 }
-  wait
-}
+pub inline fn Weekdays.wait_from(self, day: Size) -> Size { @bits_from(day).trailing_zeros() }
 
 // Returns the longest run of days that aren't among these, which may span two weeks.
 pub fn Weekdays.longest_gap(self) -> Size {
