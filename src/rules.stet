@@ -35,7 +35,13 @@ pub spec fn units_due_from(placed: [Order], day: Int) -> Int {
 // Days past the end have no demand, so that every day has a meaning.
 pub spec fn Replay.day(self, at: Int) -> Day { @days.get(at) else Day { demand: 0, delay: 0 } }
 
-pub spec fn is_among(days: Weekdays, day: Int) -> Bool { (days.bits >> day.floor_mod(7)) & 1 == 1 }
+pub spec fn is_among(days: Weekdays, day: Int) -> Bool {
+  opaque
+
+  claim result or days.bits != 127
+
+  (days.bits >> day.floor_mod(7)) & 1 == 1
+}
 
 // The first of `days` that's on or after `day`.
 pub spec fn first_among(days: Weekdays, day: Int) -> Int {

@@ -104,6 +104,9 @@ fn plain_tally(shelf: Shelf, policy: Policy, days: [Day]) -> Tally {
 data Step { demand: i32, loose_demand: i32, full_delay: u32, is_order_day: Bool }
 
 inline fn steps_of(shelf: Shelf, days: [Day]) -> List<Step> {
+  claim result.size == days.size
+    and every today, step in result { is_step(shelf, today, days[today], step) }
+
   var steps = days.map(day => Step {
     demand: i32(day.demand),
     loose_demand: i32(day.demand % shelf.case_size),
@@ -150,7 +153,8 @@ simd fn run_lanes(
   }
 
   // The ring is cleared for each row of policies, which mustn't take longer than the replay itself.
-  proved require ring.size <= 2 * steps.size
+  // A delay is no longer than the history, but then the next delivery day may be six days off.
+  proved require ring.size <= 2 * (steps.size + if shelf.calendar == daily { 0 } else { 6 })
   claim every k, tally in tallies { is_tally(shelf, policies[k], batch.days, tally) }
 
   case_size = i32(shelf.case_size)

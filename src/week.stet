@@ -1,4 +1,7 @@
 // The days of the week on which a supplier takes orders, and delivers them.
+part proofs/week
+
+import ./rules { first_among, is_among }
 
 // `bits` has each day of one week, from the lowest up, and the weeks after it are the same. A week
 // starts on Monday, until `starting_on` moves it.
@@ -28,16 +31,32 @@ pub fn Weekdays.parse(cell: Str) -> Weekdays {
 
 // Returns the same days, in a week that starts `offset` days later.
 pub fn Weekdays.starting_on(self, offset: Size) -> Weekdays {
-  Weekdays { bits: u8(@bits_from(offset) & 127) }
+  claim every day: Int { is_among(result, day) == is_among(self, offset + day) }
+
+  moved = Weekdays { bits: u8(@bits_from(offset) & 127) }
+  prove every day: Int { is_among(moved, day) == is_among(self, offset + day) } by {
+    week_moves(self, offset, moved, day)
+  }
+
+  moved
 }
 
 // Returns a bit for `day`, and for each of at least six days after it.
 inline fn Weekdays.bits_from(self, day: Size) -> u32 { (u32(@bits) * 129) >> (day % 7) }
 
-pub inline fn Weekdays.has(self, day: Size) -> Bool { @bits_from(day) & 1 == 1 }
+pub inline fn Weekdays.has(self, day: Size) -> Bool {
+  claim result == is_among(self, day)
+
+  @bits_from(day) & 1 == 1
+}
 
 // Returns how many days it is from `day` to the first of these days that's on or after it.
-pub inline fn Weekdays.wait_from(self, day: Size) -> Size { @bits_from(day).trailing_zeros() }
+pub inline fn Weekdays.wait_from(self, day: Size) -> Size {
+  claim result < 7 and day + result == first_among(self, day)
+
+  proof lowest_bit_is_first(self, day)
+  @bits_from(day).trailing_zeros()
+}
 
 // Returns the longest run of days that aren't among these, which may span two weeks.
 pub fn Weekdays.longest_gap(self) -> Size {

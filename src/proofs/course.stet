@@ -23,6 +23,7 @@ spec fn Source.suits(self, delay: Int, highest_demand: Int) -> Bool {
     and @grid.case_size == @shelf.case_size
     and 1 <= @days.size <= days_max
     and @peak() <= level_max
+    and @shelf.calendar == daily
     and has_one_delay(@days, delay)
     and highest_demand <= @room()
     and every day in @days { day.demand <= highest_demand }

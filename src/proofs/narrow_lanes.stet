@@ -181,7 +181,9 @@ proof fn lane_suits(heat: Heat, lane: Int) {
   claim 0 <= heat.highest_demand <= heat.source.room()
   claim heat.source.room() + replay.policy.reorder_at + heat.case_size() <= level_max
   claim replay.days.size == heat.demands.size and 1 <= replay.days.size <= days_max
-  claim heat.delay >= 0 and has_one_delay(replay.days, heat.delay)
+  claim heat.delay >= 0
+    and has_one_delay(replay.days, heat.delay)
+    and replay.shelf.calendar == daily
 }
 
 proof fn demand_agrees(heat: Heat, lane: Int, day: Int) {
@@ -232,6 +234,7 @@ proof fn supply_is_whole_cases(replay: Replay, first: Int, last: Int) {
 
 // With one delay, only one day's order can be due on a day.
 proof fn one_order_is_due(replay: Replay, delay: Int, count: Int, day: Int) {
+  require replay.shelf.calendar == daily
   require has_one_delay(replay.days, delay), 0 <= count <= replay.days.size, day < replay.days.size
   claim replay.due(count, day)
     == if 0 <= day - delay < count { replay.ordered(day - delay) } else { 0 }
@@ -241,6 +244,7 @@ proof fn one_order_is_due(replay: Replay, delay: Int, count: Int, day: Int) {
 
 // What has arrived is what had been bought `delay` days ago.
 proof fn supply_arrives(replay: Replay, delay: Int, day: Int) {
+  require replay.shelf.calendar == daily
   require delay >= 0, has_one_delay(replay.days, delay), 0 <= day <= replay.days.size
   claim replay.stock(day) + replay.books(day).supplied == supply(replay, day - delay)
 

@@ -20,14 +20,14 @@ pub proof fn orders_are_sound(replay: Replay, position: Int) {
 pub proof fn places_an_order(replay: Replay, day: Int) {
   require day >= 0
 
-  spec order = Order { units: replay.ordered(day), due_day: day + replay.day(day).delay }
+  spec order = Order { units: replay.ordered(day), due_day: replay.due_day(day) }
   claim replay.books(day + 1).placed == replay.books(day).placed + [order]
 }
 
 pub proof fn order_falls_due(replay: Replay, today: Int, day: Int) {
   require today >= 0
 
-  spec added = if day == today + replay.day(today).delay { replay.ordered(today) } else { 0 }
+  spec added = if day == replay.due_day(today) { replay.ordered(today) } else { 0 }
   claim replay.due(today + 1, day) == replay.due(today, day) + added
 }
 
@@ -117,7 +117,7 @@ pub proof fn entries_add_up(replay: Replay, entries: [Entry], start: Int, end: I
 }
 
 pub proof fn nothing_is_due_after(replay: Replay, count: Int, day: Int) {
-  require count >= 0, every at in 0..count { at + replay.day(at).delay < day }
+  require count >= 0, every at in 0..count { replay.due_day(at) < day }
   claim replay.due(count, day) == 0
 
   if count == 0 {} else { nothing_is_due_after(replay, count - 1, day) }
@@ -210,7 +210,7 @@ pub proof fn ignores_how_late(one: Replay, other: Replay, count: Int) {
   require one.shelf == other.shelf, one.policy == other.policy, 0 <= count <= end
   require every at in 0..count {
     one.day(at).demand == other.day(at).demand
-      and min(at + one.day(at).delay, end) == min(at + other.day(at).delay, end)
+      and min(one.due_day(at), end) == min(other.due_day(at), end)
   }
 
   claim Books { ..one.books(count), placed: [] } == Books { ..other.books(count), placed: [] }

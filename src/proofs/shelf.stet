@@ -31,7 +31,8 @@ proof fn entries_keep_the_rules(replay: Replay, entries: [Entry]) {
       and is_served(entry, replay.day(at))
       and entry.ordered >= 0
       and entry.ordered % replay.shelf.case_size == 0
-      and (entry.ordered > 0) == (replay.position(at) <= replay.policy.reorder_at)
+      and (entry.ordered > 0)
+        == (replay.is_order_day(at) and replay.position(at) <= replay.policy.reorder_at)
       and (entry.ordered == 0
         or 0
           <= replay.position(at) + entry.ordered - replay.policy.top_up_to

@@ -26,15 +26,20 @@ spec fn Batch.fits(self) -> Bool {
   1 <= @policies.size <= lanes
     and @shelf.opening_stock <= @peak <= lane_max
     and (every policy in @policies { policy.top_up_to + @shelf.case_size <= @peak })
-    and (every day in @days { day.demand <= @peak and day.delay < @ring_size })
+    and (every day in @days { day.demand <= @peak })
+    and (every today in 0..@days.size { @replay(0).due_day(today) - today < @ring_size })
+}
+
+spec fn is_step(shelf: Shelf, today: Int, day: Day, step: Step) -> Bool {
+  step.demand == day.demand
+    and step.loose_demand == day.demand % shelf.case_size
+    and today + step.full_delay
+      == rules.first_among(shelf.calendar.delivery_days, today + day.delay)
+    and step.is_order_day == rules.is_among(shelf.calendar.order_days, today)
 }
 
 spec fn Batch.has_step(self, today: Int, step: Step) -> Bool {
-  @days.get(today) is some(day)
-    and step.demand == day.demand
-    and step.loose_demand == day.demand % @shelf.case_size
-    and step.full_delay == @replay(0).due_day(today) - today
-    and step.is_order_day == @replay(0).is_order_day(today)
+  @days.get(today) is some(day) and is_step(@shelf, today, day, step)
 }
 
 spec fn Batch.has_steps(self, steps: [Step]) -> Bool {
@@ -126,10 +131,10 @@ proof fn slots(today: Size, delay: Int, ring_size: Size) {
 
 // Today's slot is emptied, and stands for the day one lap later.
 proof fn ring_turns(replay: Replay, today: Int, was: [Row], ring: [Row], lane: Int) {
-  spec due_day = today + replay.day(today).delay
+  spec due_day = replay.due_day(today)
 
   require today >= 0, ring.size == was.size, ring.size >= 1, has_ring(replay, today, was, lane)
-  require every day in replay.days { day.delay < ring.size }
+  require every day in 0..=today { replay.due_day(day) - day < ring.size }
   require every slot, row in ring {
     day = day_in(slot, today, ring.size)
     row[lane]
@@ -173,8 +178,12 @@ proof fn first_refills(replay: Replay) {
   claim refill_for(replay, 0) == top_up_to.round_up(case_size)
 }
 
+spec fn is_ordering(replay: Replay, today: Int) -> Bool {
+  replay.is_order_day(today) and replay.position(today) <= replay.policy.reorder_at
+}
+
 proof fn order_reaches_refill(replay: Replay, today: Int) {
-  require today >= 0, replay.position(today) <= replay.policy.reorder_at
+  require today >= 0, is_ordering(replay, today)
   claim replay.position(today) + replay.ordered(today) == refill_for(replay, replay.stock(today))
 
   spec case_size = replay.shelf.case_size
@@ -216,18 +225,18 @@ spec fn day_fits(replay: Replay, start: Int, today: Int, peak: Int) -> Bool {
   (position, ordered) = (replay.position(today), replay.ordered(today))
   (delivered, supplied) = (replay.delivered(today), replay.supplied(today))
   refill = refill_for(replay, was.stock)
-  due_day = today + replay.day(today).delay
+  due_day = replay.due_day(today)
   0 <= was.stock <= position
     and 0 <= ordered <= peak - position
     and 0 <= delivered <= position + ordered - was.stock
     and 0 <= replay.due(today, due_day) <= position
     and replay.due(today + 1, due_day) == replay.due(today, due_day) + ordered
     and replay.policy.top_up_to <= refill < replay.policy.top_up_to + replay.shelf.case_size
-    and position + ordered == (if position <= replay.policy.reorder_at { refill } else { position })
+    and position + ordered == (if is_ordering(replay, today) { refill } else { position })
     and now.stock == was.stock + delivered - supplied
     and replay.position(today + 1) == position + ordered - supplied
     and (now.stock == 0 or refill_for(replay, now.stock) == next_refill(replay, today))
-    and now.orders == was.orders + (if position <= replay.policy.reorder_at { 1 } else { 0 })
+    and now.orders == was.orders + (if is_ordering(replay, today) { 1 } else { 0 })
     and now.supplied == was.supplied + supplied
     and now.delivered == was.delivered + delivered
     and now.unit_days == was.unit_days + now.stock
@@ -245,9 +254,9 @@ proof fn nothing_wraps(replay: Replay, start: Int, today: Int, peak: Int) {
   rules.keeps_its_promises(replay, today)
   rules.position_is_limited(replay, today, peak)
   rules.totals_are_limited(replay, start, today + 1, peak)
-  rules.due_is_on_order(replay, today, today + replay.day(today).delay)
-  rules.order_falls_due(replay, today, today + replay.day(today).delay)
+  rules.due_is_on_order(replay, today, replay.due_day(today))
+  rules.order_falls_due(replay, today, replay.due_day(today))
   mul_monotonic(1, peak, today + 1 - start)
-  if replay.position(today) <= replay.policy.reorder_at { order_reaches_refill(replay, today) }
+  if is_ordering(replay, today) { order_reaches_refill(replay, today) }
   if replay.stock(today + 1) != 0 { refill_follows_demand(replay, today) }
 }
