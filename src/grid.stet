@@ -24,14 +24,18 @@ pub spec fn is_rising(numbers: [Int]) -> Bool {
 // So no two of its policies are the same.
 pub spec fn Grid.is_ordered(self) -> Bool { is_rising(@reorder_points) and is_rising(@extra_cases) }
 
-// The policy at this place in the grid's order. Where there's none, any will do.
+// The policy at this place in the grid's order. Where there's none, any that reaches every minimum
+// will do.
 pub spec fn Grid.policy_at(self, at: Int) -> Policy {
   opaque
 
-  if not (0 <= at < policy_count) { return Policy { reorder_at: 0, top_up_to: 1 } }
+  if not (0 <= at < policy_count) { return Policy { reorder_at: 0, top_up_to: 1 << 56 } }
   reorder_at = @reorder_points[at / size_count]
   top_up_to = reorder_at + 1 + @extra_cases[at % size_count] * @case_size
-  if not (0 <= reorder_at < top_up_to <= 1 << 56) { return Policy { reorder_at: 0, top_up_to: 1 } }
+  if not (0 <= reorder_at < top_up_to <= 1 << 56) {
+    return Policy { reorder_at: 0, top_up_to: 1 << 56 }
+  }
+
   Policy { reorder_at, top_up_to }
 }
 
@@ -44,6 +48,10 @@ pub fn Grid.of(
 ) -> Grid {
   require calendar.can_order(days)
   claim result.case_size == case_size and result.is_ordered()
+
+  // The smallest order reaches the minimum, and wouldn't with a case less.
+  spec smallest = (result.extra_cases[0] + 1) * case_size
+  claim smallest >= min_order and (smallest == case_size or smallest - case_size < min_order)
 
   demand = total_demand(days)
   fewest_cases = max(Int(min_order).ceil_div(case_size), 1)

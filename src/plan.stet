@@ -4,10 +4,10 @@ part proofs/plan
 import time
 import ./choice { Costs, Target, Trial, Verdict }
 import ./contest { Contest, cheapest_wins, cost_of, has_one_verdict, trials_meet_alike }
-import ./grid { Grid }
+import ./grid { Grid, policy_count }
 import ./narrow
 import ./rules { Replay }
-import ./shelf { Calendar, CaseSize, Day, Policy, Shelf, total_demand }
+import ./shelf { Calendar, CaseSize, Day, Policy, Shelf, daily, total_demand }
 import ./sweep
 import ./tally { Tally, of_replay }
 import ./week { Weekdays, every_day }
@@ -49,8 +49,23 @@ pub fn Product.choosing_days(self, share: Share) -> Size {
   @days.size * share / 100
 }
 
+// By its date, this day of the history is one of those weekdays.
+spec fn Product.falls_on(self, day: Int, weekdays: Weekdays) -> Bool {
+  @first_date is some(date) and rules.is_among(weekdays, time.weekday_of(date) - 1 + day)
+}
+
 // Returns the supplier's days, as they fall in this history.
 pub fn Product.calendar(self) -> Calendar {
+  claim if @first_date is not none {
+    every day: Int {
+      rules.is_among(result.order_days, day) == @falls_on(day, @terms.order_days)
+        and rules.is_among(result.delivery_days, day) == @falls_on(day, @terms.delivery_days)
+    }
+  }
+
+  // With no such terms, the dates don't matter.
+  claim if @terms.order_days == every_day and @terms.delivery_days == every_day { result == daily }
+
   // With no date there are no days either, so any weekday will do.
   offset = if @first_date is some(date) { date.weekday() - 1 } else { 0 }
   Calendar {
@@ -278,5 +293,41 @@ pub proof fn later_days_have_no_say(one: Product, other: Product, share: Share) 
       first.verdict(),
       second.verdict(),
     )
+  }
+}
+
+// Any order on this day is on an order day, is whole cases, reaches the minimum, and is due on the
+// first delivery day that its delay allows.
+spec fn Product.keeps_the_terms(self, replay: Replay, day: Int) -> Bool {
+  (units, ready, due) = (replay.ordered(day), day + replay.day(day).delay, replay.due_day(day))
+  units == 0
+    or (@falls_on(day, @terms.order_days)
+      and units % @terms.case_size == 0
+      and units >= @terms.min_order
+      and due >= ready
+      and @falls_on(due, @terms.delivery_days)
+      and every sooner in ready..due { not @falls_on(sooner, @terms.delivery_days) })
+}
+
+// No tested policy places an order that the supplier would turn down, or counts on a delivery that
+// can't come, on the days that choose or on those that check.
+pub proof fn orders_keep_the_terms(product: Product, share: Share, at: Int, day: Int) {
+  spec (terms, calendar) = (product.terms, product.calendar())
+  spec earlier = product.days[..product.days.size * share / 100]
+
+  require product.first_date is not none, calendar.can_order(earlier)
+  require 0 <= at < policy_count, 0 <= day < product.days.size
+
+  claim if terms.grid(calendar, earlier) returns tried
+      and terms.shelf(calendar, earlier) returns start {
+    product.keeps_the_terms(
+      Replay { shelf: start, policy: tried.policy_at(at), days: product.days },
+      day,
+    )
+  }
+
+  if terms.grid(calendar, earlier) returns tried and terms.shelf(calendar, earlier) returns start {
+    spec replay = Replay { shelf: start, policy: tried.policy_at(at), days: product.days }
+    order_reaches_smallest(tried, at, replay, day, terms.min_order)
   }
 }

@@ -31,7 +31,11 @@ pub const daily = Calendar {}
 pub fn Calendar.first_order_day(self) -> Size { @order_days.wait_from(0) }
 
 // Returns whether any of a history's first days is an order day.
-pub fn Calendar.can_order(self, days: [Day]) -> Bool { @first_order_day() < days.size }
+pub fn Calendar.can_order(self, days: [Day]) -> Bool {
+  claim result == any day in 0..days.size { rules.is_among(@order_days, day) }
+
+  @first_order_day() < days.size
+}
 
 // Returns how many days an order that's placed `today` takes, with the wait for a delivery day.
 pub inline fn Calendar.full_delay(self, today: Size, delay: Delay) -> Size {

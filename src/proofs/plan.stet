@@ -56,3 +56,18 @@ spec fn Outcome.verdict(self) -> Verdict {
     :no_order_needed | :too_little_history => :none_met(Tally {})
   }
 }
+
+proof fn order_reaches_smallest(tried: Grid, at: Int, replay: Replay, day: Int, min_order: u32) {
+  spec case_size = replay.shelf.case_size
+  spec smallest = (tried.extra_cases[0] + 1) * case_size
+
+  require tried.is_ordered(), tried.case_size == case_size, smallest >= min_order
+  require 0 <= at < policy_count, replay.policy == tried.policy_at(at), day >= 0
+
+  claim replay.ordered(day) % case_size == 0
+  claim replay.ordered(day) == 0 or replay.ordered(day) >= min_order
+
+  rules.keeps_its_promises(replay, day)
+  mul_monotonic(tried.extra_cases[0], tried.extra_cases[at % grid.size_count], case_size)
+  rules.multiples_differ_by_a_case(replay.ordered(day), smallest, case_size)
+}
