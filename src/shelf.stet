@@ -132,7 +132,7 @@ pub fn Shelf.replay(self, policy: Policy, days: [Day]) -> List<Entry> {
 // units that are due on each day of the history.
 pub type Stockroom {
   case_size: CaseSize,
-  calendar: Calendar,
+  pub readonly calendar: Calendar,
   policy: Policy,
   pub readonly stock: Int,
   position: Int,  // on hand and on order
@@ -166,8 +166,10 @@ pub inline fn Stockroom.new(shelf: Shelf, policy: Policy, days: [Day]) -> Stockr
   }
 }
 
-// Every caller has to prove that it runs each of the history's days in turn.
-pub inline fn Stockroom.run_day(edit self, today: Size, day: Day) -> Entry {
+// Every caller has to prove that it runs each of the history's days in turn. A loop that passes
+// a constant true for `is_daily` is compiled with no calendar in it.
+pub inline fn Stockroom.run_day(edit self, today: Size, day: Day, is_daily: Bool = false) -> Entry {
+  proved require not is_daily or @replay.shelf.calendar == daily
   proved require today == @today and @replay.days.get(today) == day
   claim @is_at(old @replay, today + 1) and @replay.has_entry(today, result)
 
@@ -180,8 +182,8 @@ pub inline fn Stockroom.run_day(edit self, today: Size, day: Day) -> Entry {
   opening = @stock
   wanted = @policy.order(@position, @case_size)
   proof rules.order_is_unique(@replay, @position, wanted)
-  ordered = if wanted > 0 and @calendar.order_days.has(today) { wanted } else { 0 }
-  due_day = today + @calendar.full_delay(today, day.delay)
+  ordered = if is_daily or (wanted > 0 and @calendar.order_days.has(today)) { wanted } else { 0 }
+  due_day = today + if is_daily { Int(day.delay) } else { @calendar.full_delay(today, day.delay) }
   if ordered > 0 and due_day < @arriving.size { @arriving[due_day] += ordered }
 
   delivered = @arriving[today]

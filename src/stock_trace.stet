@@ -6,7 +6,7 @@ import time
 import ./details { name_cell }
 import ./plan { Outcome, Product, Recommendation, Share, are_plans }
 import ./rules { Replay }
-import ./shelf { Day, Entry, Stockroom }
+import ./shelf { Day, Entry, Stockroom, daily }
 
 pub const header =
   "product,date,part,opening,ordered,delivered,demand,supplied,short,closing,on_order\n"
@@ -140,6 +140,7 @@ simd fn write_days(
   prefix_size = prefix.size - stride
   day_digits = two_digits[day_of_month..][..days.size]
   cells = small_cells.words[..small_limit]
+  is_daily = room.calendar == daily
   var at = start
   for offset, day in days {
     // Whatever a row's words run over is past `at`, so the rows before it are whole.
@@ -149,7 +150,7 @@ simd fn write_days(
     bytes[at..][..stride].copy_from(prefix[..stride])
     if prefix_size > stride { bytes[at..][..prefix_size].copy_from(prefix[..prefix_size]) }
 
-    entry = room.run_day(first + offset, day)
+    entry = room.run_day(first + offset, day, is_daily)
     proof entry_is_written(sheet, first + offset, entry)
     end = write_rest(
       edit bytes[at + prefix_size..][..longest_rest],

@@ -41,15 +41,17 @@ fn in_lanes(shelf: Shelf, policies: [Policy], days: [Day]) -> List<Tally> {
   claim every at, tally in result { is_tally(shelf, policies[at], days, tally) }
 
   // No stock, order or demand can be above `peak`.
-  var peak: Int = shelf.opening_stock, demand = 0
+  var peak: Int = shelf.opening_stock, longest_delay = 0, demand = 0
   for policy in policies { peak = max(peak, policy.top_up_to + shelf.case_size) }
 
   for at, day in days {
     invariant peak >= shelf.opening_stock and demand == days[..at].sum(each => each.demand)
     invariant every policy in policies { policy.top_up_to + shelf.case_size <= peak }
-    invariant every i in 0..at { days[i].demand <= peak }
+    invariant every i in 0..at { days[i].demand <= peak and days[i].delay <= longest_delay }
+    invariant 0 <= longest_delay <= days.size
 
     peak = max(peak, day.demand)
+    longest_delay = max(longest_delay, day.delay)
     demand += day.demand
   }
 
@@ -58,9 +60,11 @@ fn in_lanes(shelf: Shelf, policies: [Policy], days: [Day]) -> List<Tally> {
   }
 
   steps = steps_of(shelf, days)
-  var longest_delay = 0
-  for step in steps { longest_delay = max(longest_delay, step.full_delay) }
 
+  // When its delay ends, an order may wait six more days for a delivery day.
+  if shelf.calendar != daily { longest_delay += 6 }
+
+  proof ring_is_small(longest_delay)
   var ring = List.filled(1 << longest_delay.bit_width(), [i32(0); lanes])
   var tallies = List.filled(policies.size, Tally { demand })
   for first in 0..policies.size by lanes {

@@ -1,6 +1,6 @@
 // The totals of a run of days, which are all that's needed to judge a policy.
 import ./rules { Replay }
-import ./shelf { Day, Entry, Policy, Shelf, Stockroom, total_demand }
+import ./shelf { Day, Entry, Policy, Shelf, Stockroom, daily, total_demand }
 
 pub data Tally {
   demand: Int = 0,
@@ -40,15 +40,27 @@ pub fn of_replay(shelf: Shelf, policy: Policy, days: [Day], split: Size) -> (Tal
   claim result == of_entries(shelf, policy, days, split)
 
   var room = Stockroom.new(shelf, policy, days)
-  earlier = run_days(edit room, days, 0, split)
-  (earlier, run_days(edit room, days, split, days.size))
+  if shelf.calendar == daily {
+    earlier = run_days(edit room, days, 0, split, is_daily: true)
+    return (earlier, run_days(edit room, days, split, days.size, is_daily: true))
+  }
+
+  earlier = run_days(edit room, days, 0, split, is_daily: false)
+  (earlier, run_days(edit room, days, split, days.size, is_daily: false))
 }
 
 // It's quicker to add up the demand by itself, and the deliveries follow from the stock's balance.
-inline fn run_days(edit room: Stockroom, days: [Day], start: Size, end: Size) -> Tally {
+inline fn run_days(
+  edit room: Stockroom,
+  days: [Day],
+  start: Size,
+  end: Size,
+  is_daily: Bool,
+) -> Tally {
   require start <= end <= days.size
   spec replay = old room.replay
   proved require replay.days == days and room.today == start
+  proved require not is_daily or replay.shelf.calendar == daily
   claim room.is_at(replay, end) and replay.has_totals(start, end, result)
 
   if start == end { return Tally {} }
@@ -62,7 +74,7 @@ inline fn run_days(edit room: Stockroom, days: [Day], start: Size, end: Size) ->
     invariant orders == now.orders - was.orders and unit_days == now.unit_days - was.unit_days
 
     proof rules.day_passes(replay, today)
-    entry = room.run_day(today, days[today])
+    entry = room.run_day(today, days[today], is_daily)
     supplied += entry.supplied
     if entry.ordered > 0 { orders += 1 }
     unit_days += entry.closing
