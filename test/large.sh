@@ -41,3 +41,10 @@ printf '%s\n' "$header,shortage_cost" p0,4294967295,65535,1000000000,1000000000,
 demand 1 2400 4294967295 > demand
 "$PROGRAM" products demand --csv --service 100 > report
 grep -q '^p0,[0-9]*,[0-9]*,100.00,102267,100.00,' report
+
+# With the largest terms too, the longest delay then waits for a Monday.
+printf '%s\n' "$header,shortage_cost,order_days,delivery_days,min_order" \
+  p0,4294967294,65535,1000000000,1000000000,1000000000,mon,mon,4294967295 > products
+"$PROGRAM" products demand --csv --service 100 --trace trace > report
+grep -q '^p0,[0-9]*,[0-9]*,100.00,102267,100.00,' report
+[ "$(awk -F, 'NR > 1 && $6 > 0 { print NR - 2; exit }' trace)" = 65541 ]
