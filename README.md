@@ -14,6 +14,7 @@ earlier part of the history, and checks its choice on the rest.
     kettle          1      18   90.00      84    91.30   97.12     36    81.81   44.44      4       3.4  missed the target in the check
     cocoa          15     106   95.00      84    95.06   93.45     36    72.07   55.06    129     107.5  missed the target in the check
     oat milk                    95.00      84    84.90             36                                    no tested policy met the target
+    flour          89     186   95.00      84    97.00  162.42     36    96.32   71.46     23      19.2  ok
 
 So when the coffee on hand and on order is down to 96, order the fewest whole cases that bring it to
 289 or more. On the 36 days that were held back, that left 1 unit short, so expect about 0.9 in 30
@@ -49,8 +50,11 @@ Both files are CSV with a header. A column marked ? may be left out, or left bla
 | `order_cost` | The cost of placing an order |
 | `holding_cost` | The cost of keeping one unit overnight |
 | `shortage_cost` ? | The cost of each unit short (0) |
-| `opening_stock` ? | Stock on the first day (just enough to last until that day's order could arrive) |
+| `opening_stock` ? | Stock on the first day (just enough to last until the first order day's order could arrive) |
 | `service_target` ? | Its own target, in place of `--service` |
+| `order_days` ? | The weekdays on which you can order, such as `mon thu` (all seven) |
+| `delivery_days` ? | The weekdays on which orders can arrive (all seven) |
+| `min_order` ? | The fewest units in an order (0) |
 
 | Demand | |
 |-|-|
@@ -60,10 +64,40 @@ Both files are CSV with a header. A column marked ? may be left out, or left bla
 | `delay_days` ? | The delay of an order placed on this day, if it isn't the usual one |
 
 Quantities are whole numbers below 2^32. Costs go up to a billion, with up to six decimal places.
+Weekdays are `mon tue wed thu fri sat sun`, in any order and letter case, with spaces between them.
+Anything else, or a weekday that's there twice, is refused.
 
 Make sure that the demand file is whole. One product's history may end before the others', since it
 may have been dropped. So a file that's cut short between rows, or inside its last number, is accepted
 with no warning if what's left is valid. The report's counts of days show how much was read.
+
+## A supplier's terms
+The demo's flour can be ordered on Mondays and Thursdays, comes on Mondays and Fridays, and has a
+minimum of 100:
+
+    product,case_size,delay_days,order_cost,holding_cost,order_days,delivery_days,min_order
+    flour,12,2,6,0.02,mon thu,mon fri,100
+
+So on Monday and Thursday mornings, if the flour on hand and on order is down to 89, order the fewest
+whole cases that bring it to 186 or more. That's never less than 9 cases, or 108 units. The settings
+alone keep the minimum, so you can copy them into your ordering system.
+
+An order arrives on the first delivery day that's on or after the day when its delay ends, and is on
+order until then. Delays count calendar days. So this Monday's order has a *full delay* of 4 days:
+
+    product,date,part,opening,ordered,delivered,demand,supplied,short,closing,on_order
+    flour,2026-08-03,choose,74,120,0,13,13,0,61,120
+    flour,2026-08-04,choose,61,0,0,22,22,0,39,120
+    flour,2026-08-05,choose,39,0,0,25,25,0,14,120
+    flour,2026-08-06,choose,14,0,0,14,14,0,0,120
+    flour,2026-08-07,choose,0,0,120,12,12,0,108,0
+
+On other days nothing is ordered, and their `delay_days` have no effect. Customers are served, and
+stock is charged for, on every day. Orders that arrive together are charged separately. If none of
+the earlier days is an order day, the result is `too little history`.
+
+There are two limits. Holidays aren't known, so every week is taken to be the same. And the minimum
+is for one product, and not for a supplier's whole order.
 
 ## How a policy is judged
 Each morning any order is placed, then deliveries arrive, and then customers are served. Demand that
@@ -82,10 +116,15 @@ covers them. A stock that's a little under the line still sways the choice: the 
 left to do, so the settings may leave you short once it's gone.
 
 The policies pair 32 reorder points, from 0 to the worst demand during a delay, with 16 order sizes,
-from one case to twice the economic order quantity, or to all of the earlier days' demand if that's
-less. A setting between them may be cheaper: on 40 random products, a far finer search saved about
-2.5% on average, and 11% at most. Demand during a delay is counted over one more day than the delay,
-since orders are only placed each morning, and over no more than the earlier days.
+from the fewest cases that reach the minimum, and one at least, to twice the economic order quantity,
+or to all of the earlier days' demand if that's less. Where fewer than 16 would fit, the sizes rise
+by a case at a time. A setting between them may be cheaper: on 40 random products with no supplier's
+terms, a far finer search saved about 2.5% on average, and 11% at most.
+
+The reorder points go by the delays of the order days. Each is the full delay, plus the longest run
+of days on which you can't order: 6 for `mon`, and 3 for `mon thu`. Demand during a delay is counted
+over one more day than that, since orders are only placed in the morning, and over no more than the
+earlier days.
 
 If the earlier days' average delay, rounded up to whole days, is less than their longest, the lowest
 24 reorder points are those that the product would get if every day had that average. The next four
@@ -107,8 +146,9 @@ AVX-512, and nearly twice as long with AVX2. Saving their 1.4 GB trace makes tha
 
 - A group of 32 policies is stopped early once each is sure to miss the target, or to cost more than
   one that has met it. That never changes the recommendation. `--policies` replays them all in full.
-- Those lanes are for a product with one delay, whose stock stays below 2^15. Most others get 16
-  lanes, and take about three times as long. One whose stock could pass 2^31 gets the plain replay.
+- Those lanes are for a product with one delay and with orders and deliveries on every day, whose
+  stock stays below 2^15. Most others get 16 lanes, and take about three times as long. One whose
+  stock could pass 2^31 gets the plain replay.
 - The demand file is read fastest in date order, with each day's products in the order of the
   products file, and `units` after `date` and `product`. Another order of rows takes four to six
   times as long, and about 30 bytes for each row. A pipe is held in memory whole.
@@ -123,18 +163,23 @@ the trace says. The lemmas are in src/proofs/.
 - **The stock.** Each day, opening stock plus deliveries minus units supplied is the closing stock,
   and that's the next day's opening stock. Stock is never negative, and nobody is turned away while
   there is some.
-- **The orders.** One is placed just when the stock on hand and on order is down to the reorder
-  point, for the fewest whole cases that reach the top-up level. It arrives once, after its delay,
-  and counts as on order until then.
+- **The orders.** One is placed just when it's an order day and the stock on hand and on order is
+  down to the reorder point, for the fewest whole cases that reach the top-up level. It arrives
+  once, and counts as on order until then.
+- **The supplier's terms.** Under every tested policy, each order is placed on a date that's one of
+  your order days, is whole cases, reaches the minimum, and arrives on the first delivery day that
+  its delay allows. "Too little history" is the outcome just when no earlier day is an order day.
 - **The lanes.** Both the 16 and the 32 give each policy that they finish exactly the plain replay's
   totals.
 - **The recommendation** met the target on the earlier days, and no tested policy that met it costs
   less. A tie goes to the better service, and then to the lower settings. "None met" is said only if
   none did, with the best service that any gave. All that is by exact costs and service, whichever
   lanes are used: neither an early stop nor its rounded estimate of a cost can change it.
-- **The opening stock.** "No order was needed" is said just when that stock reaches the line above,
-  and the product then has no settings, and no rows in `--policies` or the trace. With a target above
-  0, a recommendation supplied more on the earlier days than that stock could have.
+- **The opening stock** that's assumed is the earlier days' demand before the first order day's order
+  would arrive. If they have an order day, "no order was needed" is said just when the stock reaches
+  the line above, and the product then has no settings, and no rows in `--policies` or the trace.
+  With a target above 0, a recommendation supplied more on the earlier days than that stock could
+  have.
 - **The check** has the later days' figures, from one replay of the chosen policy through the whole
   history. Changing the later days' demand or delays can't change the choice, or whether there is one.
 - **The trace** has a row for each day of that replay, with its date, part and figures, byte for
@@ -148,9 +193,11 @@ day-by-day replay's. That's proved to pass, and is kept in case the built code d
 source. The trace's table of small numbers is checked as the program is built.
 
 **Only tested:**
-- Reading the files, refusing their mistakes, and handing each product its own days.
-- Which settings the 512 policies have, including how the delays space the reorder points. The
-  recommendation is the cheapest of those, whatever they are.
+- Reading the files and their weekdays, refusing their mistakes, and handing each product its own days.
+- Which settings the 512 policies have, apart from their keeping the minimum. That includes how the
+  delays and the wait for an order day space the reorder points. The recommendation is the cheapest
+  of those, whatever they are.
+- That terms which rule nothing out change no output.
 - The rest of the output: that no product is left out, the headings, the report's other cells,
   turning its rounded figures into text, its layout, the quoting of names, the rows of `--policies`,
   saving and printing, that no output replaces another file of the run, and the exit code.
