@@ -64,7 +64,6 @@ fn in_lanes(shelf: Shelf, policies: [Policy], days: [Day]) -> List<Tally> {
   // When its delay ends, an order may wait six more days for a delivery day.
   if shelf.calendar != daily { longest_delay += 6 }
 
-  proof ring_is_small(longest_delay)
   var ring = List.filled(1 << longest_delay.bit_width(), [i32(0); lanes])
   var tallies = List.filled(policies.size, Tally { demand })
   for first in 0..policies.size by lanes {

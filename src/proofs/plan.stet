@@ -66,8 +66,4 @@ proof fn order_reaches_smallest(tried: Grid, at: Int, replay: Replay, day: Int, 
 
   claim replay.ordered(day) % case_size == 0
   claim replay.ordered(day) == 0 or replay.ordered(day) >= min_order
-
-  rules.keeps_its_promises(replay, day)
-  mul_monotonic(tried.extra_cases[0], tried.extra_cases[at % grid.size_count], case_size)
-  rules.multiples_differ_by_a_case(replay.ordered(day), smallest, case_size)
 }

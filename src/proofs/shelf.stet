@@ -48,6 +48,5 @@ proof fn entries_keep_the_rules(replay: Replay, entries: [Entry]) {
 
   claim every at, entry in entries { entry.on_order == units_awaited(entries[..at + 1], at) } by {
     entries_are_the_orders(replay, entries, at + 1, at)
-    unfold replay.on_order(at + 1)
   }
 }

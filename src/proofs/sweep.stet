@@ -260,7 +260,3 @@ proof fn nothing_wraps(replay: Replay, start: Int, today: Int, peak: Int) {
   if is_ordering(replay, today) { order_reaches_refill(replay, today) }
   if replay.stock(today + 1) != 0 { refill_follows_demand(replay, today) }
 }
-
-proof fn ring_is_small(longest_delay: Size) {
-  claim longest_delay < 1 << longest_delay.bit_width() <= max(2 * longest_delay, 1)
-}

@@ -6,8 +6,6 @@ proof fn bit_is_day(days: Weekdays, start: Size, ahead: Int) {
   claim ((days.bits_from(start) >> ahead) & 1 == 1) == is_among(days, start + ahead)
 
   spec first = start % 7
-  spec place = if first + ahead < 7 { first + ahead } else { first + ahead - 7 }
-  prove (start + ahead).floor_mod(7) == place
   bit_wraps(days.bits, first, ahead)
 }
 
@@ -24,8 +22,7 @@ proof fn week_moves(days: Weekdays, offset: Size, moved: Weekdays, day: Int) {
 
   spec ahead = day.floor_mod(7)
   bit_is_day(days, offset, ahead)
-  prove (offset + ahead).floor_mod(7) == (offset + day).floor_mod(7)
-  prove (moved.bits >> ahead) & 1 == (days.bits_from(offset) >> ahead) & 1 by { cases ahead }
+  prove (moved.bits >> ahead) & 1 == (days.bits_from(offset) >> ahead) & 1
 }
 
 proof fn lowest_bit_is_first(days: Weekdays, day: Size) {
@@ -37,6 +34,4 @@ proof fn lowest_bit_is_first(days: Weekdays, day: Size) {
   } by {
     bit_is_day(days, day, ahead)
   }
-
-  prove days.bits_from(day).trailing_zeros() == wait by { cases wait }
 }
