@@ -92,10 +92,11 @@ test "the longest delay can still wait for a delivery day" {
 
 // The claims only cover calls that return, so this is also a search for a panic.
 test "any input gives the plain replay's totals" (
-  shelf: Shelf,
+  any_shelf: Shelf,
   policies: List<Policy>,
   days: List<Day>,
 ) {
+  shelf = each(any_shelf, Shelf { ..any_shelf, calendar: daily })
   (some_policies, some_days) = (policies.first_items(40), days.first_items(100))
   expect sweep(shelf, some_policies, some_days) == one_at_a_time(shelf, some_policies, some_days)
 }

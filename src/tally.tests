@@ -1,9 +1,10 @@
 test "the totals of a replay are those of its entries" (
-  shelf: Shelf,
+  any_shelf: Shelf,
   policy: Policy,
   days: List<Day>,
   split: u8,
 ) {
+  shelf = each(any_shelf, Shelf { ..any_shelf, calendar: daily })
   soon = days.map(day => Day { ..day, delay: day.delay % 4 })
   at = Int(split) % (days.size + 1)
   expect of_replay(shelf, policy, soon, at) == of_entries(shelf, policy, soon, at)
