@@ -1,14 +1,18 @@
 # Notes
 
 ## Open questions
-None.
+- Is it right to round a maximum down to whole cases? The ticket cuts an order "to the maximum", but
+  rule 2 says that orders are whole cases. So with cases of 12, a maximum of 100 cuts an order to 96.
+- Is it right to refuse a maximum that allows no order? If it's less than one case, or than the
+  fewest cases that reach the minimum, no order can keep rule 2. That's taken as a mistake in the
+  products file, so the run ends with exit code 2, naming `max_order` and the line.
 
 ## Rules that always hold
 1. No stock appears or vanishes. Each day, opening stock plus deliveries minus units supplied is
    the closing stock, which is never negative and is the next day's opening stock.
 2. Under every tested policy, I order just when it's an order day and the policy says to. Each order
-   is whole cases, reaches my minimum, and arrives once, on the first delivery day that its delay
-   allows.
+   is whole cases, reaches my minimum, is no larger than my maximum, and arrives once, on the first
+   delivery day that its delay allows.
 3. The lanes give each policy that they finish exactly the figures that a plain replay gives it.
    A policy may be stopped early, so long as that never changes the report.
 4. The recommendation is the cheapest tested policy that met my service target under my supplier's
@@ -20,6 +24,8 @@ None.
    target's share of the demand on its choosing days, or all of that demand if the target is 0.
 8. Order days, delivery days and a minimum that rule nothing out change no report row, policy or
    trace, and don't slow the run.
+9. A product with no maximum has no limit on its orders, however large, and is no slower for the
+   column. A maximum changes neither which policies are tested nor the opening stock.
 
 ## Other rules
 - Of policies that cost the same, the one that supplied most wins, and then the one with the lowest
