@@ -38,6 +38,10 @@ pub fn tally(shelf: Shelf, policy: Policy, days: [Day]) -> Tally {
     if is_on(shelf.calendar.order_days, today) and position <= policy.reorder_at {
       var cases = (policy.top_up_to - position) / shelf.case_size
       if position + cases * shelf.case_size < policy.top_up_to { cases += 1 }
+      if shelf.max_order is some(most) and cases * shelf.case_size > most {
+        cases = most / shelf.case_size
+      }
+
       awaited.push(Delivery { day: today + day.delay, cases })
       total.orders += 1
     }

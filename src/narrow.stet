@@ -1,9 +1,9 @@
 // Replays a product's grid in 16-bit lanes, which hold 32 policies where the sweep's hold 16.
 //
-// That takes levels below 2^15, one delay for every day, and daily orders and deliveries. A lane
-// keeps two running totals: `bought`, the units that have been ordered, and `sold`. Its position is
-// the difference. What has arrived is what had been bought `delay` days ago, so a log of that one
-// row is all the pending deliveries, and `sold` can't pass it.
+// That takes levels below 2^15, one delay for every day, daily orders and deliveries, and no order
+// that has to be cut. A lane keeps two running totals: `bought`, the units that have been ordered,
+// and `sold`. Its position is the difference. What has arrived is what had been bought `delay` days
+// ago, so a log of that one row is all the pending deliveries, and `sold` can't pass it.
 //
 // `bought` is always whole cases, and `sold` starts at the loose units that are missing from the
 // opening stock's last case. So to round an order up to whole cases, a lane just rounds `bought`.
@@ -242,10 +242,14 @@ simd fn Course.of(shelf: Shelf, grid: Grid, days: [Day]) -> Course? {
 
   // `sold` starts a stretch below one case, and `sold + reorder_at` is what's divided.
   room = level_max - grid.reorder_points[point_count - 1] - shelf.case_size
-  peak = max(shelf.opening_stock, grid.highest_position(point_count - 1, size_count - 1))
+  highest_position = grid.highest_position(point_count - 1, size_count - 1)
+  peak = max(shelf.opening_stock, highest_position)
   if other_delays != 0 or days.size > days_max or peak > level_max or highest_demand > room {
     return none
   }
+
+  // No order is larger than the position that it leaves, so only a lower maximum can cut one.
+  if shelf.max_order is some(most) and most < highest_position { return none }
 
   demands = days.map(day => u16.wrap(day.demand))
   stretches = stretches_of(demands, room)

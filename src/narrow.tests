@@ -66,6 +66,15 @@ test "order days and delivery days are left to the sweep" {
   expect Course.of(shelf, grid_up_to(1, 31, 15), samples.days([1, 1, 1], delay: 1)) is none
 }
 
+// From an empty shelf, the highest policy orders 16 cases above the whole cases in its point.
+test "a maximum that could cut an order is left to the sweep" {
+  tried = grid_up_to(6, 36, 15)
+  days = samples.days([50, 200, 0, 7], delay: u16(each(0, 1)))
+  shelf = Shelf { case_size: 6, opening_stock: 0, max_order: 132 }
+  expect_like_the_model(shelf, tried, days, last_tile)
+  expect Course.of(Shelf { ..shelf, max_order: 131 }, tried, days) is none
+}
+
 test "the longest history, with an order on every day" {
   shelf = Shelf { case_size: 1, opening_stock: 0 }
   tried = grid_up_to(1, 31, 15)

@@ -62,12 +62,23 @@ pub spec fn Replay.due_day(self, day: Int) -> Int {
   first_among(@shelf.calendar.delivery_days, day + @day(day).delay)
 }
 
+// One order may have this many units.
+pub spec fn Replay.allows(self, units: Int) -> Bool {
+  @shelf.max_order is not some(most) or units <= most
+}
+
 // The order that's placed on an order day, when `position` units are on hand or on order.
 pub spec fn Replay.order_at(self, position: Int) -> Int {
   opaque
 
   if position > @policy.reorder_at { return 0 }
-  (@policy.top_up_to - position + @shelf.case_size - 1) / @shelf.case_size * @shelf.case_size
+  case_size = @shelf.case_size
+  wanted = (@policy.top_up_to - position + case_size - 1) / case_size * case_size
+  if @shelf.max_order is some(most) and wanted > most {
+    most / case_size * case_size
+  } else {
+    wanted
+  }
 }
 
 // The books after `count` days.

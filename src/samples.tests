@@ -1,6 +1,6 @@
 // Inputs that the tests share.
 import sim
-import ./shelf { Calendar, Day }
+import ./shelf { Calendar, Day, MaxOrder }
 import ./week { Weekdays }
 
 pub fn days(demands: [u32], delay: u16) -> List<Day> {
@@ -18,4 +18,9 @@ pub fn any_weekdays() -> Weekdays {
 
 pub fn any_calendar() -> Calendar {
   Calendar { order_days: any_weekdays(), delivery_days: any_weekdays() }
+}
+
+// Returns a maximum that's less than `scale` above `least`, and is often that or just above it.
+pub fn any_maximum(least: MaxOrder, scale: Int) -> MaxOrder {
+  u32(min(least + Sim.below(sim.one_of([1, 3, scale])), u32.max_value()))
 }

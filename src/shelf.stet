@@ -8,6 +8,9 @@ import ./week { Weekdays, every_day }
 
 pub type CaseSize = u32 where it >= 1
 
+// The most units that a supplier takes in one order. It needn't be whole cases.
+pub type MaxOrder = u32 where it >= 1
+
 // A day of history. An order that's placed on it arrives after `delay` days, or on the next
 // delivery day after that.
 pub data Day { demand: u32, delay: Delay }
@@ -43,10 +46,22 @@ pub inline fn Calendar.full_delay(self, today: Size, delay: Delay) -> Size {
 }
 
 // What every policy for a product has in common. Nothing is on order at the start.
-pub data Shelf { case_size: CaseSize, opening_stock: Size, calendar: Calendar = daily }
+pub data Shelf {
+  case_size: CaseSize,
+  opening_stock: Size,
+  calendar: Calendar = daily,
+  max_order: MaxOrder? = none,
+} where max_order is not some(most) or most >= case_size
+
+// Returns the units in the most whole cases that one order may have. With no maximum, that's more
+// than any policy calls for.
+pub inline fn Shelf.largest_order(self) -> Int {
+  most = @max_order else return Int.max_value()
+  most - most % @case_size
+}
 
 // When the stock on hand and on order is down to `reorder_at` on an order day, order the fewest
-// whole cases that bring it to `top_up_to` or more.
+// whole cases that bring it to `top_up_to` or more, or as many as the shelf's maximum allows.
 pub data Policy { reorder_at: Size, top_up_to: Size } where reorder_at < top_up_to
 
 // What happened on one day.
@@ -62,13 +77,13 @@ pub data Entry {
 }
 
 // Returns how many units to order, when `position` units are on hand or on order.
-inline fn Policy.order(self, position: Int, case_size: CaseSize) -> Int {
+inline fn Policy.order(self, position: Int, case_size: CaseSize, largest_order: Int) -> Int {
   claim result >= 0 and result % case_size == 0
   claim if position > @reorder_at { result == 0 }
   claim if position <= @reorder_at { @top_up_to <= position + result < @top_up_to + case_size }
 
   if position > @reorder_at { return 0 }
-  (@top_up_to - position).round_up(case_size)
+  min((@top_up_to - position).round_up(case_size), largest_order)
 }
 
 spec fn is_balanced(entry: Entry) -> Bool {
@@ -132,6 +147,7 @@ pub fn Shelf.replay(self, policy: Policy, days: [Day]) -> List<Entry> {
 // units that are due on each day of the history.
 pub type Stockroom {
   case_size: CaseSize,
+  largest_order: Int,
   pub readonly calendar: Calendar,
   policy: Policy,
   pub readonly stock: Int,
@@ -141,7 +157,7 @@ pub type Stockroom {
   pub readonly today: ProofOnly<Int>,  // the next day to run
 }
   claim @case_size == @replay.shelf.case_size and @policy == @replay.policy and @today >= 0
-  claim @calendar == @replay.shelf.calendar
+  claim @calendar == @replay.shelf.calendar and @largest_order == @replay.shelf.largest_order()
   claim @stock == @replay.stock(@today) and @position == @replay.position(@today)
   claim @arriving.size == @replay.days.size
   claim every day, units in @arriving { units == @replay.due(@today, day) }
@@ -156,6 +172,7 @@ pub inline fn Stockroom.new(shelf: Shelf, policy: Policy, days: [Day]) -> Stockr
 
   Stockroom {
     case_size: shelf.case_size,
+    largest_order: shelf.largest_order(),
     calendar: shelf.calendar,
     policy,
     stock: shelf.opening_stock,
@@ -180,7 +197,7 @@ pub inline fn Stockroom.run_day(edit self, today: Size, day: Day, is_daily: Bool
   }
 
   opening = @stock
-  wanted = @policy.order(@position, @case_size)
+  wanted = @policy.order(@position, @case_size, @largest_order)
   proof rules.order_is_unique(@replay, @position, wanted)
   ordered = if is_daily or (wanted > 0 and @calendar.order_days.has(today)) { wanted } else { 0 }
   due_day = today + if is_daily { Int(day.delay) } else { @calendar.full_delay(today, day.delay) }

@@ -134,7 +134,8 @@ inline fn steps_of(shelf: Shelf, days: [Day]) -> List<Step> {
 //
 // Rounding an order up to whole cases would take a division. Each lane instead tracks `refill`, the
 // position that an order would bring it to. Only whole cases are ever on order, so that's the first
-// level from `top_up_to` on that has as many loose units as the shelf does.
+// level from `top_up_to` on that has as many loose units as the shelf does. An order that's cut is
+// whole cases too, so it leaves that level as it was.
 simd fn run_lanes(
   shelf: Shelf,
   policies: [Policy],
@@ -161,6 +162,9 @@ simd fn run_lanes(
   claim every k, tally in tallies { is_tally(shelf, policies[k], batch.days, tally) }
 
   case_size = i32(shelf.case_size)
+
+  // No policy here calls for more than a lane holds, so a larger maximum cuts nothing.
+  largest_order = i32(min(shelf.largest_order(), lane_max))
   var reorder_at: Row = [0; lanes], top_up_to: Row = [0; lanes]
   var refill: Row = [0; lanes], refill_if_empty: Row = [0; lanes]
   var stock: Row = [i32(shelf.opening_stock); lanes]
@@ -236,10 +240,10 @@ simd fn run_lanes(
       if step.is_order_day {
         for k in 0..lanes {
           is_low = position[k] <= reorder_at[k]
-          raised = if is_low { refill[k] } else { position[k] }
-          pending[k] = pending[k] +% (raised -% position[k])
+          ordered = if is_low { min(refill[k] -% position[k], largest_order) } else { 0 }
+          pending[k] = pending[k] +% ordered
           orders[k] = orders[k] +% i32(is_low)
-          position[k] = raised
+          position[k] = position[k] +% ordered
         }
       }
 

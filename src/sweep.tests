@@ -1,7 +1,7 @@
 import sim
 import ./model
 import ./samples
-import ./shelf { daily }
+import ./shelf { MaxOrder, daily }
 
 fn expect_like_the_model(shelf: Shelf, policies: [Policy], days: [Day]) {
   tallies = sweep(shelf, policies, days)
@@ -34,6 +34,9 @@ test "every lane agrees with the model" (day_count: u8, policy_count: u8) {
   })
 
   expect_like_the_model(shelf, policies, days)
+
+  max_order = samples.any_maximum(shelf.case_size, scale)
+  expect_like_the_model(Shelf { ..shelf, max_order }, policies, days)
 }
 
 test "every small policy, after each day" {
@@ -42,7 +45,12 @@ test "every small policy, after each day" {
     for reorder_at in 0..top_up_to { policies.push(Policy { reorder_at, top_up_to }) }
   }
 
-  shelf = Shelf { case_size: u32(each(1, 3, 5)), opening_stock: each(0, 4) }
+  shelf = Shelf {
+    case_size: u32(each(1, 3, 5)),
+    opening_stock: each(0, 4),
+    max_order: each(none, some(MaxOrder(5))),
+  }
+
   days = samples.days([2, 0, 7, 1, 3, 3, 5, 1], delay: u16(each(0, 1, 2)))
   for count in 0..=days.size { expect_like_the_model(shelf, policies, days[..count]) }
 }
@@ -54,6 +62,15 @@ test "levels and demand on both sides of a lane's limit" {
     Shelf { case_size: 7, opening_stock: each(0, lane_max, lane_max + 1) },
     [Policy { reorder_at: top_up_to - 1, top_up_to }, Policy { reorder_at: 0, top_up_to }],
     samples.days([0, 0, 1, 6, most, most, 3, most, 0, 0], delay: u16(each(0, 1))),
+  )
+}
+
+test "a maximum on both sides of a lane's limit" {
+  max_order = u32(each(lane_max - 15, lane_max - 8, lane_max, lane_max + 7, (1 << 32) - 1))
+  expect_like_the_model(
+    Shelf { case_size: 7, opening_stock: 0, max_order },
+    [Policy { reorder_at: lane_max - 8, top_up_to: lane_max - 7 }],
+    samples.days([0, 1, 6, u32(lane_max), 3, 0], delay: u16(each(0, 1))),
   )
 }
 
@@ -96,7 +113,12 @@ test "any input gives the plain replay's totals" (
   policies: List<Policy>,
   days: List<Day>,
 ) {
-  shelf = each(any_shelf, Shelf { ..any_shelf, calendar: daily })
+  shelf = Shelf {
+    ..any_shelf,
+    calendar: each(any_shelf.calendar, daily),
+    max_order: each(any_shelf.max_order, none),
+  }
+
   (some_policies, some_days) = (policies.first_items(40), days.first_items(100))
   expect sweep(shelf, some_policies, some_days) == one_at_a_time(shelf, some_policies, some_days)
 }

@@ -4,7 +4,12 @@ test "the totals of a replay are those of its entries" (
   days: List<Day>,
   split: u8,
 ) {
-  shelf = each(any_shelf, Shelf { ..any_shelf, calendar: daily })
+  shelf = Shelf {
+    ..any_shelf,
+    calendar: each(any_shelf.calendar, daily),
+    max_order: each(any_shelf.max_order, none),
+  }
+
   soon = days.map(day => Day { ..day, delay: day.delay % 4 })
   at = Int(split) % (days.size + 1)
   expect of_replay(shelf, policy, soon, at) == of_entries(shelf, policy, soon, at)
