@@ -1,6 +1,6 @@
 // A slow and obvious stockroom, written from the README's words. It calls none of the real code.
 import time
-import ./shelf { Calendar, CaseSize, Day, Policy, Shelf }
+import ./shelf { Calendar, CaseSize, Day, MaxOrder, Policy, Shelf }
 import ./tally { Tally }
 import ./week { Weekdays }
 
@@ -21,12 +21,23 @@ pub fn calendar(order_days: Weekdays, delivery_days: Weekdays, first_date: time.
 }
 
 // Returns none if none of the days is an order day.
-pub fn shelf(case_size: CaseSize, given: u32?, weeks: Calendar, days: [Day]) -> Shelf? {
+pub fn shelf(
+  case_size: CaseSize,
+  max_order: MaxOrder?,
+  given: u32?,
+  weeks: Calendar,
+  days: [Day],
+) -> Shelf? {
   first = try [0, 1, 2, 3, 4, 5, 6].first_where(day => is_on(weeks.order_days, day))
   var arrival = first + (try days.get(first)).delay
   while not is_on(weeks.delivery_days, arrival) { arrival += 1 }
   assumed = days.first_items(arrival).sum(day => Int(day.demand))
-  Shelf { case_size, opening_stock: given.map(units => Int(units)) else assumed, calendar: weeks }
+  Shelf {
+    case_size,
+    opening_stock: given.map(units => Int(units)) else assumed,
+    calendar: weeks,
+    max_order,
+  }
 }
 
 data Delivery { day: Int, cases: Int }

@@ -7,7 +7,7 @@ import ./contest { Contest, cheapest_wins, cost_of, has_one_verdict, trials_meet
 import ./grid { Grid, policy_count }
 import ./narrow
 import ./rules { Replay }
-import ./shelf { Calendar, CaseSize, Day, Policy, Shelf, daily, total_demand }
+import ./shelf { Calendar, CaseSize, Day, MaxOrder, Policy, Shelf, daily, total_demand }
 import ./sweep
 import ./tally { Tally, of_replay }
 import ./week { Weekdays, every_day }
@@ -24,6 +24,14 @@ pub data Terms {
   order_days: Weekdays = every_day,
   delivery_days: Weekdays = every_day,
   min_order: u32 = 0,
+  max_order: MaxOrder? = none,
+} where max_order is not some(most) or most >= smallest_order(case_size, min_order)
+
+// Returns the units in the fewest whole cases that reach the minimum, and in one at least.
+pub fn smallest_order(case_size: CaseSize, min_order: u32) -> Int {
+  claim result % case_size == 0 and 0 <= result - max(min_order, 1) < case_size
+
+  max(Int(min_order), 1).round_up(case_size)
 }
 
 // `days` run from `first_date` with no gaps. A product with no days has no date.
@@ -81,6 +89,7 @@ fn Terms.shelf(self, calendar: Calendar, earlier: [Day]) -> Shelf {
   spec first = rules.first_among(calendar.order_days, 0)
   spec arrival = rules.first_among(calendar.delivery_days, first + earlier[first].delay)
   claim result.case_size == @case_size and result.calendar == calendar
+  claim result.max_order == @max_order
   claim if @opening_stock is some(given) {
     result.opening_stock == given
   } else {
@@ -95,7 +104,7 @@ fn Terms.shelf(self, calendar: Calendar, earlier: [Day]) -> Shelf {
     total_demand(earlier.first_items(order_day + delay))
   }
 
-  Shelf { case_size: @case_size, opening_stock, calendar }
+  Shelf { case_size: @case_size, opening_stock, calendar, max_order: @max_order }
 }
 
 // If the opening stock alone meets the target, these days can't tell good settings from bad. A

@@ -155,12 +155,16 @@ test "narrow lanes reach the plain verdict" (day_count: u8) {
     List.filled_by(1 + Int(day_count), _ => u32(Sim.below(sim.one_of([1, scale / 2, scale]))))
   days = samples.days(demands, delay: sim.one_of([u16(0), 1, 3, 10, 21]))
   expect terms.verdict(daily, days) == terms.plain_verdict(daily, days)
+
+  smallest = u32(smallest_order(terms.case_size, terms.min_order))
+  limited = Terms { ..terms, max_order: samples.any_maximum(smallest, 100 * scale) }
+  expect limited.verdict(daily, days) == limited.plain_verdict(daily, days)
 }
 
 // The claims only cover calls that return, so this is also a search for a panic.
 test "any terms reach the plain verdict" (any_terms: Terms, first: Day, rest: List<Day>) {
   // Most suppliers' terms that are drawn would keep a product out of the 32 lanes.
-  terms = each(any_terms, Terms { ..any_terms, min_order: 0 })
+  terms = each(any_terms, Terms { ..any_terms, min_order: 0, max_order: none })
   days = [first] + rest.first_items(40)
   expect terms.verdict(daily, days) == terms.plain_verdict(daily, days)
 
@@ -171,12 +175,14 @@ test "any terms reach the plain verdict" (any_terms: Terms, first: Day, rest: Li
 // These start on any weekday, and the model finds each day's weekday from its date.
 test "under a supplier's terms, the recommendation is the model's cheapest" (day_count: u8) {
   first_date = time.Date.from_day_number(Sim.below(3_000_000) - 700_000)
+  min_order = u32(Sim.below(sim.one_of([1, 300])))
   terms = Terms {
     ..usual,
     opening_stock: sim.one_of([none, some(u32(Sim.below(200)))]),
     order_days: samples.any_weekdays(),
     delivery_days: samples.any_weekdays(),
-    min_order: u32(Sim.below(sim.one_of([1, 300]))),
+    min_order,
+    max_order: each(none, some(samples.any_maximum(u32(smallest_order(6, min_order)), 200))),
   }
 
   days = List.filled_by(2 + day_count % 60, _ => Day {
@@ -187,7 +193,7 @@ test "under a supplier's terms, the recommendation is the model's cheapest" (day
   earlier = days[..days.size / 2]
   calendar = model.calendar(terms.order_days, terms.delivery_days, first_date)
   outcome = Product { name: "tea", terms, first_date, days }.plan(50)
-  start = model.shelf(6, terms.opening_stock, calendar, earlier) else {
+  start = model.shelf(6, terms.max_order, terms.opening_stock, calendar, earlier) else {
     expect outcome is :too_little_history
     return
   }
@@ -197,7 +203,9 @@ test "under a supplier's terms, the recommendation is the model's cheapest" (day
     return
   }
 
-  tried = terms.grid(calendar, earlier).policies().map(p => (p, model.tally(start, p, earlier)))
+  // A maximum doesn't change which policies are tried.
+  policies = Terms { ..terms, max_order: none }.grid(calendar, earlier).policies()
+  tried = policies.map(p => (p, model.tally(start, p, earlier)))
   best = tried
     .filter(((_, t)) => t.supplied * 100 >= t.demand * 95)
     .min_by(
@@ -219,14 +227,30 @@ test "under a supplier's terms, the recommendation is the model's cheapest" (day
     == usual.costs.total(model.tally(start, policy, days)) - found.chosen.cost
 }
 
-test "whatever the supplier's terms, the assumed stock lasts or some policy is never short" (
+// A maximum may keep every policy short, since it can be less than a day's demand.
+test "whatever the supplier's other terms, the assumed stock lasts or some policy is never short" (
   any_terms: Terms,
   small: List<SmallDay>,
   large: Day,
 ) {
-  terms = Terms { ..any_terms, opening_stock: none, target: 100 }
+  terms = Terms { ..any_terms, opening_stock: none, target: 100, max_order: none }
   days = history(small) + List.filled(4, large) + samples.days([9, 9, 9, 9], delay: 1)
   outcome = product(terms, days).plan(99)
   expect outcome is :no_order_needed
     or (outcome is :recommended(found) and found.chosen.tally.short() == 0)
+}
+
+test "whatever the terms, every tested policy's orders are ones that the supplier takes" (
+  terms: Terms,
+  small: List<SmallDay>,
+  large: Day,
+) {
+  days = history(small) + List.filled(7, large)
+  calendar = product(terms, days).calendar()
+  policy = sim.one_of(terms.grid(calendar, days).policies())
+  for entry in terms.shelf(calendar, days).replay(policy, days) {
+    if entry.ordered == 0 { continue }
+    expect entry.ordered % terms.case_size == 0 and entry.ordered >= terms.min_order
+    if terms.max_order is some(most) { expect entry.ordered <= most }
+  }
 }
