@@ -3,8 +3,8 @@ import csv
 import parallel
 import csv/split
 import ./choice { Costs, Rate, Target }
-import ./plan { Terms }
-import ./shelf { CaseSize }
+import ./plan { Terms, smallest_order }
+import ./shelf { CaseSize, MaxOrder }
 import ./week { Weekdays, every_day }
 
 pub data Mistake { message: Text }
@@ -21,6 +21,7 @@ data ProductRow {
   order_days: Text?,
   delivery_days: Text?,
   min_order: u32?,
+  max_order: MaxOrder?,
 }
 
 ProductRow is csv.Csv
@@ -55,6 +56,7 @@ const required: [Str] = ["product", "case_size", "delay_days", "order_cost", "ho
 
 const optional: [Str] = [
   "shortage_cost", "opening_stock", "service_target", "order_days", "delivery_days", "min_order",
+  "max_order",
 ]
 
 // Reads the rows on all cores, in pieces of about `piece_bytes`.
@@ -113,6 +115,7 @@ fn each_row<E>(text: Str, usual_target: Target, add: fn(take Named) fails E) {
   while reader.next() {
     row = reader.decode<ProductRow>(options)
     if row.product.is_blank() { fail mistake_at(reader.line, "the product has no name") }
+    min_order = row.min_order else 0
     terms = Terms {
       case_size: row.case_size,
       opening_stock: row.opening_stock,
@@ -124,7 +127,8 @@ fn each_row<E>(text: Str, usual_target: Target, add: fn(take Named) fails E) {
       target: row.service_target else usual_target,
       order_days: read_weekdays(row.order_days, "order_days", reader.line),
       delivery_days: read_weekdays(row.delivery_days, "delivery_days", reader.line),
-      min_order: row.min_order else 0,
+      min_order,
+      max_order: checked_maximum(row.max_order, row.case_size, min_order, reader.line),
     }
 
     listing = Listing { terms, usual_delay: row.delay_days }
@@ -135,6 +139,18 @@ fn each_row<E>(text: Str, usual_target: Target, add: fn(take Named) fails E) {
 fn read_weekdays(cell: Text?, column: Str, line: Int) -> Weekdays {
   text = cell else return every_day
   Weekdays.parse(text) catch problem { fail mistake_at(line, "{column}: {problem.message}") }
+}
+
+// Refuses a maximum that leaves no order that's whole cases and reaches the minimum.
+fn checked_maximum(cell: MaxOrder?, case_size: CaseSize, min_order: u32, line: Int) -> MaxOrder? {
+  most = try cell
+  least = smallest_order(case_size, min_order)
+  if most < least {
+    reason = if least == case_size { "one case" } else { "min_order in whole cases" }
+    fail mistake_at(line, "max_order: must be at least {least}, which is {reason}")
+  }
+
+  most
 }
 
 pub fn Catalog.size(self) -> Size { @listings.size }

@@ -45,6 +45,34 @@ test "mistakes in the weekdays" {
   expect complaint("{rows},fri mon Fri") == "{column}: has a weekday twice, on line 4"
 }
 
+test "mistakes in the maximum" {
+  rows = "{header},max_order\na,1,1,1,1,\nb,1,1,1,1"
+  expect complaint("{rows},{each(1, (1 << 32) - 1)}") == "accepted"
+  expect complaint("{rows},{each(-1, 0, 1 << 32)}")
+    == "max_order: must be from 1 to 4294967295, on line 3"
+  expect complaint("{rows},{each("1.5", "none")}") == "max_order: must be a whole number, on line 3"
+}
+
+test "a maximum has to allow an order of whole cases that reaches the minimum" {
+  (min_order, least, reason) = each(
+    ("", 12, "one case"),
+    ("12", 12, "one case"),
+    ("13", 24, "min_order in whole cases"),
+    ("96", 96, "min_order in whole cases"),
+    ("100", 108, "min_order in whole cases"),
+  )
+
+  row = "{header},min_order,max_order\na,12,1,1,1,{min_order}"
+  expect complaint("{row},{least}") == "accepted"
+  expect complaint("{row},{least - 1}")
+    == "max_order: must be at least {least}, which is {reason}, on line 2"
+}
+
+test "the largest minimum may leave no maximum that's large enough" {
+  expect complaint("{header},min_order,max_order\na,2,1,1,1,4294967295,4294967295")
+    == "max_order: must be at least 4294967296, which is min_order in whole cases, on line 2"
+}
+
 fn outcome<E: Shown>(read: fn() -> Catalog fails E) -> (List<(Text, Listing)>, Text) {
   catalog = read() catch e { return ([], "{e}") }
   (catalog.listings.map((name, listing) => (name, listing)), "")

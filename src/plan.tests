@@ -156,7 +156,7 @@ test "narrow lanes reach the plain verdict" (day_count: u8) {
   days = samples.days(demands, delay: sim.one_of([u16(0), 1, 3, 10, 21]))
   expect terms.verdict(daily, days) == terms.plain_verdict(daily, days)
 
-  smallest = u32(smallest_order(terms.case_size, terms.min_order))
+  smallest = smallest_order(terms.case_size, terms.min_order)
   limited = Terms { ..terms, max_order: samples.any_maximum(smallest, 100 * scale) }
   expect limited.verdict(daily, days) == limited.plain_verdict(daily, days)
 }
@@ -182,7 +182,7 @@ test "under a supplier's terms, the recommendation is the model's cheapest" (day
     order_days: samples.any_weekdays(),
     delivery_days: samples.any_weekdays(),
     min_order,
-    max_order: each(none, some(samples.any_maximum(u32(smallest_order(6, min_order)), 200))),
+    max_order: each(none, some(samples.any_maximum(smallest_order(6, min_order), 200))),
   }
 
   days = List.filled_by(2 + day_count % 60, _ => Day {

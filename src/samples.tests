@@ -22,5 +22,5 @@ pub fn any_calendar() -> Calendar {
 
 // Returns a maximum that's less than `scale` above `least`, and is often that or just above it.
 pub fn any_maximum(least: MaxOrder, scale: Int) -> MaxOrder {
-  u32(min(least + Sim.below(sim.one_of([1, 3, scale])), u32.max_value()))
+  min(least + Sim.below(sim.one_of([1, 3, scale])), u32.max_value())
 }

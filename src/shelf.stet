@@ -9,7 +9,7 @@ import ./week { Weekdays, every_day }
 pub type CaseSize = u32 where it >= 1
 
 // The most units that a supplier takes in one order. It needn't be whole cases.
-pub type MaxOrder = u32 where it >= 1
+pub type MaxOrder = Int where 1 <= it <= 4_294_967_295, "must be from 1 to 4294967295"
 
 // A day of history. An order that's placed on it arrives after `delay` days, or on the next
 // delivery day after that.

@@ -37,7 +37,7 @@ test "Thursday's order waits for Monday's delivery, and is on order until then" 
 
 // Day 3's position is above the reorder point, so the rest of what was cut is never ordered.
 test "an order is cut to the whole cases in the maximum, and another may follow" {
-  shelf = Shelf { case_size: 6, opening_stock: 0, max_order: u32(each(12, 13, 17)) }
+  shelf = Shelf { case_size: 6, opening_stock: 0, max_order: each(12, 13, 17) }
   days = samples.days([0, 0, 0, 0, 9, 0], delay: 2)
   entries = shelf.replay(Policy { reorder_at: 20, top_up_to: 40 }, days)
   expect entries.map(day => day.ordered) == [12, 12, 0, 0, 0, 12]

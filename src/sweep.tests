@@ -66,7 +66,7 @@ test "levels and demand on both sides of a lane's limit" {
 }
 
 test "a maximum on both sides of a lane's limit" {
-  max_order = u32(each(lane_max - 15, lane_max - 8, lane_max, lane_max + 7, (1 << 32) - 1))
+  max_order = each(lane_max - 15, lane_max - 8, lane_max, lane_max + 7, (1 << 32) - 1)
   expect_like_the_model(
     Shelf { case_size: 7, opening_stock: 0, max_order },
     [Policy { reorder_at: lane_max - 8, top_up_to: lane_max - 7 }],
