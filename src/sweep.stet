@@ -165,6 +165,7 @@ simd fn run_lanes(
 
   // No policy here calls for more than a lane holds, so a larger maximum cuts nothing.
   largest_order = i32(min(shelf.largest_order(), lane_max))
+  has_maximum = shelf.max_order is not none
   var reorder_at: Row = [0; lanes], top_up_to: Row = [0; lanes]
   var refill: Row = [0; lanes], refill_if_empty: Row = [0; lanes]
   var stock: Row = [i32(shelf.opening_stock); lanes]
@@ -238,12 +239,20 @@ simd fn run_lanes(
       }
 
       if step.is_order_day {
+        // Cutting in the loop below made a product with no maximum 2% slower.
+        var reach = copy refill
+        if has_maximum {
+          for k in 0..lanes {
+            reach[k] = position[k] +% min(refill[k] -% position[k], largest_order)
+          }
+        }
+
         for k in 0..lanes {
           is_low = position[k] <= reorder_at[k]
-          ordered = if is_low { min(refill[k] -% position[k], largest_order) } else { 0 }
-          pending[k] = pending[k] +% ordered
+          raised = if is_low { reach[k] } else { position[k] }
+          pending[k] = pending[k] +% (raised -% position[k])
           orders[k] = orders[k] +% i32(is_low)
-          position[k] = position[k] +% ordered
+          position[k] = raised
         }
       }
 
