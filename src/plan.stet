@@ -305,14 +305,15 @@ pub proof fn later_days_have_no_say(one: Product, other: Product, share: Share) 
   }
 }
 
-// Any order on this day is on an order day, is whole cases, reaches the minimum, and is due on the
-// first delivery day that its delay allows.
+// Any order on this day is on an order day, is whole cases, reaches the minimum, is no larger than
+// the maximum, and is due on the first delivery day that its delay allows.
 spec fn Product.keeps_the_terms(self, replay: Replay, day: Int) -> Bool {
   (units, ready, due) = (replay.ordered(day), day + replay.day(day).delay, replay.due_day(day))
   units == 0
     or (@falls_on(day, @terms.order_days)
       and units % @terms.case_size == 0
       and units >= @terms.min_order
+      and (@terms.max_order is not some(most) or units <= most)
       and due >= ready
       and @falls_on(due, @terms.delivery_days)
       and every sooner in ready..due { not @falls_on(sooner, @terms.delivery_days) })

@@ -67,6 +67,15 @@ pub spec fn Replay.allows(self, units: Int) -> Bool {
   @shelf.max_order is not some(most) or units <= most
 }
 
+// An order of these whole cases is within the maximum, and has no case to spare. It reaches the
+// top-up level, unless one more case would be too many.
+pub spec fn Replay.is_right_size(self, position: Int, units: Int) -> Bool {
+  excess = position + units - @policy.top_up_to
+  @allows(units)
+    and excess < @shelf.case_size
+    and (excess >= 0 or not @allows(units + @shelf.case_size))
+}
+
 // The order that's placed on an order day, when `position` units are on hand or on order.
 pub spec fn Replay.order_at(self, position: Int) -> Int {
   opaque
@@ -180,12 +189,10 @@ pub proof fn keeps_its_promises(replay: Replay, day: Int) {
   claim supplied == replay.day(day).demand or closing == 0
 
   // It orders just when the policy says to on an order day, and then the fewest whole cases that
-  // reach the level.
+  // reach the level, or the most that the maximum allows.
   claim ordered >= 0 and ordered % case_size == 0
   claim (ordered > 0) == (replay.is_order_day(day) and position <= replay.policy.reorder_at)
-  claim if ordered > 0 {
-    0 <= position + ordered - replay.policy.top_up_to < case_size
-  }
+  claim if ordered > 0 { replay.is_right_size(position, ordered) }
 
   is_never_negative(replay, day)
 }

@@ -56,7 +56,7 @@ pub data Shelf {
 // Returns the units in the most whole cases that one order may have. With no maximum, that's more
 // than any policy calls for.
 pub inline fn Shelf.largest_order(self) -> Int {
-  most = @max_order else return Int.max_value()
+  most: Int = @max_order else Int.max_value()
   most - most % @case_size
 }
 
@@ -78,9 +78,13 @@ pub data Entry {
 
 // Returns how many units to order, when `position` units are on hand or on order.
 inline fn Policy.order(self, position: Int, case_size: CaseSize, largest_order: Int) -> Int {
-  claim result >= 0 and result % case_size == 0
+  proved require largest_order >= 0 and largest_order % case_size == 0
+  claim 0 <= result <= largest_order and result % case_size == 0
   claim if position > @reorder_at { result == 0 }
-  claim if position <= @reorder_at { @top_up_to <= position + result < @top_up_to + case_size }
+  claim if position <= @reorder_at {
+    position + result < @top_up_to + case_size
+      and (position + result >= @top_up_to or result == largest_order)
+  }
 
   if position > @reorder_at { return 0 }
   min((@top_up_to - position).round_up(case_size), largest_order)
@@ -126,13 +130,13 @@ pub fn Shelf.replay(self, policy: Policy, days: [Day]) -> List<Entry> {
   claim every at, entry in result { entry.on_order == units_awaited(result[..at + 1], at) }
 
   // It orders just when the policy says to on an order day, and the fewest cases that reach the
-  // level.
+  // level, or the most that the maximum allows.
   claim every at, entry in result {
     position = entry.opening + (if at == 0 { 0 } else { result[at - 1].on_order })
     if position > policy.reorder_at or not replay.is_order_day(at) {
       entry.ordered == 0
     } else {
-      policy.top_up_to <= position + entry.ordered < policy.top_up_to + @case_size
+      replay.is_right_size(position, entry.ordered)
     }
   }
 

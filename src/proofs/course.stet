@@ -9,8 +9,11 @@ spec fn Source.room(self) -> Int {
 }
 
 // The highest that any policy's position can be.
-spec fn Source.peak(self) -> Int {
-  max(@shelf.opening_stock, @grid.reorder_points[point_count - 1] + step_of(@grid, size_count - 1))
+spec fn Source.peak(self) -> Int { max(@shelf.opening_stock, @highest_position()) }
+
+// The highest that an order can leave it.
+spec fn Source.highest_position(self) -> Int {
+  @grid.reorder_points[point_count - 1] + step_of(@grid, size_count - 1)
 }
 
 // A delay past the last day may as well be the number of days.
@@ -24,6 +27,7 @@ spec fn Source.suits(self, delay: Int, highest_demand: Int) -> Bool {
     and 1 <= @days.size <= days_max
     and @peak() <= level_max
     and @shelf.calendar == daily
+    and (@shelf.max_order is not some(most) or most >= @highest_position())
     and has_one_delay(@days, delay)
     and highest_demand <= @room()
     and every day in @days { day.demand <= highest_demand }

@@ -178,6 +178,7 @@ proof fn lane_suits(heat: Heat, lane: Int) {
   claim replay.policy.reorder_at == grid.reorder_points[point]
   claim order_step(replay) == step_of(grid, size) and order_step(replay) % heat.case_size() == 0
   claim replay.stays_within(heat.peak()) and 1 <= heat.peak() <= level_max
+  claim replay.allows(replay.policy.top_up_to + heat.case_size() - 1)
   claim 0 <= heat.highest_demand <= heat.source.room()
   claim heat.source.room() + replay.policy.reorder_at + heat.case_size() <= level_max
   claim replay.days.size == heat.demands.size and 1 <= replay.days.size <= days_max
@@ -269,6 +270,19 @@ proof fn rounding_is_unique(units: Int, whole: Int, case_size: Int) {
   claim rounded_down(units, case_size) == whole
 }
 
+proof fn order_is_not_cut(heat: Heat, lane: Int, day: Int) {
+  spec replay = heat.replay(lane)
+
+  require heat.is_sound(), 0 <= lane < lanes, day >= 0
+
+  claim if replay.position(day) <= replay.policy.reorder_at {
+    0 <= replay.position(day) + replay.ordered(day) - replay.policy.top_up_to < heat.case_size()
+  }
+
+  lane_suits(heat, lane)
+  rules.keeps_its_promises(replay, day)
+}
+
 // Rounding `bought` rounds the order.
 proof fn order_raises_bought(heat: Heat, lane: Int, start: Int, today: Int) {
   spec replay = heat.replay(lane)
@@ -281,6 +295,7 @@ proof fn order_raises_bought(heat: Heat, lane: Int, start: Int, today: Int) {
     == rounded_down(needed, heat.case_size()) + order_step(replay)
 
   lane_suits(heat, lane)
+  order_is_not_cut(heat, lane, today)
   supply_grows(replay, today)
   bought_is_whole_cases(heat, lane, start, today + 1)
   rounding_is_unique(

@@ -63,7 +63,9 @@ proof fn order_reaches_smallest(tried: Grid, at: Int, replay: Replay, day: Int, 
 
   require tried.is_ordered(), tried.case_size == case_size, smallest >= min_order
   require 0 <= at < policy_count, replay.policy == tried.policy_at(at), day >= 0
+  require replay.allows(smallest)
 
   claim replay.ordered(day) % case_size == 0
   claim replay.ordered(day) == 0 or replay.ordered(day) >= min_order
+  claim replay.allows(replay.ordered(day))
 }

@@ -12,9 +12,7 @@ pub proof fn orders_are_sound(replay: Replay, position: Int) {
   spec ordered = replay.order_at(position)
   claim ordered >= 0 and ordered % replay.shelf.case_size == 0
   claim (ordered > 0) == (position <= replay.policy.reorder_at)
-  claim if ordered > 0 {
-    0 <= position + ordered - replay.policy.top_up_to < replay.shelf.case_size
-  }
+  claim if ordered > 0 { replay.is_right_size(position, ordered) }
 }
 
 pub proof fn places_an_order(replay: Replay, day: Int) {
@@ -72,13 +70,13 @@ pub proof fn multiples_differ_by_a_case(a: Int, b: Int, case_size: Int) {
   claim a == b or a >= b + case_size or b >= a + case_size
 }
 
-// Only one number of whole cases is the fewest that reach the level.
+// Only one number of whole cases is the right size.
 pub proof fn order_is_unique(replay: Replay, position: Int, units: Int) {
   require units % replay.shelf.case_size == 0
   require if position > replay.policy.reorder_at {
     units == 0
   } else {
-    0 <= position + units - replay.policy.top_up_to < replay.shelf.case_size
+    replay.is_right_size(position, units)
   }
 
   claim units == replay.order_at(position)

@@ -33,10 +33,7 @@ proof fn entries_keep_the_rules(replay: Replay, entries: [Entry]) {
       and entry.ordered % replay.shelf.case_size == 0
       and (entry.ordered > 0)
         == (replay.is_order_day(at) and replay.position(at) <= replay.policy.reorder_at)
-      and (entry.ordered == 0
-        or 0
-          <= replay.position(at) + entry.ordered - replay.policy.top_up_to
-          < replay.shelf.case_size)
+      and (entry.ordered == 0 or replay.is_right_size(replay.position(at), entry.ordered))
   } by {
     rules.keeps_its_promises(replay, at)
   }

@@ -182,18 +182,28 @@ spec fn is_ordering(replay: Replay, today: Int) -> Bool {
   replay.is_order_day(today) and replay.position(today) <= replay.policy.reorder_at
 }
 
+// The position that an order would bring it to, after any cut.
+spec fn reach_of(replay: Replay, today: Int) -> Int {
+  refill = refill_for(replay, replay.stock(today))
+  if replay.shelf.max_order is none { return refill }
+  min(refill, replay.position(today) + replay.shelf.largest_order())
+}
+
 proof fn order_reaches_refill(replay: Replay, today: Int) {
   require today >= 0, is_ordering(replay, today)
-  claim replay.position(today) + replay.ordered(today) == refill_for(replay, replay.stock(today))
+  claim replay.position(today) + replay.ordered(today) == reach_of(replay, today)
 
   spec case_size = replay.shelf.case_size
+  spec position = replay.position(today)
+  spec cases = (replay.policy.top_up_to - position + case_size - 1) / case_size
   rules.moves_whole_cases(replay, today)
   refill_is(
     replay,
     replay.stock(today),
-    replay.position(today) + replay.ordered(today),
-    replay.on_order(today) / case_size + replay.ordered(today) / case_size,
+    position + cases * case_size,
+    replay.on_order(today) / case_size + cases,
   )
+  unfold replay.order_at(position)
 }
 
 spec fn next_refill(replay: Replay, today: Int) -> Int {
@@ -232,7 +242,8 @@ spec fn day_fits(replay: Replay, start: Int, today: Int, peak: Int) -> Bool {
     and 0 <= replay.due(today, due_day) <= position
     and replay.due(today + 1, due_day) == replay.due(today, due_day) + ordered
     and replay.policy.top_up_to <= refill < replay.policy.top_up_to + replay.shelf.case_size
-    and position + ordered == (if is_ordering(replay, today) { refill } else { position })
+    and position + ordered
+      == (if is_ordering(replay, today) { reach_of(replay, today) } else { position })
     and now.stock == was.stock + delivered - supplied
     and replay.position(today + 1) == position + ordered - supplied
     and (now.stock == 0 or refill_for(replay, now.stock) == next_refill(replay, today))
