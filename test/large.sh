@@ -48,3 +48,9 @@ printf '%s\n' "$header,shortage_cost,order_days,delivery_days,min_order" \
 "$PROGRAM" products demand --csv --service 100 --trace trace > report
 grep -q '^p0,[0-9]*,[0-9]*,100.00,102267,100.00,' report
 [ "$(awk -F, 'NR > 1 && $6 > 0 { print NR - 2; exit }' trace)" = 65541 ]
+
+# The largest maximum is one unit more than whole cases, so each order is cut to a unit less.
+printf '%s\n' "$header,shortage_cost,max_order" \
+  p0,2,65535,1000000000,1000000000,1000000000,4294967295 > products
+"$PROGRAM" products demand --csv --service 99 --trace trace > report
+[ "$(awk -F, 'NR > 1 && $5 > most { most = $5 } END { print most }' trace)" = 4294967294 ]
