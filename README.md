@@ -55,6 +55,7 @@ Both files are CSV with a header. A column marked ? may be left out, or left bla
 | `order_days` ? | The weekdays on which you can order, such as `mon thu` (all seven) |
 | `delivery_days` ? | The weekdays on which orders can arrive (all seven) |
 | `min_order` ? | The fewest units in an order (0) |
+| `max_order` ? | The most units in one order, from 1 up (no limit) |
 
 | Demand | |
 |-|-|
@@ -98,6 +99,28 @@ the earlier days is an order day, the result is `too little history`.
 
 There are two limits. Holidays aren't known, so every week is taken to be the same. And the minimum
 is for one product, and not for a supplier's whole order.
+
+## A maximum order
+When a policy calls for more than `max_order`, the order is cut down to it. With a maximum of 120, the
+demo's coffee gets the settings 106 and 215, since its usual ones would then give only 88% service.
+The trace shows each order as it was cut, here from 132 to 120:
+
+    product,date,part,opening,ordered,delivered,demand,supplied,short,closing,on_order
+    coffee,2026-08-10,choose,84,120,0,16,16,0,68,120
+
+**You must enter the maximum in your ordering system, along with the two settings.** They don't keep
+it by themselves, and they were chosen for orders that are cut.
+
+Orders are still whole cases. With cases of 12, a maximum of 125 cuts an order to 120, so enter 120.
+A maximum that's less than one case, or than the fewest cases that reach `min_order`, allows no order
+at all, and is refused.
+
+What was cut isn't remembered. On the next order day, the stock on hand and on order is compared with
+the reorder point as usual, so another order may follow. There's at most one a day, at the usual
+cost. The limit is on each order, so two that arrive together may bring more.
+
+The same 512 policies are tested as without a maximum, from the same opening stock. So under a tight
+one, none of them may meet the target, even where a reorder point above them all would.
 
 ## How a policy is judged
 Each morning any order is placed, then deliveries arrive, and then customers are served. Demand that
@@ -147,8 +170,9 @@ AVX-512, and nearly twice as long with AVX2. Saving their 1.4 GB trace makes tha
 - A group of 32 policies is stopped early once each is sure to miss the target, or to cost more than
   one that has met it. That never changes the recommendation. `--policies` replays them all in full.
 - Those lanes are for a product with one delay and with orders and deliveries on every day, whose
-  stock stays below 2^15. Most others get 16 lanes, and take about three times as long. One whose
-  stock could pass 2^31 gets the plain replay.
+  stock stays below 2^15, and whose maximum, if any, is no less than any policy could order up to.
+  Most others get 16 lanes, and take about three times as long. One whose stock could pass 2^31 gets
+  the plain replay.
 - The demand file is read fastest in date order, with each day's products in the order of the
   products file, and `units` after `date` and `product`. Another order of rows takes four to six
   times as long, and about 30 bytes for each row. A pipe is held in memory whole.
@@ -164,17 +188,19 @@ the trace says. The lemmas are in src/proofs/.
   and that's the next day's opening stock. Stock is never negative, and nobody is turned away while
   there is some.
 - **The orders.** One is placed just when it's an order day and the stock on hand and on order is
-  down to the reorder point, for the fewest whole cases that reach the top-up level. It arrives
-  once, and counts as on order until then.
+  down to the reorder point, for the fewest whole cases that reach the top-up level, or the most
+  that the maximum allows if that's fewer. It arrives once, and counts as on order until then.
 - **The supplier's terms.** Under every tested policy, each order is placed on a date that's one of
-  your order days, is whole cases, reaches the minimum, and arrives on the first delivery day that
-  its delay allows. "Too little history" is the outcome just when no earlier day is an order day.
+  your order days, is whole cases, reaches the minimum, is no larger than the maximum, and arrives
+  on the first delivery day that its delay allows. "Too little history" is the outcome just when no
+  earlier day is an order day.
 - **The lanes.** Both the 16 and the 32 give each policy that they finish exactly the plain replay's
   totals.
 - **The recommendation** met the target on the earlier days, and no tested policy that met it costs
-  less. A tie goes to the better service, and then to the lower settings. "None met" is said only if
-  none did, with the best service that any gave. All that is by exact costs and service, whichever
-  lanes are used: neither an early stop nor its rounded estimate of a cost can change it.
+  less, with every policy's orders cut to the maximum. A tie goes to the better service, and then to
+  the lower settings. "None met" is said only if none did, with the best service that any gave. All
+  that is by exact costs and service, whichever lanes are used: neither an early stop nor its rounded
+  estimate of a cost can change it.
 - **The opening stock** that's assumed is the earlier days' demand before the first order day's order
   would arrive. If they have an order day, "no order was needed" is said just when the stock reaches
   the line above, and the product then has no settings, and no rows in `--policies` or the trace.
@@ -195,8 +221,8 @@ source. The trace's table of small numbers is checked as the program is built.
 **Only tested:**
 - Reading the files and their weekdays, refusing their mistakes, and handing each product its own days.
 - Which settings the 512 policies have, apart from their keeping the minimum. That includes how the
-  delays and the wait for an order day space the reorder points. The recommendation is the cheapest
-  of those, whatever they are.
+  delays and the wait for an order day space the reorder points, and that a maximum doesn't change
+  them. The recommendation is the cheapest of those, whatever they are.
 - That terms which rule nothing out change no output.
 - The rest of the output: that no product is left out, the headings, the report's other cells,
   turning its rounded figures into text, its layout, the quoting of names, the rows of `--policies`,
