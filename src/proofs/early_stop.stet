@@ -39,14 +39,10 @@ proof fn order_is_limited(heat: Heat, lane: Int, day: Int) {
 
   spec replay = heat.replay(lane)
   lane_suits(heat, lane)
+
+  // A cut order could leave the position further below the reorder point than a day's demand does.
   order_is_not_cut(heat, lane, day - 1)
-  order_is_not_cut(heat, lane, day)
-  demand_agrees(heat, lane, day - 1)
   rules.keeps_its_promises(replay, day - 1)
-  rules.keeps_its_promises(replay, day)
-  prove replay.position(day) > replay.policy.reorder_at - heat.highest_demand
-  prove replay.ordered(day) < heat.largest_order(lane) + heat.case_size()
-  prove heat.largest_order(lane) % heat.case_size() == 0
   rules.multiples_differ_by_a_case(replay.ordered(day), heat.largest_order(lane), heat.case_size())
 }
 

@@ -261,7 +261,6 @@ proof fn bought_is_whole_cases(heat: Heat, lane: Int, start: Int, day: Int) {
   claim heat.bought(lane, start, day) % heat.case_size() == 0
 
   spec replay = heat.replay(lane)
-  supply_grows(replay, 0)
   supply_is_whole_cases(replay, 0, day)
 }
 
@@ -279,7 +278,6 @@ proof fn order_is_not_cut(heat: Heat, lane: Int, day: Int) {
     0 <= replay.position(day) + replay.ordered(day) - replay.policy.top_up_to < heat.case_size()
   }
 
-  lane_suits(heat, lane)
   rules.keeps_its_promises(replay, day)
 }
 

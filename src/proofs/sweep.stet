@@ -203,7 +203,6 @@ proof fn order_reaches_refill(replay: Replay, today: Int) {
     position + cases * case_size,
     replay.on_order(today) / case_size + cases,
   )
-  unfold replay.order_at(position)
 }
 
 spec fn next_refill(replay: Replay, today: Int) -> Int {
