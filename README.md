@@ -101,9 +101,9 @@ There are two limits. Holidays aren't known, so every week is taken to be the sa
 is for one product, and not for a supplier's whole order.
 
 ## A maximum order
-When a policy calls for more than `max_order`, the order is cut down to it. With a maximum of 120, the
-demo's coffee gets the settings 106 and 215, since its usual ones would then give only 88% service.
-The trace shows each order as it was cut, here from 132 to 120:
+When a policy calls for more than `max_order`, the order is cut down to it. With a maximum of 120,
+the demo's coffee gets the settings 106 and 215, since its usual ones would then give only 88%
+service. The trace shows each order as it was cut, here from 132 to 120:
 
     product,date,part,opening,ordered,delivered,demand,supplied,short,closing,on_order
     coffee,2026-08-10,choose,84,120,0,16,16,0,68,120
