@@ -181,7 +181,8 @@ AVX-512, and nearly twice as long with AVX2. Saving their 1.4 GB trace makes tha
 The proofs start from a product's terms and days, as they were read, and hold for every run that
 finishes. They measure the code against three short files that are never compiled: src/rules.stet
 says what a replay does, src/contest.stet what the right verdict is, and src/trace_text.stet what
-the trace says. The lemmas are in src/proofs/.
+the trace says. The lemmas are in src/proofs/. The *earlier days* are those that choose the policy,
+and the *later days* are those that check it.
 
 **Proved:**
 - **The stock.** Each day, opening stock plus deliveries minus units supplied is the closing stock,
@@ -192,20 +193,21 @@ the trace says. The lemmas are in src/proofs/.
   that the maximum allows if that's fewer. It arrives once, and counts as on order until then.
 - **The supplier's terms.** Under every tested policy, each order is placed on a date that's one of
   your order days, is whole cases, reaches the minimum, is no larger than the maximum, and arrives
-  on the first delivery day that its delay allows. "Too little history" is the outcome just when no
+  on the first delivery day that its delay allows. A product has too little history just when no
   earlier day is an order day.
-- **The lanes.** Both the 16 and the 32 give each policy that they finish exactly the plain replay's
-  totals.
+- **The lanes.** Replaying 16 or 32 policies at once gives each that isn't stopped early exactly the
+  totals of a plain replay.
 - **The recommendation** met the target on the earlier days, and no tested policy that met it costs
   less, with every policy's orders cut to the maximum. A tie goes to the better service, and then to
-  the lower settings. "None met" is said only if none did, with the best service that any gave. All
-  that is by exact costs and service, whichever lanes are used: neither an early stop nor its rounded
-  estimate of a cost can change it.
+  the lower settings. "No tested policy met the target" is said only if none did, and the best
+  service that any gave is then worked out exactly. Neither rounding nor stopping a policy early can
+  change any of that.
 - **The opening stock** that's assumed is the earlier days' demand before the first order day's order
-  would arrive. If they have an order day, "no order was needed" is said just when the stock reaches
-  the line above, and the product then has no settings, and no rows in `--policies` or the trace.
-  With a target above 0, a recommendation supplied more on the earlier days than that stock could
-  have.
+  would arrive. With a target above 0, a recommendation supplied more on the earlier days than the
+  opening stock, given or assumed, could have alone.
+- **"No order was needed"** is said just when there's enough history, and the opening stock covers
+  the target's share of the earlier days' demand, or all of it for a target of 0. The product then
+  has no settings, and no rows in `--policies` or the trace.
 - **The check** has the later days' figures, from one replay of the chosen policy through the whole
   history. Changing the later days' demand or delays can't change the choice, or whether there is one.
 - **The trace** has a row for each day of that replay, with its date, part and figures, byte for
@@ -219,14 +221,17 @@ day-by-day replay's. That's proved to pass, and is kept in case the built code d
 source. The trace's table of small numbers is checked as the program is built.
 
 **Only tested:**
-- Reading the files and their weekdays, refusing their mistakes, and handing each product its own days.
+- Reading the options and the files, refusing their mistakes, and handing each product its own
+  target, terms and days.
 - Which settings the 512 policies have, apart from their keeping the minimum. That includes how the
   delays and the wait for an order day space the reorder points, and that a maximum doesn't change
   them. The recommendation is the cheapest of those, whatever they are.
-- That terms which rule nothing out change no output.
-- The rest of the output: that no product is left out, the headings, the report's other cells,
-  turning its rounded figures into text, its layout, the quoting of names, the rows of `--policies`,
-  saving and printing, that no output replaces another file of the run, and the exit code.
+- That a supplier's terms which rule nothing out, such as all seven order days, change no output.
+- The rest of the report: that no product is left out, its headings and layout, how its figures are
+  written, and its other cells. Those are the target, the counts of days, and the best service that's
+  shown when no policy met the target.
+- The rows of `--policies`, the quoting of names, saving and printing, that no output replaces
+  another file of the run, and the exit code.
 - That a run finishes, with no number too large for it.
 - That most products take the 32 lanes, and that hopeless policies are stopped. Those only affect
   the speed.
