@@ -1,11 +1,7 @@
 # Notes
 
 ## Open questions
-- Is it right to round a maximum down to whole cases? The ticket cuts an order "to the maximum", but
-  rule 2 says that orders are whole cases. So with cases of 12, a maximum of 100 cuts an order to 96.
-- Is it right to refuse a maximum that allows no order? If it's less than one case, or than the
-  fewest cases that reach the minimum, no order can keep rule 2. That's taken as a mistake in the
-  products file, so the run ends with exit code 2, naming `max_order` and the line.
+None.
 
 ## Rules that always hold
 1. No stock appears or vanishes. Each day, opening stock plus deliveries minus units supplied is

@@ -588,3 +588,14 @@ test "a maximum that's out of range, or allows no order, is refused" with scenar
     expect run_command("p d") == refusal("p: max_order: {message}")
   })
 }
+
+test "a maximum is rounded down to whole cases, and then has to reach the minimum" with scenarios {
+  products = ["rounded,12,2,5,0.02,,,59", "whole,12,2,5,0.02,,,48"]
+  figures = "20,57,95.00,28,96.42,40.16,12,96.66,14.60,4,10.0,ok"
+  with_files(with_maximum, products, a_monday, ten_a_day(40, delay: 2), () => {
+    expect csv_rows("p d") == ["rounded,{figures}", "whole,{figures}"]
+    write_file("p", "{header},min_order,max_order\ntea,12,2,5,0.02,,25,35\n")
+    expect run_command("p d")
+      == refusal("p: max_order: must be at least 36, which is min_order in whole cases, on line 2")
+  })
+}
