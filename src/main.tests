@@ -599,3 +599,15 @@ test "a maximum is rounded down to whole cases, and then has to reach the minimu
       == refusal("p: max_order: must be at least 36, which is min_order in whole cases, on line 2")
   })
 }
+
+const not_a_fraction = "is a percentage, so write 95 for 95%"
+
+test "a target that's written as a fraction is refused" with scenarios {
+  fraction = each("0.95", "1", "0.975")
+  with_products(["tea,1,2,5,0.02,,,95", "rice,1,2,5,0.02,,,"], ten_a_day(730, delay: 2), () => {
+    expect run_command("p d --service{each(" ", "=")}{fraction}")
+      == refusal("--service: {not_a_fraction} (see --help)")
+    write_file("p", "{header},service_target\ntea,1,2,5,0.02,,95\nrice,1,2,5,0.02,,{fraction}\n")
+    expect run_command("p d") == refusal("p: service_target: {not_a_fraction}, on line 3")
+  })
+}
