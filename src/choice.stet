@@ -10,6 +10,10 @@ pub type Rate = Amount where 0 <= it <= 1_000_000_000, "must be from 0 to 100000
 pub type Percent = Decimal(2)
 pub type Target = Percent where 0 <= it <= 100, "must be from 0 to 100"
 
+// A spreadsheet holds a percentage as a number up to 1. Wherever a target comes from, it's never
+// one of those, apart from 0, which means the same either way.
+claim every target: Target { target == 0 or target > 1 }
+
 pub data Costs { per_order: Rate, per_unit_day: Rate, per_unit_short: Rate }
 
 // A policy, and how it did. `cost` is in millionths.

@@ -2,6 +2,7 @@
 import server/scenarios {
   CommandResult, check_all_or_nothing, read_file, run_command, start_command, write_file,
 }
+import sim
 import time
 import ./samples
 import ./shelf { Day }
@@ -609,5 +610,26 @@ test "a target that's written as a fraction is refused" with scenarios {
       == refusal("--service: {not_a_fraction} (see --help)")
     write_file("p", "{header},service_target\ntea,1,2,5,0.02,,95\nrice,1,2,5,0.02,,{fraction}\n")
     expect run_command("p d") == refusal("p: service_target: {not_a_fraction}, on line 3")
+  })
+}
+
+// As a spreadsheet holds it, a percentage has up to four decimal places.
+test "any target is either taken as it was meant, or refused" (drawn: u16) with scenarios {
+  // In hundredths of a percent.
+  meant = sim.one_of([0, 1, 100, 101, 10_000, 100 * (Int(drawn) % 101), Int(drawn) % 10_001])
+  percent = "{meant / 100}.{(meant % 100).zero_pad(2)}"
+  fraction = "{meant / 10_000}.{(meant % 10_000).zero_pad(4)}"
+  (written, is_refused) = each((percent, 0 < meant <= 100), (fraction, meant > 0))
+  (option, cell, message) = each(
+    (written, Text(""), "--service: {not_a_fraction} (see --help)"),
+    (Text("95"), written, "p: service_target: {not_a_fraction}, on line 2"),
+  )
+
+  with_products(["tea,1,2,5,0.02,,,{cell}"], ten_a_day(5, delay: 2), () => {
+    if is_refused {
+      expect run_command("p d --service {option}") == refusal(message)
+    } else {
+      expect csv_rows("p d --service {option}")[0].split(',').get(3) == percent
+    }
   })
 }
