@@ -36,6 +36,9 @@ The trace has each recommendation's stock on every day:
 | `--trace FILE` | Save the daily stock trace |
 | `--policies FILE` | Save how every tested policy did on the days that choose |
 
+A target is a percentage, here and in `service_target`, so write 95 for 95%. One that's above 0 and
+no more than 1, such as a spreadsheet's 0.95, is refused.
+
 It exits with 0 if every product got a recommendation, 1 if some didn't, 2 for a mistake in the
 input or the options, and 3 if output couldn't be written.
 

@@ -113,7 +113,16 @@ fn each_row<E>(text: Str, usual_target: Target, add: fn(take Named) fails E) {
   var reader = open_table(text, required, optional)
   options = csv.RecordOptions { allow_missing: optional }
   while reader.next() {
-    row = reader.decode<ProductRow>(options)
+    row = reader.decode<ProductRow>(options) catch e {
+      if e.column == "service_target"
+          and reader.get(e.column) is some(cell)
+          and choice.is_fraction(cell) {
+        fail mistake_at(reader.line, "service_target: {choice.not_a_fraction}")
+      }
+
+      fail e
+    }
+
     if row.product.is_blank() { fail mistake_at(reader.line, "the product has no name") }
     min_order = row.min_order else 0
     terms = Terms {

@@ -216,8 +216,17 @@ fn report_error(exit_code: u8, message: Str) -> u8 {
   io.report(exit_code, "reorder: {system.unquoted_line(message)}")
 }
 
+fn gave_service_a_fraction(e: cli.Error) -> Bool {
+  at = e.position else return false
+  "{e.name}" == "--service" and choice.is_fraction(Env.args()[at].trim_prefix("--service="))
+}
+
 fn main() -> u8 {
-  options = cli.read<Options>("reorder") catch e { return cli.report(e) }
+  options = cli.read<Options>("reorder") catch e {
+    if not gave_service_a_fraction(e) { return cli.report(e) }
+    return cli.report(cli.invalid("reorder", "--service: {choice.not_a_fraction}"))
+  }
+
   is_complete = run(options) catch failure {
     return match failure {
       :bad_input(message) => report_error(2, message)

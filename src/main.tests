@@ -601,15 +601,26 @@ test "a maximum is rounded down to whole cases, and then has to reach the minimu
   })
 }
 
-const not_a_fraction = "is a percentage, so write 95 for 95%"
+const write_95 = "is a percentage, so write 95 for 95%"
 
 test "a target that's written as a fraction is refused" with scenarios {
   fraction = each("0.95", "1", "0.975")
   with_products(["tea,1,2,5,0.02,,,95", "rice,1,2,5,0.02,,,"], ten_a_day(730, delay: 2), () => {
     expect run_command("p d --service{each(" ", "=")}{fraction}")
-      == refusal("--service: {not_a_fraction} (see --help)")
+      == refusal("--service: {write_95} (see --help)")
     write_file("p", "{header},service_target\ntea,1,2,5,0.02,,95\nrice,1,2,5,0.02,,{fraction}\n")
-    expect run_command("p d") == refusal("p: service_target: {not_a_fraction}, on line 3")
+    expect run_command("p d") == refusal("p: service_target: {write_95}, on line 3")
+  })
+}
+
+test "other mistakes in a target aren't taken for a fraction" with scenarios {
+  places = "a number with at most 2 decimal places"
+  with_tool(() => {
+    expect run_command("p d --service {each("1.001", "95%", "-0.975")}")
+      == refusal("--service has to be {places} (see --help)")
+    expect run_command("p d --choose-on 0.7").stderr.starts_with("reorder: --choose-on ")
+    write_file("p", "{header},service_target\nmilk,10,1,0,1,,1.001\n")
+    expect run_command("p d") == refusal("p: service_target: must be {places}, on line 2")
   })
 }
 
@@ -621,8 +632,8 @@ test "any target is either taken as it was meant, or refused" (drawn: u16) with 
   fraction = "{meant / 10_000}.{(meant % 10_000).zero_pad(4)}"
   (written, is_refused) = each((percent, 0 < meant <= 100), (fraction, meant > 0))
   (option, cell, message) = each(
-    (written, Text(""), "--service: {not_a_fraction} (see --help)"),
-    (Text("95"), written, "p: service_target: {not_a_fraction}, on line 2"),
+    (written, Text(""), "--service: {write_95} (see --help)"),
+    (Text("95"), written, "p: service_target: {write_95}, on line 2"),
   )
 
   with_products(["tea,1,2,5,0.02,,,{cell}"], ten_a_day(5, delay: 2), () => {
