@@ -65,7 +65,13 @@ Both files are CSV with a header. A column marked ? may be left out, or left bla
 | `date` | As in 2026-08-01. A product needs one row for each day from its first to its last, in any order |
 | `product` | A name from the products file |
 | `units` | What customers asked for |
-| `delay_days` ? | The delay of an order placed on this day, if it isn't the usual one |
+| `delay_days` ? | The delay of an order placed on this day, if it isn't the usual one. See the warning below |
+
+**A delay counts only for an order that's placed on that very day,** and a blank means the usual
+delay. So if you enter delays only on the days of your real orders, a policy may dodge the late days
+by luck. Fill the days between real orders with the latest known delay. With 10 sold a day for 730
+days and a usual delay of 2, a 9 on every 28th day gives the settings 20 and 86 and "ok", as if
+nothing had been late. With the days between filled in, they're 87 and 163.
 
 Quantities are whole numbers below 2^32. Costs go up to a billion, with up to six decimal places.
 Weekdays are `mon tue wed thu fri sat sun`, in any order and letter case, with spaces between them.

@@ -644,3 +644,19 @@ test "any target is either taken as it was meant, or refused" (drawn: u16) with 
     }
   })
 }
+
+test "a delay counts only on its own day, so the days between have to be filled in" with scenarios {
+  (is_filled, settings) = each((false, "20,86"), (true, "87,163"))
+  var demand = "date,product,units,delay_days\n"
+  for day in 1..=730 {
+    date = time.Date.parse(a_monday)?.plus_days(day - 1) else panic("the history is short")
+    is_late = day % 28 == 0 or (is_filled and day > 28)
+    demand.add("{date},tea,10,{if is_late { "9" } else { "" }}\n")
+  }
+
+  with_products(["tea,1,2,5,0.02,,,"], [], () => {
+    write_file("d", demand)
+    row = csv_rows("p d")[0]
+    expect row.starts_with("tea,{settings},") and row.ends_with(",ok")
+  })
+}
