@@ -660,3 +660,41 @@ test "a delay counts only on its own day, so the days between have to be filled 
     expect row.starts_with("tea,{settings},") and row.ends_with(",ok")
   })
 }
+
+// Ten a day with a 2-day delay, but for the first days, which have these delays.
+fn late_start(day_count: Size, delays: [u16]) -> List<Day> {
+  List.filled_by(day_count, at => Day { demand: 10, delay: delays.get(at) else 2 })
+}
+
+test "a late delivery on the first day doesn't spoil the settings" with scenarios {
+  (delay, check_cost) = each((60, "41.44"), (67, "41.44"), (2, "41.04"))
+  with_products(["tea,1,2,5,0.02,,,"], late_start(100, [u16(delay)]), () => {
+    expect csv_rows("p d") == ["tea,20,86,95.00,70,97.14,89.60,30,97.33,{check_cost},8,8.0,ok"]
+    expect run_command("p d").exit_code == 0
+  })
+}
+
+test "the earliest arrival may be any order day's" with scenarios {
+  (terms, days, figures) = each(
+    (
+      ",mon thu,tue fri",
+      late_start(60, [30]),
+      "53,110,95.00,42,95.23,53.00,18,88.88,25.20,20,33.4,missed the target in the check",
+    ),
+    (
+      ",mon thu,tue fri",
+      late_start(60, [3]),
+      "46,103,95.00,42,95.00,52.68,18,96.11,23.76,7,11.7,ok",
+    ),
+    (
+      ",,",
+      late_start(60, [12, 11, 10, 9, 8, 7, 6, 5, 4, 3]),
+      "20,96,95.00,42,98.09,54.28,18,97.77,25.84,4,6.7,ok",
+    ),
+    ("200,,", late_start(60, [30]), "20,96,95.00,42,99.04,68.56,18,95.55,25.76,8,13.4,ok"),
+  )
+
+  with_files(with_days, ["tea,1,2,5,0.02,{terms}"], a_monday, days, () => {
+    expect csv_rows("p d") == ["tea,{figures}"]
+  })
+}
