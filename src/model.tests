@@ -20,6 +20,18 @@ pub fn calendar(order_days: Weekdays, delivery_days: Weekdays, first_date: time.
   }
 }
 
+// Returns the day on which each order day's order would arrive.
+pub fn arrivals(weeks: Calendar, days: [Day]) -> List<Int> {
+  var all = List<Int>()
+  for today, day in days {
+    var arrival = today + day.delay
+    while not is_on(weeks.delivery_days, arrival) { arrival += 1 }
+    if is_on(weeks.order_days, today) { all.push(arrival) }
+  }
+
+  all
+}
+
 // Returns none if none of the days is an order day.
 pub fn shelf(
   case_size: CaseSize,
@@ -28,10 +40,7 @@ pub fn shelf(
   weeks: Calendar,
   days: [Day],
 ) -> Shelf? {
-  first = try [0, 1, 2, 3, 4, 5, 6].first_where(day => is_on(weeks.order_days, day))
-  var arrival = first + (try days.get(first)).delay
-  while not is_on(weeks.delivery_days, arrival) { arrival += 1 }
-  assumed = days.first_items(arrival).sum(day => Int(day.demand))
+  assumed = days.first_items(try arrivals(weeks, days).min()).sum(day => Int(day.demand))
   Shelf {
     case_size,
     opening_stock: given.map(units => Int(units)) else assumed,

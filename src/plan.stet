@@ -86,14 +86,12 @@ pub fn Product.calendar(self) -> Calendar {
 // on the first order day arrives.
 fn Terms.shelf(self, calendar: Calendar, earlier: [Day]) -> Shelf {
   require calendar.can_order(earlier)
-  spec first = rules.first_among(calendar.order_days, 0)
-  spec arrival = rules.first_among(calendar.delivery_days, first + earlier[first].delay)
   claim result.case_size == @case_size and result.calendar == calendar
   claim result.max_order == @max_order
   claim if @opening_stock is some(given) {
     result.opening_stock == given
   } else {
-    result.opening_stock == earlier[..min(arrival, earlier.size)].sum(day => day.demand)
+    result.opening_stock == rules.early_demand(calendar, earlier)
   }
 
   opening_stock = if @opening_stock is some(given) {

@@ -4,7 +4,7 @@
 // None of it is compiled, and it calls none of the code that it judges.
 part proofs/rules
 
-import ./shelf { Day, Entry, Policy, Shelf }
+import ./shelf { Calendar, Day, Entry, Policy, Shelf }
 import ./tally { Tally }
 import ./week { Weekdays }
 
@@ -60,6 +60,34 @@ pub spec fn Replay.is_order_day(self, day: Int) -> Bool {
 // When an order that's placed on `day` arrives.
 pub spec fn Replay.due_day(self, day: Int) -> Int {
   first_among(@shelf.calendar.delivery_days, day + @day(day).delay)
+}
+
+// The first day on which an order from any order day among `days` would arrive.
+pub spec fn earliest_arrival(calendar: Calendar, days: [Day]) -> Int {
+  opaque
+
+  claim result >= 0
+  claim every at, day in days {
+    if is_among(calendar.order_days, at) {
+      result <= first_among(calendar.delivery_days, at + day.delay)
+    }
+  }
+
+  claim (every at in 0..days.size { not is_among(calendar.order_days, at) })
+    or any at, day in days {
+      is_among(calendar.order_days, at)
+        and result == first_among(calendar.delivery_days, at + day.delay)
+    }
+
+  range_list(0, days.size)
+    .filter(at => is_among(calendar.order_days, at))
+    .map(at => first_among(calendar.delivery_days, at + (days.get(at)?.delay else 0)))
+    .min() else 0
+}
+
+// What's asked for on those of `days` that come before the earliest arrival.
+pub spec fn early_demand(calendar: Calendar, days: [Day]) -> Int {
+  days[..min(earliest_arrival(calendar, days), days.size)].sum(day => day.demand)
 }
 
 // One order may have this many units.
