@@ -22,6 +22,8 @@ None.
    trace, and don't slow the run.
 9. A product with no maximum has no limit on its orders, however large, and is no slower for the
    column. A maximum changes neither which policies are tested nor the opening stock.
+10. An assumed opening stock just covers the choosing days' demand before the earliest arrival. The
+    days that check have no say in it.
 
 ## Other rules
 - Of policies that cost the same, the one that supplied most wins, and then the one with the lowest

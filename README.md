@@ -53,7 +53,7 @@ Both files are CSV with a header. A column marked ? may be left out, or left bla
 | `order_cost` | The cost of placing an order |
 | `holding_cost` | The cost of keeping one unit overnight |
 | `shortage_cost` ? | The cost of each unit short (0) |
-| `opening_stock` ? | Stock on the first day (just enough to last until the first order day's order could arrive) |
+| `opening_stock` ? | Stock on the first day (just enough to last until the earliest arrival, as below) |
 | `service_target` ? | Its own target, in place of `--service` |
 | `order_days` ? | The weekdays on which you can order, such as `mon thu` (all seven) |
 | `delivery_days` ? | The weekdays on which orders can arrive (all seven) |
@@ -135,6 +135,12 @@ one, none of them may meet the target, even where a reorder point above them all
 Each morning any order is placed, then deliveries arrive, and then customers are served. Demand that
 can't be met is lost. The cost is that of the orders, each night's stock and the shortages. The
 check carries on with the stock and the orders that the earlier days left.
+
+The *earliest arrival* is the first day on which an order from any order day among the earlier days
+would arrive, with that day's own delay and the wait for a delivery day. A blank `opening_stock` is
+the earlier days' demand before then. So with 10 sold a day, a delay of 60 on day 1 and of 2 after
+that, it's 30, since day 2's order would come on day 4. A policy that orders on day 1 still waits 60
+days for that order.
 
 Give each product a history that's several times its delay, and that outlasts its opening stock. If
 that stock, given or assumed, is at least the target's share of the earlier days' demand, the result

@@ -376,7 +376,7 @@ test "no order day among the choosing days is too little history" with scenarios
   })
 }
 
-test "the assumed stock lasts until the first order day's order arrives" with scenarios {
+test "the assumed stock lasts until an order could arrive" with scenarios {
   products = [
     "one monday,1,2,20,0.02,,mon,",
     "late van,1,2,20,0.02,,thu,tue",
@@ -563,7 +563,7 @@ test "a maximum with a minimum, and delays that vary" with scenarios {
   days = List.filled_by(demands.size, at => Day { demand: demands[at], delay: delays[at] })
   with_files("{header},min_order,max_order", ["soap,6,3,9,0.03,,18,36"], a_monday, days, () => {
     expect csv_rows("p d --choose-on 60")
-      == ["soap,33,58,95.00,27,98.13,60.48,18,100.00,42.27,0,0.0,ok"]
+      == ["soap,45,70,95.00,27,96.27,76.14,18,100.00,45.33,0,0.0,ok"]
   })
 }
 

@@ -82,8 +82,7 @@ pub fn Product.calendar(self) -> Calendar {
   }
 }
 
-// Unless the planner gave it, the opening stock is just enough to last until an order that's placed
-// on the first order day arrives.
+// Unless the planner gave it, the opening stock is just enough to last until the earliest arrival.
 fn Terms.shelf(self, calendar: Calendar, earlier: [Day]) -> Shelf {
   require calendar.can_order(earlier)
   claim result.case_size == @case_size and result.calendar == calendar
@@ -97,9 +96,7 @@ fn Terms.shelf(self, calendar: Calendar, earlier: [Day]) -> Shelf {
   opening_stock = if @opening_stock is some(given) {
     Int(given)
   } else {
-    order_day = calendar.first_order_day()
-    delay = calendar.full_delay(order_day, earlier[order_day].delay)
-    total_demand(earlier.first_items(order_day + delay))
+    calendar.early_demand(earlier)
   }
 
   Shelf { case_size: @case_size, opening_stock, calendar, max_order: @max_order }

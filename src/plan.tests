@@ -106,6 +106,25 @@ test "the later days have no say in the 32 lanes" (day_count: u8, any_day: Day) 
   }
 }
 
+// For a target of 100, and no opening stock or maximum. If a later order could overtake the first
+// order day's, a policy may be left waiting for that one, so then the model says if any isn't.
+fn expect_no_shortage(terms: Terms, days: [Day]) {
+  tea = product(terms, days)
+  (calendar, earlier, outcome) = (tea.calendar(), days[..days.size - 1], tea.plan(99))
+  start = model.shelf(terms.case_size, none, none, calendar, earlier) else panic("it can order")
+  arrivals = model.arrivals(calendar, earlier)
+  if start.opening_stock == earlier.sum(day => Int(day.demand)) {
+    expect outcome is :no_order_needed
+  } else if arrivals.min() == arrivals[0]
+      or terms.grid(calendar, earlier)
+        .policies()
+        .any(p => model.tally(start, p, earlier).short() == 0) {
+    expect outcome is :recommended(found) and found.chosen.tally.short() == 0
+  } else {
+    expect outcome is :none_met(_)
+  }
+}
+
 test "with no opening stock given, either it lasts or some policy is never short" (
   case_size: CaseSize,
   costs: Costs,
@@ -113,14 +132,12 @@ test "with no opening stock given, either it lasts or some policy is never short
   large: Day,
 ) {
   terms = Terms { case_size, opening_stock: none, costs, target: 100 }
-  days = history(small) + [large, large]
-  outcome = product(terms, days).plan(99)
-  earlier = days[..days.size - 1]
-  if earlier[min(days[0].delay, earlier.size)..].all(day => day.demand == 0) {
-    expect outcome is :no_order_needed
-  } else {
-    expect outcome is :recommended(found) and found.chosen.tally.short() == 0
-  }
+  expect_no_shortage(terms, history(small) + [large, large])
+}
+
+test "an empty shelf may have to wait for a late first order, though a later one would be quicker" {
+  days = [Day { demand: 0, delay: 2 }] + samples.days([1, 1], delay: 0)
+  expect product(usual, days).plan(99) is :none_met(best) and (best.supplied, best.demand) == (0, 1)
 }
 
 test "an empty shelf and a long delay leave no policy that meets the target" {
@@ -235,9 +252,7 @@ test "whatever the supplier's other terms, the assumed stock lasts or some polic
 ) {
   terms = Terms { ..any_terms, opening_stock: none, target: 100, max_order: none }
   days = history(small) + List.filled(4, large) + samples.days([9, 9, 9, 9], delay: 1)
-  outcome = product(terms, days).plan(99)
-  expect outcome is :no_order_needed
-    or (outcome is :recommended(found) and found.chosen.tally.short() == 0)
+  expect_no_shortage(terms, days)
 }
 
 test "whatever the terms, every tested policy's orders are ones that the supplier takes" (

@@ -80,9 +80,10 @@ pub spec fn earliest_arrival(calendar: Calendar, days: [Day]) -> Int {
     }
 
   range_list(0, days.size)
-    .filter(at => is_among(calendar.order_days, at))
-    .map(at => first_among(calendar.delivery_days, at + (days.get(at)?.delay else 0)))
-    .min() else 0
+      .filter(at => is_among(calendar.order_days, at))
+      .map(at => first_among(calendar.delivery_days, at + (days.get(at)?.delay else 0)))
+      .min()
+    else 0
 }
 
 // What's asked for on those of `days` that come before the earliest arrival.

@@ -31,7 +31,7 @@ pub data Calendar { order_days: Weekdays = every_day, delivery_days: Weekdays = 
 
 pub const daily = Calendar {}
 
-pub fn Calendar.first_order_day(self) -> Size { @order_days.wait_from(0) }
+fn Calendar.first_order_day(self) -> Size { @order_days.wait_from(0) }
 
 // Returns whether any of a history's first days is an order day.
 pub fn Calendar.can_order(self, days: [Day]) -> Bool {
@@ -43,6 +43,33 @@ pub fn Calendar.can_order(self, days: [Day]) -> Bool {
 // Returns how many days an order that's placed `today` takes, with the wait for a delivery day.
 pub inline fn Calendar.full_delay(self, today: Size, delay: Delay) -> Size {
   @delivery_days.wait_from(today + delay) + delay
+}
+
+// Returns the first day on which an order from any order day among `days` would arrive.
+fn Calendar.earliest_arrival(self, days: [Day]) -> Size {
+  require @can_order(days)
+  claim result == rules.earliest_arrival(self, days)
+
+  first = @first_order_day()
+  var earliest = first + @full_delay(first, days[first].delay)
+  for today in first + 1..days.size {
+    // No order arrives before it's placed.
+    if today >= earliest { break }
+    if @order_days.has(today) {
+      earliest = min(earliest, today + @full_delay(today, days[today].delay))
+    }
+  }
+
+  earliest
+}
+
+// Returns the demand on those of `days` that come before the earliest arrival. Under any policy,
+// only the opening stock can supply it.
+pub fn Calendar.early_demand(self, days: [Day]) -> Int {
+  require @can_order(days)
+  claim result == rules.early_demand(self, days)
+
+  total_demand(days.first_items(@earliest_arrival(days)))
 }
 
 // What every policy for a product has in common. Nothing is on order at the start.
