@@ -698,3 +698,25 @@ test "the earliest arrival may be any order day's" with scenarios {
     expect csv_rows("p d") == ["tea,{figures}"]
   })
 }
+
+// Ten a day on the 70 days that choose, and then nothing until the last day.
+fn stops_selling(last_day: u32) -> List<Day> {
+  ten_a_day(70, delay: 2) + samples.days(List.filled(29, u32(0)) + [last_day], delay: 2)
+}
+
+test "a product that has stopped selling isn't called ok" with scenarios {
+  (last_day, checked) = each((0, ",53.96,0,,no demand in the check"), (1, "100.00,53.94,0,0.0,ok"))
+
+  products = ["tea,1,2,5,0.02,,,", "low target,1,2,5,0.02,,,1.01"]
+  with_products(products, stops_selling(u32(last_day)), () => {
+    expect csv_rows("p d")
+      == ["tea,20,86,95.00,70,97.14,89.60,30,{checked}", "low target,,,1.01,70,,,30,,,,,{no_order}"]
+  })
+}
+
+test "a product that has stopped selling keeps its policies, trace and exit code" with scenarios {
+  with_products(["tea,1,2,5,0.02,,,"], stops_selling(last_day: 0), () => {
+    expect run_command("p d --policies all --trace t").exit_code == 0
+    expect saved_cells("all", 0, 1).size == 512 and saved_cells("t", 0, 1).size == 100
+  })
+}
