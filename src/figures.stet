@@ -20,7 +20,12 @@ fn hundredths(cost: i128) -> i128 {
 }
 
 // Writes the percentage of demand that was supplied.
-pub fn service(tally: Tally) -> Text { fixed(service_units(tally), 2) }
+pub fn service(tally: Tally) -> Text {
+  // Days with no demand say nothing about service, so no output may give a figure for them.
+  proved require tally.demand > 0
+
+  fixed(service_units(tally), 2)
+}
 
 // In hundredths of a percent, as a target is.
 fn service_units(tally: Tally) -> i128 {
@@ -36,6 +41,7 @@ fn service_units(tally: Tally) -> i128 {
 // Writes the units short in 30 days at the same rate.
 pub fn monthly_shortage(tally: Tally, days: Int) -> Text {
   require days >= 1
+  proved require tally.demand > 0
 
   fixed(monthly_tenths(tally.short(), days), 1)
 }
@@ -53,6 +59,5 @@ fn monthly_tenths(short: Int, days: Int) -> i128 {
 
 expect money(1_004_999) == "1.00" and money(1_005_000) == "1.01"
 expect service(Tally { demand: 100_000, supplied: 94_999 }) == "94.99"
-expect service(Tally {}) == "100.00"
 expect monthly_shortage(Tally { demand: 10, supplied: 3 }, 60) == "3.5"
 expect monthly_shortage(Tally { demand: 10, supplied: 9 }, 10_000) == "0.1"

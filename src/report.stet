@@ -43,6 +43,12 @@ fn row(product: Product, share: Share, outcome: Outcome) -> List<Text> {
   proved require outcome == product.plan(share)
   claim result.size == Column.all.size and result[Int(Column.product)] == product.name
   claim result[Int(Column.result)] == verdict(product, outcome)
+
+  // The planner is never told "ok" of settings that served nobody on the days that check.
+  claim if result[Int(Column.result)] == "ok" {
+    product.days[product.choosing_days(share)..].sum(day => day.demand) > 0
+  }
+
   claim if outcome is :recommended(found) {
     result[Int(Column.reorder_at)] == "{found.chosen.policy.reorder_at}"
       and result[Int(Column.top_up_to)] == "{found.chosen.policy.top_up_to}"
