@@ -24,11 +24,11 @@ None.
    column. A maximum changes neither which policies are tested nor the opening stock.
 10. An assumed opening stock just covers the choosing days' demand before the earliest arrival. The
     days that check have no say in it.
+11. I'm told "ok" only if the check had demand and met my target.
 
 ## Other rules
 - Of policies that cost the same, the one that supplied most wins, and then the one with the lowest
   reorder point and top-up level.
-- A check with no demand at all counts as 100% service.
 - Service is shown rounded down, and expected shortages rounded up. The report's costs are rounded
   to two places, and those of `--policies` are exact.
 - Where delays vary, a later order may arrive before an earlier one.

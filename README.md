@@ -174,6 +174,10 @@ that's often late has only four points to cover its late deliveries, so a cheape
 between them. And a delay that's long enough to raise the average a lot, such as 65,535 days, still
 spreads all of the points.
 
+If the days that check have no demand, nothing was tested, so the result is `no demand in the check`,
+and the check's service and the expected shortages are blank. The product keeps its settings and its
+trace, and counts as having a recommendation for the exit code.
+
 The cheapest policy usually only just meets the target, so it often just misses it in the check. Set
 the target a little higher if you need a margin.
 

@@ -29,12 +29,13 @@ pub fn service(tally: Tally) -> Text {
 
 // In hundredths of a percent, as a target is.
 fn service_units(tally: Tally) -> i128 {
+  proved require tally.demand > 0
+
   // A miss never looks like the target, and a hit never looks like a miss.
   claim if 0 <= tally.supplied <= tally.demand {
     every target: Target { (result >= target.units) == choice.meets(tally, target) }
   }
 
-  if tally.demand == 0 { return 10_000 }
   i128(tally.supplied) * 10_000 / tally.demand
 }
 

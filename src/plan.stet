@@ -3,7 +3,9 @@ part proofs/plan
 
 import time
 import ./choice { Costs, Target, Trial, Verdict }
-import ./contest { Contest, cheapest_wins, cost_of, has_one_verdict, trials_meet_alike }
+import ./contest {
+  Contest, all_see_one_demand, cheapest_wins, cost_of, has_one_verdict, trials_meet_alike,
+}
 import ./grid { Grid, policy_count }
 import ./narrow
 import ./rules { Replay }
@@ -132,6 +134,9 @@ pub fn Terms.trials(self, calendar: Calendar, earlier: [Day]) -> List<Trial> {
   spec contest = @contest(@shelf(calendar, earlier), @grid(calendar, earlier), earlier)
   claim contest.has_trials(result)
   claim every trial in result { trial.cost == @costs.total(trial.tally) }
+  claim every trial in result { trial.tally.demand == earlier.sum(day => day.demand) } by {
+    all_see_one_demand(contest)
+  }
 
   policies = @grid(calendar, earlier).policies()
   tallies = sweep.sweep(@shelf(calendar, earlier), policies, earlier)
@@ -174,6 +179,10 @@ fn Terms.verdict(self, calendar: Calendar, earlier: [Day]) -> Verdict {
   claim contest.has_verdict(result)
   claim if @plain_verdict(calendar, earlier) returns plain { result == plain } by {
     verdicts_agree(self, calendar, earlier, result)
+  }
+
+  claim if result is :none_met(best) { best.demand == earlier.sum(day => day.demand) } by {
+    all_see_one_demand(contest)
   }
 
   tried = @grid(calendar, earlier)
@@ -234,6 +243,14 @@ pub fn Product.plan(self, share: Share) -> Outcome {
   // The check's figures are those of the later days, in one replay of the chosen policy.
   claim if result is :recommended(found) { found.is_checked(@days, first_days.size, @terms.costs) }
 
+  claim if result is :recommended(found) {
+    found.checked.tally.demand == @days[first_days.size..].sum(day => day.demand)
+  }
+
+  // No policy is judged on days that have no demand.
+  claim if result is :recommended(found) { found.chosen.tally.demand > 0 }
+  claim if result is :none_met(best) { best.demand > 0 }
+
   // What the planner is told adds up: no stock appears or vanishes, and it comes in whole cases.
   claim if result is :recommended(found) {
     is_balanced(found.shelf.opening_stock, found.chosen.tally, @terms.case_size)
@@ -265,8 +282,9 @@ pub fn Product.plan(self, share: Share) -> Outcome {
 // Each product has its own plan, by this share. Whatever shows outcomes to the planner asks for
 // this.
 pub spec fn are_plans(products: [Product], share: Share, outcomes: [Outcome]) -> Bool {
-  outcomes.size == products.size
-    and every at, product in products { outcomes[at] == product.plan(share) }
+  outcomes.size == products.size and every at, product in products {
+    product.plan(share) returns _ and outcomes[at] == product.plan(share)
+  }
 }
 
 // Whatever the later days hold, the same first days get the same choice.

@@ -22,13 +22,18 @@ table Column     | top: Str   | bottom: Str | align: unicode.Align {
 }
 
 fn verdict(product: Product, outcome: Outcome) -> Str {
-  // Only a recommendation that met the target on the later days too is called "ok".
+  // Only a recommendation that met the target on the later days too, with some demand, is "ok".
   claim (result == "ok")
-    == (outcome is :recommended(found) and choice.meets(found.checked.tally, product.terms.target))
+    == (outcome is :recommended(found)
+      and found.checked.tally.demand != 0
+      and choice.meets(found.checked.tally, product.terms.target))
+  claim (result == "no demand in the check")
+    == (outcome is :recommended(found) and found.checked.tally.demand == 0)
   claim (result == "no tested policy met the target") == (outcome is :none_met(_))
   claim (result == "no order was needed to meet the target") == (outcome is :no_order_needed)
 
   match outcome {
+    :recommended(found) if found.checked.tally.demand == 0 => "no demand in the check"
     :recommended(found) if choice.meets(found.checked.tally, product.terms.target) => "ok"
     :recommended(_) => "missed the target in the check"
     :none_met(_) => "no tested policy met the target"
@@ -40,7 +45,7 @@ fn verdict(product: Product, outcome: Outcome) -> Str {
 // Returns a cell for each column.
 fn row(product: Product, share: Share, outcome: Outcome) -> List<Text> {
   spec later_days = product.days.size - product.choosing_days(share)
-  proved require outcome == product.plan(share)
+  proved require product.plan(share) returns _ and outcome == product.plan(share)
   claim result.size == Column.all.size and result[Int(Column.product)] == product.name
   claim result[Int(Column.result)] == verdict(product, outcome)
 
@@ -54,11 +59,15 @@ fn row(product: Product, share: Share, outcome: Outcome) -> List<Text> {
       and result[Int(Column.top_up_to)] == "{found.chosen.policy.top_up_to}"
       and result[Int(Column.choose_service)] == figures.service(found.chosen.tally)
       and result[Int(Column.choose_cost)] == figures.money(found.chosen.cost)
-      and result[Int(Column.check_service)] == figures.service(found.checked.tally)
       and result[Int(Column.check_cost)] == figures.money(found.checked.cost)
       and result[Int(Column.check_short)] == "{found.checked.tally.short()}"
-      and result[Int(Column.expected_short)]
-        == figures.monthly_shortage(found.checked.tally, later_days)
+      and if found.checked.tally.demand > 0 {
+        result[Int(Column.check_service)] == figures.service(found.checked.tally)
+          and result[Int(Column.expected_short)]
+            == figures.monthly_shortage(found.checked.tally, later_days)
+      } else {
+        result[Int(Column.check_service)] == "" and result[Int(Column.expected_short)] == ""
+      }
   } else {
     // With no recommendation, there are no settings that could be taken for one.
     result[Int(Column.reorder_at)] == "" and result[Int(Column.top_up_to)] == ""
@@ -78,10 +87,13 @@ fn row(product: Product, share: Share, outcome: Outcome) -> List<Text> {
       cells[Int(Column.top_up_to)] = "{found.chosen.policy.top_up_to}"
       cells[Int(Column.choose_service)] = figures.service(found.chosen.tally)
       cells[Int(Column.choose_cost)] = figures.money(found.chosen.cost)
-      cells[Int(Column.check_service)] = figures.service(found.checked.tally)
       cells[Int(Column.check_cost)] = figures.money(found.checked.cost)
       cells[Int(Column.check_short)] = "{found.checked.tally.short()}"
-      cells[Int(Column.expected_short)] = figures.monthly_shortage(found.checked.tally, check_days)
+      if found.checked.tally.demand > 0 {
+        cells[Int(Column.check_service)] = figures.service(found.checked.tally)
+        cells[Int(Column.expected_short)] =
+          figures.monthly_shortage(found.checked.tally, check_days)
+      }
     }
     :none_met(best) => cells[Int(Column.choose_service)] = figures.service(best)
     :no_order_needed | :too_little_history => {}

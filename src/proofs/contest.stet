@@ -39,7 +39,11 @@ pub proof fn has_one_verdict(contest: Contest, one: Verdict, other: Verdict) {
   require contest.has_verdict(one), contest.has_verdict(other)
   claim one == other
 
-  prove every at in 0..policy_count {
+  all_see_one_demand(contest)
+}
+
+pub proof fn all_see_one_demand(contest: Contest) {
+  claim every at in 0..policy_count {
     contest.outcome(at).demand == contest.days.sum(day => day.demand)
   } by {
     rules.demand_adds_up(contest.replay(at), 0, contest.days.size)

@@ -27,12 +27,14 @@ proof fn check_carries_on(
 
   claim earlier == chosen.tally and choice.meets(earlier, contest.target)
   claim earlier.demand == contest.days.sum(day => day.demand)
+  claim later.demand == days[split..].sum(day => day.demand)
   claim is_balanced(contest.shelf.opening_stock, earlier, contest.shelf.case_size)
   claim is_balanced(earlier.closing, later, contest.shelf.case_size)
 
   spec shorter = Replay { shelf: contest.shelf, policy: chosen.policy, days: contest.days }
   rules.ignores_later_days(shorter, replay, split)
   rules.demand_adds_up(shorter, 0, split)
+  rules.demand_adds_up(replay, split, days.size)
   totals_are_balanced(replay, 0, split, earlier)
 }
 
