@@ -720,3 +720,40 @@ test "a product that has stopped selling keeps its policies, trace and exit code
     expect saved_cells("all", 0, 1).size == 512 and saved_cells("t", 0, 1).size == 100
   })
 }
+
+const too_low = "no tested policy met the target: opening stock too low"
+
+test "an empty shelf isn't blamed on the policies" with scenarios {
+  products = [
+    "empty,1,4,5,0.02,0,,",
+    "four left,1,4,5,0.02,4,,",
+    "five left,1,4,5,0.02,5,,",
+    "blank,1,4,5,0.02,,,",
+    "small van,1,4,5,0.02,5,,5",
+  ]
+
+  with_files(with_maximum, products, a_monday, ten_a_day(100, delay: 4), () => {
+    expect csv_rows("p d") == [
+      "empty,,,95.00,70,94.28,,30,,,,,{too_low}",
+      "four left,,,95.00,70,94.85,,30,,,,,{too_low}",
+      "five left,45,130,95.00,70,95.00,97.60,30,100.00,40.80,0,0.0,ok",
+      "blank,40,106,95.00,70,97.14,89.60,30,97.33,41.84,8,8.0,ok",
+      "small van,,,95.00,70,47.85,,30,,,,,no tested policy met the target",
+    ]
+
+    expect run_command("p d --policies all").exit_code == 1
+    expect saved_cells("all", 0, 1).size == 5 * 512
+  })
+}
+
+test "an opening stock has to last through the wait for an order day too" with scenarios {
+  with_files(
+    with_days,
+    ["mondays,1,1,5,0.02,0,mon,"],
+    "2026-01-08",
+    ten_a_day(100, delay: 1),
+    () => {
+      expect csv_rows("p d") == ["mondays,,,95.00,70,92.85,,30,,,,,{too_low}"]
+    },
+  )
+}
