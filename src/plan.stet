@@ -208,6 +208,16 @@ spec fn is_balanced(opening: Int, tally: Tally, case_size: CaseSize) -> Bool {
     and tally.delivered % case_size == 0
 }
 
+// The planner gave an opening stock, and the choosing days' demand that it leaves unmet before the
+// earliest arrival is by itself more than the target allows.
+pub spec fn Product.starts_too_low(self, share: Share) -> Bool {
+  earlier = @days[..@days.size * share / 100]
+  @calendar().can_order(earlier)
+    and @terms.opening_stock is some(given)
+    and (rules.early_demand(@calendar(), earlier) - given) * 10_000
+      > earlier.sum(day => day.demand) * (10_000 - @terms.target.units)
+}
+
 pub fn Product.plan(self, share: Share) -> Outcome {
   spec first_days = @days[..@days.size * share / 100]
   spec tried = @terms.grid(@calendar(), first_days)

@@ -54,6 +54,10 @@ fn row(product: Product, share: Share, outcome: Outcome) -> List<Text> {
     product.days[product.choosing_days(share)..].sum(day => day.demand) > 0
   }
 
+  // The opening stock is blamed just when it alone misses the target, and so never an assumed one.
+  claim (result[Int(Column.result)] == "no tested policy met the target: opening stock too low")
+    == product.starts_too_low(share)
+
   claim if outcome is :recommended(found) {
     result[Int(Column.reorder_at)] == "{found.chosen.policy.reorder_at}"
       and result[Int(Column.top_up_to)] == "{found.chosen.policy.top_up_to}"

@@ -199,6 +199,22 @@ pub spec fn is_tally(shelf: Shelf, policy: Policy, days: [Day], tally: Tally) ->
   Replay { shelf, policy, days }.has_totals(0, days.size, tally)
 }
 
+// No policy at all, tested or not, can make up for an opening stock that runs out too soon.
+pub proof fn early_demand_needs_opening_stock(replay: Replay) {
+  require replay.days.size <= Size.max_items()
+
+  spec books = replay.books(replay.days.size)
+  claim books.demand - books.supplied
+    >= early_demand(replay.shelf.calendar, replay.days) - replay.shelf.opening_stock
+
+  spec count = min(earliest_arrival(replay.shelf.calendar, replay.days), replay.days.size)
+  nothing_arrives_early(replay, count)
+  totals_balance(replay, count)
+  is_never_negative(replay, count)
+  demand_adds_up(replay, 0, count)
+  totals_grow(replay, count, replay.days.size)
+}
+
 // The rules above keep the spec's promises, on every day of every history.
 pub proof fn keeps_its_promises(replay: Replay, day: Int) {
   require day >= 0

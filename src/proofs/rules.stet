@@ -121,6 +121,33 @@ pub proof fn nothing_is_due_after(replay: Replay, count: Int, day: Int) {
   if count == 0 {} else { nothing_is_due_after(replay, count - 1, day) }
 }
 
+proof fn nothing_is_due_early(replay: Replay, count: Int, day: Int) {
+  require 0 <= count <= replay.days.size <= Size.max_items()
+  require day < earliest_arrival(replay.shelf.calendar, replay.days)
+  claim replay.due(count, day) == 0
+
+  if count == 0 {
+    starts(replay, 0)
+  } else {
+    nothing_is_due_early(replay, count - 1, day)
+    order_falls_due(replay, count - 1, day)
+  }
+}
+
+proof fn nothing_arrives_early(replay: Replay, count: Int) {
+  require 0 <= count <= replay.days.size <= Size.max_items()
+  require count <= earliest_arrival(replay.shelf.calendar, replay.days)
+  claim replay.books(count).delivered == 0
+
+  if count == 0 {
+    starts(replay, 0)
+  } else {
+    nothing_arrives_early(replay, count - 1)
+    nothing_is_due_early(replay, count, count - 1)
+    day_passes(replay, count - 1)
+  }
+}
+
 proof fn whole_cases_are_due(replay: Replay, count: Int, day: Int) {
   claim replay.due(count, day) % replay.shelf.case_size == 0
 
