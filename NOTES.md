@@ -22,8 +22,8 @@ None.
    trace, and don't slow the run.
 9. A product with no maximum has no limit on its orders, however large, and is no slower for the
    column. A maximum changes neither which policies are tested nor the opening stock.
-10. An assumed opening stock just covers the choosing days' demand before the earliest arrival. The
-    days that check have no say in it.
+10. An assumed opening stock just covers the choosing days' demand before the earliest arrival, so
+    it's never called too low. The days that check have no say in it.
 11. I'm told "ok" only if the check had demand and met my target.
 
 ## Other rules

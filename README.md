@@ -13,7 +13,7 @@ earlier part of the history, and checks its choice on the rest.
     filters       138     339   98.00      84    98.23   88.34     36    97.97   40.86     13      10.9  missed the target in the check
     kettle          1      18   90.00      84    91.30   97.12     36    81.81   44.44      4       3.4  missed the target in the check
     cocoa          15     106   95.00      84    95.06   93.45     36    72.07   55.06    129     107.5  missed the target in the check
-    oat milk                    95.00      84    84.90             36                                    no tested policy met the target
+    oat milk                    95.00      84    84.90             36                                    no tested policy met the target: opening stock too low
     flour          89     186   95.00      84    97.00  162.42     36    96.32   71.46     23      19.2  ok
 
 So when the coffee on hand and on order is down to 96, order the fewest whole cases that bring it to
@@ -141,6 +141,11 @@ would arrive, with that day's own delay and the wait for a delivery day. A blank
 the earlier days' demand before then. So with 10 sold a day, a delay of 60 on day 1 and of 2 after
 that, it's 30, since day 2's order would come on day 4. A policy that orders on day 1 still waits 60
 days for that order.
+
+Demand before the earliest arrival that a given opening stock can't cover is lost under any policy.
+If that loss alone misses the target, the result is `no tested policy met the target: opening stock
+too low`. With 700 demanded on the earlier days and a target of 95, losing 36 misses it, and losing
+35 doesn't. Leave `opening_stock` blank, or give a longer history.
 
 Give each product a history that's several times its delay, and that outlasts its opening stock. If
 that stock, given or assumed, is at least the target's share of the earlier days' demand, the result

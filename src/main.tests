@@ -42,7 +42,7 @@ test "the report" with scenarios {
              reorder  top up  target  CHOOSE  service        CHECK  service        units  short in
     product       at      to       %    days        %  cost   days        %  cost  short   30 days  result
     milk          10      11   95.00       2   100.00  0.00      2    57.14  0.00     15     225.0  missed the target in the check
-    salt                       95.00       2    50.00            2                                  no tested policy met the target
+    salt                       95.00       2    50.00            2                                  no tested policy met the target: opening stock too low
     """
 
   with_tool(() => {
@@ -214,6 +214,7 @@ test "a product whose opening stock did the work gets no settings" with scenario
 }
 
 const no_order = "no order was needed to meet the target"
+const too_low = "no tested policy met the target: opening stock too low"
 
 test "the opening stock is compared exactly with the target's share" with scenarios {
   products = [
@@ -244,10 +245,8 @@ test "with a target of 0, the opening stock has to cover all of the demand" with
 test "the stock that's assumed for a long delay can be enough" with scenarios {
   products = ["import,1,14,20,0.02,,,", "empty import,1,14,20,0.02,0,,"]
   with_products(products, ten_a_day(20, delay: 14), () => {
-    expect csv_rows("p d") == [
-      "import,,,95.00,14,,,6,,,,,{no_order}",
-      "empty import,,,95.00,14,0.00,,6,,,,,no tested policy met the target",
-    ]
+    expect csv_rows("p d")
+      == ["import,,,95.00,14,,,6,,,,,{no_order}", "empty import,,,95.00,14,0.00,,6,,,,,{too_low}"]
   })
 }
 
@@ -389,7 +388,7 @@ test "the assumed stock lasts until an order could arrive" with scenarios {
       "one monday,,,95.00,7,,,3,,,,,{no_order}",
       "late van,,,95.00,7,,,3,,,,,{no_order}",
       "early van,40,50,95.00,7,100.00,23.00,3,0.00,20.00,30,300.0,missed the target in the check",
-      "empty shelf,,,95.00,7,42.85,,3,,,,,no tested policy met the target",
+      "empty shelf,,,95.00,7,42.85,,3,,,,,{too_low}",
     ]
   })
 }
@@ -720,8 +719,6 @@ test "a product that has stopped selling keeps its policies, trace and exit code
     expect saved_cells("all", 0, 1).size == 512 and saved_cells("t", 0, 1).size == 100
   })
 }
-
-const too_low = "no tested policy met the target: opening stock too low"
 
 test "an empty shelf isn't blamed on the policies" with scenarios {
   products = [

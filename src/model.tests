@@ -49,6 +49,18 @@ pub fn shelf(
   }
 }
 
+// `target` is in hundredths of a percent.
+pub fn starts_too_low(start: Shelf, target: Int, days: [Day]) -> Bool {
+  arrival = arrivals(start.calendar, days).min() else panic("there's an order day")
+  var stock: Int = start.opening_stock, lost = 0
+  for day in days.first_items(arrival) {
+    lost += max(day.demand - stock, 0)
+    stock = max(stock - day.demand, 0)
+  }
+
+  lost * 10_000 > days.sum(day => Int(day.demand)) * (10_000 - target)
+}
+
 data Delivery { day: Int, cases: Int }
 
 pub fn tally(shelf: Shelf, policy: Policy, days: [Day]) -> Tally {

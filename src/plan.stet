@@ -47,9 +47,9 @@ pub data Recommendation {
 
 pub type Outcome =
   | recommended(Recommendation)
-  | none_met(best: Tally)  // with the best service that any policy gave
-  | no_order_needed        // the opening stock was enough, so no policy was tested
-  | too_little_history     // none of the earlier days is an order day
+  | none_met(best: Tally, is_stock_too_low: Bool)  // with the best service that any policy gave
+  | no_order_needed  // the opening stock was enough, so no policy was tested
+  | too_little_history  // none of the earlier days is an order day
 
 // Returns how many days choose the policy. At least one is always left to check it.
 pub fn Product.choosing_days(self, share: Share) -> Size {
@@ -116,6 +116,15 @@ pub fn Terms.needs_no_order(self, calendar: Calendar, earlier: [Day]) -> Bool {
   demand = total_demand(earlier)
   unaided = Tally { demand, supplied: min(@shelf(calendar, earlier).opening_stock, demand) }
   choice.meets(unaided, if @target == 0 { 100 } else { @target })
+}
+
+// Returns whether the demand that's lost before any order could arrive misses the target by itself.
+fn Terms.is_stock_too_low(self, calendar: Calendar, earlier: [Day]) -> Bool {
+  require calendar.can_order(earlier)
+
+  demand = total_demand(earlier)
+  lost = max(calendar.early_demand(earlier) - @shelf(calendar, earlier).opening_stock, 0)
+  not choice.meets(Tally { demand, supplied: demand - lost }, @target)
 }
 
 fn Terms.grid(self, calendar: Calendar, earlier: [Day]) -> Grid {
@@ -239,14 +248,15 @@ pub fn Product.plan(self, share: Share) -> Outcome {
   }
 
   // "None met" is said only if none did, and comes with the best service that any gave.
-  claim if result is :none_met(best) { contest.has_no_winner(best) }
+  claim if result is :none_met(best, _) { contest.has_no_winner(best) }
+  claim (result is :none_met(_, true)) == @starts_too_low(share)
 
   // Both agree with the trials that `--policies` lists.
   claim if result is :recommended(found) and @terms.trials(@calendar(), first_days) returns trials {
     choice.cheapest(trials, @terms.target) == found.chosen
   }
 
-  claim if result is :none_met(_) and @terms.trials(@calendar(), first_days) returns trials {
+  claim if result is :none_met(_, _) and @terms.trials(@calendar(), first_days) returns trials {
     every trial in trials { not choice.meets(trial.tally, @terms.target) }
   }
 
@@ -259,7 +269,7 @@ pub fn Product.plan(self, share: Share) -> Outcome {
 
   // No policy is judged on days that have no demand.
   claim if result is :recommended(found) { found.chosen.tally.demand > 0 }
-  claim if result is :none_met(best) { best.demand > 0 }
+  claim if result is :none_met(best, _) { best.demand > 0 }
 
   // What the planner is told adds up: no stock appears or vanishes, and it comes in whole cases.
   claim if result is :recommended(found) {
@@ -274,7 +284,7 @@ pub fn Product.plan(self, share: Share) -> Outcome {
 
   chosen = match @terms.verdict(calendar, earlier) {
     :cheapest(trial) => trial
-    :none_met(best) => return :none_met(best)
+    :none_met(best) => return :none_met(best, @terms.is_stock_too_low(calendar, earlier))
   }
 
   start = @terms.shelf(calendar, earlier)
@@ -317,7 +327,7 @@ pub proof fn later_days_have_no_say(one: Product, other: Product, share: Share) 
 
   if one.plan(share) returns first
       and other.plan(share) returns second
-      and first is :recommended(_) | :none_met(_) {
+      and first is :recommended(_) | :none_met(_, _) {
     spec (calendar, earlier) = (one.calendar(), one.days[..split])
     spec tried = one.terms.grid(calendar, earlier)
     has_one_verdict(

@@ -52,7 +52,8 @@ test "the recommendation is the model's cheapest, and so is its check" (
       expect found.checked.tally.short() == whole.short() - found.chosen.tally.short()
       expect found.checked.cost == usual.costs.total(whole) - found.chosen.cost
     }
-    :none_met(closest) => {
+    :none_met(closest, is_stock_too_low) => {
+      expect is_stock_too_low == model.starts_too_low(start, target.units, earlier)
       expect best is none
       expect tried.map(((_, t)) => t.supplied).max() == closest.supplied
     }
@@ -100,7 +101,7 @@ test "the later days have no say in the 32 lanes" (day_count: u8, any_day: Day) 
   other = product(terms, earlier + later).plan(50)
   match product(terms, earlier + earlier).plan(50) {
     :recommended(found) => expect other is :recommended(again) and again.chosen == found.chosen
-    :none_met(best) => expect other == :none_met(best)
+    :none_met(best, is_too_low) => expect other == :none_met(best, is_too_low)
     :no_order_needed => expect other is :no_order_needed
     :too_little_history => panic("there are two days or more")
   }
@@ -121,7 +122,7 @@ fn expect_no_shortage(terms: Terms, days: [Day]) {
         .any(p => model.tally(start, p, earlier).short() == 0) {
     expect outcome is :recommended(found) and found.chosen.tally.short() == 0
   } else {
-    expect outcome is :none_met(_)
+    expect outcome is :none_met(_, false)
   }
 }
 
@@ -137,12 +138,13 @@ test "with no opening stock given, either it lasts or some policy is never short
 
 test "an empty shelf may have to wait for a late first order, though a later one would be quicker" {
   days = [Day { demand: 0, delay: 2 }] + samples.days([1, 1], delay: 0)
-  expect product(usual, days).plan(99) is :none_met(best) and (best.supplied, best.demand) == (0, 1)
+  expect product(usual, days).plan(99) is :none_met(best, false)
+    and (best.supplied, best.demand) == (0, 1)
 }
 
 test "an empty shelf and a long delay leave no policy that meets the target" {
   days = samples.days(List.filled(20, u32(5)), delay: 4)
-  expect product(Terms { ..usual, opening_stock: 0 }, days).plan(50) is :none_met(best)
+  expect product(Terms { ..usual, opening_stock: 0 }, days).plan(50) is :none_met(best, true)
     and (best.supplied, best.demand) == (30, 50)
 }
 
@@ -233,7 +235,8 @@ test "under a supplier's terms, the recommendation is the model's cheapest" (day
     )
 
   (policy, tally) = best else {
-    expect outcome is :none_met(closest)
+    expect outcome is :none_met(closest, is_stock_too_low)
+      and is_stock_too_low == model.starts_too_low(start, 9500, earlier)
       and tried.map(((_, t)) => t.supplied).max() == closest.supplied
     return
   }

@@ -79,6 +79,19 @@ function replay(p, low, high, from, to, t, stock, awaited, due, cases, arrival) 
   met = short * 20 <= asked
 }
 
+# Says why no policy met the target.
+function failure(p, t, arrival, earliest, early, all) {
+  earliest = 98
+  for (t = 0; t < 98; t++) {
+    for (arrival = t + delay[p, t]; !is_on(delivery_days[p], arrival); arrival++) {}
+    if (is_on(order_days[p], t) && arrival < earliest) earliest = arrival
+  }
+  for (t = 0; t < 98; t++) { all += units[p, t]; if (t < earliest) early += units[p, t] }
+  if ((early - opening[p]) * 20 <= all) return "no tested policy met the target"
+  too_low++
+  return "no tested policy met the target: opening stock too low"
+}
+
 FNR == 1 { next }
 FILENAME == "products" {
   case_size[$1] = $2; usual[$1] = $3; per_order[$1] = $4; per_unit_day[$1] = $5
@@ -95,13 +108,13 @@ FILENAME == "policies" {
 }
 FILENAME == "report" {
   reported++
-  check(($1 in least) == ($13 != "no tested policy met the target"), "result")
-  if (!($1 in least)) { check($2 $3 == "", "settings"); next }
+  if (!($1 in least)) { check($13 == failure($1), "result"); check($2 $3 == "", "settings"); next }
   check(($1, $2, $3) in tested, "settings")
   replay($1, $2, $3, 0, 98)
   check(met && cost == least[$1] && $7 == cost, "recommendation")
   replay($1, $2, $3, 98, 140)
-  check($10 == cost && $11 == short && ($13 == "ok") == met, "check")
+  check($10 == cost && $11 == short, "check")
+  check($13 == (!asked ? "no demand in the check" : met ? "ok" : "missed the target in the check"), "result")
   reorder_at[$1] = $2; top_up_to[$1] = $3; recommended++
   if (max_order[$1]) with_maximum++; else with_terms += order_days[$1] != ""
 }
@@ -119,5 +132,6 @@ END {
   check(reported == 150 && policies == 150 * 512, "count of policies")
   check(recommended - with_terms - with_maximum >= 30 && with_terms >= 10, "count of recommendations")
   check(with_maximum >= 10 && cut_orders >= 100, "count of cut orders")
+  check(too_low >= 5 && reported - recommended - too_low >= 5, "count of failures")
   check(trace_rows == recommended * 140, "count of days")
 }' products demand policies report trace

@@ -22,7 +22,7 @@ expect_text() {
 expect_exit 1 "$PROGRAM" "$demo/products.csv" "$demo/demand.csv"
 expect_text out '^coffee .* ok$'
 expect_text out '^cocoa .* missed the target in the check$'
-expect_text out '^oat milk .* no tested policy met the target$'
+expect_text out '^oat milk .* no tested policy met the target: opening stock too low$'
 expect_text out '^flour  *89  *186 .* ok$'
 
 # A pipe can't be read in pieces, and gives the same report.

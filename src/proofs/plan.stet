@@ -23,10 +23,13 @@ proof fn check_carries_on(
   spec split = contest.days.size
 
   require 0 < split < days.size, contest.days == days[..split], contest.recommends(chosen)
+  require days.size <= Size.max_items()
   require replay.has_totals(0, split, earlier), replay.has_totals(split, days.size, later)
 
   claim earlier == chosen.tally and choice.meets(earlier, contest.target)
   claim earlier.demand == contest.days.sum(day => day.demand)
+  claim earlier.demand - earlier.supplied
+    >= rules.early_demand(contest.shelf.calendar, contest.days) - contest.shelf.opening_stock
   claim later.demand == days[split..].sum(day => day.demand)
   claim is_balanced(contest.shelf.opening_stock, earlier, contest.shelf.case_size)
   claim is_balanced(earlier.closing, later, contest.shelf.case_size)
@@ -35,6 +38,7 @@ proof fn check_carries_on(
   rules.ignores_later_days(shorter, replay, split)
   rules.demand_adds_up(shorter, 0, split)
   rules.demand_adds_up(replay, split, days.size)
+  rules.early_demand_needs_opening_stock(shorter)
   totals_are_balanced(replay, 0, split, earlier)
 }
 
@@ -54,7 +58,7 @@ proof fn verdicts_agree(terms: Terms, calendar: Calendar, earlier: [Day], verdic
 spec fn Outcome.verdict(self) -> Verdict {
   match self {
     :recommended(found) => :cheapest(found.chosen)
-    :none_met(best) => :none_met(best)
+    :none_met(best, _) => :none_met(best)
     :no_order_needed | :too_little_history => :none_met(Tally {})
   }
 }
