@@ -55,8 +55,9 @@ fn Calendar.earliest_arrival(self, days: [Day]) -> Size {
   for today in first + 1..days.size {
     // No order arrives before it's placed.
     if today >= earliest { break }
-    if @order_days.has(today) {
-      earliest = min(earliest, today + @full_delay(today, days[today].delay))
+    delay = days[today].delay
+    if today + delay < earliest and @order_days.has(today) {
+      earliest = min(earliest, today + @full_delay(today, delay))
     }
   }
 
