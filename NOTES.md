@@ -1,7 +1,12 @@
 # Notes
 
 ## Open questions
-None.
+- Should the assumed stock also keep the policies from ordering on a late first day? It's the demand
+  before the earliest arrival, as the ticket says, and that may be next to nothing. Take 100 days
+  with no demand on the first three and then 10 a day, a delay of 60 on day 1 and of 2 after that.
+  The assumed stock is 0, so every policy orders on day 1 and waits for it. The result is "no tested
+  policy met the target", at 14.92%, and the stock isn't called too low. A given stock of 30 gets
+  20 and 76, and "ok".
 
 ## Rules that always hold
 1. No stock appears or vanishes. Each day, opening stock plus deliveries minus units supplied is
@@ -29,6 +34,7 @@ None.
 ## Other rules
 - Of policies that cost the same, the one that supplied most wins, and then the one with the lowest
   reorder point and top-up level.
+- Only a product with a recommendation is told "no demand in the check". Any other keeps its result.
 - Service is shown rounded down, and expected shortages rounded up. The report's costs are rounded
   to two places, and those of `--policies` are exact.
 - Where delays vary, a later order may arrive before an earlier one.

@@ -140,7 +140,8 @@ The *earliest arrival* is the first day on which an order from any order day amo
 would arrive, with that day's own delay and the wait for a delivery day. A blank `opening_stock` is
 the earlier days' demand before then. So with 10 sold a day, a delay of 60 on day 1 and of 2 after
 that, it's 30, since day 2's order would come on day 4. A policy that orders on day 1 still waits 60
-days for that order.
+days for that order. So if little or nothing sells on the first days, the assumed stock may be so
+low that the policies order on the late day, and none meets the target. Give a larger stock then.
 
 Demand before the earliest arrival that a given opening stock can't cover is lost under any policy.
 If that loss alone misses the target, the result is `no tested policy met the target: opening stock
@@ -226,9 +227,12 @@ and the *later days* are those that check it.
   the lower settings. "No tested policy met the target" is said only if none did, and the best
   service that any gave is then worked out exactly. Neither rounding nor stopping a policy early can
   change any of that.
-- **The opening stock** that's assumed is the earlier days' demand before the first order day's order
-  would arrive. With a target above 0, a recommendation supplied more on the earlier days than the
-  opening stock, given or assumed, could have alone.
+- **The opening stock** that's assumed is the earlier days' demand before the earliest arrival.
+  With a target above 0, a recommendation supplied more on the earlier days than the opening stock,
+  given or assumed, could have alone.
+- **"Opening stock too low"** is said just when you gave the stock, and the earlier days' demand
+  that it can't cover before the earliest arrival misses the target by itself. Any policy, tested or
+  not, would lose at least that much.
 - **"No order was needed"** is said just when there's enough history, and the opening stock covers
   the target's share of the earlier days' demand, or all of it for a target of 0. The product then
   has no settings, and no rows in `--policies` or the trace.
@@ -237,8 +241,9 @@ and the *later days* are those that check it.
 - **The trace** has a row for each day of that replay, with its date, part and figures, byte for
   byte.
 - **A row of the report** has the recommendation's settings, service, costs and shortages in their
-  own columns, and says "ok" only if the check met the target. Service is rounded so that a miss
-  never looks like the target, and expected shortages so that 0.0 means none.
+  own columns, and says "ok" only if the later days had demand and the check met the target. If they
+  had none, it says so, and the check's service and the expected shortages are blank. Service is
+  rounded so that a miss never looks like the target, and expected shortages so that 0.0 means none.
 
 **Checked as well:** on every run, the lanes' totals for the recommended policy are compared with a
 day-by-day replay's. That's proved to pass, and is kept in case the built code differs from its

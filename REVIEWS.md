@@ -86,3 +86,7 @@ Gaps 2 and 3 also reach further than their examples show:
   same demand, those settings give 91.75%.
 - **A products file can be cut short too.** Without the last 2 bytes of the demo's, flour's minimum
   is 10, with no warning. It gets 100 and 185, which allow an order of 96, under the real minimum.
+
+## 2027-01-07, the owner's answers
+Gaps 2, 4, 5 and 7 are mended as the owner asked, and README.md now warns of gap 6. Gaps 1, 3 and 8
+stay as they are. A given stock that's just under the line, in gap 2, still sways the settings.
