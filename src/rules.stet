@@ -210,7 +210,6 @@ pub proof fn early_demand_needs_opening_stock(replay: Replay) {
   spec count = min(earliest_arrival(replay.shelf.calendar, replay.days), replay.days.size)
   nothing_arrives_early(replay, count)
   totals_balance(replay, count)
-  is_never_negative(replay, count)
   demand_adds_up(replay, 0, count)
   totals_grow(replay, count, replay.days.size)
 }

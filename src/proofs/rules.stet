@@ -126,12 +126,7 @@ proof fn nothing_is_due_early(replay: Replay, count: Int, day: Int) {
   require day < earliest_arrival(replay.shelf.calendar, replay.days)
   claim replay.due(count, day) == 0
 
-  if count == 0 {
-    starts(replay, 0)
-  } else {
-    nothing_is_due_early(replay, count - 1, day)
-    order_falls_due(replay, count - 1, day)
-  }
+  if count == 0 {} else { nothing_is_due_early(replay, count - 1, day) }
 }
 
 proof fn nothing_arrives_early(replay: Replay, count: Int) {
@@ -139,12 +134,9 @@ proof fn nothing_arrives_early(replay: Replay, count: Int) {
   require count <= earliest_arrival(replay.shelf.calendar, replay.days)
   claim replay.books(count).delivered == 0
 
-  if count == 0 {
-    starts(replay, 0)
-  } else {
+  if count == 0 {} else {
     nothing_arrives_early(replay, count - 1)
     nothing_is_due_early(replay, count, count - 1)
-    day_passes(replay, count - 1)
   }
 }
 
