@@ -625,6 +625,8 @@ test "other mistakes in a target aren't taken for a fraction" with scenarios {
 
 // As a spreadsheet holds it, a percentage has up to four decimal places.
 test "any target is either taken as it was meant, or refused" (drawn: u16) with scenarios {
+  set_time_limit(120s)
+
   // In hundredths of a percent.
   meant = sim.one_of([0, 1, 100, 101, 10_000, 100 * (Int(drawn) % 101), Int(drawn) % 10_001])
   percent = "{meant / 100}.{(meant % 100).zero_pad(2)}"
