@@ -1,40 +1,30 @@
 # Notes
 
-## Open questions
-- Should the assumed stock also keep the policies from ordering on a late first day? It's the demand
-  before the earliest arrival, as the ticket says, and that may be next to nothing. Take 100 days
-  with no demand on the first three and then 10 a day, a delay of 60 on day 1 and of 2 after that.
-  The assumed stock is 0, so every policy orders on day 1 and waits for it. The result is "no tested
-  policy met the target", at 14.92%, and the stock isn't called too low. A given stock of 30 gets
-  20 and 76, and "ok".
+A product's *choosing days* are the first part of its history, on which its policy is chosen. Its
+*checking days* are the rest, on which that policy is checked.
 
 ## Rules that always hold
 1. No stock appears or vanishes. Each day, opening stock plus deliveries minus units supplied is
    the closing stock, which is never negative and is the next day's opening stock.
 2. Under every tested policy, I order just when it's an order day and the policy says to. Each order
    is whole cases, reaches my minimum, is no larger than my maximum, and arrives once, on the first
-   delivery day that its delay allows.
-3. The lanes give each policy that they finish exactly the figures that a plain replay gives it.
-   A policy may be stopped early, so long as that never changes the report.
+   delivery day that its delay allows. With no maximum, an order has no limit.
+3. Every figure that I'm shown is a plain replay's, whether it comes from the lanes, the check or
+   the trace. A policy may be stopped early, so long as that never changes the report.
 4. The recommendation is the cheapest tested policy that met my service target under my supplier's
    terms. If none did, the report says so and recommends nothing.
-5. The days that check have no say in whether a product gets a recommendation, in which policies are
-   tried or in which is chosen. The check and the trace show what that one did in a plain replay.
-6. A mistake in my files is refused, and never guessed at.
-7. I'm never given settings for a product whose opening stock, given or assumed, is at least its
+5. The checking days have no say in the assumed opening stock, in whether a product gets a
+   recommendation, in which policies are tested or in which is chosen. The assumed stock just covers
+   the choosing days' demand before the earliest arrival, so it's never called too low.
+6. I'm never given settings for a product whose opening stock, given or assumed, is at least its
    target's share of the demand on its choosing days, or all of that demand if the target is 0.
-8. Order days, delivery days and a minimum that rule nothing out change no report row, policy or
-   trace, and don't slow the run.
-9. A product with no maximum has no limit on its orders, however large, and is no slower for the
-   column. A maximum changes neither which policies are tested nor the opening stock.
-10. An assumed opening stock just covers the choosing days' demand before the earliest arrival, so
-    it's never called too low. The days that check have no say in it.
-11. I'm told "ok" only if the check had demand and met my target.
+7. I'm told "ok" only if the checking days had demand, and the recommendation met my target on them.
+8. A supplier's terms that rule nothing out change no report row, policy or trace, and don't slow
+   the run. A maximum changes neither which policies are tested nor the opening stock.
+9. A mistake in my files is refused, and never guessed at.
 
 ## Other rules
-- Of policies that cost the same, the one that supplied most wins, and then the one with the lowest
-  reorder point and top-up level.
-- Only a product with a recommendation is told "no demand in the check". Any other keeps its result.
+- Only a product with a recommendation is told "no demand in the check".
 - Service is shown rounded down, and expected shortages rounded up. The report's costs are rounded
   to two places, and those of `--policies` are exact.
 - Where delays vary, a later order may arrive before an earlier one.
