@@ -1,11 +1,37 @@
 // These tests run the real main on a simulated machine.
-import server/scenarios {
-  CommandResult, check_all_or_nothing, read_file, run_command, start_command, write_file,
-}
 import sim
 import time
+import server/scenarios { CommandResult, read_file, run_command, write_file }
+import ./command/items { Item }
 import ./samples
 import ./shelf { Day }
+
+// Runs `scene` on a machine that has the items' products file as p, and their demand file as d.
+pub fn with_items(listed: [Item], scene: fn()) {
+  scenarios.run(main, autostart: false, () => {
+    write_file("p", items.products_file(listed))
+    write_file("d", items.demand_file(listed))
+    scene()
+  })
+}
+
+// Runs the command, and returns the report's rows without its header.
+pub fn csv_rows(arguments: Str) -> List<Text> {
+  run_command("{arguments} --csv").stdout.lines()[1..].map(line => Text(line))
+}
+
+// Returns these columns of each row of a saved file.
+pub fn saved_cells(file: Str, from: Size, to: Size) -> List<Text> {
+  saved = read_file(file) else panic("the run saved it")
+  saved.lines()[1..].map(line => line.split(',').list()[from..to].join(","))
+}
+
+pub fn refusal(message: Str) -> CommandResult {
+  CommandResult { exit_code: 2, stderr: "reorder: {message}\n" }
+}
+
+pub const no_order = "no order was needed to meet the target"
+pub const too_low = "no tested policy met the target: opening stock too low"
 
 const header = "product,case_size,delay_days,order_cost,holding_cost,opening_stock"
 
@@ -26,101 +52,11 @@ fn with_tool(scene: fn()) {
   })
 }
 
-// With these products, both get a recommendation for a target of 50.
-const empty_shelves = "{header}\nmilk,10,1,0,1,0\nsalt,1,1,2,0.5,0\n"
-
-fn csv_rows(arguments: Str) -> List<Text> {
-  run_command("{arguments} --csv").stdout.lines()[1..].map(line => Text(line))
-}
-
-fn refusal(message: Str) -> CommandResult {
-  CommandResult { exit_code: 2, stderr: "reorder: {message}\n" }
-}
-
-test "the report" with scenarios {
-  table_text = """
-             reorder  top up  target  CHOOSE  service        CHECK  service        units  short in
-    product       at      to       %    days        %  cost   days        %  cost  short   30 days  result
-    milk          10      11   95.00       2   100.00  0.00      2    57.14  0.00     15     225.0  missed the target in the check
-    salt                       95.00       2    50.00            2                                  no tested policy met the target: opening stock too low
-    """
-
-  with_tool(() => {
-    expect run_command("p d") == CommandResult { exit_code: 1, stdout: "{table_text}\n" }
-  })
-}
-
-test "the target and the split can be chosen" with scenarios {
-  with_tool(() => {
-    expect csv_rows("p d --service 50")[1] == "salt,0,3,50.00,2,50.00,2.00,2,50.00,2.00,3,45.0,ok"
-    expect csv_rows("p d --choose-on 75")[0].starts_with("milk,10,11,95.00,3,100.00,0.00,1,40.00,")
-    expect csv_rows("p d --choose-on 24")[0] == "milk,,,95.00,0,,,4,,,,,too little history"
-    write_file("p", empty_shelves)
-    expect run_command("p d --service 50").exit_code == 0
-  })
-}
-
 test "a product's own target comes first" with scenarios {
   with_tool(() => {
     write_file("p", "{header},service_target\nmilk,10,1,0,1,,\nsalt,1,1,2,0.5,0,50\n")
     expect csv_rows("p d --service 99").map(row => Text(row.split(',').get(3) else ""))
       == ["99.00", "50.00"]
-  })
-}
-
-test "the trace has every day of each recommendation" with scenarios {
-  expected = """
-    product,date,part,opening,ordered,delivered,demand,supplied,short,closing,on_order
-    milk,2026-03-01,choose,10,10,0,10,10,0,0,10
-    milk,2026-03-02,choose,0,10,10,10,10,0,0,10
-    milk,2026-03-03,check,0,10,10,10,10,0,0,10
-    milk,2026-03-04,check,0,10,10,25,10,15,0,10
-    """
-
-  with_tool(() => {
-    expect run_command("p d --trace t") == run_command("p d")
-    expect read_file("t") == "{expected}\n"
-  })
-}
-
-test "a trace that's printed comes before the report" with scenarios {
-  with_tool(() => {
-    printed = run_command("p d --trace t").stdout
-    expect run_command("p d --trace /dev/stdout").stdout == "{read_file("t") else ""}{printed}"
-  })
-}
-
-test "every tested policy can be listed" with scenarios {
-  with_tool(() => {
-    expect run_command("p d --policies all").exit_code == 1
-    listed = read_file("all") else ""
-    expect listed.lines().size == 1 + 2 * 512
-    expect listed.contains("\nmilk,10,11,2,0,0,100.00,0.000000,yes\n")
-    expect listed.contains("\nsalt,0,4,1,1,3,50.00,2.500000,no\n")
-  })
-}
-
-test "an output never replaces an input, or the other output" with scenarios {
-  with_tool(() => {
-    expect run_command("p d --trace ./d") == refusal("./d would overwrite d")
-    expect run_command("p d --policies p") == refusal("p would overwrite p")
-    expect run_command("p d --trace t --policies ./t") == refusal("./t would overwrite t")
-    expect (read_file("t") else "").starts_with(stock_trace.header)
-  })
-}
-
-test "a trace that can't be saved is reported" with scenarios {
-  with_tool(() => {
-    expect run_command("p d --trace nowhere/t")
-      == CommandResult { exit_code: 3, stderr: "reorder: nowhere/t: no such file or folder\n" }
-  })
-}
-
-test "whatever fails, the trace is the old one or the new one" with scenarios {
-  with_tool(() => {
-    write_file("p", empty_shelves)
-    write_file("t", "an earlier trace")
-    check_all_or_nothing("p d --service 50 --trace t")
   })
 }
 
@@ -145,28 +81,12 @@ test "a skipped day, and a file that isn't text, are refused" with scenarios {
   })
 }
 
-test "a reader that goes away ends the tool with 141" with scenarios {
-  with_tool(() => {
-    process = start_command("p d")
-    process.close_output()
-    expect process.wait_for_exit(1m) == 141
-  })
-}
-
 test "an unclosed quote, and a header that isn't text, are refused" with scenarios {
   with_tool(() => {
     write_file("d", "date,product,units\n2026-03-01,\"milk,4\n2026-03-02,milk,4\n")
     expect run_command("p d") == refusal("d: a quote isn't closed, on line 2")
     write_file("d", concat(["date,product,units", [0xff], "\n2026-03-01,milk,4\n"]))
     expect run_command("p d") == refusal("d: it isn't UTF-8 text")
-  })
-}
-
-test "a product with no day to choose on has no policies and no trace" with scenarios {
-  with_tool(() => {
-    expect run_command("p d --choose-on 24 --policies all --trace t").exit_code == 1
-    expect read_file("all") == details.policies_header
-    expect read_file("t") == stock_trace.header
   })
 }
 
@@ -213,9 +133,6 @@ test "a product whose opening stock did the work gets no settings" with scenario
   })
 }
 
-const no_order = "no order was needed to meet the target"
-const too_low = "no tested policy met the target: opening stock too low"
-
 test "the opening stock is compared exactly with the target's share" with scenarios {
   products = [
     "just enough,1,2,20,0.02,133,,",
@@ -254,12 +171,6 @@ test "choosing days with no demand need no order" with scenarios {
   days = samples.days(List.filled(14, u32(0)) + List.filled(6, u32(8)), delay: 2)
   with_products(["new line,1,2,20,0.02,,,"], days, () => {
     expect csv_rows("p d") == ["new line,,,95.00,14,,,6,,,,,{no_order}"]
-  })
-}
-
-test "no choosing day is too little history, whatever the stock" with scenarios {
-  with_products(["one day,1,7,20,0.02,50,,"], samples.days([5], delay: 7), () => {
-    expect csv_rows("p d") == ["one day,,,95.00,0,,,1,,,,,too little history"]
   })
 }
 
@@ -502,12 +413,6 @@ test "the whole cases in a maximum are what count" with scenarios {
   })
 }
 
-// Returns these columns of each row of a saved file.
-fn saved_cells(file: Str, from: Size, to: Size) -> List<Text> {
-  saved = read_file(file) else panic("the run saved it")
-  saved.lines()[1..].map(line => line.split(',').list()[from..to].join(","))
-}
-
 test "the same policies are listed with a maximum, and the trace has the cut orders"
     with scenarios {
   days = samples.days(uneven_demand, delay: 2)
@@ -697,28 +602,6 @@ test "the earliest arrival may be any order day's" with scenarios {
 
   with_files(with_days, ["tea,1,2,5,0.02,{terms}"], a_monday, days, () => {
     expect csv_rows("p d") == ["tea,{figures}"]
-  })
-}
-
-// Ten a day on the 70 days that choose, and then nothing until the last day.
-fn stops_selling(last_day: u32) -> List<Day> {
-  ten_a_day(70, delay: 2) + samples.days(List.filled(29, u32(0)) + [last_day], delay: 2)
-}
-
-test "a product that has stopped selling isn't called ok" with scenarios {
-  (last_day, checked) = each((0, ",53.96,0,,no demand in the check"), (1, "100.00,53.94,0,0.0,ok"))
-
-  products = ["tea,1,2,5,0.02,,,", "low target,1,2,5,0.02,,,1.01"]
-  with_products(products, stops_selling(u32(last_day)), () => {
-    expect csv_rows("p d")
-      == ["tea,20,86,95.00,70,97.14,89.60,30,{checked}", "low target,,,1.01,70,,,30,,,,,{no_order}"]
-  })
-}
-
-test "a product that has stopped selling keeps its policies, trace and exit code" with scenarios {
-  with_products(["tea,1,2,5,0.02,,,"], stops_selling(last_day: 0), () => {
-    expect run_command("p d --policies all --trace t").exit_code == 0
-    expect saved_cells("all", 0, 1).size == 512 and saved_cells("t", 0, 1).size == 100
   })
 }
 
