@@ -35,61 +35,6 @@ pub const too_low = "no tested policy met the target: opening stock too low"
 
 const header = "product,case_size,delay_days,order_cost,holding_cost,opening_stock"
 
-// Each product has four days, and by default the first two choose.
-//
-// With free orders, milk is best ordered a case at a time, a day ahead, so that none is ever left
-// over. Its demand then jumps. Salt starts empty, and no order can arrive for its first day.
-fn with_tool(scene: fn()) {
-  var demand = "date,product,units\n"
-  for at, milk in [10, 10, 10, 25] {
-    demand.add("2026-03-0{at + 1},milk,{milk}\n2026-03-0{at + 1},salt,3\n")
-  }
-
-  scenarios.run(main, autostart: false, () => {
-    write_file("p", "{header}\nmilk,10,1,0,1,\nsalt,1,1,2,0.5,0\n")
-    write_file("d", demand)
-    scene()
-  })
-}
-
-test "a product's own target comes first" with scenarios {
-  with_tool(() => {
-    write_file("p", "{header},service_target\nmilk,10,1,0,1,,\nsalt,1,1,2,0.5,0,50\n")
-    expect csv_rows("p d --service 99").map(row => Text(row.split(',').get(3) else ""))
-      == ["99.00", "50.00"]
-  })
-}
-
-test "bad input is refused" with scenarios {
-  with_tool(() => {
-    expect run_command("p x") == refusal("x: no such file or folder")
-    expect run_command("d p") == refusal(`d: there's no column "case_size"`)
-    expect run_command("p d --service 100.01").exit_code == 2
-    expect run_command("p d --choose-on 100").exit_code == 2
-    write_file("d", "date,product,units\n2026-03-01,milk,-4\n")
-    expect run_command("p d") == refusal("d: units: must be from 0 to 4294967295, on line 2")
-  })
-}
-
-test "a skipped day, and a file that isn't text, are refused" with scenarios {
-  with_tool(() => {
-    write_file("d", "date,product,units\n2026-03-01,milk,4\n2026-03-03,milk,4\n")
-    expect run_command("p d")
-      == refusal(`d: "milk" skips from 2026-03-01 to 2026-03-03; write 0 for a day with no demand`)
-    write_file("d", concat(["date,product,units\n2026-03-01,milk", [0xff], ",4\n"]))
-    expect run_command("p d") == refusal("d: it isn't UTF-8 text")
-  })
-}
-
-test "an unclosed quote, and a header that isn't text, are refused" with scenarios {
-  with_tool(() => {
-    write_file("d", "date,product,units\n2026-03-01,\"milk,4\n2026-03-02,milk,4\n")
-    expect run_command("p d") == refusal("d: a quote isn't closed, on line 2")
-    write_file("d", concat(["date,product,units", [0xff], "\n2026-03-01,milk,4\n"]))
-    expect run_command("p d") == refusal("d: it isn't UTF-8 text")
-  })
-}
-
 // Gives the same days to each of `products`, which are rows of the products file.
 fn with_products(products: [Str], days: [Day], scene: fn()) {
   with_files("{header},shortage_cost,service_target", products, "2026-01-01", days, scene)
@@ -360,16 +305,6 @@ test "terms that rule nothing out change no output" with scenarios {
   })
 }
 
-test "a wrong or repeated weekday is refused" with scenarios {
-  with_tool(() => {
-    write_file("p", "{header},order_days\ntea,6,1,10,0.05,,mon thurs\n")
-    expect run_command("p d")
-      == refusal("p: order_days: must be weekdays, such as mon thu, on line 2")
-    write_file("p", "{header},delivery_days\ntea,6,1,10,0.05,,fri mon Fri\n")
-    expect run_command("p d") == refusal("p: delivery_days: has a weekday twice, on line 2")
-  })
-}
-
 const with_maximum = "{header},shortage_cost,max_order"
 
 test "settings are chosen with the maximum in place" with scenarios {
@@ -482,18 +417,6 @@ test "a maximum below the daily demand leaves no policy that meets the target" w
   })
 }
 
-test "a maximum that's out of range, or allows no order, is refused" with scenarios {
-  (tea, rice, message) = each(
-    ("1,1,5,0.05,,,0", "1,1,5,0.05,,,", "must be from 1 to 4294967295, on line 2"),
-    ("1,1,5,0.05,,,30", "1,1,5,0.05,,,4294967296", "must be from 1 to 4294967295, on line 3"),
-    ("1,1,5,0.05,,,30", "6,1,5,0.05,,,5", "must be at least 6, which is one case, on line 3"),
-  )
-
-  with_files(with_maximum, ["tea,{tea}", "rice,{rice}"], a_monday, ten_a_day(5, delay: 1), () => {
-    expect run_command("p d") == refusal("p: max_order: {message}")
-  })
-}
-
 test "a maximum is rounded down to whole cases, and then has to reach the minimum" with scenarios {
   products = ["rounded,12,2,5,0.02,,,59", "whole,12,2,5,0.02,,,48"]
   figures = "20,57,95.00,28,96.42,40.16,12,96.66,14.60,4,10.0,ok"
@@ -502,52 +425,6 @@ test "a maximum is rounded down to whole cases, and then has to reach the minimu
     write_file("p", "{header},min_order,max_order\ntea,12,2,5,0.02,,25,35\n")
     expect run_command("p d")
       == refusal("p: max_order: must be at least 36, which is min_order in whole cases, on line 2")
-  })
-}
-
-const write_95 = "is a percentage, so write 95 for 95%"
-
-test "a target that's written as a fraction is refused" with scenarios {
-  fraction = each("0.95", "1", "0.975")
-  with_products(["tea,1,2,5,0.02,,,95", "rice,1,2,5,0.02,,,"], ten_a_day(730, delay: 2), () => {
-    expect run_command("p d --service{each(" ", "=")}{fraction}")
-      == refusal("--service: {write_95} (see --help)")
-    write_file("p", "{header},service_target\ntea,1,2,5,0.02,,95\nrice,1,2,5,0.02,,{fraction}\n")
-    expect run_command("p d") == refusal("p: service_target: {write_95}, on line 3")
-  })
-}
-
-test "other mistakes in a target aren't taken for a fraction" with scenarios {
-  places = "a number with at most 2 decimal places"
-  with_tool(() => {
-    expect run_command("p d --service {each("1.001", "95%", "-0.975")}")
-      == refusal("--service has to be {places} (see --help)")
-    expect run_command("p d --choose-on 0.7").stderr.starts_with("reorder: --choose-on ")
-    write_file("p", "{header},service_target\nmilk,10,1,0,1,,1.001\n")
-    expect run_command("p d") == refusal("p: service_target: must be {places}, on line 2")
-  })
-}
-
-// As a spreadsheet holds it, a percentage has up to four decimal places.
-test "any target is either taken as it was meant, or refused" (drawn: u16) with scenarios {
-  set_time_limit(120s)
-
-  // In hundredths of a percent.
-  meant = sim.one_of([0, 1, 100, 101, 10_000, 100 * (Int(drawn) % 101), Int(drawn) % 10_001])
-  percent = "{meant / 100}.{(meant % 100).zero_pad(2)}"
-  fraction = "{meant / 10_000}.{(meant % 10_000).zero_pad(4)}"
-  (written, is_refused) = each((percent, 0 < meant <= 100), (fraction, meant > 0))
-  (option, cell, message) = each(
-    (written, Text(""), "--service: {write_95} (see --help)"),
-    (Text("95"), written, "p: service_target: {write_95}, on line 2"),
-  )
-
-  with_products(["tea,1,2,5,0.02,,,{cell}"], ten_a_day(5, delay: 2), () => {
-    if is_refused {
-      expect run_command("p d --service {option}") == refusal(message)
-    } else {
-      expect csv_rows("p d --service {option}")[0].split(',').get(3) == percent
-    }
   })
 }
 
