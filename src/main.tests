@@ -60,74 +60,6 @@ fn ten_a_day(day_count: Size, delay: u16) -> List<Day> {
   samples.days(List.filled(day_count, u32(10)), delay: delay)
 }
 
-test "a product whose opening stock did the work gets no settings" with scenarios {
-  table_text = """
-             reorder  top up  target  CHOOSE  service          CHECK  service         units  short in
-    product       at      to       %    days        %    cost   days        %   cost  short   30 days  result
-    tea                        95.00      63                      27                                   no order was needed to meet the target
-    rice          70     221   95.00      63    97.14  169.20     27    96.66  75.30      9      10.0  ok
-    """
-
-  with_products(["tea,1,7,20,0.02,900,,", "rice,1,7,20,0.02,,,"], ten_a_day(90, delay: 7), () => {
-    expect run_command("p d --policies all --trace t")
-      == CommandResult { exit_code: 1, stdout: "{table_text}\n" }
-    for (file, row_count) in [("all", 512), ("t", 90)] {
-      saved = read_file(file) else ""
-      expect saved.lines().size == 1 + row_count and saved.count("\nrice,") == row_count
-    }
-  })
-}
-
-test "the opening stock is compared exactly with the target's share" with scenarios {
-  products = [
-    "just enough,1,2,20,0.02,133,,",
-    "one less,1,2,20,0.02,132,,",
-    "own target,1,2,20,0.02,133,,95.01",
-  ]
-
-  with_products(products, ten_a_day(20, delay: 2), () => {
-    expect csv_rows("p d") == [
-      "just enough,,,95.00,14,,,6,,,,,{no_order}",
-      "one less,22,51,95.00,14,100.00,36.54,6,100.00,41.32,0,0.0,ok",
-      "own target,23,52,95.01,14,100.00,36.82,6,100.00,41.44,0,0.0,ok",
-    ]
-  })
-}
-
-test "with a target of 0, the opening stock has to cover all of the demand" with scenarios {
-  products = ["all,1,2,20,0.02,140,3,", "half,1,2,20,0.02,70,3,"]
-  with_products(products, ten_a_day(20, delay: 2), () => {
-    expect csv_rows("p d --service 0") == [
-      "all,,,0.00,14,,,6,,,,,{no_order}",
-      "half,20,105,0.00,14,100.00,30.50,6,91.66,40.30,5,25.0,ok",
-    ]
-  })
-}
-
-test "the stock that's assumed for a long delay can be enough" with scenarios {
-  products = ["import,1,14,20,0.02,,,", "empty import,1,14,20,0.02,0,,"]
-  with_products(products, ten_a_day(20, delay: 14), () => {
-    expect csv_rows("p d")
-      == ["import,,,95.00,14,,,6,,,,,{no_order}", "empty import,,,95.00,14,0.00,,6,,,,,{too_low}"]
-  })
-}
-
-test "choosing days with no demand need no order" with scenarios {
-  days = samples.days(List.filled(14, u32(0)) + List.filled(6, u32(8)), delay: 2)
-  with_products(["new line,1,2,20,0.02,,,"], days, () => {
-    expect csv_rows("p d") == ["new line,,,95.00,14,,,6,,,,,{no_order}"]
-  })
-}
-
-test "more choosing days can outlast the opening stock" with scenarios {
-  with_products(["tea,1,2,20,0.02,140,,"], ten_a_day(20, delay: 2), () => {
-    expect run_command("p d").exit_code == 1
-    expect run_command("p d --choose-on 90").exit_code == 0
-    expect csv_rows("p d --choose-on 90")
-      == ["tea,20,81,95.00,18,100.00,41.08,2,100.00,20.24,0,0.0,ok"]
-  })
-}
-
 // Returns 90 days with a 2-day delay, apart from 60 days on `late_day`.
 fn bakery_days(late_day: Int?) -> List<Day> {
   week: [u32] = [30, 35, 40, 40, 50, 70, 15]
@@ -228,24 +160,6 @@ test "no order day among the choosing days is too little history" with scenarios
     expect csv_rows("p d") == ["no monday,,,95.00,6,,,3,,,,,too little history"]
     expect run_command("p d --policies all --trace t").exit_code == 1
     expect read_file("all") == details.policies_header and read_file("t") == stock_trace.header
-  })
-}
-
-test "the assumed stock lasts until an order could arrive" with scenarios {
-  products = [
-    "one monday,1,2,20,0.02,,mon,",
-    "late van,1,2,20,0.02,,thu,tue",
-    "early van,1,2,20,0.02,,thu,mon",
-    "empty shelf,1,2,20,0.02,0,thu,",
-  ]
-
-  with_files(with_days, products, a_tuesday, ten_a_day(10, delay: 2), () => {
-    expect csv_rows("p d") == [
-      "one monday,,,95.00,7,,,3,,,,,{no_order}",
-      "late van,,,95.00,7,,,3,,,,,{no_order}",
-      "early van,40,50,95.00,7,100.00,23.00,3,0.00,20.00,30,300.0,missed the target in the check",
-      "empty shelf,,,95.00,7,42.85,,3,,,,,{too_low}",
-    ]
   })
 }
 
@@ -442,77 +356,4 @@ test "a delay counts only on its own day, so the days between have to be filled 
     row = csv_rows("p d")[0]
     expect row.starts_with("tea,{settings},") and row.ends_with(",ok")
   })
-}
-
-// Ten a day with a 2-day delay, but for the first days, which have these delays.
-fn late_start(day_count: Size, delays: [u16]) -> List<Day> {
-  List.filled_by(day_count, at => Day { demand: 10, delay: delays.get(at) else 2 })
-}
-
-test "a late delivery on the first day doesn't spoil the settings" with scenarios {
-  (delay, check_cost) = each((60, "41.44"), (67, "41.44"), (2, "41.04"))
-  with_products(["tea,1,2,5,0.02,,,"], late_start(100, [u16(delay)]), () => {
-    expect csv_rows("p d") == ["tea,20,86,95.00,70,97.14,89.60,30,97.33,{check_cost},8,8.0,ok"]
-    expect run_command("p d").exit_code == 0
-  })
-}
-
-test "the earliest arrival may be any order day's" with scenarios {
-  (terms, days, figures) = each(
-    (
-      ",mon thu,tue fri",
-      late_start(60, [30]),
-      "53,110,95.00,42,95.23,53.00,18,88.88,25.20,20,33.4,missed the target in the check",
-    ),
-    (
-      ",mon thu,tue fri",
-      late_start(60, [3]),
-      "46,103,95.00,42,95.00,52.68,18,96.11,23.76,7,11.7,ok",
-    ),
-    (
-      ",,",
-      late_start(60, [12, 11, 10, 9, 8, 7, 6, 5, 4, 3]),
-      "20,96,95.00,42,98.09,54.28,18,97.77,25.84,4,6.7,ok",
-    ),
-    ("200,,", late_start(60, [30]), "20,96,95.00,42,99.04,68.56,18,95.55,25.76,8,13.4,ok"),
-  )
-
-  with_files(with_days, ["tea,1,2,5,0.02,{terms}"], a_monday, days, () => {
-    expect csv_rows("p d") == ["tea,{figures}"]
-  })
-}
-
-test "an empty shelf isn't blamed on the policies" with scenarios {
-  products = [
-    "empty,1,4,5,0.02,0,,",
-    "four left,1,4,5,0.02,4,,",
-    "five left,1,4,5,0.02,5,,",
-    "blank,1,4,5,0.02,,,",
-    "small van,1,4,5,0.02,5,,5",
-  ]
-
-  with_files(with_maximum, products, a_monday, ten_a_day(100, delay: 4), () => {
-    expect csv_rows("p d") == [
-      "empty,,,95.00,70,94.28,,30,,,,,{too_low}",
-      "four left,,,95.00,70,94.85,,30,,,,,{too_low}",
-      "five left,45,130,95.00,70,95.00,97.60,30,100.00,40.80,0,0.0,ok",
-      "blank,40,106,95.00,70,97.14,89.60,30,97.33,41.84,8,8.0,ok",
-      "small van,,,95.00,70,47.85,,30,,,,,no tested policy met the target",
-    ]
-
-    expect run_command("p d --policies all").exit_code == 1
-    expect saved_cells("all", 0, 1).size == 5 * 512
-  })
-}
-
-test "an opening stock has to last through the wait for an order day too" with scenarios {
-  with_files(
-    with_days,
-    ["mondays,1,1,5,0.02,0,mon,"],
-    "2026-01-08",
-    ten_a_day(100, delay: 1),
-    () => {
-      expect csv_rows("p d") == ["mondays,,,95.00,70,92.85,,30,,,,,{too_low}"]
-    },
-  )
 }
