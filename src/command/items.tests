@@ -76,6 +76,22 @@ pub fn demand_file(items: [Item]) -> Text {
 
 pub fn ten_a_day(day_count: Size) -> List<Int> { List.filled(day_count, 10) }
 
+// A shop's demand, which is busiest on Saturdays, from `start` days after a Monday. With some
+// `noise`, it differs a little from week to week.
+pub fn shop_demand(day_count: Size, start: Size = 0, noise: Size = 2) -> List<Int> {
+  week = [30, 35, 40, 40, 50, 70, 15]
+  List.filled_by(day_count, at => week[(start + at) % 7] + (start + at) * noise % 5)
+}
+
+// The shop's usual product.
+pub const rye = Item {
+  name: "rye",
+  case_size: 6,
+  order_cost: 10,
+  holding_cost: 0.1,
+  demand: shop_demand(60),
+}
+
 // Milk and salt have four days, and by default the first two choose.
 //
 // With free orders, milk is best ordered a case at a time, a day ahead, so that none is ever left
