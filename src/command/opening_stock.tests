@@ -102,6 +102,17 @@ test "a late delivery on the first day doesn't spoil the settings" with scenario
   })
 }
 
+test "with nothing sold at first, every policy may order on a late first day" with scenarios {
+  blank = Item { name: "blank", demand: [0, 0, 0] + ten_a_day(97), own_delays: [(0, 60)] }
+  with_items([blank, Item { ..blank, name: "thirty", opening_stock: 30 }], () => {
+    expect run_command("p d").exit_code == 1
+    expect csv_rows("p d") == [
+      "blank,,,95.00,70,14.92,,30,,,,,no tested policy met the target",
+      "thirty,20,76,95.00,70,97.01,87.88,30,96.00,39.12,12,12.0,ok",
+    ]
+  })
+}
+
 test "the earliest arrival may be any order day's" with scenarios {
   tea = Item { demand: ten_a_day(60) }
   twice_a_week = Item { ..tea, order_days: "mon thu", delivery_days: "tue fri" }

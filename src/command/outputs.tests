@@ -5,7 +5,7 @@ import server/scenarios {
 import ../details
 import ../main { refusal, with_items }
 import ../stock_trace
-import ./items { empty_shelves, milk, salt }
+import ./items { Item, demand_file, empty_shelves, milk, salt, ten_a_day }
 
 test "the trace has every day of each recommendation" with scenarios {
   expected = """
@@ -53,6 +53,14 @@ test "an output never replaces an input, or the other output" with scenarios {
     expect run_command("p d --policies p") == refusal("p would overwrite p")
     expect run_command("p d --trace t --policies ./t") == refusal("./t would overwrite t")
     expect (read_file("t") else "").starts_with(stock_trace.header)
+  })
+}
+
+test "an input that the trace would replace is left as it was" with scenarios {
+  tea = Item { delay_days: 1, demand: ten_a_day(5) }
+  with_items([tea], () => {
+    expect run_command("p d --trace ./d") == refusal("./d would overwrite d")
+    expect read_file("d") == demand_file([tea])
   })
 }
 

@@ -1,5 +1,5 @@
 // Mistakes in the files and the options. Those in a target are in targets.tests.
-import server/scenarios { run_command, write_file }
+import server/scenarios { read_file, run_command, write_file }
 import ../main { refusal, with_items }
 import ./items { Item, milk, products_file, salt, ten_a_day }
 
@@ -30,6 +30,22 @@ test "an unclosed quote, and a header that isn't text, are refused" with scenari
     expect run_command("p d") == refusal("d: a quote isn't closed, on line 2")
     write_file("d", concat(["date,product,units", [0xff], "\n2026-03-01,milk,4\n"]))
     expect run_command("p d") == refusal("d: it isn't UTF-8 text")
+  })
+}
+
+test "a day that's left out of a longer history is refused" with scenarios {
+  with_items([Item { delay_days: 1, demand: ten_a_day(5) }], () => {
+    write_file("d", (read_file("d") else "").replace("2026-01-07,tea,10\n", ""))
+    expect run_command("p d")
+      == refusal(`d: "tea" skips from 2026-01-06 to 2026-01-08; write 0 for a day with no demand`)
+  })
+}
+
+test "a misspelled column is refused" with scenarios {
+  tea = Item { delay_days: 1, min_order: 12, demand: ten_a_day(5) }
+  with_items([tea], () => {
+    write_file("p", products_file([tea]).replace("min_order", "min_ordr"))
+    expect run_command("p d") == refusal(`p: unknown column "min_ordr"`)
   })
 }
 

@@ -51,3 +51,21 @@ test "a product that has stopped selling keeps its policies, trace and exit code
     expect saved_cells("all", 0, 1).size == 512 and saved_cells("t", 0, 1).size == 100
   })
 }
+
+test "ordering or holding may be free" with scenarios {
+  free = Item { order_cost: 0, holding_cost: 0, demand: ten_a_day(20) }
+  listed = [
+    Item { ..free, name: "all free" },
+    Item { ..free, name: "free to hold", case_size: 5, order_cost: 4 },
+    Item { ..free, name: "free to order", case_size: 5, holding_cost: 0.1 },
+  ]
+
+  with_items(listed, () => {
+    expect run_command("p d --service 80").exit_code == 0
+    expect csv_rows("p d --service 80") == [
+      "all free,20,30,80.00,14,100.00,0.00,6,100.00,0.00,0,0.0,ok",
+      "free to hold,20,151,80.00,14,100.00,4.00,6,91.66,4.00,5,25.0,ok",
+      "free to order,20,26,80.00,14,100.00,1.00,6,100.00,0.00,0,0.0,ok",
+    ]
+  })
+}

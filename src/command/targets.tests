@@ -25,6 +25,12 @@ test "a target that's written as a fraction is refused" with scenarios {
   })
 }
 
+test "a fraction with more places than a target has gets the same advice" with scenarios {
+  with_items([Item { delay_days: 1, service_target: "0.975", demand: ten_a_day(5) }], () => {
+    expect run_command("p d") == refusal("p: service_target: {write_95}, on line 2")
+  })
+}
+
 test "other mistakes in a target aren't taken for a fraction" with scenarios {
   places = "a number with at most 2 decimal places"
   with_items([milk, salt], () => {
