@@ -1,6 +1,6 @@
 import sim
+import ./complaints { complaint }
 import ./histories { Histories }
-import ./input { Mistake }
 import ./plain
 import ./plan { Product, Terms }
 import ./choice { Costs }
@@ -17,18 +17,6 @@ fn unpacked(catalog: Catalog, pieces: List<Piece>, batch_days: Size = 20) -> Lis
 fn read_both(products: Str, demand: Str) -> List<Product> {
   catalog = Catalog.read(products, 95)
   unpacked(catalog, read_text(catalog, demand))
-}
-
-fn complaint(products: Str, demand: Str) -> Text {
-  _ = read_both(products, demand) catch e {
-    return match e {
-      Mistake(mistake) => mistake.message
-      csv.ParseError(error) => "{error}"
-      csv.RecordError(error) => "{error}"
-    }
-  }
-
-  "accepted"
 }
 
 test "rows come in any order, and a day can have its own delay" {
@@ -59,10 +47,12 @@ test "a spreadsheet's export, with the optional columns" {
   expect tea.terms.opening_stock == 0 and tea.terms.target == 99.5
 }
 
-fn demand_complaint(rows: Str) -> Text { complaint(tea_and_jam, "date,product,units\n{rows}") }
+fn demand_complaint(rows: Str) -> Text {
+  complaint(() => read_both(tea_and_jam, "date,product,units\n{rows}"))
+}
 
 test "mistakes in the demand" {
-  expect complaint(tea_and_jam, "date,product") == `there's no column "units"`
+  expect complaint(() => read_both(tea_and_jam, "date,product")) == `there's no column "units"`
   expect demand_complaint("2026-01-01,oil,1") == `"oil" isn't in the products file, on line 2`
   expect demand_complaint("2026-01-01,tea,1\n2026-01-01,jam,1\n2026-01-01,tea,1")
     == `"tea" has two rows for 2026-01-01`

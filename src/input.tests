@@ -1,56 +1,47 @@
 import sim
+import ./complaints { complaint }
 
 const header = "product,case_size,delay_days,order_cost,holding_cost"
 
-fn complaint(products: Str) -> Text {
-  _ = Catalog.read(products, 95) catch e {
-    return match e {
-      Mistake(mistake) => mistake.message
-      csv.ParseError(error) => "{error}"
-      csv.RecordError(error) => "{error}"
-    }
-  }
-
-  "accepted"
-}
-
-fn product_complaint(rows: Str) -> Text { complaint("{header}\n{rows}") }
+fn file_complaint(products: Str) -> Text { complaint(() => Catalog.read(products, 95)) }
+fn row_complaint(rows: Str) -> Text { file_complaint("{header}\n{rows}") }
 
 test "mistakes in the products" {
-  expect complaint("") == `there's no column "product"`
-  expect complaint("{header},service") == `unknown column "service"`
-  expect product_complaint("a,1,1,1,1\na,1,1,1,1") == `"a" is listed twice, on line 3`
-  expect product_complaint(" ,1,1,1,1") == "the product has no name, on line 2"
-  expect product_complaint("a,0,1,1,1") == "case_size: must be at least 1, on line 2"
-  expect product_complaint("a,1,-1,1,1") == "delay_days: must be from 0 to 65535, on line 2"
-  expect product_complaint("a,1,1,-1,1") == "order_cost: must be from 0 to 1000000000, on line 2"
-  expect product_complaint("a,1,1,1,0.0000001")
+  expect file_complaint("") == `there's no column "product"`
+  expect file_complaint("{header},service") == `unknown column "service"`
+  expect row_complaint("a,1,1,1,1\na,1,1,1,1") == `"a" is listed twice, on line 3`
+  expect row_complaint(" ,1,1,1,1") == "the product has no name, on line 2"
+  expect row_complaint("a,0,1,1,1") == "case_size: must be at least 1, on line 2"
+  expect row_complaint("a,1,-1,1,1") == "delay_days: must be from 0 to 65535, on line 2"
+  expect row_complaint("a,1,1,-1,1") == "order_cost: must be from 0 to 1000000000, on line 2"
+  expect row_complaint("a,1,1,1,0.0000001")
     == "holding_cost: must be a number with at most 6 decimal places, on line 2"
-  expect product_complaint("a,1,1,1")
+  expect row_complaint("a,1,1,1")
     == "a row has a different number of cells than the header, on line 2"
-  expect complaint("{header},service_target\na,1,1,1,1,101")
+  expect file_complaint("{header},service_target\na,1,1,1,1,101")
     == "service_target: must be from 0 to 100, on line 2"
-  expect complaint("{header},min_order\na,1,1,1,1,{each(-1, 1 << 32)}")
+  expect file_complaint("{header},min_order\na,1,1,1,1,{each(-1, 1 << 32)}")
     == "min_order: must be from 0 to 4294967295, on line 2"
-  expect complaint("{header},min_order\na,1,1,1,1,1.5")
+  expect file_complaint("{header},min_order\na,1,1,1,1,1.5")
     == "min_order: must be a whole number, on line 2"
 }
 
 test "mistakes in the weekdays" {
   column = each("order_days", "delivery_days")
   rows = "{header},{column}\na,1,1,1,1,  \nb,1,1,1,1, Mon \nc,1,1,1,1"
-  expect complaint("{rows},") == "accepted"
-  expect complaint("{rows},{each("mon thurs", "\tmon", "\"mon,thu\"")}")
+  expect file_complaint("{rows},") == "accepted"
+  expect file_complaint("{rows},{each("mon thurs", "\tmon", "\"mon,thu\"")}")
     == "{column}: must be weekdays, such as mon thu, on line 4"
-  expect complaint("{rows},fri mon Fri") == "{column}: has a weekday twice, on line 4"
+  expect file_complaint("{rows},fri mon Fri") == "{column}: has a weekday twice, on line 4"
 }
 
 test "mistakes in the maximum" {
   rows = "{header},max_order\na,1,1,1,1,\nb,1,1,1,1"
-  expect complaint("{rows},{each(1, (1 << 32) - 1)}") == "accepted"
-  expect complaint("{rows},{each(-1, 0, 1 << 32)}")
+  expect file_complaint("{rows},{each(1, (1 << 32) - 1)}") == "accepted"
+  expect file_complaint("{rows},{each(-1, 0, 1 << 32)}")
     == "max_order: must be from 1 to 4294967295, on line 3"
-  expect complaint("{rows},{each("1.5", "none")}") == "max_order: must be a whole number, on line 3"
+  expect file_complaint("{rows},{each("1.5", "none")}")
+    == "max_order: must be a whole number, on line 3"
 }
 
 test "a maximum has to allow an order of whole cases that reaches the minimum" {
@@ -63,13 +54,13 @@ test "a maximum has to allow an order of whole cases that reaches the minimum" {
   )
 
   row = "{header},min_order,max_order\na,12,1,1,1,{min_order}"
-  expect complaint("{row},{least}") == "accepted"
-  expect complaint("{row},{least - 1}")
+  expect file_complaint("{row},{least}") == "accepted"
+  expect file_complaint("{row},{least - 1}")
     == "max_order: must be at least {least}, which is {reason}, on line 2"
 }
 
 test "the largest minimum may leave no maximum that's large enough" {
-  expect complaint("{header},min_order,max_order\na,2,1,1,1,4294967295,4294967295")
+  expect file_complaint("{header},min_order,max_order\na,2,1,1,1,4294967295,4294967295")
     == "max_order: must be at least 4294967296, which is min_order in whole cases, on line 2"
 }
 

@@ -1,5 +1,6 @@
 // A slow and obvious stockroom, written from the README's words. It calls none of the real code.
 import time
+import ./choice { Costs, Target }
 import ./shelf { Calendar, CaseSize, Day, MaxOrder, Policy, Shelf }
 import ./tally { Tally }
 import ./week { Weekdays }
@@ -49,8 +50,17 @@ pub fn shelf(
   }
 }
 
-// `target` is in hundredths of a percent.
-pub fn starts_too_low(start: Shelf, target: Int, days: [Day]) -> Bool {
+// A target's units are hundredths of a percent.
+fn meets(supplied: Int, days: [Day], target: Target) -> Bool {
+  supplied * 10_000 >= days.sum(day => Int(day.demand)) * target.units
+}
+
+pub fn needs_no_order(start: Shelf, target: Target, days: [Day]) -> Bool {
+  start.opening_stock >= days.sum(day => Int(day.demand))
+    or (target > 0 and meets(start.opening_stock, days, target))
+}
+
+pub fn starts_too_low(start: Shelf, target: Target, days: [Day]) -> Bool {
   arrival = arrivals(start.calendar, days).min() else panic("there's an order day")
   var stock: Int = start.opening_stock, lost = 0
   for day in days.first_items(arrival) {
@@ -58,7 +68,7 @@ pub fn starts_too_low(start: Shelf, target: Int, days: [Day]) -> Bool {
     stock = max(stock - day.demand, 0)
   }
 
-  lost * 10_000 > days.sum(day => Int(day.demand)) * (10_000 - target)
+  lost * 10_000 > days.sum(day => Int(day.demand)) * (10_000 - target.units)
 }
 
 data Delivery { day: Int, cases: Int }
@@ -100,4 +110,22 @@ pub fn tally(shelf: Shelf, policy: Policy, days: [Day]) -> Tally {
   }
 
   total
+}
+
+// In millionths.
+pub fn cost(costs: Costs, total: Tally) -> i128 {
+  i128(total.orders) * costs.per_order.units
+    + total.unit_days * costs.per_unit_day.units
+    + i128(total.demand - total.supplied) * costs.per_unit_short.units
+}
+
+// Of the cheapest that met the target, this is the one that supplied most, and then the first.
+pub fn cheapest(
+  tried: [(Policy, Tally)],
+  costs: Costs,
+  target: Target,
+  days: [Day],
+) -> (Policy, Tally)? {
+  met = tried.filter(((_, total)) => meets(total.supplied, days, target))
+  met.min_by(((_, total)) => (cost(costs, total), -total.supplied))
 }

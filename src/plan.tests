@@ -20,6 +20,42 @@ fn history(small: [SmallDay]) -> List<Day> {
   small.first_items(30).map(day => Day { demand: day.demand, delay: day.delay % 5 })
 }
 
+// Half of the days choose. The model finds each day's weekday from its date.
+fn expect_the_models_plan(tea: Product) {
+  (terms, choosing, outcome) = (tea.terms, tea.days[..tea.days.size / 2], tea.plan(50))
+  first_date = tea.first_date else panic("there are two days or more")
+  calendar = model.calendar(terms.order_days, terms.delivery_days, first_date)
+  start = model.shelf(
+    terms.case_size, terms.max_order, terms.opening_stock, calendar, choosing,
+  ) else {
+    expect outcome is :too_little_history
+    return
+  }
+
+  if model.needs_no_order(start, terms.target, choosing) {
+    expect outcome is :no_order_needed
+    return
+  }
+
+  // A maximum doesn't change which policies are tried.
+  policies = Grid.of(terms.case_size, terms.min_order, terms.costs, calendar, choosing).policies()
+  tried = policies.map(policy => (policy, model.tally(start, policy, choosing)))
+  (policy, tally) = model.cheapest(tried, terms.costs, terms.target, choosing) else {
+    expect outcome is :none_met(closest, is_stock_too_low)
+      and is_stock_too_low == model.starts_too_low(start, terms.target, choosing)
+      and tried.map(((_, total)) => total.supplied).max() == closest.supplied
+    return
+  }
+
+  :recommended(found) = outcome else panic("a policy met the target")
+  expect (found.shelf, found.chosen.policy, found.chosen.tally) == (start, policy, tally)
+
+  whole = model.tally(start, policy, tea.days)
+  expect found.checked.tally.short() == whole.short() - tally.short()
+  expect found.chosen.cost == model.cost(terms.costs, tally)
+  expect found.checked.cost == model.cost(terms.costs, whole) - found.chosen.cost
+}
+
 test "the recommendation is the model's cheapest, and so is its check" (
   small: List<SmallDay>,
   opening_stock: u8,
@@ -29,37 +65,29 @@ test "the recommendation is the model's cheapest, and so is its check" (
   varied = history(small + small + [SmallDay { demand: 9, delay: 1 }; 2])
   has_one_delay = each(false, true)
   days = varied.map(day => if has_one_delay { Day { ..day, delay: varied[0].delay } } else { day })
-  earlier = days[..days.size / 2]
-  if has_one_delay { expect takes_narrow_lanes(terms, earlier) }
+  if has_one_delay { expect takes_narrow_lanes(terms, days[..days.size / 2]) }
+  expect_the_models_plan(product(terms, days))
+}
 
-  start = Shelf { case_size: 6, opening_stock }
-  tried = terms.grid(daily, earlier).policies().map(p => (p, model.tally(start, p, earlier)))
-  good = tried.filter(((_, t)) => t.supplied * 10_000 >= t.demand * target.units)
-  best = good.min_by(
-    ((_, t)) => (t.orders * 1000 + Int(t.unit_days) * 5 + (t.demand - t.supplied) * 50, -t.supplied)
-  )
-
-  demand = earlier.sum(day => Int(day.demand))
-  is_stock_enough =
-    opening_stock >= demand or (target > 0 and Int(opening_stock) * 10_000 >= demand * target.units)
-  outcome = product(terms, days).plan(50)
-  expect (outcome is :no_order_needed) == is_stock_enough
-
-  match outcome {
-    :recommended(found) => {
-      expect best == (found.chosen.policy, found.chosen.tally)
-      whole = model.tally(start, found.chosen.policy, days)
-      expect found.checked.tally.short() == whole.short() - found.chosen.tally.short()
-      expect found.checked.cost == usual.costs.total(whole) - found.chosen.cost
-    }
-    :none_met(closest, is_stock_too_low) => {
-      expect is_stock_too_low == model.starts_too_low(start, target.units, earlier)
-      expect best is none
-      expect tried.map(((_, t)) => t.supplied).max() == closest.supplied
-    }
-    :no_order_needed => {}
-    :too_little_history => panic("there are two days or more")
+// These start on any weekday.
+test "under a supplier's terms, the recommendation is the model's cheapest" (day_count: u8) {
+  first_date = time.Date.from_day_number(Sim.below(3_000_000) - 700_000)
+  min_order = u32(Sim.below(sim.one_of([1, 300])))
+  terms = Terms {
+    ..usual,
+    opening_stock: sim.one_of([none, some(u32(Sim.below(200)))]),
+    order_days: samples.any_weekdays(),
+    delivery_days: samples.any_weekdays(),
+    min_order,
+    max_order: each(none, some(samples.any_maximum(smallest_order(6, min_order), 200))),
   }
+
+  days = List.filled_by(2 + day_count % 60, _ => Day {
+    demand: u32(Sim.below(50)),
+    delay: u32(Sim.below(sim.one_of([1, 5]))),
+  })
+
+  expect_the_models_plan(Product { name: "tea", terms, first_date, days })
 }
 
 test "the later days have no say" (pairs: List<(SmallDay, Day, Day)>, last: Day) {
@@ -107,9 +135,10 @@ test "the later days have no say in the 32 lanes" (day_count: u8, any_day: Day) 
   }
 }
 
-// For a target of 100, and no opening stock or maximum. If a later order could overtake the first
-// order day's, a policy may be left waiting for that one, so then the model says if any isn't.
-fn expect_no_shortage(terms: Terms, days: [Day]) {
+// For a target of 100, and no opening stock or maximum. The assumed stock lasts, or some policy is
+// never short, unless a later order could overtake the first order day's. Every policy may then be
+// left waiting for that one, and the model says whether they all are.
+fn expect_shortage_only_if_overtaken(terms: Terms, days: [Day]) {
   tea = product(terms, days)
   (calendar, earlier, outcome) = (tea.calendar(), days[..days.size - 1], tea.plan(99))
   start = model.shelf(terms.case_size, none, none, calendar, earlier) else panic("it can order")
@@ -126,14 +155,25 @@ fn expect_no_shortage(terms: Terms, days: [Day]) {
   }
 }
 
-test "with no opening stock given, either it lasts or some policy is never short" (
+test "with the assumed stock, only an overtaken first order leaves every policy short" (
   case_size: CaseSize,
   costs: Costs,
   small: List<SmallDay>,
   large: Day,
 ) {
   terms = Terms { case_size, opening_stock: none, costs, target: 100 }
-  expect_no_shortage(terms, history(small) + [large, large])
+  expect_shortage_only_if_overtaken(terms, history(small) + [large, large])
+}
+
+// A maximum may keep every policy short, since it can be less than a day's demand.
+test "under a supplier's terms too, only an overtaken first order leaves every policy short" (
+  any_terms: Terms,
+  small: List<SmallDay>,
+  large: Day,
+) {
+  terms = Terms { ..any_terms, opening_stock: none, target: 100, max_order: none }
+  days = history(small) + List.filled(4, large) + samples.days([9, 9, 9, 9], delay: 1)
+  expect_shortage_only_if_overtaken(terms, days)
 }
 
 test "an empty shelf may have to wait for a late first order, though a later one would be quicker" {
@@ -189,73 +229,6 @@ test "any terms reach the plain verdict" (any_terms: Terms, first: Day, rest: Li
 
   one_delay = days.map(day => Day { ..day, delay: first.delay })
   expect terms.verdict(daily, one_delay) == terms.plain_verdict(daily, one_delay)
-}
-
-// These start on any weekday, and the model finds each day's weekday from its date.
-test "under a supplier's terms, the recommendation is the model's cheapest" (day_count: u8) {
-  first_date = time.Date.from_day_number(Sim.below(3_000_000) - 700_000)
-  min_order = u32(Sim.below(sim.one_of([1, 300])))
-  terms = Terms {
-    ..usual,
-    opening_stock: sim.one_of([none, some(u32(Sim.below(200)))]),
-    order_days: samples.any_weekdays(),
-    delivery_days: samples.any_weekdays(),
-    min_order,
-    max_order: each(none, some(samples.any_maximum(smallest_order(6, min_order), 200))),
-  }
-
-  days = List.filled_by(2 + day_count % 60, _ => Day {
-    demand: u32(Sim.below(50)),
-    delay: u32(Sim.below(sim.one_of([1, 5]))),
-  })
-
-  earlier = days[..days.size / 2]
-  calendar = model.calendar(terms.order_days, terms.delivery_days, first_date)
-  outcome = Product { name: "tea", terms, first_date, days }.plan(50)
-  start = model.shelf(6, terms.max_order, terms.opening_stock, calendar, earlier) else {
-    expect outcome is :too_little_history
-    return
-  }
-
-  if start.opening_stock * 100 >= earlier.sum(day => Int(day.demand)) * 95 {
-    expect outcome is :no_order_needed
-    return
-  }
-
-  // A maximum doesn't change which policies are tried.
-  policies = Terms { ..terms, max_order: none }.grid(calendar, earlier).policies()
-  tried = policies.map(p => (p, model.tally(start, p, earlier)))
-  best = tried
-    .filter(((_, t)) => t.supplied * 100 >= t.demand * 95)
-    .min_by(
-      ((_, t)) => (
-        t.orders * 1000 + Int(t.unit_days) * 5 + (t.demand - t.supplied) * 50,
-        -t.supplied,
-      )
-    )
-
-  (policy, tally) = best else {
-    expect outcome is :none_met(closest, is_stock_too_low)
-      and is_stock_too_low == model.starts_too_low(start, 9500, earlier)
-      and tried.map(((_, t)) => t.supplied).max() == closest.supplied
-    return
-  }
-
-  :recommended(found) = outcome else panic("a policy met the target")
-  expect (found.shelf, found.chosen.policy, found.chosen.tally) == (start, policy, tally)
-  expect found.checked.cost
-    == usual.costs.total(model.tally(start, policy, days)) - found.chosen.cost
-}
-
-// A maximum may keep every policy short, since it can be less than a day's demand.
-test "whatever the supplier's other terms, the assumed stock lasts or some policy is never short" (
-  any_terms: Terms,
-  small: List<SmallDay>,
-  large: Day,
-) {
-  terms = Terms { ..any_terms, opening_stock: none, target: 100, max_order: none }
-  days = history(small) + List.filled(4, large) + samples.days([9, 9, 9, 9], delay: 1)
-  expect_no_shortage(terms, days)
 }
 
 test "whatever the terms, every tested policy's orders are ones that the supplier takes" (
