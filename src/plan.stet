@@ -45,11 +45,16 @@ pub data Recommendation {
   checked: Trial,  // on the later days, which start with the stock and orders that the earlier left
 }
 
+// Why no policy met the target.
+pub type Cause =
+  | stock_too_low  // what's lost before any order could arrive misses the target by itself
+  | other
+
 pub type Outcome =
   | recommended(Recommendation)
-  | none_met(best: Tally, is_stock_too_low: Bool)  // with the best service that any policy gave
-  | no_order_needed  // the opening stock was enough, so no policy was tested
-  | too_little_history  // none of the earlier days is an order day
+  | none_met(best: Tally, cause: Cause)  // with the best service that any policy gave
+  | no_order_needed                      // the opening stock was enough, so no policy was tested
+  | too_little_history                   // none of the earlier days is an order day
 
 // Returns how many days choose the policy. At least one is always left to check it.
 pub fn Product.choosing_days(self, share: Share) -> Size {
@@ -118,13 +123,16 @@ pub fn Terms.needs_no_order(self, calendar: Calendar, earlier: [Day]) -> Bool {
   choice.meets(unaided, if @target == 0 { 100 } else { @target })
 }
 
-// Returns whether the demand that's lost before any order could arrive misses the target by itself.
-fn Terms.is_stock_too_low(self, calendar: Calendar, earlier: [Day]) -> Bool {
+fn Terms.cause_of_failure(self, calendar: Calendar, earlier: [Day]) -> Cause {
   require calendar.can_order(earlier)
 
   demand = total_demand(earlier)
   lost = max(calendar.early_demand(earlier) - @shelf(calendar, earlier).opening_stock, 0)
-  not choice.meets(Tally { demand, supplied: demand - lost }, @target)
+  if choice.meets(Tally { demand, supplied: demand - lost }, @target) {
+    :other
+  } else {
+    :stock_too_low
+  }
 }
 
 fn Terms.grid(self, calendar: Calendar, earlier: [Day]) -> Grid {
@@ -249,7 +257,7 @@ pub fn Product.plan(self, share: Share) -> Outcome {
 
   // "None met" is said only if none did, and comes with the best service that any gave.
   claim if result is :none_met(best, _) { contest.has_no_winner(best) }
-  claim (result is :none_met(_, true)) == @starts_too_low(share)
+  claim (result is :none_met(_, :stock_too_low)) == @starts_too_low(share)
 
   // Both agree with the trials that `--policies` lists.
   claim if result is :recommended(found) and @terms.trials(@calendar(), first_days) returns trials {
@@ -284,7 +292,7 @@ pub fn Product.plan(self, share: Share) -> Outcome {
 
   chosen = match @terms.verdict(calendar, earlier) {
     :cheapest(trial) => trial
-    :none_met(best) => return :none_met(best, @terms.is_stock_too_low(calendar, earlier))
+    :none_met(best) => return :none_met(best, @terms.cause_of_failure(calendar, earlier))
   }
 
   start = @terms.shelf(calendar, earlier)

@@ -41,8 +41,8 @@ fn expect_the_models_plan(tea: Product) {
   policies = Grid.of(terms.case_size, terms.min_order, terms.costs, calendar, choosing).policies()
   tried = policies.map(policy => (policy, model.tally(start, policy, choosing)))
   (policy, tally) = model.cheapest(tried, terms.costs, terms.target, choosing) else {
-    expect outcome is :none_met(closest, is_stock_too_low)
-      and is_stock_too_low == model.starts_too_low(start, terms.target, choosing)
+    expect outcome is :none_met(closest, cause)
+      and (cause is :stock_too_low) == model.starts_too_low(start, terms.target, choosing)
       and tried.map(((_, total)) => total.supplied).max() == closest.supplied
     return
   }
@@ -129,7 +129,7 @@ test "the later days have no say in the 32 lanes" (day_count: u8, any_day: Day) 
   other = product(terms, earlier + later).plan(50)
   match product(terms, earlier + earlier).plan(50) {
     :recommended(found) => expect other is :recommended(again) and again.chosen == found.chosen
-    :none_met(best, is_too_low) => expect other == :none_met(best, is_too_low)
+    :none_met(best, cause) => expect other == :none_met(best, cause)
     :no_order_needed => expect other is :no_order_needed
     :too_little_history => panic("there are two days or more")
   }
@@ -151,7 +151,7 @@ fn expect_shortage_only_if_overtaken(terms: Terms, days: [Day]) {
         .any(p => model.tally(start, p, earlier).short() == 0) {
     expect outcome is :recommended(found) and found.chosen.tally.short() == 0
   } else {
-    expect outcome is :none_met(_, false)
+    expect outcome is :none_met(_, :other)
   }
 }
 
@@ -178,13 +178,14 @@ test "under a supplier's terms too, only an overtaken first order leaves every p
 
 test "an empty shelf may have to wait for a late first order, though a later one would be quicker" {
   days = [Day { demand: 0, delay: 2 }] + samples.days([1, 1], delay: 0)
-  expect product(usual, days).plan(99) is :none_met(best, false)
+  expect product(usual, days).plan(99) is :none_met(best, :other)
     and (best.supplied, best.demand) == (0, 1)
 }
 
 test "an empty shelf and a long delay leave no policy that meets the target" {
   days = samples.days(List.filled(20, u32(5)), delay: 4)
-  expect product(Terms { ..usual, opening_stock: 0 }, days).plan(50) is :none_met(best, true)
+  expect product(Terms { ..usual, opening_stock: 0 }, days).plan(50)
+      is :none_met(best, :stock_too_low)
     and (best.supplied, best.demand) == (30, 50)
 }
 

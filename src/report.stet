@@ -29,17 +29,17 @@ fn verdict(product: Product, outcome: Outcome) -> Str {
       and choice.meets(found.checked.tally, product.terms.target))
   claim (result == "no demand in the check")
     == (outcome is :recommended(found) and found.checked.tally.demand == 0)
-  claim (result == "no tested policy met the target") == (outcome is :none_met(_, false))
+  claim (result == "no tested policy met the target") == (outcome is :none_met(_, :other))
   claim (result == "no tested policy met the target: opening stock too low")
-    == (outcome is :none_met(_, true))
+    == (outcome is :none_met(_, :stock_too_low))
   claim (result == "no order was needed to meet the target") == (outcome is :no_order_needed)
 
   match outcome {
     :recommended(found) if found.checked.tally.demand == 0 => "no demand in the check"
     :recommended(found) if choice.meets(found.checked.tally, product.terms.target) => "ok"
     :recommended(_) => "missed the target in the check"
-    :none_met(_, true) => "no tested policy met the target: opening stock too low"
-    :none_met(_, false) => "no tested policy met the target"
+    :none_met(_, :stock_too_low) => "no tested policy met the target: opening stock too low"
+    :none_met(_, :other) => "no tested policy met the target"
     :no_order_needed => "no order was needed to meet the target"
     :too_little_history => "too little history"
   }
