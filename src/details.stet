@@ -15,7 +15,7 @@ pub fn policy_rows(product: Product, share: Share) -> Text {
     result == ""
   }
 
-  (calendar, earlier) = (product.calendar(), product.days[..product.choosing_days(share)])
+  (calendar, earlier) = (product.calendar(), product.days[..product.choosing_day_count(share)])
   if not calendar.can_order(earlier) or product.terms.needs_no_order(calendar, earlier) {
     return ""
   }

@@ -56,8 +56,12 @@ pub type Outcome =
   | no_order_needed                      // the opening stock was enough, so no policy was tested
   | too_little_history                   // none of the earlier days is an order day
 
+// The first part of the history, which chooses the policy. The rest are the checking days.
+pub spec fn Product.choosing_days(self, share: Share) -> [Day] { @days[..@days.size * share / 100] }
+
 // Returns how many days choose the policy. At least one is always left to check it.
-pub fn Product.choosing_days(self, share: Share) -> Size {
+pub fn Product.choosing_day_count(self, share: Share) -> Size {
+  claim result == @choosing_days(share).size
   claim @days.is_empty() or result < @days.size
   claim result * 100 <= @days.size * share < (result + 1) * 100
 
@@ -228,7 +232,7 @@ spec fn is_balanced(opening: Int, tally: Tally, case_size: CaseSize) -> Bool {
 // The planner gave an opening stock, and the choosing days' demand that it leaves unmet before the
 // earliest arrival is by itself more than the target allows.
 pub spec fn Product.starts_too_low(self, share: Share) -> Bool {
-  earlier = @days[..@days.size * share / 100]
+  earlier = @choosing_days(share)
   @calendar().can_order(earlier)
     and @terms.opening_stock is some(given)
     and (rules.early_demand(@calendar(), earlier) - given) * 10_000
@@ -236,7 +240,7 @@ pub spec fn Product.starts_too_low(self, share: Share) -> Bool {
 }
 
 pub fn Product.plan(self, share: Share) -> Outcome {
-  spec first_days = @days[..@days.size * share / 100]
+  spec first_days = @choosing_days(share)
   spec tried = @terms.grid(@calendar(), first_days)
   spec contest = @terms.contest(@terms.shelf(@calendar(), first_days), tried, first_days)
   claim (result is :too_little_history) == not @calendar().can_order(first_days)
@@ -285,7 +289,7 @@ pub fn Product.plan(self, share: Share) -> Outcome {
       and is_balanced(found.chosen.tally.closing, found.checked.tally, @terms.case_size)
   }
 
-  split = @choosing_days(share)
+  split = @choosing_day_count(share)
   (calendar, earlier) = (@calendar(), @days[..split])
   if not calendar.can_order(earlier) { return :too_little_history }
   if @terms.needs_no_order(calendar, earlier) { return :no_order_needed }
@@ -317,12 +321,10 @@ pub spec fn are_plans(products: [Product], share: Share, outcomes: [Outcome]) ->
 
 // Whatever the later days hold, the same first days get the same choice.
 pub proof fn later_days_have_no_say(one: Product, other: Product, share: Share) {
-  spec split = one.days.size * share / 100
-
   require one.terms == other.terms,
     one.calendar() == other.calendar(),
     one.days.size == other.days.size
-  require one.days[..split] == other.days[..split]
+  require one.choosing_days(share) == other.choosing_days(share)
 
   claim if one.plan(share) returns first and other.plan(share) returns second {
     match first {
@@ -336,7 +338,7 @@ pub proof fn later_days_have_no_say(one: Product, other: Product, share: Share) 
   if one.plan(share) returns first
       and other.plan(share) returns second
       and first is :recommended(_) | :none_met(_, _) {
-    spec (calendar, earlier) = (one.calendar(), one.days[..split])
+    spec (calendar, earlier) = (one.calendar(), one.choosing_days(share))
     spec tried = one.terms.grid(calendar, earlier)
     has_one_verdict(
       one.terms.contest(one.terms.shelf(calendar, earlier), tried, earlier),
@@ -364,7 +366,7 @@ spec fn Product.keeps_the_terms(self, replay: Replay, day: Int) -> Bool {
 // can't come, on the days that choose or on those that check.
 pub proof fn orders_keep_the_terms(product: Product, share: Share, at: Int, day: Int) {
   spec (terms, calendar) = (product.terms, product.calendar())
-  spec earlier = product.days[..product.days.size * share / 100]
+  spec earlier = product.choosing_days(share)
 
   require product.first_date is not none, calendar.can_order(earlier)
   require 0 <= at < policy_count, 0 <= day < product.days.size

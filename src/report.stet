@@ -47,14 +47,14 @@ fn verdict(product: Product, outcome: Outcome) -> Str {
 
 // Returns a cell for each column.
 fn row(product: Product, share: Share, outcome: Outcome) -> List<Text> {
-  spec later_days = product.days.size - product.choosing_days(share)
+  spec later_days = product.days.size - product.choosing_day_count(share)
   proved require product.plan(share) returns _ and outcome == product.plan(share)
   claim result.size == Column.all.size and result[Int(Column.product)] == product.name
   claim result[Int(Column.result)] == verdict(product, outcome)
 
   // The planner is never told "ok" of settings that served nobody on the days that check.
   claim if result[Int(Column.result)] == "ok" {
-    product.days[product.choosing_days(share)..].sum(day => day.demand) > 0
+    product.days[product.choosing_day_count(share)..].sum(day => day.demand) > 0
   }
 
   // The opening stock is blamed just when it alone misses the target, and so never an assumed one.
@@ -80,7 +80,7 @@ fn row(product: Product, share: Share, outcome: Outcome) -> List<Text> {
     result[Int(Column.reorder_at)] == "" and result[Int(Column.top_up_to)] == ""
   }
 
-  choose_days = product.choosing_days(share)
+  choose_days = product.choosing_day_count(share)
   check_days = product.days.size - choose_days
   var cells = List.filled(Column.all.size, Text(""))
   cells[Int(Column.product)] = product.name

@@ -51,7 +51,7 @@ fn Output.add_product(edit self, product: Product, share: Share, found: Recommen
   claim @size <= @bytes.size and @bytes[..@size] == before + sheet.rows(0, product.days.size)
 
   first_date = product.first_date else panic("a recommendation comes from a history")
-  split = product.choosing_days(share)
+  split = product.choosing_day_count(share)
   var room = Stockroom.new(found.shelf, found.chosen.policy, product.days)
   var prefix = name_cell(product.name).into_bytes()
   name_size = prefix.size

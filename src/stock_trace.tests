@@ -7,7 +7,7 @@ import ./tally { Tally }
 fn plain_rows(product: Product, share: Share, found: Recommendation) -> Text {
   first_date = product.first_date else panic("a recommendation comes from a history")
   name = name_cell(product.name)
-  split = product.choosing_days(share)
+  split = product.choosing_day_count(share)
   var text = ""
   for at, day in found.shelf.replay(found.chosen.policy, product.days) {
     date = first_date.plus_days(at) else panic("every day was read with its date")

@@ -63,7 +63,7 @@ spec fn rows_of(product: Product, name: [u8], share: Share, outcome: Outcome) ->
 
 spec fn sheet_of(product: Product, name: [u8], share: Share, found: Recommendation) -> Sheet {
   replay = Replay { shelf: found.shelf, policy: found.chosen.policy, days: product.days }
-  Sheet { name, first_date: product.first_date, split: product.days.size * share / 100, replay }
+  Sheet { name, first_date: product.first_date, split: product.choosing_days(share).size, replay }
 }
 
 spec fn all_rows(products: [Product], share: Share, outcomes: [Outcome], count: Int) -> [u8] {
