@@ -10,19 +10,12 @@ pub const policies_header =
 // How every tested policy did on the days that choose. The costs are exact, so that they can be
 // compared. Sweeping again is quick, and saves keeping the trials of every product in memory.
 pub fn policy_rows(product: Product, share: Share) -> Text {
-  claim if product.plan(share) returns outcome
-      and outcome is :no_order_needed | :too_little_history {
-    result == ""
-  }
+  claim if product.plan(share) returns outcome and outcome is :untested(_) { result == "" }
 
-  (calendar, earlier) = (product.calendar(), product.days[..product.choosing_day_count(share)])
-  if not calendar.can_order(earlier) or product.terms.needs_no_order(calendar, earlier) {
-    return ""
-  }
-
+  :ready(choosing) = product.prepare(share) else return ""
   name = name_cell(product.name)
   var rows = ""
-  for trial in product.terms.trials(calendar, earlier) {
+  for trial in choosing.trials() {
     tally = trial.tally
     met = if choice.meets(tally, product.terms.target) { "yes" } else { "no" }
     rows.add("{name},{trial.policy.reorder_at},{trial.policy.top_up_to},{tally.orders},")

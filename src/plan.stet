@@ -1,4 +1,4 @@
-// Chooses a product's policy on its earlier days, and checks it on the rest.
+// Chooses a product's policy on the first part of its history, and checks it on the rest.
 part proofs/plan
 
 import time
@@ -41,8 +41,8 @@ pub data Product { name: Text, terms: Terms, first_date: time.Date?, days: List<
 
 pub data Recommendation {
   shelf: Shelf,
-  chosen: Trial,   // on the earlier days
-  checked: Trial,  // on the later days, which start with the stock and orders that the earlier left
+  chosen: Trial,   // on the choosing days
+  checked: Trial,  // on the checking days, which start with the stock and orders that those left
 }
 
 // Why no policy met the target.
@@ -50,11 +50,15 @@ pub type Cause =
   | stock_too_low  // what's lost before any order could arrive misses the target by itself
   | other
 
+// Why no policy was tested.
+pub type Untested =
+  | too_little_history  // none of the choosing days is an order day
+  | no_order_needed     // the opening stock was enough
+
 pub type Outcome =
   | recommended(Recommendation)
   | none_met(best: Tally, cause: Cause)  // with the best service that any policy gave
-  | no_order_needed                      // the opening stock was enough, so no policy was tested
-  | too_little_history                   // none of the earlier days is an order day
+  | untested(Untested)
 
 // The first part of the history, which chooses the policy. The rest are the checking days.
 pub spec fn Product.choosing_days(self, share: Share) -> [Day] { @days[..@days.size * share / 100] }
@@ -94,20 +98,20 @@ pub fn Product.calendar(self) -> Calendar {
 }
 
 // Unless the planner gave it, the opening stock is just enough to last until the earliest arrival.
-fn Terms.shelf(self, calendar: Calendar, earlier: [Day]) -> Shelf {
-  require calendar.can_order(earlier)
+fn Terms.shelf(self, calendar: Calendar, days: [Day]) -> Shelf {
+  require calendar.can_order(days)
   claim result.case_size == @case_size and result.calendar == calendar
   claim result.max_order == @max_order
   claim if @opening_stock is some(given) {
     result.opening_stock == given
   } else {
-    result.opening_stock == rules.early_demand(calendar, earlier)
+    result.opening_stock == rules.early_demand(calendar, days)
   }
 
   opening_stock = if @opening_stock is some(given) {
     Int(given)
   } else {
-    calendar.early_demand(earlier)
+    calendar.early_demand(days)
   }
 
   Shelf { case_size: @case_size, opening_stock, calendar, max_order: @max_order }
@@ -115,78 +119,86 @@ fn Terms.shelf(self, calendar: Calendar, earlier: [Day]) -> Shelf {
 
 // If the opening stock alone meets the target, these days can't tell good settings from bad. A
 // target of 0 asks only for the lowest cost, and an order may lower that while anything is short.
-pub fn Terms.needs_no_order(self, calendar: Calendar, earlier: [Day]) -> Bool {
-  require calendar.can_order(earlier)
-  spec stock = @shelf(calendar, earlier).opening_stock
-  spec asked = earlier.sum(day => day.demand)
+fn Terms.needs_no_order(self, shelf: Shelf, days: [Day]) -> Bool {
+  spec stock = shelf.opening_stock
+  spec asked = days.sum(day => day.demand)
   claim result
     == if @target == 0 { stock >= asked } else { stock * 10_000 >= asked * @target.units }
 
-  demand = total_demand(earlier)
-  unaided = Tally { demand, supplied: min(@shelf(calendar, earlier).opening_stock, demand) }
+  demand = total_demand(days)
+  unaided = Tally { demand, supplied: min(shelf.opening_stock, demand) }
   choice.meets(unaided, if @target == 0 { 100 } else { @target })
 }
 
-fn Terms.cause_of_failure(self, calendar: Calendar, earlier: [Day]) -> Cause {
-  require calendar.can_order(earlier)
+// A product's choosing days, with all that's needed to test its policies on them. It has none of
+// the checking days, so they can't sway the choice.
+pub type Choosing { days: [Day], shelf: Shelf, grid: Grid, costs: Costs, target: Target }
+  claim @shelf.calendar.can_order(@days)
+  claim @grid.is_ordered() and @grid.case_size == @shelf.case_size
 
-  demand = total_demand(earlier)
-  lost = max(calendar.early_demand(earlier) - @shelf(calendar, earlier).opening_stock, 0)
-  if choice.meets(Tally { demand, supplied: demand - lost }, @target) {
-    :other
-  } else {
-    :stock_too_low
-  }
+fn Choosing.new(terms: Terms, shelf: Shelf, days: [Day]) -> Choosing {
+  require shelf.calendar.can_order(days)
+  claim result.days == days and result.shelf == shelf
+  claim result.costs == terms.costs and result.target == terms.target
+
+  tried = Grid.of(shelf.case_size, terms.min_order, terms.costs, shelf.calendar, days)
+  Choosing { days, shelf, grid: tried, costs: terms.costs, target: terms.target }
 }
 
-fn Terms.grid(self, calendar: Calendar, earlier: [Day]) -> Grid {
-  require calendar.can_order(earlier)
+pub type Preparation = ready(Choosing) | untested(Untested)
 
-  Grid.of(@case_size, @min_order, @costs, calendar, earlier)
+// This alone decides whether a product's policies are tested, for the report and `--policies`
+// alike.
+pub fn Product.prepare(self, share: Share) -> Preparation {
+  spec its_days = @choosing_days(share)
+  spec its_shelf = @terms.shelf(@calendar(), its_days)
+  claim (result is :untested(:too_little_history)) == not @calendar().can_order(its_days)
+  claim (result is :untested(:no_order_needed))
+    == (@calendar().can_order(its_days) and @terms.needs_no_order(its_shelf, its_days))
+  claim if result is :ready(choosing) { choosing == Choosing.new(@terms, its_shelf, its_days) }
+
+  (calendar, days) = (@calendar(), @days[..@choosing_day_count(share)])
+  if not calendar.can_order(days) { return :untested(:too_little_history) }
+  start = @terms.shelf(calendar, days)
+  if @terms.needs_no_order(start, days) { return :untested(:no_order_needed) }
+  :ready(Choosing.new(@terms, start, days))
 }
 
-spec fn Terms.contest(self, shelf: Shelf, tried: Grid, earlier: [Day]) -> Contest {
-  Contest { shelf, grid: tried, days: earlier, costs: @costs, target: @target }
+spec fn Choosing.contest(self) -> Contest {
+  Contest { shelf: @shelf, grid: @grid, days: @days, costs: @costs, target: @target }
 }
 
-// Tests every policy. This is given only the earlier days, so the later ones can't sway it.
-pub fn Terms.trials(self, calendar: Calendar, earlier: [Day]) -> List<Trial> {
-  require calendar.can_order(earlier)
-  spec contest = @contest(@shelf(calendar, earlier), @grid(calendar, earlier), earlier)
-  claim contest.has_trials(result)
+// Tests every policy.
+pub fn Choosing.trials(self) -> List<Trial> {
+  claim @contest().has_trials(result)
   claim every trial in result { trial.cost == @costs.total(trial.tally) }
-  claim every trial in result { trial.tally.demand == earlier.sum(day => day.demand) } by {
-    all_see_one_demand(contest)
+  claim every trial in result { trial.tally.demand == @days.sum(day => day.demand) } by {
+    all_see_one_demand(@contest())
   }
 
-  policies = @grid(calendar, earlier).policies()
-  tallies = sweep.sweep(@shelf(calendar, earlier), policies, earlier)
-  List.filled_by(policies.size, at => @trial(policies[at], tallies[at]))
+  policies = @grid.policies()
+  tallies = sweep.sweep(@shelf, policies, @days)
+  List.filled_by(policies.size, at => priced(policies[at], tallies[at], @costs))
 }
 
-fn Terms.trial(self, policy: Policy, tally: Tally) -> Trial {
+fn priced(policy: Policy, tally: Tally, costs: Costs) -> Trial {
   claim result.policy == policy and result.tally == tally
-  claim result.cost == cost_of(@costs, tally.orders, tally.unit_days, tally.demand - tally.supplied)
+  claim result.cost == cost_of(costs, tally.orders, tally.unit_days, tally.demand - tally.supplied)
 
-  Trial { policy, tally, cost: @costs.total(tally) }
+  Trial { policy, tally, cost: costs.total(tally) }
 }
 
-fn Terms.plain_verdict(self, calendar: Calendar, earlier: [Day]) -> Verdict {
-  require calendar.can_order(earlier)
-  spec contest = @contest(@shelf(calendar, earlier), @grid(calendar, earlier), earlier)
-  claim contest.has_verdict(result)
-  claim if result is :cheapest(chosen) {
-    choice.cheapest(@trials(calendar, earlier), @target) == chosen
-  }
-
+fn Choosing.plain_verdict(self) -> Verdict {
+  claim @contest().has_verdict(result)
+  claim if result is :cheapest(chosen) { choice.cheapest(@trials(), @target) == chosen }
   claim if result is :none_met(_) {
-    every trial in @trials(calendar, earlier) { not choice.meets(trial.tally, @target) }
+    every trial in @trials() { not choice.meets(trial.tally, @target) }
   }
 
-  trials = @trials(calendar, earlier)
-  proof trials_meet_alike(contest, trials)
+  trials = @trials()
+  proof trials_meet_alike(@contest(), trials)
   if choice.cheapest(trials, @target) is some(chosen) {
-    proof cheapest_wins(contest, trials, chosen)
+    proof cheapest_wins(@contest(), trials, chosen)
     return :cheapest(chosen)
   }
 
@@ -194,21 +206,21 @@ fn Terms.plain_verdict(self, calendar: Calendar, earlier: [Day]) -> Verdict {
   :none_met(Tally { demand: best.tally.demand, supplied: best.tally.supplied })
 }
 
-fn Terms.verdict(self, calendar: Calendar, earlier: [Day]) -> Verdict {
-  require calendar.can_order(earlier)
-  spec contest = @contest(@shelf(calendar, earlier), @grid(calendar, earlier), earlier)
-  claim contest.has_verdict(result)
-  claim if @plain_verdict(calendar, earlier) returns plain { result == plain } by {
-    verdicts_agree(self, calendar, earlier, result)
+fn Choosing.verdict(self) -> Verdict {
+  claim @contest().has_verdict(result)
+  claim if @plain_verdict() returns plain { result == plain } by { verdicts_agree(self, result) }
+  claim if result is :none_met(best) { best.demand == @days.sum(day => day.demand) } by {
+    all_see_one_demand(@contest())
   }
 
-  claim if result is :none_met(best) { best.demand == earlier.sum(day => day.demand) } by {
-    all_see_one_demand(contest)
-  }
+  narrow.verdict(@shelf, @grid, @costs, @target, @days) else @plain_verdict()
+}
 
-  tried = @grid(calendar, earlier)
-  narrow.verdict(@shelf(calendar, earlier), tried, @costs, @target, earlier)
-    else @plain_verdict(calendar, earlier)
+fn Choosing.cause_of_failure(self) -> Cause {
+  demand = total_demand(@days)
+  lost = max(@shelf.calendar.early_demand(@days) - @shelf.opening_stock, 0)
+  at_best = Tally { demand, supplied: demand - lost }
+  if choice.meets(at_best, @target) { :other } else { :stock_too_low }
 }
 
 spec fn Recommendation.is_checked(self, days: [Day], split: Int, costs: Costs) -> Bool {
@@ -232,27 +244,29 @@ spec fn is_balanced(opening: Int, tally: Tally, case_size: CaseSize) -> Bool {
 // The planner gave an opening stock, and the choosing days' demand that it leaves unmet before the
 // earliest arrival is by itself more than the target allows.
 pub spec fn Product.starts_too_low(self, share: Share) -> Bool {
-  earlier = @choosing_days(share)
-  @calendar().can_order(earlier)
+  days = @choosing_days(share)
+  @calendar().can_order(days)
     and @terms.opening_stock is some(given)
-    and (rules.early_demand(@calendar(), earlier) - given) * 10_000
-      > earlier.sum(day => day.demand) * (10_000 - @terms.target.units)
+    and (rules.early_demand(@calendar(), days) - given) * 10_000
+      > days.sum(day => day.demand) * (10_000 - @terms.target.units)
 }
 
 pub fn Product.plan(self, share: Share) -> Outcome {
-  spec first_days = @choosing_days(share)
-  spec tried = @terms.grid(@calendar(), first_days)
-  spec contest = @terms.contest(@terms.shelf(@calendar(), first_days), tried, first_days)
-  claim (result is :too_little_history) == not @calendar().can_order(first_days)
-  claim (result is :no_order_needed)
-    == (@calendar().can_order(first_days) and @terms.needs_no_order(@calendar(), first_days))
+  spec prepared = @prepare(share)
+  spec split = @choosing_days(share).size
 
-  // The recommendation is the cheapest tested policy that met the target on the first days.
-  claim if result is :recommended(found) {
-    found.shelf == contest.shelf and contest.recommends(found.chosen)
+  // No policy is tested just when `prepare` says so, and for its reason.
+  claim match prepared {
+    :untested(reason) => result == :untested(reason)
+    :ready(_) => result is not :untested(_)
   }
 
-  // Settings never get the credit for the opening stock's work. On the first days, they supplied
+  // The recommendation is the cheapest tested policy that met the target on the choosing days.
+  claim if result is :recommended(found) and prepared is :ready(choosing) {
+    found.shelf == choosing.shelf and choosing.contest().recommends(found.chosen)
+  }
+
+  // Settings never get the credit for the opening stock's work. On the choosing days, they supplied
   // more than it could have. A target of 0 needs nothing supplied, but that stock still ran out.
   claim if result is :recommended(found) {
     tally = found.chosen.tally
@@ -260,23 +274,25 @@ pub fn Product.plan(self, share: Share) -> Outcome {
   }
 
   // "None met" is said only if none did, and comes with the best service that any gave.
-  claim if result is :none_met(best, _) { contest.has_no_winner(best) }
+  claim if result is :none_met(best, _) and prepared is :ready(choosing) {
+    choosing.contest().has_no_winner(best)
+  }
+
   claim (result is :none_met(_, :stock_too_low)) == @starts_too_low(share)
 
   // Both agree with the trials that `--policies` lists.
-  claim if result is :recommended(found) and @terms.trials(@calendar(), first_days) returns trials {
-    choice.cheapest(trials, @terms.target) == found.chosen
+  claim if prepared is :ready(choosing) and choosing.trials() returns trials {
+    if result is :recommended(found) {
+      choice.cheapest(trials, @terms.target) == found.chosen
+    } else {
+      every trial in trials { not choice.meets(trial.tally, @terms.target) }
+    }
   }
 
-  claim if result is :none_met(_, _) and @terms.trials(@calendar(), first_days) returns trials {
-    every trial in trials { not choice.meets(trial.tally, @terms.target) }
-  }
-
-  // The check's figures are those of the later days, in one replay of the chosen policy.
-  claim if result is :recommended(found) { found.is_checked(@days, first_days.size, @terms.costs) }
-
+  // The check's figures are those of the checking days, in one replay of the chosen policy.
+  claim if result is :recommended(found) { found.is_checked(@days, split, @terms.costs) }
   claim if result is :recommended(found) {
-    found.checked.tally.demand == @days[first_days.size..].sum(day => day.demand)
+    found.checked.tally.demand == @days[split..].sum(day => day.demand)
   }
 
   // No policy is judged on days that have no demand.
@@ -289,26 +305,25 @@ pub fn Product.plan(self, share: Share) -> Outcome {
       and is_balanced(found.chosen.tally.closing, found.checked.tally, @terms.case_size)
   }
 
-  split = @choosing_day_count(share)
-  (calendar, earlier) = (@calendar(), @days[..split])
-  if not calendar.can_order(earlier) { return :too_little_history }
-  if @terms.needs_no_order(calendar, earlier) { return :no_order_needed }
-
-  chosen = match @terms.verdict(calendar, earlier) {
-    :cheapest(trial) => trial
-    :none_met(best) => return :none_met(best, @terms.cause_of_failure(calendar, earlier))
+  choosing = match @prepare(share) {
+    :ready(choosing) => choosing
+    :untested(reason) => return :untested(reason)
   }
 
-  start = @terms.shelf(calendar, earlier)
-  (replayed, later) = of_replay(start, chosen.policy, @days, split)
-  proof check_carries_on(contest, @days, chosen, replayed, later)
+  chosen = match choosing.verdict() {
+    :cheapest(trial) => trial
+    :none_met(best) => return :none_met(best, choosing.cause_of_failure())
+  }
+
+  (replayed, later) = of_replay(choosing.shelf, chosen.policy, @days, choosing.days.size)
+  proof check_carries_on(choosing.contest(), @days, chosen, replayed, later)
 
   // This is proved, and is still checked in case the built lanes differ from their source.
   prove replayed == chosen.tally
   if replayed != chosen.tally { panic("the sweep differs from a plain replay") }
 
-  checked = @terms.trial(chosen.policy, later)
-  :recommended(Recommendation { shelf: start, chosen, checked })
+  checked = priced(chosen.policy, later, choosing.costs)
+  :recommended(Recommendation { shelf: choosing.shelf, chosen, checked })
 }
 
 // Each product has its own plan, by this share. Whatever shows outcomes to the planner asks for
@@ -319,8 +334,8 @@ pub spec fn are_plans(products: [Product], share: Share, outcomes: [Outcome]) ->
   }
 }
 
-// Whatever the later days hold, the same first days get the same choice.
-pub proof fn later_days_have_no_say(one: Product, other: Product, share: Share) {
+// Whatever the checking days hold, the same choosing days get the same choice.
+pub proof fn checking_days_have_no_say(one: Product, other: Product, share: Share) {
   require one.terms == other.terms,
     one.calendar() == other.calendar(),
     one.days.size == other.days.size
@@ -337,14 +352,8 @@ pub proof fn later_days_have_no_say(one: Product, other: Product, share: Share) 
 
   if one.plan(share) returns first
       and other.plan(share) returns second
-      and first is :recommended(_) | :none_met(_, _) {
-    spec (calendar, earlier) = (one.calendar(), one.choosing_days(share))
-    spec tried = one.terms.grid(calendar, earlier)
-    has_one_verdict(
-      one.terms.contest(one.terms.shelf(calendar, earlier), tried, earlier),
-      first.verdict(),
-      second.verdict(),
-    )
+      and one.prepare(share) is :ready(choosing) {
+    has_one_verdict(choosing.contest(), first.verdict(), second.verdict())
   }
 }
 
@@ -365,22 +374,17 @@ spec fn Product.keeps_the_terms(self, replay: Replay, day: Int) -> Bool {
 // No tested policy places an order that the supplier would turn down, or counts on a delivery that
 // can't come, on the days that choose or on those that check.
 pub proof fn orders_keep_the_terms(product: Product, share: Share, at: Int, day: Int) {
-  spec (terms, calendar) = (product.terms, product.calendar())
-  spec earlier = product.choosing_days(share)
+  spec (terms, calendar, days) = (product.terms, product.calendar(), product.choosing_days(share))
 
-  require product.first_date is not none, calendar.can_order(earlier)
+  require product.first_date is not none, calendar.can_order(days)
   require 0 <= at < policy_count, 0 <= day < product.days.size
 
-  claim if terms.grid(calendar, earlier) returns tried
-      and terms.shelf(calendar, earlier) returns start {
-    product.keeps_the_terms(
-      Replay { shelf: start, policy: tried.policy_at(at), days: product.days },
-      day,
-    )
+  claim if Choosing.new(terms, terms.shelf(calendar, days), days) returns choosing {
+    product.keeps_the_terms(Replay { ..choosing.contest().replay(at), days: product.days }, day)
   }
 
-  if terms.grid(calendar, earlier) returns tried and terms.shelf(calendar, earlier) returns start {
-    spec replay = Replay { shelf: start, policy: tried.policy_at(at), days: product.days }
-    order_reaches_smallest(tried, at, replay, day, terms.min_order)
+  if Choosing.new(terms, terms.shelf(calendar, days), days) returns choosing {
+    spec replay = Replay { ..choosing.contest().replay(at), days: product.days }
+    order_reaches_smallest(choosing.grid, at, replay, day, terms.min_order)
   }
 }

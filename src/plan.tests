@@ -14,6 +14,11 @@ fn product(terms: Terms, days: [Day]) -> Product {
   Product { name: "tea", terms, first_date: time.Date.of(2026, 1, 1), days }
 }
 
+// Unlike `prepare`, this goes ahead even if the opening stock is enough.
+fn choosing_on(terms: Terms, days: [Day], calendar: Calendar = daily) -> Choosing {
+  Choosing.new(terms, terms.shelf(calendar, days), days)
+}
+
 data SmallDay { demand: u8, delay: u8 }
 
 fn history(small: [SmallDay]) -> List<Day> {
@@ -22,27 +27,25 @@ fn history(small: [SmallDay]) -> List<Day> {
 
 // Half of the days choose. The model finds each day's weekday from its date.
 fn expect_the_models_plan(tea: Product) {
-  (terms, choosing, outcome) = (tea.terms, tea.days[..tea.days.size / 2], tea.plan(50))
+  (terms, days, outcome) = (tea.terms, tea.days[..tea.days.size / 2], tea.plan(50))
   first_date = tea.first_date else panic("there are two days or more")
   calendar = model.calendar(terms.order_days, terms.delivery_days, first_date)
-  start = model.shelf(
-    terms.case_size, terms.max_order, terms.opening_stock, calendar, choosing,
-  ) else {
-    expect outcome is :too_little_history
+  start = model.shelf(terms.case_size, terms.max_order, terms.opening_stock, calendar, days) else {
+    expect outcome is :untested(:too_little_history)
     return
   }
 
-  if model.needs_no_order(start, terms.target, choosing) {
-    expect outcome is :no_order_needed
+  if model.needs_no_order(start, terms.target, days) {
+    expect outcome is :untested(:no_order_needed)
     return
   }
 
   // A maximum doesn't change which policies are tried.
-  policies = Grid.of(terms.case_size, terms.min_order, terms.costs, calendar, choosing).policies()
-  tried = policies.map(policy => (policy, model.tally(start, policy, choosing)))
-  (policy, tally) = model.cheapest(tried, terms.costs, terms.target, choosing) else {
+  policies = Grid.of(terms.case_size, terms.min_order, terms.costs, calendar, days).policies()
+  tried = policies.map(policy => (policy, model.tally(start, policy, days)))
+  (policy, tally) = model.cheapest(tried, terms.costs, terms.target, days) else {
     expect outcome is :none_met(closest, cause)
-      and (cause is :stock_too_low) == model.starts_too_low(start, terms.target, choosing)
+      and (cause is :stock_too_low) == model.starts_too_low(start, terms.target, days)
       and tried.map(((_, total)) => total.supplied).max() == closest.supplied
     return
   }
@@ -90,25 +93,25 @@ test "under a supplier's terms, the recommendation is the model's cheapest" (day
   expect_the_models_plan(Product { name: "tea", terms, first_date, days })
 }
 
-test "the later days have no say" (pairs: List<(SmallDay, Day, Day)>, last: Day) {
+test "the checking days have no say" (pairs: List<(SmallDay, Day, Day)>, last: Day) {
   some_pairs = pairs.first_items(30)
 
   // With no delay on the first day, the shelf starts empty, and so an order is needed.
   start = [Day { demand: 7, delay: 0 }, Day { demand: 7, delay: 40 }]
-  earlier = start + history(some_pairs.map(pair => pair.0))
-  one = product(usual, earlier + some_pairs.map(pair => pair.1) + [last, last]).plan(50)
-  other = product(usual, earlier + some_pairs.map(pair => pair.2) + start).plan(50)
+  choosing_days = start + history(some_pairs.map(pair => pair.0))
+  one = product(usual, choosing_days + some_pairs.map(pair => pair.1) + [last, last]).plan(50)
+  other = product(usual, choosing_days + some_pairs.map(pair => pair.2) + start).plan(50)
   expect one is :recommended(a) and other is :recommended(b) and a.chosen == b.chosen
 }
 
-fn takes_narrow_lanes(terms: Terms, earlier: [Day]) -> Bool {
-  tried = terms.grid(daily, earlier)
-  narrow.verdict(terms.shelf(daily, earlier), tried, terms.costs, terms.target, earlier) is not none
+fn takes_narrow_lanes(terms: Terms, days: [Day]) -> Bool {
+  choosing = choosing_on(terms, days)
+  narrow.verdict(choosing.shelf, choosing.grid, terms.costs, terms.target, days) is not none
 }
 
-// The test above has delays that vary, which the 32 lanes don't take. Here the earlier days have
-// one delay, and the later ones may have a demand or a delay that those lanes couldn't hold.
-test "the later days have no say in the 32 lanes" (day_count: u8, any_day: Day) {
+// The test above has delays that vary, which the 32 lanes don't take. Here the choosing days have
+// one delay, and the checking days may have a demand or a delay that those lanes couldn't hold.
+test "the checking days have no say in the 32 lanes" (day_count: u8, any_day: Day) {
   count = 1 + Int(day_count)
   delay = sim.one_of([u16(0), 1, 4, 21])
   terms = Terms {
@@ -117,21 +120,21 @@ test "the later days have no say in the 32 lanes" (day_count: u8, any_day: Day) 
     target: sim.one_of([Target(80), 95, 100]),
   }
 
-  earlier = samples.days(List.filled_by(count, _ => u32(Sim.below(60))), delay: delay)
-  expect takes_narrow_lanes(terms, earlier)
+  choosing_days = samples.days(List.filled_by(count, _ => u32(Sim.below(60))), delay: delay)
+  expect takes_narrow_lanes(terms, choosing_days)
 
-  later = sim.one_of([
+  checking_days = sim.one_of([
     samples.days(List.filled(count, u32(0)), delay: delay),
     samples.days(List.filled_by(count, _ => u32(Sim.below(600))), delay: delay),
     List.filled(count, any_day),
   ])
 
-  other = product(terms, earlier + later).plan(50)
-  match product(terms, earlier + earlier).plan(50) {
+  other = product(terms, choosing_days + checking_days).plan(50)
+  match product(terms, choosing_days + choosing_days).plan(50) {
     :recommended(found) => expect other is :recommended(again) and again.chosen == found.chosen
     :none_met(best, cause) => expect other == :none_met(best, cause)
-    :no_order_needed => expect other is :no_order_needed
-    :too_little_history => panic("there are two days or more")
+    :untested(:no_order_needed) => expect other is :untested(:no_order_needed)
+    :untested(:too_little_history) => panic("there are two days or more")
   }
 }
 
@@ -140,15 +143,16 @@ test "the later days have no say in the 32 lanes" (day_count: u8, any_day: Day) 
 // left waiting for that one, and the model says whether they all are.
 fn expect_shortage_only_if_overtaken(terms: Terms, days: [Day]) {
   tea = product(terms, days)
-  (calendar, earlier, outcome) = (tea.calendar(), days[..days.size - 1], tea.plan(99))
-  start = model.shelf(terms.case_size, none, none, calendar, earlier) else panic("it can order")
-  arrivals = model.arrivals(calendar, earlier)
-  if start.opening_stock == earlier.sum(day => Int(day.demand)) {
-    expect outcome is :no_order_needed
+  (calendar, choosing_days, outcome) = (tea.calendar(), days[..days.size - 1], tea.plan(99))
+  start =
+    model.shelf(terms.case_size, none, none, calendar, choosing_days) else panic("it can order")
+  arrivals = model.arrivals(calendar, choosing_days)
+  if start.opening_stock == choosing_days.sum(day => Int(day.demand)) {
+    expect outcome is :untested(:no_order_needed)
   } else if arrivals.min() == arrivals[0]
-      or terms.grid(calendar, earlier)
+      or choosing_on(terms, choosing_days, calendar).grid
         .policies()
-        .any(p => model.tally(start, p, earlier).short() == 0) {
+        .any(p => model.tally(start, p, choosing_days).short() == 0) {
     expect outcome is :recommended(found) and found.chosen.tally.short() == 0
   } else {
     expect outcome is :none_met(_, :other)
@@ -190,8 +194,12 @@ test "an empty shelf and a long delay leave no policy that meets the target" {
 }
 
 test "one day can't both choose and check" {
-  expect product(usual, []).plan(70) is :too_little_history
-  expect product(usual, samples.days([5], delay: 1)).plan(99) is :too_little_history
+  expect product(usual, []).plan(70) is :untested(:too_little_history)
+  expect product(usual, samples.days([5], delay: 1)).plan(99) is :untested(:too_little_history)
+}
+
+fn expect_the_plain_verdict(choosing: Choosing) {
+  expect choosing.verdict() == choosing.plain_verdict()
 }
 
 // Few different costs make ties common, and an empty shelf can leave no policy that meets the
@@ -214,11 +222,11 @@ test "narrow lanes reach the plain verdict" (day_count: u8) {
   demands =
     List.filled_by(1 + Int(day_count), _ => u32(Sim.below(sim.one_of([1, scale / 2, scale]))))
   days = samples.days(demands, delay: sim.one_of([u16(0), 1, 3, 10, 21]))
-  expect terms.verdict(daily, days) == terms.plain_verdict(daily, days)
+  expect_the_plain_verdict(choosing_on(terms, days))
 
   smallest = smallest_order(terms.case_size, terms.min_order)
   limited = Terms { ..terms, max_order: samples.any_maximum(smallest, 100 * scale) }
-  expect limited.verdict(daily, days) == limited.plain_verdict(daily, days)
+  expect_the_plain_verdict(choosing_on(limited, days))
 }
 
 // The claims only cover calls that return, so this is also a search for a panic.
@@ -226,10 +234,10 @@ test "any terms reach the plain verdict" (any_terms: Terms, first: Day, rest: Li
   // Most suppliers' terms that are drawn would keep a product out of the 32 lanes.
   terms = each(any_terms, Terms { ..any_terms, min_order: 0, max_order: none })
   days = [first] + rest.first_items(40)
-  expect terms.verdict(daily, days) == terms.plain_verdict(daily, days)
+  expect_the_plain_verdict(choosing_on(terms, days))
 
   one_delay = days.map(day => Day { ..day, delay: first.delay })
-  expect terms.verdict(daily, one_delay) == terms.plain_verdict(daily, one_delay)
+  expect_the_plain_verdict(choosing_on(terms, one_delay))
 }
 
 test "whatever the terms, every tested policy's orders are ones that the supplier takes" (
@@ -238,9 +246,9 @@ test "whatever the terms, every tested policy's orders are ones that the supplie
   large: Day,
 ) {
   days = history(small) + List.filled(7, large)
-  calendar = product(terms, days).calendar()
-  policy = sim.one_of(terms.grid(calendar, days).policies())
-  for entry in terms.shelf(calendar, days).replay(policy, days) {
+  choosing = choosing_on(terms, days, product(terms, days).calendar())
+  policy = sim.one_of(choosing.grid.policies())
+  for entry in choosing.shelf.replay(policy, days) {
     if entry.ordered == 0 { continue }
     expect entry.ordered % terms.case_size == 0 and entry.ordered >= terms.min_order
     if terms.max_order is some(most) { expect entry.ordered <= most }

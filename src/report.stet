@@ -32,7 +32,8 @@ fn verdict(product: Product, outcome: Outcome) -> Str {
   claim (result == "no tested policy met the target") == (outcome is :none_met(_, :other))
   claim (result == "no tested policy met the target: opening stock too low")
     == (outcome is :none_met(_, :stock_too_low))
-  claim (result == "no order was needed to meet the target") == (outcome is :no_order_needed)
+  claim (result == "no order was needed to meet the target")
+    == (outcome is :untested(:no_order_needed))
 
   match outcome {
     :recommended(found) if found.checked.tally.demand == 0 => "no demand in the check"
@@ -40,8 +41,8 @@ fn verdict(product: Product, outcome: Outcome) -> Str {
     :recommended(_) => "missed the target in the check"
     :none_met(_, :stock_too_low) => "no tested policy met the target: opening stock too low"
     :none_met(_, :other) => "no tested policy met the target"
-    :no_order_needed => "no order was needed to meet the target"
-    :too_little_history => "too little history"
+    :untested(:no_order_needed) => "no order was needed to meet the target"
+    :untested(:too_little_history) => "too little history"
   }
 }
 
@@ -103,7 +104,7 @@ fn row(product: Product, share: Share, outcome: Outcome) -> List<Text> {
       }
     }
     :none_met(best, _) => cells[Int(Column.choose_service)] = figures.service(best)
-    :no_order_needed | :too_little_history => {}
+    :untested(_) => {}
   }
 
   cells

@@ -48,7 +48,7 @@ test "the rows are those that plain formatting gives" (day_count: u8, share: Sha
     checked: chosen,
   }
 
-  outcomes: [Outcome] = [:recommended(found), :too_little_history, :recommended(found)]
+  outcomes: [Outcome] = [:recommended(found), :untested(:too_little_history), :recommended(found)]
   expect rows_for_any([product, product, product], share, outcomes)
     == plain_rows(product, share, found).repeat(2).bytes
 }

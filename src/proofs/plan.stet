@@ -42,24 +42,18 @@ proof fn check_carries_on(
   totals_are_balanced(replay, 0, split, earlier)
 }
 
-proof fn verdicts_agree(terms: Terms, calendar: Calendar, earlier: [Day], verdict: Verdict) {
-  spec tried = terms.grid(calendar, earlier)
-  spec contest = terms.contest(terms.shelf(calendar, earlier), tried, earlier)
+proof fn verdicts_agree(choosing: Choosing, verdict: Verdict) {
+  require choosing.contest().has_verdict(verdict)
+  claim if choosing.plain_verdict() returns plain { verdict == plain }
 
-  require calendar.can_order(earlier), contest.has_verdict(verdict)
-
-  claim if terms.plain_verdict(calendar, earlier) returns plain { verdict == plain }
-
-  if terms.plain_verdict(calendar, earlier) returns plain {
-    has_one_verdict(contest, verdict, plain)
-  }
+  if choosing.plain_verdict() returns plain { has_one_verdict(choosing.contest(), verdict, plain) }
 }
 
 spec fn Outcome.verdict(self) -> Verdict {
   match self {
     :recommended(found) => :cheapest(found.chosen)
     :none_met(best, _) => :none_met(best)
-    :no_order_needed | :too_little_history => :none_met(Tally {})
+    :untested(_) => :none_met(Tally {})
   }
 }
 
