@@ -1,25 +1,12 @@
 // Which of the tested policies to recommend.
 import ./shelf { Policy }
 import ./tally { Tally }
+import ./target { Target }
 
 // Six places, since it can cost far less than a cent to hold one unit for a day. With this limit,
 // the cost of any history that can be read fits in an i128.
 pub type Amount = Decimal(6)
 pub type Rate = Amount where 0 <= it <= 1_000_000_000, "must be from 0 to 1000000000"
-
-pub type Percent = Decimal(2)
-type Service = Percent where 0 <= it <= 100, "must be from 0 to 100"
-
-// A spreadsheet holds 95% as 0.95, so only 0 means the same either way.
-pub type Target = Service where it == 0 or it > 1, "is a percentage, so write 95 for 95%"
-
-// A fraction such as 0.975 has too many places for a Percent, so a reader refuses it before it gets
-// to a Target's rule. It needs the same advice.
-pub fn is_fraction(written: Str) -> Bool {
-  written.trim().to_float() is some(number) and 0.0 < number <= 1.0
-}
-
-pub const not_a_fraction: Literal = "is a percentage, so write 95 for 95%"
 
 pub data Costs { per_order: Rate, per_unit_day: Rate, per_unit_short: Rate }
 

@@ -3,11 +3,12 @@
 // None of it is compiled, and it calls none of the code that it judges.
 part proofs/contest
 
-import ./choice { Costs, Target, Trial, Verdict }
+import ./choice { Costs, Trial, Verdict }
 import ./grid { Grid, policy_count }
 import ./rules { Books, Replay }
 import ./shelf { Day, Shelf }
 import ./tally { Tally }
+import ./target { Target }
 
 // Every policy of a grid, run through the days that choose. A policy is named by its place in the
 // grid's order.

@@ -1,6 +1,7 @@
 // How numbers are written in every output.
-import ./choice { Target }
+import ./choice
 import ./tally { Tally }
+import ./target { Target }
 
 // Writes `units / 10^places`, with all of its places.
 pub fn fixed(units: i128, places: Int) -> Text {

@@ -2,9 +2,10 @@
 import csv
 import parallel
 import csv/split
-import ./choice { Costs, Rate, Target }
+import ./choice { Costs, Rate }
 import ./plan { Terms, smallest_order }
 import ./shelf { CaseSize, MaxOrder }
+import ./target { Target }
 import ./week { Weekdays, every_day }
 
 pub data Mistake { message: Text }
@@ -113,16 +114,7 @@ fn each_row<E>(text: Str, usual_target: Target, add: fn(take Named) fails E) {
   var reader = open_table(text, required, optional)
   options = csv.RecordOptions { allow_missing: optional }
   while reader.next() {
-    row = reader.decode<ProductRow>(options) catch e {
-      if e.column == "service_target"
-          and reader.get(e.column) is some(cell)
-          and choice.is_fraction(cell) {
-        fail mistake_at(reader.line, "service_target: {choice.not_a_fraction}")
-      }
-
-      fail e
-    }
-
+    row = reader.decode<ProductRow>(options) catch e { fail target.advise_on_cell(e, reader) }
     if row.product.is_blank() { fail mistake_at(reader.line, "the product has no name") }
     min_order = row.min_order else 0
     terms = Terms {

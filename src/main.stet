@@ -7,7 +7,6 @@ import file_changes
 import io
 import parallel
 import system
-import ./choice { Target }
 import ./demand
 import ./details
 import ./histories { Batch, Histories, Piece }
@@ -15,6 +14,7 @@ import ./input { Catalog, Mistake }
 import ./plan { Share }
 import ./report { Report }
 import ./stock_trace
+import ./target { Target }
 
 // Replays each product's demand under 512 restocking policies, and recommends the cheapest one that
 // meets the service target.
@@ -216,15 +216,9 @@ fn report_error(exit_code: u8, message: Str) -> u8 {
   io.report(exit_code, "reorder: {system.unquoted_line(message)}")
 }
 
-fn gave_service_a_fraction(e: cli.Error) -> Bool {
-  at = e.position else return false
-  "{e.name}" == "--service" and choice.is_fraction(Env.args()[at].trim_prefix("--service="))
-}
-
 fn main() -> u8 {
   options = cli.read<Options>("reorder") catch e {
-    if not gave_service_a_fraction(e) { return cli.report(e) }
-    return cli.report(cli.invalid("reorder", "--service: {choice.not_a_fraction}"))
+    return cli.report(target.advise_on_option(e, Env.args()))
   }
 
   is_complete = run(options) catch failure {

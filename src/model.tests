@@ -1,8 +1,9 @@
 // A slow and obvious stockroom, written from the README's words. It calls none of the real code.
 import time
-import ./choice { Costs, Target }
+import ./choice { Costs }
 import ./shelf { Calendar, CaseSize, Day, MaxOrder, Policy, Shelf }
 import ./tally { Tally }
+import ./target { Target }
 import ./week { Weekdays }
 
 pub fn is_on(days: Weekdays, day: Int) -> Bool { days.bits & (u8(1) << (day % 7)) != 0 }

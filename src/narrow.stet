@@ -13,12 +13,13 @@
 part proofs/course, proofs/narrow_lanes, proofs/early_stop, proofs/standing
 
 import masks
-import ./choice { Costs, Target, Trial, Verdict }
+import ./choice { Costs, Trial, Verdict }
 import ./contest { Contest, cost_of, tally_meets_alike }
 import ./grid { Grid, largest_batch, point_count, policy_count, size_count }
 import ./rules { Replay }
 import ./shelf { Day, Shelf, daily }
 import ./tally { Tally }
+import ./target { Target }
 
 // A *tile* is the policies that share a vector: 8 reorder points, each with 4 order sizes.
 const tile_points = 8

@@ -2,7 +2,7 @@
 part proofs/plan
 
 import time
-import ./choice { Costs, Target, Trial, Verdict }
+import ./choice { Costs, Trial, Verdict }
 import ./contest {
   Contest, all_see_one_demand, cheapest_wins, cost_of, has_one_verdict, trials_meet_alike,
 }
@@ -12,6 +12,7 @@ import ./rules { Replay }
 import ./shelf { Calendar, CaseSize, Day, MaxOrder, Policy, Shelf, daily, total_demand }
 import ./sweep
 import ./tally { Tally, of_replay }
+import ./target { Target }
 import ./week { Weekdays, every_day }
 
 // The percentage of a history's days that choose the policy.

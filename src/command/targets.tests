@@ -64,3 +64,18 @@ test "any target is either taken as it was meant, or refused" (drawn: u16) with 
     }
   })
 }
+
+test "a row's first mistake is the one that's told, even if its target is a fraction"
+    with scenarios {
+  with_items([Item { ..milk, case_size: 0, service_target: each("0.95", "0.975") }], () => {
+    expect run_command("p d") == refusal("p: case_size: must be at least 1, on line 2")
+  })
+}
+
+test "spaces around a product's target are ignored" with scenarios {
+  with_items([Item { ..milk, service_target: " 50 " }], () => {
+    expect csv_rows("p d")[0].split(',').get(3) == "50.00"
+    write_file("p", products_file([Item { ..milk, service_target: " 0.5 " }]))
+    expect run_command("p d") == refusal("p: service_target: {write_95}, on line 2")
+  })
+}
