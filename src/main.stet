@@ -83,6 +83,14 @@ fn read_in_pieces(file: cli.File, catalog: Catalog) -> List<Piece>? {
   }
 }
 
+// No output may replace an input, the other output or the report.
+fn guard_files(options: Options) {
+  refuse_overwriting(options.trace, [options.products, options.demand])
+  refuse_overwriting(options.policies, [options.products, options.demand, options.trace])
+  refuse_overwriting_report(options.trace)
+  refuse_overwriting_report(options.policies)
+}
+
 fn refuse_overwriting(output: cli.File?, others: [cli.File?]) {
   file = output else return
   for other in others {
@@ -113,49 +121,70 @@ const days_per_batch = 48_000
 // A batch's rows are held until it's their turn to be saved, so these batches are smaller.
 const days_per_saved_batch = 11_000
 
-// Enough to keep every core busy, without holding a whole file in memory.
-const batches_at_once = 16
+// A round is the batches that are worked on at once. This is enough to keep every core busy,
+// without holding a whole file in memory.
+const batches_per_round = 16
 
-// Saves the rows that `work` returns for each batch, and returns the rest of its results.
+// Saves `header`, and then each batch's rows. `work` runs on all cores. `into_rows` runs on this
+// one, in the batches' order, so it may keep a part of each result.
 fn save_rows<T: Owned>(
   file: cli.File,
   header: Str,
   batches: [Batch],
-  work: pure fn(Batch) -> (List<u8>, T),
-) -> List<T> {
-  var results = List<T>()
+  work: pure fn(Batch) -> T,
+  into_rows: fn(take T) -> List<u8>,
+) {
   {
     if is_plain_file(file) {
-      // This core writes one round's rows while the others work on the next. A fold would be
-      // simpler, but then the disk isn't started until the final sync.
-      file_changes.save_by_writer(file.path(), f: (edit out) => {
-        out.add(header)
-        var done = List<(List<u8>, T)>()
-        for round in batches.chunks(batches_at_once).list() + [[]] {
-          (_, next) = parallel.both_complete(
-            () => for (rows, _) in done { out.add(rows) },
-            () => parallel.map(round, work),
-          )
-
-          for (_, result) in take replace(edit done, next) { results.push(result) }
-        }
-      })
+      save_while_working(file.path(), header, batches, work, into_rows)
     } else {
-      io.save_or_print(file.path(), add => {
-        add(header)
-        for some_batches in batches.chunks(batches_at_once) {
-          for (rows, result) in take parallel.map(some_batches, work) {
-            add(rows)
-            results.push(result)
-          }
-        }
-      })
+      write_between_rounds(file.path(), header, batches, work, into_rows)
     }
   } catch e {
     fail Failure.lost_output(e.unquoted())
   }
+}
 
-  results
+// This core writes one round's rows while the others work on the next. A fold would be simpler, but
+// then the disk isn't started until the final sync.
+fn save_while_working<T: Owned>(
+  path: Path,
+  header: Str,
+  batches: [Batch],
+  work: pure fn(Batch) -> T,
+  into_rows: fn(take T) -> List<u8>,
+) {
+  file_changes.save_by_writer(path, f: (edit out) => {
+    out.add(header)
+    var unwritten = List<List<u8>>()
+    for round in batches.chunks(batches_per_round) {
+      (_, results) = parallel.both_complete(
+        () => for rows in unwritten { out.add(rows) },
+        () => parallel.map(round, work),
+      )
+
+      unwritten.clear()
+      for result in take results { unwritten.push(into_rows(result)) }
+    }
+
+    for rows in unwritten { out.add(rows) }
+  })
+}
+
+// For a link, a pipe or a device, which takes a kind of writer that can't run beside the work.
+fn write_between_rounds<T: Owned>(
+  path: Path,
+  header: Str,
+  batches: [Batch],
+  work: pure fn(Batch) -> T,
+  into_rows: fn(take T) -> List<u8>,
+) {
+  io.save_or_print(path, add => {
+    add(header)
+    for round in batches.chunks(batches_per_round) {
+      for result in take parallel.map(round, work) { add(into_rows(result)) }
+    }
+  })
 }
 
 // Returns whether the name is free or a regular file's, and not that of a link, a pipe or a device.
@@ -168,47 +197,73 @@ fn is_plain_file(file: cli.File) -> Bool {
   (stat?.kind else :file) is :file
 }
 
-// Returns whether every product got a recommendation.
-fn run(options: Options) -> Bool {
-  refuse_overwriting(options.trace, [options.products, options.demand])
-  refuse_overwriting(options.policies, [options.products, options.demand, options.trace])
-  refuse_overwriting_report(options.trace)
-  refuse_overwriting_report(options.policies)
+// `trace_rows` is empty unless a trace was asked for.
+data Planned { report: Report, trace_rows: List<u8> }
 
-  all = read_histories(options)
-  (share, as_csv) = (options.choose_on, options.as_csv)
-  reports = if options.trace is some(file) {
-    save_rows(file, stock_trace.header, all.batches(days_per_saved_batch), batch => {
-      products = all.products(batch)
-      outcomes = products.map(product => product.plan(share))
-      (stock_trace.rows(products, share, outcomes), Report.of(products, share, outcomes, as_csv))
-    })
-  } else {
-    parallel.map(all.batches(days_per_batch), batch => {
-      products = all.products(batch)
-      Report.of(products, share, products.map(product => product.plan(share)), as_csv)
-    })
+fn plan_batch(all: Histories, batch: Batch, options: Options) -> Planned {
+  (products, share) = (all.products(batch), options.choose_on)
+  outcomes = products.map(product => product.plan(share))
+  Planned {
+    trace_rows: if options.trace is none {
+      []
+    } else {
+      stock_trace.rows(products, share, outcomes)
+    },
+    report: Report.of(products, share, outcomes, options.as_csv),
   }
+}
 
-  if options.policies is some(file) {
-    // If the trace is a new file, only now can it be recognized under another name.
-    refuse_overwriting(file, [options.trace])
-    _ = save_rows(file, details.policies_header, all.batches(days_per_saved_batch), batch => {
-      (
-        all.products(batch)
-          .map(product => details.policy_rows(product, share))
-          .join("")
-          .into_bytes(),
-        (),
-      )
-    })
-  }
+// Returns each batch's part of the report. A trace is too long to keep, so it's saved on the way.
+fn plan_and_trace(all: Histories, options: Options) -> List<Report> {
+  file = options.trace else return parallel.map(
+    all.batches(days_per_batch),
+    batch => plan_batch(all, batch, options).report,
+  )
 
-  is_complete = reports.all(section => section.is_complete)
+  var reports = List<Report>()
+  save_rows(
+    file,
+    stock_trace.header,
+    all.batches(days_per_saved_batch),
+    work: batch => plan_batch(all, batch, options),
+    into_rows: (take planned) => {
+      reports.push(take planned.report)
+      take planned.trace_rows
+    },
+  )
+
+  reports
+}
+
+fn save_policies(file: cli.File, all: Histories, share: Share) {
+  save_rows(
+    file,
+    details.policies_header,
+    all.batches(days_per_saved_batch),
+    work: batch => all.products(batch).map(product => details.policy_rows(product, share)).join(""),
+    into_rows: (take text) => text.into_bytes(),
+  )
+}
+
+fn print_report(take reports: List<Report>, as_csv: Bool) {
   io.with_stdout(add => report.write(reports, as_csv, add)) catch e {
     fail Failure.lost_output(e.unquoted())
   }
+}
 
+// Returns whether every product got a recommendation.
+fn run(options: Options) -> Bool {
+  guard_files(options)
+  all = read_histories(options)
+  reports = plan_and_trace(all, options)
+  if options.policies is some(file) {
+    // If the trace is a new file, only now can it be recognized under another name.
+    refuse_overwriting(file, [options.trace])
+    save_policies(file, all, options.choose_on)
+  }
+
+  is_complete = reports.all(section => section.is_complete)
+  print_report(reports, options.as_csv)
   is_complete
 }
 
