@@ -10,7 +10,7 @@ import ./shelf { Day, Shelf }
 import ./tally { Tally }
 import ./target { Target }
 
-// Every policy of a grid, run through the days that choose. A policy is named by its place in the
+// Every policy of a grid, run through the choosing days. A policy is named by its place in the
 // grid's order.
 pub spec data Contest { shelf: Shelf, grid: Grid, days: List<Day>, costs: Costs, target: Target }
 

@@ -134,7 +134,7 @@ fn read_table(catalog: Catalog, text: Str, edit rows: Rows) {
   columns = Columns.of(reader.names)
   while reader.next() {
     name = reader.row[columns.product]
-    (date, units, delay) = plain_cells(columns, reader.row) else decode_cells(reader)
+    (date, units, delay) = usual_cells(columns, reader.row) else decode_cells(reader)
     product = catalog.position(name)
       else fail mistake_at(reader.line, "\"{name}\" isn't in the products file")
     rows.add(date, product, units, delay)
@@ -142,7 +142,7 @@ fn read_table(catalog: Catalog, text: Str, edit rows: Rows) {
 }
 
 // Reads a row that's written in the usual way, several times faster than `decode_cells` does.
-fn plain_cells(columns: Columns, row: [Text]) -> (time.Date, u32, u16?)? {
+fn usual_cells(columns: Columns, row: [Text]) -> (time.Date, u32, u16?)? {
   date = try time.Date.parse(row[columns.date])
   units = try u32.of(try row[columns.units].parse_digits(10))
   var delay: u16? = none

@@ -1,7 +1,7 @@
 import sim
 import ./complaints { complaint }
 import ./histories { Histories }
-import ./plain
+import ./slow_reader
 import ./plan { Product, Terms }
 import ./choice { Costs }
 import ./shelf { Day }
@@ -95,7 +95,7 @@ test "the quick way to read a row agrees with the library's" {
   delay = each("", "0", "65535", "65536", " ")
   var reader = csv.named_reader("date,product,units,delay_days\n{date},a,{units},{delay}", ',')
   expect reader.next()
-  if plain_cells(Columns.of(reader.names), reader.row) is some(cells) {
+  if usual_cells(Columns.of(reader.names), reader.row) is some(cells) {
     expect cells == decode_cells(reader)
   }
 }
@@ -152,9 +152,9 @@ fn catalog_of(names: [Text]) -> Catalog {
 
 fn any_piece_size() -> Size { sim.one_of([50, 700, 1 << 18]) }
 
-fn expect_like_the_plain_reader(catalog: Catalog, demand: Str, piece_bytes: Size) {
+fn expect_like_the_slow_reader(catalog: Catalog, demand: Str, piece_bytes: Size) {
   batch_days = sim.one_of([1, 20, 10_000])
-  expected = products_or_mistake(() => plain.products(catalog, demand))
+  expected = products_or_mistake(() => slow_reader.products(catalog, demand))
   expect products_or_mistake(
     () => unpacked(catalog, read_text(catalog, demand, piece_bytes), batch_days)
   ) == expected
@@ -188,7 +188,7 @@ test "a file can be cut anywhere, even in a quoted cell" {
   catalog = Catalog.read("{tea_and_jam}\"a\n\"\"b\"\"\",1,1,1,1\n", 95)
   demand =
     each(tricky_demand, "date,product,units\n2026-01-01,jam,1\n2026-01-01,tea,2\n2026-01-02,jam,3")
-  expect_like_the_plain_reader(catalog, demand, each(1..100))
+  expect_like_the_slow_reader(catalog, demand, each(1..100))
 }
 
 test "a file that has shrunk isn't taken for a shorter history" {
@@ -200,9 +200,9 @@ test "a file that has shrunk isn't taken for a shorter history" {
   }) fails NotInPieces {}
 }
 
-test "generated files read as they do plainly" (size: u8) {
+test "generated files read as they do by the slow reader" (size: u8) {
   names = any_names(1 + size % 80)
-  expect_like_the_plain_reader(catalog_of(names), any_demand(names, 4), any_piece_size())
+  expect_like_the_slow_reader(catalog_of(names), any_demand(names, 4), any_piece_size())
 }
 
 test "the scanner reads every usual row by itself" (size: u8) {
@@ -215,7 +215,7 @@ test "the scanner reads every usual row by itself" (size: u8) {
 }
 
 // The second row is in the middle of a run, where rows are only compared with what's expected.
-test "any one change to a row of a run has the plain reader's outcome" {
+test "any one change to a row of a run has the slow reader's outcome" {
   names: List<Text> = ["a", "b", "c", "d", "e"]
   (heading, row, rest) = each(
     ("date,product,units\n", "2026-01-01,b,120\n", "2026-01-01,#,1\n"),
@@ -228,20 +228,20 @@ test "any one change to a row of a run has the plain reader's outcome" {
       var changed = copy row.bytes
       changed[at] = byte
       demand = "{heading}{others[0]}{changed.utf8_lossy()}{others[2..].join("")}"
-      expect_like_the_plain_reader(catalog_of(names), demand, piece_bytes: 1000)
+      expect_like_the_slow_reader(catalog_of(names), demand, piece_bytes: 1000)
     }
   }
 }
 
-test "a catalog of several aisles reads as it does plainly" {
+test "a catalog of several aisles reads as it does by the slow reader" {
   names = any_names(1100)
-  expect_like_the_plain_reader(catalog_of(names), any_demand(names, 2), any_piece_size())
+  expect_like_the_slow_reader(catalog_of(names), any_demand(names, 2), any_piece_size())
 }
 
-test "generated files with a wrong byte have the plain reader's outcome" (size: u8) {
+test "generated files with a wrong byte have the slow reader's outcome" (size: u8) {
   names = any_names(1 + size % 12)
   var damaged = any_demand(names, 3).into_bytes()
   damaged[Sim.below(damaged.size)] = sim.one_of("\",\r\n-+0129 :/xp".bytes)
   text = damaged.utf8() else return
-  expect_like_the_plain_reader(catalog_of(names), text, any_piece_size())
+  expect_like_the_slow_reader(catalog_of(names), text, any_piece_size())
 }

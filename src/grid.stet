@@ -56,7 +56,7 @@ pub fn Grid.of(
   demand = total_demand(days)
   fewest_cases = max(Int(min_order).ceil_div(case_size), 1)
   extra_cases =
-    spread<size_count>(fewest_cases - 1, largest_batch(costs, demand, days.size) / case_size)
+    spread<size_count>(fewest_cases - 1, twice_economic_order(costs, demand, days.size) / case_size)
   Grid { case_size, reorder_points: reorder_points(calendar, days), extra_cases }
 }
 
@@ -133,7 +133,7 @@ simd fn reorder_points(calendar: Calendar, days: [Day]) -> [Int; point_count] {
 }
 
 // Twice the textbook economic order quantity, but no more than all the demand.
-pub fn largest_batch(costs: Costs, demand: Int, day_count: Size) -> Int {
+pub fn twice_economic_order(costs: Costs, demand: Int, day_count: Size) -> Int {
   if costs.per_unit_day == 0 { return demand }
   order_to_holding = F64(costs.per_order.units) / F64(costs.per_unit_day.units)
   economic = (2.0 * order_to_holding * F64(demand) / F64(day_count)).sqrt()

@@ -185,7 +185,7 @@ const runs_ahead = 8
 pub simd fn Histories.products(self, batch: Batch) -> List<Product> {
   runs =
     @aisles[batch.first / aisle_size].runs.filter_map(run => run.within(batch.first, batch.end))
-  sheet = @low_bytes(batch, runs)
+  low = @low_bytes(batch, runs)
 
   var products = List<Product>(), first_dates = List<i32>()
   for product in batch.first..batch.end {
@@ -195,7 +195,7 @@ pub simd fn Histories.products(self, batch: Batch) -> List<Product> {
       name: @catalog.name(product),
       terms: listing.terms,
       first_date: if dates == no_dates { none } else { date_of(dates.first) },
-      days: sheet.days(product - batch.first, dates, listing.usual_delay),
+      days: low.days(product - batch.first, dates, listing.usual_delay),
     })
   }
 
@@ -209,9 +209,9 @@ pub simd fn Histories.products(self, batch: Batch) -> List<Product> {
 
 // The low bytes of a batch's units. Each eight products have a strip of `bytes`, with a word for
 // each of `dates`, so a run is copied in by words, and a history is read out by vectors.
-data Sheet { dates: List<i32>, bytes: List<u8> }
+data LowBytes { dates: List<i32>, bytes: List<u8> }
 
-inline fn Histories.low_bytes(self, batch: Batch, runs: [Run]) -> Sheet {
+inline fn Histories.low_bytes(self, batch: Batch, runs: [Run]) -> LowBytes {
   var dates = runs.map(run => run.date)
   dates.dedup()
   strip_size = 8 * dates.size
@@ -234,17 +234,18 @@ inline fn Histories.low_bytes(self, batch: Batch, runs: [Run]) -> Sheet {
     }
   }
 
-  Sheet { dates, bytes }
+  LowBytes { dates, bytes }
 }
 
-inline fn Sheet.days(self, column: Size, dates: Dates, delay: u16) -> List<Day> {
+inline fn LowBytes.days(self, column: Size, dates: Dates, delay: u16) -> List<Day> {
   first_row = @dates.partition_point(date => date < dates.first)
   words = @bytes[8 * (column / 8 * @dates.size + first_row)..][..8 * dates.count()]
   shift = 8 * (column % 8)
   words.load_le64s(word => Day { demand: u32((word >> shift) & 0xff), delay })
 }
 
-// Adds what a sheet leaves out of a run: the high bits of its units, and any delays of its own.
+// Adds what the low bytes leave out of a run: the high bits of its units, and any delays of its
+// own.
 inline fn Numbers.add_the_rest(self, run: Run, first_dates: [i32], edit products: [Product]) {
   require first_dates.size == run.count, products.size == run.count
 

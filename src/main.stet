@@ -8,7 +8,7 @@ import io
 import parallel
 import system
 import ./demand
-import ./details
+import ./policies_file
 import ./histories { Batch, Histories, Piece }
 import ./input { Catalog, Mistake }
 import ./plan { Share }
@@ -238,9 +238,9 @@ fn plan_and_trace(all: Histories, options: Options) -> List<Report> {
 fn save_policies(file: cli.File, all: Histories, share: Share) {
   save_rows(
     file,
-    details.policies_header,
+    policies_file.header,
     all.batches(days_per_saved_batch),
-    work: batch => all.products(batch).map(product => details.policy_rows(product, share)).join(""),
+    work: batch => all.products(batch).map(product => policies_file.rows(product, share)).join(""),
     into_rows: (take text) => text.into_bytes(),
   )
 }

@@ -15,7 +15,7 @@ part proofs/course, proofs/narrow_lanes, proofs/early_stop, proofs/standing
 import masks
 import ./choice { Costs, Trial, Verdict }
 import ./contest { Contest, cost_of, tally_meets_alike }
-import ./grid { Grid, largest_batch, point_count, policy_count, size_count }
+import ./grid { Grid, twice_economic_order, point_count, policy_count, size_count }
 import ./rules { Replay }
 import ./shelf { Day, Shelf, daily }
 import ./tally { Tally }
@@ -380,7 +380,7 @@ fn Course.tiles(self, grid: Grid, costs: Costs) -> [Tile; point_bands * size_ban
   }
 
   delay_demand = @demand * @delay / @demands.size
-  likely_cases = largest_batch(costs, @demand, @demands.size) / 2 / @case_size
+  likely_cases = twice_economic_order(costs, @demand, @demands.size) / 2 / @case_size
   point = max(grid.reorder_points.count(point => point <= delay_demand) - 1, 0)
   size = max(grid.extra_cases.count(cases => cases <= likely_cases) - 1, 0)
   var tiles = [Tile { point_band: 0, size_band: 0 }; point_bands * size_bands]

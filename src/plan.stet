@@ -373,7 +373,7 @@ spec fn Product.keeps_the_terms(self, replay: Replay, day: Int) -> Bool {
 }
 
 // No tested policy places an order that the supplier would turn down, or counts on a delivery that
-// can't come, on the days that choose or on those that check.
+// can't come, on the choosing days or on the checking days.
 pub proof fn orders_keep_the_terms(product: Product, share: Share, at: Int, day: Int) {
   spec (terms, calendar, days) = (product.terms, product.calendar(), product.choosing_days(share))
 

@@ -1,7 +1,7 @@
 // The report, which has a row for each product.
-import csv
 import unicode
 import ./choice
+import ./csv_output
 import ./figures
 import ./plan { Outcome, Product, Share, are_plans }
 
@@ -21,8 +21,8 @@ table Column     | top: Str   | bottom: Str | align: unicode.Align {
   result         | ""         | "result"    | :left
 }
 
-fn verdict(product: Product, outcome: Outcome) -> Str {
-  // Only a recommendation that met the target on the later days too, with some demand, is "ok".
+fn result_words(product: Product, outcome: Outcome) -> Str {
+  // Only a recommendation that met the target on the checking days too, with some demand, is "ok".
   claim (result == "ok")
     == (outcome is :recommended(found)
       and found.checked.tally.demand != 0
@@ -48,12 +48,12 @@ fn verdict(product: Product, outcome: Outcome) -> Str {
 
 // Returns a cell for each column.
 fn row(product: Product, share: Share, outcome: Outcome) -> List<Text> {
-  spec later_days = product.days.size - product.choosing_day_count(share)
+  spec checking_days = product.days.size - product.choosing_day_count(share)
   proved require product.plan(share) returns _ and outcome == product.plan(share)
   claim result.size == Column.all.size and result[Int(Column.product)] == product.name
-  claim result[Int(Column.result)] == verdict(product, outcome)
+  claim result[Int(Column.result)] == result_words(product, outcome)
 
-  // The planner is never told "ok" of settings that served nobody on the days that check.
+  // The planner is never told "ok" of settings that served nobody on the checking days.
   claim if result[Int(Column.result)] == "ok" {
     product.days[product.choosing_day_count(share)..].sum(day => day.demand) > 0
   }
@@ -72,7 +72,7 @@ fn row(product: Product, share: Share, outcome: Outcome) -> List<Text> {
       and if found.checked.tally.demand > 0 {
         result[Int(Column.check_service)] == figures.service(found.checked.tally)
           and result[Int(Column.expected_short)]
-            == figures.monthly_shortage(found.checked.tally, later_days)
+            == figures.monthly_shortage(found.checked.tally, checking_days)
       } else {
         result[Int(Column.check_service)] == "" and result[Int(Column.expected_short)] == ""
       }
@@ -88,7 +88,7 @@ fn row(product: Product, share: Share, outcome: Outcome) -> List<Text> {
   cells[Int(Column.service_target)] = product.terms.target.text()
   cells[Int(Column.choose_days)] = "{choose_days}"
   cells[Int(Column.check_days)] = "{check_days}"
-  cells[Int(Column.result)] = verdict(product, outcome)
+  cells[Int(Column.result)] = result_words(product, outcome)
   match outcome {
     :recommended(found) => {
       cells[Int(Column.reorder_at)] = "{found.chosen.policy.reorder_at}"
@@ -118,7 +118,7 @@ pub fn Report.of(products: [Product], share: Share, outcomes: [Outcome], as_csv:
   proved require are_plans(products, share, outcomes)
   claim result.is_complete == every outcome in outcomes { outcome is :recommended(_) }
 
-  var writer = csv_writer(), table_rows = List<List<Text>>()
+  var writer = csv_output.new_writer(), table_rows = List<List<Text>>()
   for at, product in products {
     cells = row(product, share, outcomes[at])
     if as_csv { writer.write_row(cells) } else { table_rows.push(cells) }
@@ -130,12 +130,10 @@ pub fn Report.of(products: [Product], share: Share, outcomes: [Outcome], as_csv:
   Report { csv_rows: Text(writer.take_text()[..]), table_rows, is_complete }
 }
 
-fn csv_writer() -> csv.Writer { csv.Writer.for_people(',', line_ending: :lf) }
-
 // Passes `add` the whole report, a piece at a time.
 pub fn write<E>(take reports: List<Report>, as_csv: Bool, add: fn([u8]) fails E) {
   if as_csv {
-    var writer = csv_writer()
+    var writer = csv_output.new_writer()
     writer.write_row(Column.all.map(column => column.name))
     add(writer.take_text())
     for report in reports { add(report.csv_rows) }

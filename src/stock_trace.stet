@@ -3,7 +3,7 @@
 part trace_text, proofs/stock_trace
 
 import time
-import ./details { name_cell }
+import ./csv_output { name_cell }
 import ./plan { Outcome, Product, Recommendation, Share, are_plans }
 import ./rules { Replay }
 import ./shelf { Day, Entry, Stockroom, daily }

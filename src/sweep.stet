@@ -80,7 +80,9 @@ fn in_lanes(shelf: Shelf, policies: [Policy], days: [Day]) -> List<Tally> {
       lane_max / peak,
       edit ring,
       edit tallies[first..end],
-      proof_only(Batch { shelf, policies: policies[first..end], days, peak, ring_size: ring.size }),
+      proof_only(
+        LaneGroup { shelf, policies: policies[first..end], days, peak, ring_size: ring.size }
+      ),
     )
   }
 
@@ -143,23 +145,23 @@ simd fn run_lanes(
   block_days: Int,
   edit ring: [Row],
   edit tallies: [Tally],
-  batch: ProofOnly<Batch>,
+  group: ProofOnly<LaneGroup>,
 ) {
   require 1 <= policies.size <= lanes, tallies.size == policies.size
   require block_days >= 1, ring.size.is_power_of_two()
-  proved require batch.shelf == shelf
-    and batch.policies == policies
-    and batch.ring_size == ring.size
-  proved require batch.fits() and batch.has_steps(steps) and block_days * batch.peak <= lane_max
+  proved require group.shelf == shelf
+    and group.policies == policies
+    and group.ring_size == ring.size
+  proved require group.fits() and group.has_steps(steps) and block_days * group.peak <= lane_max
   proved require steps.size > 0 and every row in ring { row == [0; lanes] }
   proved require every tally in tallies {
-    tally == Tally { demand: tally.demand } and tally.demand == batch.days.sum(day => day.demand)
+    tally == Tally { demand: tally.demand } and tally.demand == group.days.sum(day => day.demand)
   }
 
   // The ring is cleared for each row of policies, which mustn't take longer than the replay itself.
   // A delay is no longer than the history, but then the next delivery day may be six days off.
   proved require ring.size <= 2 * (steps.size + if shelf.calendar == daily { 0 } else { 6 })
-  claim every k, tally in tallies { is_tally(shelf, policies[k], batch.days, tally) }
+  claim every k, tally in tallies { is_tally(shelf, policies[k], group.days, tally) }
 
   case_size = i32(shelf.case_size)
 
@@ -181,14 +183,14 @@ simd fn run_lanes(
       position,
     }
 
-    invariant every lane in 0..k { has_shelf(batch.replay(lane), 0, shelves, lane) }
+    invariant every lane in 0..k { has_shelf(group.replay(lane), 0, shelves, lane) }
 
     reorder_at[k] = i32(policy.reorder_at)
     top_up_to[k] = i32(policy.top_up_to)
     refill[k] =
       i32(policy.top_up_to + (shelf.opening_stock - policy.top_up_to).floor_mod(case_size))
     refill_if_empty[k] = i32(policy.top_up_to.round_up(case_size))
-    proof first_refills(batch.replay(k))
+    proof first_refills(group.replay(k))
   }
 
   spec shelves = Shelves {
@@ -201,32 +203,32 @@ simd fn run_lanes(
     position,
   }
 
-  proof starts_empty(batch, ring)
+  proof starts_empty(group, ring)
   mask = ring.size - 1
   for start in 0..steps.size by block_days {
     // The shelves and the ring carry on from block to block, and only the sums start again.
-    invariant batch.is_at(
+    invariant group.is_at(
       min(start, steps.size),
       Shelves { ..shelves, refill, stock, position },
       ring,
     )
     invariant every k, tally in tallies {
       tally.demand == (old tallies)[k].demand
-        and has_so_far(batch.replay(k), min(start, steps.size), tally)
+        and has_so_far(group.replay(k), min(start, steps.size), tally)
     }
 
     var supplied: Row = [0; lanes], delivered: Row = [0; lanes]
     var orders: Row = [0; lanes], unit_days: Row = [0; lanes]
     for today in start..min(start + block_days, steps.size) {
-      invariant batch.is_at(today, Shelves { ..shelves, refill, stock, position }, ring)
-      invariant batch.has_sums(start, today, Sums { supplied, delivered, orders, unit_days })
+      invariant group.is_at(today, Shelves { ..shelves, refill, stock, position }, ring)
+      invariant group.has_sums(start, today, Sums { supplied, delivered, orders, unit_days })
 
       // No day adds more than `peak` to a sum, so those of a block fit in a lane.
-      proof mul_monotonic(today + 1 - start, block_days, batch.peak)
-      prove batch.has_step(today, steps[today])
-      spec count = batch.policies.size
-      prove every k in 0..count { day_fits(batch.replay(k), start, today, batch.peak) } by {
-        nothing_wraps(batch.replay(k), start, today, batch.peak)
+      proof mul_monotonic(today + 1 - start, block_days, group.peak)
+      prove group.has_step(today, steps[today])
+      spec count = group.policies.size
+      prove every k in 0..count { day_fits(group.replay(k), start, today, group.peak) } by {
+        nothing_wraps(group.replay(k), start, today, group.peak)
       }
 
       spec ring_before = ring
@@ -235,7 +237,7 @@ simd fn run_lanes(
       proof slots(today, step.full_delay, ring.size)
       var pending = ring[due]
       prove every k in 0..count {
-        pending[k] == batch.replay(k).due(today, today + step.full_delay)
+        pending[k] == group.replay(k).due(today, today + step.full_delay)
       }
 
       if step.is_order_day {
@@ -257,7 +259,7 @@ simd fn run_lanes(
       }
 
       prove every k in 0..count {
-        replay = batch.replay(k)
+        replay = group.replay(k)
         pending[k] == replay.due(today + 1, today + step.full_delay)
           and position[k] == replay.position(today) + replay.ordered(today)
           and orders[k] == replay.books(today + 1).orders - replay.books(start).orders
@@ -265,16 +267,16 @@ simd fn run_lanes(
 
       ring[due] = pending
       arrived = replace(edit ring[today & mask], [0; lanes])
-      prove every k in 0..count { arrived[k] == batch.replay(k).delivered(today) } by {
-        rules.order_falls_due(batch.replay(k), today, today)
+      prove every k in 0..count { arrived[k] == group.replay(k).delivered(today) } by {
+        rules.order_falls_due(group.replay(k), today, today)
       }
 
-      prove every k in 0..count { has_ring(batch.replay(k), today + 1, ring, k) } by {
-        ring_turns(batch.replay(k), today, ring_before, ring, k)
+      prove every k in 0..count { has_ring(group.replay(k), today + 1, ring, k) } by {
+        ring_turns(group.replay(k), today, ring_before, ring, k)
       }
 
       prove every k in 0..count {
-        replay = batch.replay(k)
+        replay = group.replay(k)
         stock[k] == replay.stock(today)
           and 0 <= stock[k] + arrived[k] <= position[k]
           and min(stock[k] + arrived[k], Int(step.demand)) == replay.supplied(today)
@@ -296,10 +298,10 @@ simd fn run_lanes(
         unit_days[k] = unit_days[k] +% stock[k]
       }
 
-      prove every k in 0..count { stock[k] == batch.replay(k).stock(today + 1) }
-      prove every k in 0..count { position[k] == batch.replay(k).position(today + 1) }
+      prove every k in 0..count { stock[k] == group.replay(k).stock(today + 1) }
+      prove every k in 0..count { position[k] == group.replay(k).position(today + 1) }
       prove every k in 0..count {
-        refill[k] == refill_for(batch.replay(k), batch.replay(k).stock(today + 1))
+        refill[k] == refill_for(group.replay(k), group.replay(k).stock(today + 1))
       }
     }
 
@@ -312,7 +314,7 @@ simd fn run_lanes(
     }
   }
 
-  prove every k, tally in tallies { is_tally(shelf, policies[k], batch.days, tally) } by {
-    rules.demand_adds_up(batch.replay(k), 0, steps.size)
+  prove every k, tally in tallies { is_tally(shelf, policies[k], group.days, tally) } by {
+    rules.demand_adds_up(group.replay(k), 0, steps.size)
   }
 }

@@ -2,7 +2,7 @@
 import server/scenarios {
   CommandResult, check_all_or_nothing, read_file, run_command, start_command, write_file,
 }
-import ../details
+import ../policies_file
 import ../main { refusal, with_items }
 import ../stock_trace
 import ./items { Item, demand_file, empty_shelves, milk, salt, ten_a_day }
@@ -42,7 +42,7 @@ test "every tested policy can be listed" with scenarios {
 test "a product with no day to choose on has no policies and no trace" with scenarios {
   with_items([milk, salt], () => {
     expect run_command("p d --choose-on 24 --policies all --trace t").exit_code == 1
-    expect read_file("all") == details.policies_header
+    expect read_file("all") == policies_file.header
     expect read_file("t") == stock_trace.header
   })
 }

@@ -1,6 +1,6 @@
 // Order days, delivery days and the minimum order.
 import server/scenarios { CommandResult, read_file, run_command, write_file }
-import ../details
+import ../policies_file
 import ../main { csv_rows, with_items }
 import ../stock_trace
 import ./items { Item, a_thursday, a_tuesday, products_file, rye, shop_demand, ten_a_day }
@@ -31,7 +31,7 @@ test "no order day among the choosing days is too little history" with scenarios
   with_items([item], () => {
     expect csv_rows("p d") == ["no monday,,,95.00,6,,,3,,,,,too little history"]
     expect run_command("p d --policies all --trace t").exit_code == 1
-    expect read_file("all") == details.policies_header and read_file("t") == stock_trace.header
+    expect read_file("all") == policies_file.header and read_file("t") == stock_trace.header
   })
 }
 

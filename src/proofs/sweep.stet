@@ -2,7 +2,13 @@
 part of sweep
 
 // What one row of lanes is given. No stock, order or demand is above `peak`.
-spec data Batch { shelf: Shelf, policies: List<Policy>, days: List<Day>, peak: Int, ring_size: Int }
+spec data LaneGroup {
+  shelf: Shelf,
+  policies: List<Policy>,
+  days: List<Day>,
+  peak: Int,
+  ring_size: Int,
+}
 
 // The rows of `run_lanes`, gathered up.
 spec data Shelves {
@@ -17,12 +23,12 @@ spec data Shelves {
 
 spec data Sums { supplied: Row, delivered: Row, orders: Row, unit_days: Row }
 
-spec fn Batch.replay(self, lane: Int) -> Replay {
+spec fn LaneGroup.replay(self, lane: Int) -> Replay {
   policy = @policies.get(lane) else Policy { reorder_at: 0, top_up_to: 1 }
   Replay { shelf: @shelf, policy, days: @days }
 }
 
-spec fn Batch.fits(self) -> Bool {
+spec fn LaneGroup.fits(self) -> Bool {
   1 <= @policies.size <= lanes
     and @shelf.opening_stock <= @peak <= lane_max
     and (every policy in @policies { policy.top_up_to + @shelf.case_size <= @peak })
@@ -38,11 +44,11 @@ spec fn is_step(shelf: Shelf, today: Int, day: Day, step: Step) -> Bool {
     and step.is_order_day == rules.is_among(shelf.calendar.order_days, today)
 }
 
-spec fn Batch.has_step(self, today: Int, step: Step) -> Bool {
+spec fn LaneGroup.has_step(self, today: Int, step: Step) -> Bool {
   @days.get(today) is some(day) and is_step(@shelf, today, day, step)
 }
 
-spec fn Batch.has_steps(self, steps: [Step]) -> Bool {
+spec fn LaneGroup.has_steps(self, steps: [Step]) -> Bool {
   steps.size == @days.size and every today, step in steps { @has_step(today, step) }
 }
 
@@ -64,7 +70,7 @@ spec fn has_shelf(replay: Replay, today: Int, shelves: Shelves, lane: Int) -> Bo
     and shelves.position[lane] == replay.position(today)
 }
 
-spec fn Batch.has_shelves(self, today: Int, shelves: Shelves) -> Bool {
+spec fn LaneGroup.has_shelves(self, today: Int, shelves: Shelves) -> Bool {
   every lane in 0..@policies.size { has_shelf(@replay(lane), today, shelves, lane) }
 }
 
@@ -86,13 +92,13 @@ spec fn has_ring(replay: Replay, today: Int, ring: [Row], lane: Int) -> Bool {
   }
 }
 
-spec fn Batch.is_at(self, today: Int, shelves: Shelves, ring: [Row]) -> Bool {
+spec fn LaneGroup.is_at(self, today: Int, shelves: Shelves, ring: [Row]) -> Bool {
   ring.size == @ring_size
     and @has_shelves(today, shelves)
     and every lane in 0..@policies.size { has_ring(@replay(lane), today, ring, lane) }
 }
 
-spec fn Batch.has_sums(self, start: Int, end: Int, sums: Sums) -> Bool {
+spec fn LaneGroup.has_sums(self, start: Int, end: Int, sums: Sums) -> Bool {
   every lane in 0..min(@policies.size, lanes) {
     was = @replay(lane).books(start)
     now = @replay(lane).books(end)
@@ -112,11 +118,11 @@ spec fn has_so_far(replay: Replay, count: Int, tally: Tally) -> Bool {
     and (count == 0 or tally.closing == books.stock)
 }
 
-proof fn starts_empty(batch: Batch, ring: [Row]) {
-  require batch.policies.size <= lanes, every row in ring { row == [0; lanes] }
-  claim every lane in 0..batch.policies.size {
-    has_ring(batch.replay(lane), 0, ring, lane)
-      and batch.replay(lane).books(0) == rules.Books { stock: batch.shelf.opening_stock }
+proof fn starts_empty(group: LaneGroup, ring: [Row]) {
+  require group.policies.size <= lanes, every row in ring { row == [0; lanes] }
+  claim every lane in 0..group.policies.size {
+    has_ring(group.replay(lane), 0, ring, lane)
+      and group.replay(lane).books(0) == rules.Books { stock: group.shelf.opening_stock }
   }
 }
 

@@ -1,4 +1,4 @@
-// The plain way to read the demand file, which the fast one has to agree with.
+// The slow and obvious way to read the demand file, which the fast one has to agree with.
 import csv
 import time
 import ./input { Catalog, Mistake, mistake_at, open_table }
