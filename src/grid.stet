@@ -1,6 +1,6 @@
 // Which policies are worth trying for a product.
 import ./choice { Costs }
-import ./shelf { Calendar, CaseSize, Day, Policy, daily, total_demand }
+import ./shelf { Calendar, CaseSize, Day, Policy, daily, fewest_cases, total_demand }
 
 const usual_points = 24
 const high_points = 8
@@ -54,9 +54,11 @@ pub fn Grid.of(
   claim smallest >= min_order and (smallest == case_size or smallest - case_size < min_order)
 
   demand = total_demand(days)
-  fewest_cases = max(Int(min_order).ceil_div(case_size), 1)
-  extra_cases =
-    spread<size_count>(fewest_cases - 1, twice_economic_order(costs, demand, days.size) / case_size)
+  extra_cases = spread<size_count>(
+    fewest_cases(case_size, min_order) - 1,
+    twice_economic_order(costs, demand, days.size) / case_size,
+  )
+
   Grid { case_size, reorder_points: reorder_points(calendar, days), extra_cases }
 }
 

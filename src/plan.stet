@@ -9,7 +9,9 @@ import ./contest {
 import ./grid { Grid, policy_count }
 import ./narrow
 import ./rules { Replay }
-import ./shelf { Calendar, CaseSize, Day, MaxOrder, Policy, Shelf, daily, total_demand }
+import ./shelf {
+  Calendar, CaseSize, Day, MaxOrder, Policy, Shelf, daily, fewest_cases, total_demand,
+}
 import ./sweep
 import ./tally { Tally, of_replay }
 import ./target { Target }
@@ -34,7 +36,7 @@ pub data Terms {
 pub fn smallest_order(case_size: CaseSize, min_order: u32) -> Int {
   claim result % case_size == 0 and 0 <= result - max(min_order, 1) < case_size
 
-  max(Int(min_order), 1).round_up(case_size)
+  fewest_cases(case_size, min_order) * case_size
 }
 
 // `days` run from `first_date` with no gaps. A product with no days has no date.

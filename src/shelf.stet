@@ -8,6 +8,11 @@ import ./week { Weekdays, every_day }
 
 pub type CaseSize = u32 where it >= 1
 
+// Returns the fewest whole cases that reach a supplier's minimum, and one at least.
+pub fn fewest_cases(case_size: CaseSize, min_order: u32) -> Int {
+  max(Int(min_order).ceil_div(case_size), 1)
+}
+
 // The most units that a supplier takes in one order. It needn't be whole cases.
 pub type MaxOrder = Int where 1 <= it <= 4_294_967_295, "must be from 1 to 4294967295"
 
