@@ -160,6 +160,9 @@ pub fn Product.prepare(self, share: Share) -> Preparation {
     == (@calendar().can_order(its_days) and @terms.needs_no_order(its_shelf, its_days))
   claim if result is :ready(choosing) { choosing == Choosing.new(@terms, its_shelf, its_days) }
 
+  // No policy is tested on days that have no demand.
+  claim if result is :ready(choosing) { choosing.days.sum(day => day.demand) > 0 }
+
   (calendar, days) = (@calendar(), @days[..@choosing_day_count(share)])
   if not calendar.can_order(days) { return :untested(:too_little_history) }
   start = @terms.shelf(calendar, days)
