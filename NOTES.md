@@ -9,8 +9,8 @@ A product's *choosing days* are the first part of its history, on which its poli
 2. Under every tested policy, I order just when it's an order day and the policy says to. Each order
    is whole cases, reaches my minimum, is no larger than my maximum, and arrives once, on the first
    delivery day that its delay allows. With no maximum, an order has no limit.
-3. Every figure that I'm shown is a plain replay's, whether it comes from the lanes, the check or
-   the trace. A policy may be stopped early, so long as that never changes the report.
+3. The lanes, the check and the trace give a policy exactly the figures that a plain replay gives
+   it. A policy may be stopped early, so long as that never changes the report.
 4. The recommendation is the cheapest tested policy that met my service target under my supplier's
    terms. If none did, the report says so and recommends nothing.
 5. The checking days have no say in the assumed opening stock, in whether a product gets a
@@ -24,22 +24,18 @@ A product's *choosing days* are the first part of its history, on which its poli
 9. A mistake in my files is refused, and never guessed at.
 
 ## Other rules
-- Only a product with a recommendation is told "no demand in the check".
 - Service is shown rounded down, and expected shortages rounded up. The report's costs are rounded
   to two places, and those of `--policies` are exact.
 - Where delays vary, a later order may arrive before an earlier one.
-- A product with no order day among its choosing days is reported as "too little history", whatever
-  its stock. It has no rows in `--policies`, and the others go ahead.
 - A cell of weekdays that has only spaces is blank. A tab or a comma between weekdays is refused.
-- A product with no recommendation has no rows in the trace.
-- A recommendation that misses the target in the check is flagged. It isn't replaced, and doesn't
-  change the exit code.
 - Evenly spaced reorder points are rounded down.
 - The 512 policies all differ, so they may go past the README's ranges: for a slow seller, for a
   large minimum, or where the worst demand is about the same during the average delay as during the
   longest.
 - An order day's full delay all counts toward the average, even if it ends after the history.
 - An unknown column, an unlisted product, a missing day and a repeated product or day are refused.
+- A number in a file may be spelled loosely: `+30`, `30.0` and a padded ` 30` all mean 30.
+- A save that fails keeps the old file.
 - An output may not replace an input, the other output or the file that the report is printed to.
   If both outputs name one new file, the trace is saved before that's noticed.
 - In CSV output, a name that a spreadsheet would run as a formula gets a ' in front. So may one
